@@ -1,0 +1,25 @@
+# Notes
+
+## Open questions about the spec
+- **How much may a school see?** A list of applicants would give ranks away, since a child with high
+  priority who isn't admitted must have preferred another school. A waiting list or an appeal would
+  too. So a school sees only who has a place there, and officers check claims and hear appeals. A
+  school can still see a child leave its roster, but not why or where to.
+- **May a family appeal to a school that it didn't list, or ranked lower?** Yes, to any school.
+  Otherwise a child who is unplaced, or who came late, could never take a seat that's standing empty.
+- **Does an appeal go ahead of the waiting list?** Yes. The spec asks only for a vacancy or an extra
+  seat, so the officer chooses which of the two gets a vacancy.
+- **Is there more than one round?** The spec has one deadline and one match, so a data folder holds
+  one round. Next year's starts from an empty folder.
+
+## Rules that must always hold
+1. No school has more children than its published capacity, plus the extra seats that an officer has
+   authorized on the record.
+2. The match never turns my child away from a school that we preferred while it has a seat free, or
+   in favor of a child with lower priority.
+3. Nothing that a school is shown tells it where we ranked it.
+4. Once my child has a place, nobody else's appeal or offer takes it away. My child moves only to a
+   school that we asked for.
+5. Nobody changes a ranking, a capacity or a priority rule after the deadline. The match runs once,
+   after the deadline, and its results are kept as they were.
+6. Only we can rank schools for our child, and no other family can see our application.
