@@ -1,6 +1,6 @@
 // The spec's words, step by step: in each round, every unplaced child applies to their top
 // remaining choice, and each school holds its best applicants so far and rejects the rest.
-fn in_rounds(capacities: [Size], rankings: [List<Choice>]) -> List<Size> {
+fn in_rounds(capacities: [Size], rankings: [List<Choice>]) -> List<Choice?> {
   var rejections = List.filled(rankings.size, Size(0))
   loop {
     var rejected = List<Int>()
@@ -17,7 +17,10 @@ fn in_rounds(capacities: [Size], rankings: [List<Choice>]) -> List<Size> {
       }
     }
 
-    if rejected.is_empty() { return rejections }
+    if rejected.is_empty() {
+      return List.filled_by(rankings.size, child => rankings[child].get(rejections[child]))
+    }
+
     for child in rejected { rejections[child] += 1 }
   }
 }
@@ -35,18 +38,22 @@ fn ranking_of(choices: [(Size, Int)]) -> List<Choice> {
   choices.map(((school, score)) => Choice { school, score })
 }
 
+fn schools_for(capacities: [Size], rankings: [List<Choice>]) -> List<Size?> {
+  run(capacities, rankings).map(place => place?.school)
+}
+
 test "a rejected child can take the seat of one who was only being held" {
   rankings = [ranking_of([(1, 5)]), ranking_of([(0, 1)]), ranking_of([(0, 2), (1, 4)])]
-  expect run([1, 1], rankings) == [1, 0, 1]
+  expect schools_for([1, 1], rankings) == [none, 0, 1]
 }
 
 test "of two fair results, it gives the one that the families prefer" {
   rankings = [ranking_of([(0, 9), (1, 1)]), ranking_of([(1, 9), (0, 1)])]
-  expect run([1, 1], rankings) == [0, 0]
+  expect schools_for([1, 1], rankings) == [0, 1]
 }
 
 test "a tie goes to the earlier child, and a school with no seats takes nobody" {
   ranking = ranking_of([(0, 7), (1, 7)])
-  expect run([0, 1], [ranking, ranking, []]) == [1, 2, 0]
+  expect schools_for([0, 1], [ranking, ranking, []]) == [1, none, none]
   expect run([], []).is_empty()
 }
