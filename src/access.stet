@@ -1,20 +1,31 @@
 // Who is calling, and what they may reach.
+import codec
 import error
 import server/auth
 import server/config
 import server/http { SignedIn }
 import server/verbs
-import ./state { Role }
+import ./state { database, Role }
 
-// Officers' tokens come from the server's settings.
+// Officers' tokens come from the server's settings, and they issue all the others.
 pub fn sign_in(request: http.SignInRequest, officers: config.Tokens) -> auth.SignIn<Text> {
-  auth.by_proof(auth.verify_token(request.bearer(), officers), Role.officer.number)
+  if auth.verify_token(request.bearer(), officers) is some(proof) {
+    return auth.by_proof(proof, Role.officer.number)
+  }
+
+  auth.by_hash(request.bearer(), hash => {
+    (id, account) =
+      database.state().accounts.find(it => it.token_hash, codec.hex(hash)) else return :unknown
+    :found(id, account.role.number)
+  })
+}
+
+pub fn role_of(caller: SignedIn<Text>) -> Role {
+  Role.all.first_where(role => role.number == caller.role) else panic("sign_in gives no other role")
 }
 
 fn permit(caller: SignedIn<Text>, allowed: [Role]) {
-  if not allowed.any(role => role.number == caller.role) {
-    fail error.forbidden(code: "not_allowed")
-  }
+  if not allowed.has(role_of(caller)) { fail error.forbidden(code: "not_allowed") }
 }
 
 pub check Officer { pub caller: SignedIn<Text> }

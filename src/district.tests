@@ -1,5 +1,6 @@
 // Helpers for the scenes, which run the real server on a simulated network, disk and clock.
-import server/scenarios { TestClient, as_user }
+import json
+import server/scenarios { Reply, TestClient, as_user }
 import ./main
 
 const officer_token = "a-token-for-the-tests-only"
@@ -10,4 +11,16 @@ pub fn with_server(scene: fn()) {
 
 pub fn officer() -> TestClient {
   as_user("olga").with_header("authorization", "Bearer {officer_token}")
+}
+
+// A family or a school, with a client that's signed in as it.
+pub data Holder { id: Text, client: TestClient }
+
+// `issued` is the reply in which an officer got the token.
+pub fn holder(name: Str, issued: Reply) -> Holder {
+  Holder { id: issued.text_at("id"), client: as_user(name).with_login(issued) }
+}
+
+pub fn add_school(name: Str) -> Holder {
+  holder(name, officer().post("/schools", json.object().put("name", name).finish()))
 }

@@ -8,10 +8,14 @@ import server/config
 import server/http
 import server/saved_state
 import ./access
+import ./accounts
 import ./schools
 import ./state { database }
 
-fn add_routes(edit router: http.Router<Text>) { schools.add_routes(edit router) }
+fn add_routes(edit router: http.Router<Text>) {
+  accounts.add_routes(edit router)
+  schools.add_routes(edit router)
+}
 
 fn main() {
   system.private_file_modes()

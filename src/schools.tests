@@ -1,9 +1,10 @@
 import server/scenarios { anonymous }
-import ./district { officer, with_server }
+import ./district { add_school, officer, with_server }
 
 test "only an officer adds a school" with scenarios {
   with_server(() => {
-    expect officer().post("/schools", `{"name":"Oak"}`).text_at("name") == "Oak"
+    oak = add_school("Oak")
+    expect oak.client.post("/schools", `{"name":"Elm"}`).status() == 403
     expect officer().post("/schools", `{"name":" "}`).status() == 400
     expect anonymous().post("/schools", `{"name":"Elm"}`).status() == 401
   })

@@ -1,5 +1,6 @@
 // The stored data. Rows are kept in memory, and each change is synced to disk before its response
 // is sent.
+import error
 import server/saved_state { Tx }
 import server/store
 
@@ -14,7 +15,19 @@ pub type Name = Text where not it.is_blank() and it.size <= 400, "must have 1 to
 
 pub data School { name: Name }
 
-pub type State { pub schools: store.Table<Text, School> = store.Table() }
+// How a family or a school signs in. Its key is that family's or school's id.
+pub data Account { role: Role, token_hash: Text } where role is not :officer
+
+pub data AccountIndexes { token_hash: store.Index<Text> }
+
+pub AccountIndexes is store.Indexes<Text, Account> {
+  fn add_keys(edit self, _id: Text, account: Account) { @token_hash.add_unique(account.token_hash) }
+}
+
+pub type State {
+  pub accounts: store.Table<Text, Account, store.InMemory, AccountIndexes> = store.Table(),
+  pub schools: store.Table<Text, School> = store.Table(),
+}
 
 pub State is store.Tables
 
@@ -22,4 +35,12 @@ pub const database = saved_state.Database<State>.new()
 
 pub State is saved_state.Stored {
   fn rules(_before: State, _after: State, edit _tx: Tx) {}
+
+  // A token that was replaced while its request was running can't save anything.
+  fn check_caller(self, user: saved_state.AppUser, _now: Moment) {
+    hash = user.key_hash else return
+    if @accounts.get(user.id)?.token_hash != some(hash) {
+      fail error.new(401, code: "token_replaced")
+    }
+  }
 }
