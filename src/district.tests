@@ -1,6 +1,6 @@
 // Helpers for the scenes, which run the real server on a simulated network, disk and clock.
 import json
-import server/scenarios { Reply, TestClient, as_user }
+import server/scenarios { Reply, TestClient, as_user, wait }
 import ./main
 
 const officer_token = "a-token-for-the-tests-only"
@@ -24,3 +24,16 @@ pub fn holder(name: Str, issued: Reply) -> Holder {
 pub fn add_school(name: Str) -> Holder {
   holder(name, officer().post("/schools", json.object().put("name", name).finish()))
 }
+
+// A scene starts just after 09:00 on 1 March 2027, so this is nearly an hour away.
+pub fn set_deadline() {
+  expect officer().put("/round", `{"deadline":"2027-03-01T10:00:00Z"}`).status() == 200
+}
+
+pub fn pass_deadline() {
+  set_deadline()
+  wait(1h)
+}
+
+// The code of a refusal, after its status, as in "409 closed".
+pub fn refusal(reply: Reply) -> Text { "{reply.status()} {reply.text_at("error")}" }

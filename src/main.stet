@@ -9,11 +9,13 @@ import server/http
 import server/saved_state
 import ./access
 import ./accounts
+import ./round
 import ./schools
 import ./state { database }
 
 fn add_routes(edit router: http.Router<Text>) {
   accounts.add_routes(edit router)
+  round.add_routes(edit router)
   schools.add_routes(edit router)
 }
 

@@ -24,12 +24,27 @@ pub AccountIndexes is store.Indexes<Text, Account> {
   fn add_keys(edit self, _id: Text, account: Account) { @token_hash.add_unique(account.token_hash) }
 }
 
+// An officer's act, for the record.
+pub data Stamp { by: Text, at: Moment }
+
+// `matched` says who ran the match, once it has been run.
+pub data Round { deadline: Moment, matched: Stamp? = none }
+
 pub type State {
+  pub round: Round? = none,
   pub accounts: store.Table<Text, Account, store.InMemory, AccountIndexes> = store.Table(),
   pub schools: store.Table<Text, School> = store.Table(),
 }
 
 pub State is store.Tables
+
+pub fn State.is_matched(self) -> Bool { @round is some(round) and round.matched is not none }
+
+// Whether it's too late to change a ranking or a policy. After the match that's so even if the
+// clock is set back.
+pub fn State.is_closed(self, now: Moment) -> Bool {
+  @is_matched() or (@round is some(round) and now >= round.deadline)
+}
 
 pub const database = saved_state.Database<State>.new()
 

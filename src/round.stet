@@ -1,0 +1,59 @@
+// The admissions round. It's open until its deadline, and then closed until the match is run.
+import error
+import json { Json }
+import server/http { Request, Response, SignedIn }
+import server/verbs { Verbs }
+import ./access { Officer }
+import ./state { database, Round, State }
+
+pub fn add_routes(edit router: http.Router<Text>) {
+  router.read("GET /round", show)
+  router.write("PUT /round", set_deadline)
+}
+
+pub fn refuse_if_closed(state: State, now: Moment) {
+  if state.is_closed(now) {
+    fail error.conflict("The deadline has passed.", code: "closed")
+  }
+}
+
+pub fn refuse_if_matched(state: State) {
+  if state.is_matched() {
+    fail error.conflict("The match has been run.", code: "already_matched")
+  }
+}
+
+type Phase = open | closed | matched
+
+data RoundView { phase: Phase, deadline: Moment? }
+RoundView is Json { writes_null = true }
+
+fn view(state: State, now: Moment) -> RoundView {
+  phase: Phase = if state.is_matched() {
+    :matched
+  } else if state.is_closed(now) {
+    :closed
+  } else {
+    :open
+  }
+
+  RoundView { phase, deadline: state.round?.deadline }
+}
+
+fn show(_: SignedIn<Text>) -> RoundView { view(database.state(), Clock.now()) }
+
+data NewDeadline is Json { deadline: Moment }
+
+// This can reopen a closed round, which is fair to all since no results are known before the match.
+fn set_deadline(officer: Officer, request: Request, new: NewDeadline) -> Response {
+  database.write(request, officer.caller, (state, tx) => {
+    refuse_if_matched(state)
+    error.check(
+      new.deadline > tx.now,
+      "The deadline has to be in the future.",
+      code: "past_deadline",
+    )
+    state.round = Round { deadline: new.deadline }
+    http.json_of(200, view(state, tx.now))
+  })
+}

@@ -1,0 +1,29 @@
+import server/scenarios
+import ./district { add_school, officer, pass_deadline, refusal, with_server }
+
+test "the round closes at its deadline, and an officer can extend it" with scenarios {
+  with_server(() => {
+    oak = add_school("Oak").client
+    expect oak.get("/round").text_at("phase") == "open"
+    pass_deadline()
+    expect oak.get("/round").text_at("phase") == "closed"
+
+    tomorrow = `{"deadline":"2027-03-02T10:00:00Z"}`
+    expect oak.put("/round", tomorrow).status() == 403
+    expect officer().put("/round", tomorrow).text_at("phase") == "open"
+    expect refusal(officer().put("/round", `{"deadline":"2027-03-01T10:00:00Z"}`))
+      == "400 past_deadline"
+  })
+}
+
+test "the deadline's own moment is too late" {
+  deadline = Moment.from_ms(1_000)
+  state = State { round: Round { deadline } }
+  expect not state.is_closed(deadline - 1ms) and state.is_closed(deadline)
+}
+
+test "setting the clock back doesn't reopen a round that has been matched" {
+  deadline = Moment.from_ms(1_000)
+  state = State { round: Round { deadline, matched: state.Stamp { by: "olga", at: deadline } } }
+  expect state.is_closed(Moment.epoch())
+}
