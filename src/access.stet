@@ -37,3 +37,17 @@ pub Officer is verbs.Caller<Text> {
     Officer { caller: by }
   }
 }
+
+// A school, acting for itself.
+pub check SchoolOffice { pub caller: SignedIn<Text> }
+
+data AtSchool { school: Text }
+
+pub SchoolOffice is verbs.Caller<Text> {
+  checks = ["not a family", "not an officer", "own school"]
+  fn admit(take by: SignedIn<Text>, given: AtSchool, edit _tx: verbs.NoDatabase) -> SchoolOffice {
+    permit(by, [:school])
+    if by.id != given.school { fail error.forbidden(code: "not_allowed") }
+    SchoolOffice { caller: by }
+  }
+}

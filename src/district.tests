@@ -37,3 +37,16 @@ pub fn pass_deadline() {
 
 // The code of a refusal, after its status, as in "409 closed".
 pub fn refusal(reply: Reply) -> Text { "{reply.status()} {reply.text_at("error")}" }
+
+// Every school in these scenes stands at the grid's corner.
+pub fn publish(school: Holder, capacity: Int, priorities: Str = `["sibling","distance"]`) -> Reply {
+  site = `{"east":0,"north":0}`
+  policy = "\{\"capacity\":{capacity},\"site\":{site},\"priorities\":{priorities}}"
+  school.client.put("/schools/{school.id}/policy", policy)
+}
+
+pub fn school_with_seats(name: Str, capacity: Int) -> Holder {
+  school = add_school(name)
+  expect publish(school, capacity).status() == 200
+  school
+}

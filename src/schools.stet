@@ -1,12 +1,20 @@
-// The district's schools.
+// The district's schools, and the capacities and priority rules that they publish.
+import error
 import json { Json }
-import server/http { Request, Response }
+import server/http { Request, Response, SignedIn }
 import server/verbs { Verbs }
-import ./access { Officer }
+import ./access { Officer, SchoolOffice }
 import ./accounts
-import ./state { database, Name, School }
+import ./paging { Page, Wanted }
+import ./round
+import ./state { database, Name, Policy, School }
 
-pub fn add_routes(edit router: http.Router<Text>) { router.write("POST /schools", add) }
+pub fn add_routes(edit router: http.Router<Text>) {
+  router.write("POST /schools", add)
+  router.read("GET /schools", list)
+  router.read("GET /schools/:school", show)
+  router.write("PUT /schools/:school/policy", set_policy)
+}
 
 data NewSchool is Json { name: Name }
 
@@ -15,5 +23,31 @@ fn add(officer: Officer, request: Request, new: NewSchool) -> Response {
     id = tx.new_id()
     state.schools.insert(id, School { name: new.name })
     accounts.issue_token(edit state, id, :school)
+  })
+}
+
+data SchoolView { id: Text, name: Text, policy: Policy? }
+SchoolView is Json { writes_null = true }
+
+fn view(id: Str, school: School) -> SchoolView {
+  SchoolView { id, name: school.name, policy: school.policy }
+}
+
+fn list(_: SignedIn<Text>, request: Request, wanted: Wanted) -> Page<SchoolView> {
+  database.read(request, state => {
+    paging.of(state.schools.all().page(wanted.from, wanted.limit, (id, school) => view(id, school)))
+  })
+}
+
+fn show(_: SignedIn<Text>, school: Str) -> SchoolView {
+  view(school, error.found(database.state().schools.get(school)))
+}
+
+fn set_policy(office: SchoolOffice, request: Request, school: Str, policy: Policy) -> Response {
+  database.write(request, office.caller, (state, tx) => {
+    round.refuse_if_closed(state, tx.now)
+    published = School { ..error.found(state.schools.get(school)), policy }
+    state.schools.put(school, published)
+    http.json_of(200, view(school, published))
   })
 }

@@ -1,8 +1,10 @@
 // The stored data. Rows are kept in memory, and each change is synced to disk before its response
 // is sent.
 import error
+import json { Json }
 import server/saved_state { Tx }
 import server/store
+import ./priority { Point, Priorities }
 
 // The kinds of caller, with the number that the server library knows each by.
 pub table Role | number: Int {
@@ -13,7 +15,12 @@ pub table Role | number: Int {
 
 pub type Name = Text where not it.is_blank() and it.size <= 400, "must have 1 to 400 bytes"
 
-pub data School { name: Name }
+pub type Capacity = Int where 0 <= it <= 1_000_000
+
+// What a school publishes. Distance is measured to its `site`.
+pub data Policy is Json { capacity: Capacity, site: Point, priorities: Priorities }
+
+pub data School { name: Name, policy: Policy? = none }
 
 // How a family or a school signs in. Its key is that family's or school's id.
 pub data Account { role: Role, token_hash: Text } where role is not :officer
