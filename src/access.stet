@@ -5,7 +5,7 @@ import server/auth
 import server/config
 import server/http { SignedIn }
 import server/verbs
-import ./state { database, Role }
+import ./state { database, Family, Role, State }
 
 // Officers' tokens come from the server's settings, and they issue all the others.
 pub fn sign_in(request: http.SignInRequest, officers: config.Tokens) -> auth.SignIn<Text> {
@@ -50,4 +50,25 @@ pub SchoolOffice is verbs.Caller<Text> {
     if by.id != given.school { fail error.forbidden(code: "not_allowed") }
     SchoolOffice { caller: by }
   }
+}
+
+// A caller who may read applications. A family may read only its own.
+pub check FamilyOrOfficer { caller: SignedIn<Text> }
+
+pub FamilyOrOfficer is verbs.Caller<Text> {
+  checks = ["not a school"]
+  fn admit(take by: SignedIn<Text>, _given: (), edit _tx: verbs.NoDatabase) -> FamilyOrOfficer {
+    permit(by, [:family, :officer])
+    FamilyOrOfficer { caller: by }
+  }
+}
+
+fn FamilyOrOfficer.may_see(self, family: Str) -> Bool {
+  role_of(@caller) is :officer or @caller.id == family
+}
+
+// Another family gets 404, as if it didn't exist.
+pub fn FamilyOrOfficer.family(self, state: State, id: Str) -> Family {
+  if not @may_see(id) { fail error.not_found() }
+  error.found(state.families.get(id))
 }

@@ -50,3 +50,18 @@ pub fn school_with_seats(name: Str, capacity: Int) -> Holder {
   expect publish(school, capacity).status() == 200
   school
 }
+
+pub fn family_details(name: Str, distance: Int) -> Text {
+  home = json.object().put("east", distance).put("north", 0)
+  json.object().put("name", name).object("home", home).finish()
+}
+
+// A child, with a client that's signed in as their family.
+pub data Pupil { id: Text, family_id: Text, family: TestClient }
+
+// Enrolls a family with one child, who lives this many meters from every school.
+pub fn enroll(name: Str, distance: Int) -> Pupil {
+  family = holder(name, officer().post("/families", family_details("{name}'s family", distance)))
+  added = officer().post("/families/{family.id}/children", json.object().put("name", name).finish())
+  Pupil { id: added.text_at("id"), family_id: family.id, family: family.client }
+}

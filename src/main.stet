@@ -9,6 +9,7 @@ import server/http
 import server/saved_state
 import ./access
 import ./accounts
+import ./families
 import ./round
 import ./schools
 import ./state { database }
@@ -17,6 +18,7 @@ fn add_routes(edit router: http.Router<Text>) {
   accounts.add_routes(edit router)
   round.add_routes(edit router)
   schools.add_routes(edit router)
+  families.add_routes(edit router)
 }
 
 fn main() {

@@ -37,10 +37,23 @@ pub data Stamp { by: Text, at: Moment }
 // `matched` says who ran the match, once it has been run.
 pub data Round { deadline: Moment, matched: Stamp? = none }
 
+// An officer enters a family's home, so it has been checked before it counts for distance.
+pub data Family { name: Name, home: Point }
+
+pub data Child { family: Text, name: Name }
+
+pub data ChildIndexes { family: store.Index<Text> }
+
+pub ChildIndexes is store.Indexes<Text, Child> {
+  fn add_keys(edit self, _id: Text, child: Child) { @family.add(child.family) }
+}
+
 pub type State {
   pub round: Round? = none,
   pub accounts: store.Table<Text, Account, store.InMemory, AccountIndexes> = store.Table(),
   pub schools: store.Table<Text, School> = store.Table(),
+  pub families: store.Table<Text, Family> = store.Table(),
+  pub children: store.Table<Text, Child, store.InMemory, ChildIndexes> = store.Table(),
 }
 
 pub State is store.Tables
