@@ -5,7 +5,7 @@ import server/auth
 import server/config
 import server/http { SignedIn }
 import server/verbs
-import ./state { database, Family, Role, State }
+import ./state { Child, database, Family, Role, State }
 
 // Officers' tokens come from the server's settings, and they issue all the others.
 pub fn sign_in(request: http.SignInRequest, officers: config.Tokens) -> auth.SignIn<Text> {
@@ -71,4 +71,25 @@ fn FamilyOrOfficer.may_see(self, family: Str) -> Bool {
 pub fn FamilyOrOfficer.family(self, state: State, id: Str) -> Family {
   if not @may_see(id) { fail error.not_found() }
   error.found(state.families.get(id))
+}
+
+pub fn FamilyOrOfficer.child(self, state: State, id: Str) -> Child {
+  child = error.found(state.children.get(id))
+  if not @may_see(child.family) { fail error.not_found() }
+  child
+}
+
+// A family, acting for the child in the path. A child never changes family, so this can be checked
+// before a change begins.
+pub check Parent { pub caller: SignedIn<Text> }
+
+data ForChild { child: Text }
+
+pub Parent is verbs.Caller<Text> {
+  checks = ["not a school", "not an officer", "own child"]
+  fn admit(take by: SignedIn<Text>, given: ForChild, edit _tx: verbs.NoDatabase) -> Parent {
+    permit(by, [:family])
+    if database.state().children.get(given.child)?.family != some(by.id) { fail error.not_found() }
+    Parent { caller: by }
+  }
 }

@@ -65,3 +65,16 @@ pub fn enroll(name: Str, distance: Int) -> Pupil {
   added = officer().post("/families/{family.id}/children", json.object().put("name", name).finish())
   Pupil { id: added.text_at("id"), family_id: family.id, family: family.client }
 }
+
+pub fn Pupil.rank(self, schools: [Holder]) -> Reply {
+  ids = schools.map(school => copy school.id)
+  @family.put("/children/{@id}/ranking", json.object().put("schools", ids).finish())
+}
+
+pub fn Pupil.application(self) -> Reply { @family.get("/children/{@id}") }
+
+pub fn applicant(name: Str, distance: Int, schools: [Holder]) -> Pupil {
+  pupil = enroll(name, distance)
+  expect pupil.rank(schools).status() == 204
+  pupil
+}

@@ -9,6 +9,7 @@ import server/http
 import server/saved_state
 import ./access
 import ./accounts
+import ./applications
 import ./families
 import ./round
 import ./schools
@@ -19,6 +20,7 @@ fn add_routes(edit router: http.Router<Text>) {
   round.add_routes(edit router)
   schools.add_routes(edit router)
   families.add_routes(edit router)
+  applications.add_routes(edit router)
 }
 
 fn main() {

@@ -7,13 +7,19 @@ import ./access { Officer, SchoolOffice }
 import ./accounts
 import ./paging { Page, Wanted }
 import ./round
-import ./state { database, Name, Policy, School }
+import ./state { database, Name, Policy, School, State }
 
 pub fn add_routes(edit router: http.Router<Text>) {
   router.write("POST /schools", add)
   router.read("GET /schools", list)
   router.read("GET /schools/:school", show)
   router.write("PUT /schools/:school/policy", set_policy)
+}
+
+// For a school that a request's body names.
+pub fn require_published(state: State, school: Str) {
+  is_published = state.schools.get(school) is some(found) and found.policy is not none
+  error.check(is_published, "No such school has published a policy.", code: "unknown_school")
 }
 
 data NewSchool is Json { name: Name }

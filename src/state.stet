@@ -48,12 +48,28 @@ pub ChildIndexes is store.Indexes<Text, Child> {
   fn add_keys(edit self, _id: Text, child: Child) { @family.add(child.family) }
 }
 
+// The ids of the schools that a family wants for a child, with its first choice first.
+pub type Choices = List<Text> where it.size <= 30, "can have 30 schools at most"
+
+pub data Ranking { schools: Choices }
+
+pub data RankingIndexes { school: store.Index<Text> }
+
+pub RankingIndexes is store.Indexes<Text, Ranking> {
+  fn add_keys(edit self, _child: Text, ranking: Ranking) {
+    for school in ranking.schools { @school.add(school) }
+  }
+}
+
 pub type State {
   pub round: Round? = none,
   pub accounts: store.Table<Text, Account, store.InMemory, AccountIndexes> = store.Table(),
   pub schools: store.Table<Text, School> = store.Table(),
   pub families: store.Table<Text, Family> = store.Table(),
   pub children: store.Table<Text, Child, store.InMemory, ChildIndexes> = store.Table(),
+
+  // By child. It's apart from `children` so that what a school is shown needn't touch it.
+  pub rankings: store.Table<Text, Ranking, store.InMemory, RankingIndexes> = store.Table(),
 }
 
 pub State is store.Tables
@@ -65,6 +81,8 @@ pub fn State.is_matched(self) -> Bool { @round is some(round) and round.matched 
 pub fn State.is_closed(self, now: Moment) -> Bool {
   @is_matched() or (@round is some(round) and now >= round.deadline)
 }
+
+pub fn State.choices_of(self, child: Str) -> List<Text> { @rankings.get(child)?.schools else [] }
 
 pub const database = saved_state.Database<State>.new()
 
