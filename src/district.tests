@@ -78,3 +78,17 @@ pub fn applicant(name: Str, distance: Int, schools: [Holder]) -> Pupil {
   expect pupil.rank(schools).status() == 204
   pupil
 }
+
+pub fn Pupil.claim_priority(self, school: Holder, ground: Str) -> Reply {
+  body = json.object().put("school", school.id).put("ground", ground).put("evidence", "A letter.")
+  @family.post("/children/{@id}/claims", body.finish())
+}
+
+pub fn decision(status: Str) -> Text {
+  json.object().put("status", status).put("reason", "As the papers show.").finish()
+}
+
+// `made` is the reply to the family's claim.
+pub fn decide_claim(made: Reply, status: Str) -> Reply {
+  officer().post("/claims/{made.text_at("id")}/decision", decision(status))
+}

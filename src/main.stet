@@ -11,6 +11,7 @@ import ./access
 import ./accounts
 import ./applications
 import ./families
+import ./priority_claims
 import ./round
 import ./schools
 import ./state { database }
@@ -21,6 +22,7 @@ fn add_routes(edit router: http.Router<Text>) {
   schools.add_routes(edit router)
   families.add_routes(edit router)
   applications.add_routes(edit router)
+  priority_claims.add_routes(edit router)
 }
 
 fn main() {

@@ -4,7 +4,7 @@ import error
 import json { Json }
 import server/saved_state { Tx }
 import server/store
-import ./priority { Point, Priorities }
+import ./priority { Ground, Point, Priorities }
 
 // The kinds of caller, with the number that the server library knows each by.
 pub table Role | number: Int {
@@ -61,6 +61,32 @@ pub RankingIndexes is store.Indexes<Text, Ranking> {
   }
 }
 
+pub type Statement = Text where not it.is_blank() and it.size <= 8_000, "must have 1 to 8,000 bytes"
+
+// What an officer decided a case by, for the record.
+pub data Ruling is Json { by: Text, at: Moment, reason: Statement }
+
+pub type ClaimStatus = pending | verified | rejected
+
+// A family's claim that a child has priority at a school. It counts only once it's verified.
+pub data PriorityClaim {
+  child: Text,
+  school: Text,
+  ground: Ground,
+  evidence: Statement,
+  status: ClaimStatus = :pending,
+  ruling: Ruling? = none,
+} where (status is :pending) == (ruling is none)
+
+pub data ClaimIndexes { child: store.Index<Text>, status: store.Index<Text> }
+
+pub ClaimIndexes is store.Indexes<Text, PriorityClaim> {
+  fn add_keys(edit self, _id: Text, row: PriorityClaim) {
+    @child.add(row.child)
+    @status.add(row.status.name)
+  }
+}
+
 pub type State {
   pub round: Round? = none,
   pub accounts: store.Table<Text, Account, store.InMemory, AccountIndexes> = store.Table(),
@@ -70,6 +96,7 @@ pub type State {
 
   // By child. It's apart from `children` so that what a school is shown needn't touch it.
   pub rankings: store.Table<Text, Ranking, store.InMemory, RankingIndexes> = store.Table(),
+  pub claims: store.Table<Text, PriorityClaim, store.InMemory, ClaimIndexes> = store.Table(),
 }
 
 pub State is store.Tables

@@ -1,0 +1,100 @@
+// Claims to priority, such as for a sibling. A family makes one before the deadline, and an officer
+// checks its evidence. Schools take no part, since a claim shows where a family is applying.
+import error
+import json { Json }
+import server/http { Created, Reply, Request, Response }
+import server/verbs { Verbs }
+import ./access { FamilyOrOfficer, Officer, Parent }
+import ./paging { Page, Wanted }
+import ./priority { Ground }
+import ./round
+import ./schools
+import ./state { ClaimStatus, database, PriorityClaim, Ruling, State, Statement }
+
+// That's enough for every ground at every school of the longest ranking.
+const max_claims_per_child = 120
+
+pub fn add_routes(edit router: http.Router<Text>) {
+  router.write("POST /children/:child/claims", add)
+  router.read("GET /children/:child/claims", list_for_child)
+  router.read("GET /claims", list)
+  router.write("POST /claims/:id/decision", decide)
+}
+
+pub fn has_pending(state: State) -> Bool {
+  state.claims.count_by(it => it.status, ClaimStatus.pending.name) > 0
+}
+
+data ClaimView {
+  id: Text,
+  child: Text,
+  school: Text,
+  ground: Ground,
+  evidence: Text,
+  status: ClaimStatus,
+  ruling: Ruling?,
+}
+
+ClaimView is Json { writes_null = true }
+
+fn view(id: Str, row: PriorityClaim) -> ClaimView {
+  PriorityClaim { child, school, ground, evidence, status, ruling } = row
+  ClaimView { id, child, school, ground, evidence, status, ruling }
+}
+
+data NewClaim is Json { school: Text, ground: Ground, evidence: Statement }
+
+fn add(parent: Parent, request: Request, child: Str, new: NewClaim) -> Response {
+  database.write(request, parent.caller, (state, tx) => {
+    round.refuse_if_closed(state, tx.now)
+    schools.require_published(state, new.school)
+    if state.claims.count_by(it => it.child, child) >= max_claims_per_child {
+      fail error.conflict(
+        "A child can have {max_claims_per_child} claims at most.",
+        code: "too_many",
+      )
+    }
+
+    id = tx.new_id()
+    row = PriorityClaim { child, school: new.school, ground: new.ground, evidence: new.evidence }
+    state.claims.insert(id, row)
+    Created(view(id, row)).respond()
+  })
+}
+
+fn list_for_child(
+  viewer: FamilyOrOfficer,
+  request: Request,
+  child: Str,
+  wanted: Wanted,
+) -> Page<ClaimView> {
+  database.read(request, state => {
+    _ = viewer.child(state, child)
+    rows = state.claims.all_with_key(it => it.child, child)
+    paging.of(rows.page(wanted.from, wanted.limit, (id, row) => view(id, row)))
+  })
+}
+
+data Filter is http.Query { status: ClaimStatus = :pending }
+
+fn list(_: Officer, request: Request, filter: Filter, wanted: Wanted) -> Page<ClaimView> {
+  database.read(request, state => {
+    rows = state.claims.all_with_key(it => it.status, filter.status.name)
+    paging.of(rows.page(wanted.from, wanted.limit, (id, row) => view(id, row)))
+  })
+}
+
+type Verdict = ClaimStatus where it is not :pending, "must be verified or rejected"
+data Decision is Json { status: Verdict, reason: Statement }
+
+// An officer can correct a decision until the match has used it.
+fn decide(officer: Officer, request: Request, id: Str, decision: Decision) -> Response {
+  database.write(request, officer.caller, (state, tx) => {
+    row = error.found(state.claims.get(id))
+    round.refuse_if_matched(state)
+    ruling = Ruling { by: tx.user_id, at: tx.now, reason: decision.reason }
+    decided = PriorityClaim { ..row, status: decision.status, ruling }
+    state.claims.put(id, decided)
+    http.json_of(200, view(id, decided))
+  })
+}
