@@ -4,6 +4,7 @@ import json { Json }
 import server/http { Request, Response, SignedIn }
 import server/verbs { Verbs }
 import ./access { Officer }
+import ./lottery
 import ./state { database, Round, State }
 
 pub fn add_routes(edit router: http.Router<Text>) {
@@ -25,7 +26,7 @@ pub fn refuse_if_matched(state: State) {
 
 type Phase = open | closed | matched
 
-data RoundView { phase: Phase, deadline: Moment? }
+data RoundView { phase: Phase, deadline: Moment?, lottery_seed_hash: Text?, lottery_seed: Text? }
 RoundView is Json { writes_null = true }
 
 fn view(state: State, now: Moment) -> RoundView {
@@ -37,7 +38,13 @@ fn view(state: State, now: Moment) -> RoundView {
     :open
   }
 
-  RoundView { phase, deadline: state.round?.deadline }
+  seed = state.round?.lottery_seed
+  RoundView {
+    phase,
+    deadline: state.round?.deadline,
+    lottery_seed_hash: seed.map(text => lottery.seed_hash(text)),
+    lottery_seed: if phase is :matched { seed } else { none },
+  }
 }
 
 fn show(_: SignedIn<Text>) -> RoundView { view(database.state(), Clock.now()) }
@@ -53,7 +60,8 @@ fn set_deadline(officer: Officer, request: Request, new: NewDeadline) -> Respons
       "The deadline has to be in the future.",
       code: "past_deadline",
     )
-    state.round = Round { deadline: new.deadline }
+    lottery_seed = state.round?.lottery_seed else lottery.new_seed()
+    state.round = Round { deadline: new.deadline, lottery_seed }
     http.json_of(200, view(state, tx.now))
   })
 }

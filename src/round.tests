@@ -18,12 +18,25 @@ test "the round closes at its deadline, and an officer can extend it" with scena
 
 test "the deadline's own moment is too late" {
   deadline = Moment.from_ms(1_000)
-  state = State { round: Round { deadline } }
+  state = State { round: Round { deadline, lottery_seed: "" } }
   expect not state.is_closed(deadline - 1ms) and state.is_closed(deadline)
 }
 
 test "setting the clock back doesn't reopen a round that has been matched" {
   deadline = Moment.from_ms(1_000)
-  state = State { round: Round { deadline, matched: state.Stamp { by: "olga", at: deadline } } }
+  state = State {
+    round: Round { deadline, lottery_seed: "", matched: state.Stamp { by: "olga", at: deadline } },
+  }
+
   expect state.is_closed(Moment.epoch())
+}
+
+test "the lottery's seed is drawn once, and hidden until the match" with scenarios {
+  with_server(() => {
+    pass_deadline()
+    first = officer().get("/round")
+    extended = officer().put("/round", `{"deadline":"2027-03-02T10:00:00Z"}`)
+    expect extended.text_at("lottery_seed_hash") == first.text_at("lottery_seed_hash")
+    expect first.json_at("lottery_seed") == "null" and extended.json_at("lottery_seed") == "null"
+  })
 }

@@ -34,8 +34,8 @@ pub AccountIndexes is store.Indexes<Text, Account> {
 // An officer's act, for the record.
 pub data Stamp { by: Text, at: Moment }
 
-// `matched` says who ran the match, once it has been run.
-pub data Round { deadline: Moment, matched: Stamp? = none }
+// `matched` says who ran the match, once it has been run. Until then, the seed is a secret.
+pub data Round { deadline: Moment, lottery_seed: Text, matched: Stamp? = none }
 
 // An officer enters a family's home, so it has been checked before it counts for distance.
 pub data Family { name: Name, home: Point }
