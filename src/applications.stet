@@ -7,7 +7,7 @@ import ./access { FamilyOrOfficer, Officer, Parent }
 import ./paging { Page, Wanted }
 import ./round
 import ./schools
-import ./state { Child, Choices, database, Ranking, State }
+import ./state { Child, Choices, database, Place, Ranking, State }
 
 pub fn add_routes(edit router: http.Router<Text>) {
   router.read("GET /children", list)
@@ -15,11 +15,26 @@ pub fn add_routes(edit router: http.Router<Text>) {
   router.write("PUT /children/:child/ranking", set_ranking)
 }
 
-data ApplicationView { id: Text, name: Text, family: Text, ranking: List<Text> }
+data ApplicationView {
+  id: Text,
+  name: Text,
+  family: Text,
+  ranking: List<Text>,
+  matched_school: Text?,
+  place: Place?,
+}
+
 ApplicationView is Json { writes_null = true }
 
 fn view(state: State, id: Str, child: Child) -> ApplicationView {
-  ApplicationView { id, name: child.name, family: child.family, ranking: state.choices_of(id) }
+  ApplicationView {
+    id,
+    name: child.name,
+    family: child.family,
+    ranking: state.choices_of(id),
+    matched_school: state.results.get(id),
+    place: state.places.get(id),
+  }
 }
 
 fn list(_: Officer, request: Request, wanted: Wanted) -> Page<ApplicationView> {

@@ -92,3 +92,14 @@ pub fn decision(status: Str) -> Text {
 pub fn decide_claim(made: Reply, status: Str) -> Reply {
   officer().post("/claims/{made.text_at("id")}/decision", decision(status))
 }
+
+pub fn run_match() {
+  pass_deadline()
+  expect officer().post("/match", "").status() == 200
+}
+
+pub fn Pupil.is_at(self, school: Holder) -> Bool {
+  not @is_unplaced() and @application().text_at("place.school") == school.id
+}
+
+pub fn Pupil.is_unplaced(self) -> Bool { @application().json_at("place") == "null" }

@@ -11,6 +11,7 @@ import ./access
 import ./accounts
 import ./applications
 import ./families
+import ./matching
 import ./priority_claims
 import ./round
 import ./schools
@@ -23,6 +24,7 @@ fn add_routes(edit router: http.Router<Text>) {
   families.add_routes(edit router)
   applications.add_routes(edit router)
   priority_claims.add_routes(edit router)
+  matching.add_routes(edit router)
 }
 
 fn main() {

@@ -5,7 +5,7 @@ import server/http { Request, Response, SignedIn }
 import server/verbs { Verbs }
 import ./access { Officer }
 import ./lottery
-import ./state { database, Round, State }
+import ./state { database, Round, Stamp, State }
 
 pub fn add_routes(edit router: http.Router<Text>) {
   router.read("GET /round", show)
@@ -26,7 +26,14 @@ pub fn refuse_if_matched(state: State) {
 
 type Phase = open | closed | matched
 
-data RoundView { phase: Phase, deadline: Moment?, lottery_seed_hash: Text?, lottery_seed: Text? }
+data RoundView {
+  phase: Phase,
+  deadline: Moment?,
+  lottery_seed_hash: Text?,
+  lottery_seed: Text?,
+  matched: Stamp?,
+}
+
 RoundView is Json { writes_null = true }
 
 fn view(state: State, now: Moment) -> RoundView {
@@ -44,6 +51,7 @@ fn view(state: State, now: Moment) -> RoundView {
     deadline: state.round?.deadline,
     lottery_seed_hash: seed.map(text => lottery.seed_hash(text)),
     lottery_seed: if phase is :matched { seed } else { none },
+    matched: state.round?.matched,
   }
 }
 

@@ -32,7 +32,7 @@ pub AccountIndexes is store.Indexes<Text, Account> {
 }
 
 // An officer's act, for the record.
-pub data Stamp { by: Text, at: Moment }
+pub data Stamp is Json { by: Text, at: Moment }
 
 // `matched` says who ran the match, once it has been run. Until then, the seed is a secret.
 pub data Round { deadline: Moment, lottery_seed: Text, matched: Stamp? = none }
@@ -87,6 +87,17 @@ pub ClaimIndexes is store.Indexes<Text, PriorityClaim> {
   }
 }
 
+// How a child came by their place.
+pub type Means = by_match
+
+pub data Place is Json { school: Text, means: Means }
+
+pub data PlaceIndexes { school: store.Index<Text> }
+
+pub PlaceIndexes is store.Indexes<Text, Place> {
+  fn add_keys(edit self, _child: Text, place: Place) { @school.add(place.school) }
+}
+
 pub type State {
   pub round: Round? = none,
   pub accounts: store.Table<Text, Account, store.InMemory, AccountIndexes> = store.Table(),
@@ -97,6 +108,10 @@ pub type State {
   // By child. It's apart from `children` so that what a school is shown needn't touch it.
   pub rankings: store.Table<Text, Ranking, store.InMemory, RankingIndexes> = store.Table(),
   pub claims: store.Table<Text, PriorityClaim, store.InMemory, ClaimIndexes> = store.Table(),
+
+  // By child: the school that the match gave them, and the place that they have now.
+  pub results: store.Table<Text, Text> = store.Table(),
+  pub places: store.Table<Text, Place, store.InMemory, PlaceIndexes> = store.Table(),
 }
 
 pub State is store.Tables

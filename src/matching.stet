@@ -1,0 +1,48 @@
+// Running the match, once, after the deadline.
+import error
+import json { Json }
+import server/http { Request, Response }
+import server/saved_state { Tx }
+import server/verbs { Verbs }
+import ./access { Officer }
+import ./allocation
+import ./priority_claims
+import ./round
+import ./state { database, Place, Stamp, State }
+
+pub fn add_routes(edit router: http.Router<Text>) {
+  // The match is worked out inside its change, so nothing that it read can be out of date. Other
+  // writes wait for it.
+  long = http.Options { cpu: 60s, time_limit: 5m, memory: 2 << 30 }
+  router.with(long, group => group.write("POST /match", run))
+}
+
+data Summary is Json { applicants: Int, placed: Int }
+
+fn run(officer: Officer, request: Request) -> Response {
+  database.write(request, officer.caller, (state, tx) => {
+    place_children(edit state, tx)
+    applicants = state.rankings.all().values().count(ranking => not ranking.schools.is_empty())
+    http.json_of(200, Summary { applicants, placed: state.results.size() })
+  })
+}
+
+fn place_children(edit state: State, tx: Tx) {
+  round.refuse_if_matched(state)
+  if not state.is_closed(tx.now) {
+    fail error.conflict("The deadline hasn't passed.", code: "still_open")
+  }
+
+  // Otherwise a child could lose their priority just because nobody had looked at their claim.
+  if priority_claims.has_pending(state) {
+    fail error.conflict("Some priority claims haven't been decided.", code: "claims_pending")
+  }
+
+  for (child, school) in allocation.allocate(state) {
+    state.results.insert(child, school)
+    state.places.insert(child, Place { school, means: :by_match })
+  }
+
+  edit closed = state.round else panic("a closed round has a deadline")
+  closed.matched = Stamp { by: tx.user_id, at: tx.now }
+}
