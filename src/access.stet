@@ -52,6 +52,21 @@ pub SchoolOffice is verbs.Caller<Text> {
   }
 }
 
+// An officer, or the school in the path.
+pub check SchoolOrOfficer { caller: SignedIn<Text> }
+
+pub SchoolOrOfficer is verbs.Caller<Text> {
+  checks = ["not a family", "own school"]
+  fn admit(
+    take by: SignedIn<Text>,
+    given: AtSchool,
+    edit _tx: verbs.NoDatabase,
+  ) -> SchoolOrOfficer {
+    permit(by, if by.id == given.school { [:school, :officer] } else { [:officer] })
+    SchoolOrOfficer { caller: by }
+  }
+}
+
 // A caller who may read applications. A family may read only its own.
 pub check FamilyOrOfficer { caller: SignedIn<Text> }
 

@@ -13,6 +13,7 @@ import ./applications
 import ./families
 import ./matching
 import ./priority_claims
+import ./rosters
 import ./round
 import ./schools
 import ./state { database }
@@ -25,6 +26,7 @@ fn add_routes(edit router: http.Router<Text>) {
   applications.add_routes(edit router)
   priority_claims.add_routes(edit router)
   matching.add_routes(edit router)
+  rosters.add_routes(edit router)
 }
 
 fn main() {

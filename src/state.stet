@@ -126,6 +126,8 @@ pub fn State.is_closed(self, now: Moment) -> Bool {
 
 pub fn State.choices_of(self, child: Str) -> List<Text> { @rankings.get(child)?.schools else [] }
 
+pub fn State.placed_at(self, school: Str) -> Int { @places.count_by(it => it.school, school) }
+
 pub const database = saved_state.Database<State>.new()
 
 pub State is saved_state.Stored {

@@ -1,0 +1,27 @@
+// The children who have a place at a school. It's all that a school is told about any child, and is
+// in the order that they were enrolled, with nothing on how they came by their places.
+import error
+import json { Json }
+import server/http { Request }
+import server/verbs { Verbs }
+import ./access { SchoolOrOfficer }
+import ./paging { Page, Wanted }
+import ./state { database, State }
+
+pub fn add_routes(edit router: http.Router<Text>) {
+  router.read("GET /schools/:school/roster", show)
+}
+
+pub data Entry is Json { id: Text, name: Text }
+
+pub fn roster(state: State, school: Str, wanted: Wanted) -> Page<Entry> {
+  if not state.schools.has(school) { fail error.not_found() }
+  rows = state.places.all_with_key(it => it.school, school)
+  paging.of(rows.page(wanted.from, wanted.limit, (id, _) => {
+    Entry { id, name: state.children.get(id)?.name else panic("a child is never removed") }
+  }))
+}
+
+fn show(_: SchoolOrOfficer, request: Request, school: Str, wanted: Wanted) -> Page<Entry> {
+  database.read(request, state => roster(state, school, wanted))
+}

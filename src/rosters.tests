@@ -1,0 +1,36 @@
+import server/scenarios
+import server/two_worlds
+import ./district { applicant, enroll, officer, run_match, school_with_seats, with_server }
+
+test "a school sees its own children, and not those it turned away" with scenarios {
+  with_server(() => {
+    (oak, elm) = (school_with_seats("Oak", 1), school_with_seats("Elm", 1))
+    (ann, _) = (applicant("Ann", 100, [oak]), applicant("Bo", 200, [oak, elm]))
+    path = "/schools/{oak.id}/roster"
+    expect oak.client.get(path).int_at("items.size") == 0
+    run_match()
+    for client in [oak.client, officer()] {
+      expect client.get(path).json_at("items") == "[\{\"id\":\"{ann.id}\",\"name\":\"Ann\"}]"
+    }
+
+    expect elm.client.get(path).status() == 403 and ann.family.get(path).status() == 403
+  })
+}
+
+// This runs in two worlds. The schools then try every route, and the test fails if they're
+// sent anything different.
+test "no school can tell a first choice from a last resort" with scenarios {
+  is_matched = each(false, true)
+  two_worlds.run(with_server, worlds => {
+    (oak, elm) = (school_with_seats("Oak", 1), school_with_seats("Elm", 1))
+    (_, bo) = (applicant("Ann", 100, [oak]), enroll("Bo", 200))
+    _ = worlds.secretly_either(
+      owner: bo.family,
+      outsiders: [oak.client, elm.client],
+      () => bo.rank([elm, oak]),
+      () => bo.rank([oak, elm]),
+    )
+
+    if is_matched { run_match() }
+  })
+}
