@@ -103,3 +103,9 @@ pub fn Pupil.is_at(self, school: Holder) -> Bool {
 }
 
 pub fn Pupil.is_unplaced(self) -> Bool { @application().json_at("place") == "null" }
+
+pub fn add_extra_seat(school: Holder) -> Reply {
+  officer().post("/schools/{school.id}/extra-seats", `{"reason":"The hall can be a classroom."}`)
+}
+
+pub fn seats_of(school: Holder) -> Text { school.client.get("/schools/{school.id}/seats").body }

@@ -16,6 +16,7 @@ import ./priority_claims
 import ./rosters
 import ./round
 import ./schools
+import ./seats
 import ./state { database }
 
 fn add_routes(edit router: http.Router<Text>) {
@@ -27,6 +28,7 @@ fn add_routes(edit router: http.Router<Text>) {
   priority_claims.add_routes(edit router)
   matching.add_routes(edit router)
   rosters.add_routes(edit router)
+  seats.add_routes(edit router)
 }
 
 fn main() {

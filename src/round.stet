@@ -24,6 +24,12 @@ pub fn refuse_if_matched(state: State) {
   }
 }
 
+pub fn refuse_unless_matched(state: State) {
+  if not state.is_matched() {
+    fail error.conflict("The match hasn't been run.", code: "not_matched")
+  }
+}
+
 type Phase = open | closed | matched
 
 data RoundView {

@@ -112,6 +112,9 @@ pub type State {
   // By child: the school that the match gave them, and the place that they have now.
   pub results: store.Table<Text, Text> = store.Table(),
   pub places: store.Table<Text, Place, store.InMemory, PlaceIndexes> = store.Table(),
+
+  // By school and id. Each row is one seat beyond the school's published capacity.
+  pub extra_seats: store.Table<(Text, Text), Ruling> = store.Table(),
 }
 
 pub State is store.Tables
@@ -127,6 +130,19 @@ pub fn State.is_closed(self, now: Moment) -> Bool {
 pub fn State.choices_of(self, child: Str) -> List<Text> { @rankings.get(child)?.schools else [] }
 
 pub fn State.placed_at(self, school: Str) -> Int { @places.count_by(it => it.school, school) }
+
+// A school that has published nothing has no seats.
+pub fn State.capacity_of(self, school: Str) -> Capacity {
+  if @schools.get(school) is some(found) and found.policy is some(policy) {
+    policy.capacity
+  } else {
+    0
+  }
+}
+
+pub fn State.seats_at(self, school: Str) -> Int {
+  @capacity_of(school) + @extra_seats.count_under(school)
+}
 
 pub const database = saved_state.Database<State>.new()
 

@@ -1,0 +1,50 @@
+// A school's seats, and the extra ones that officers authorize for appeals.
+import error
+import json { Json }
+import server/http { Created, Reply, Request, Response }
+import server/verbs { Verbs }
+import ./access { Officer, SchoolOrOfficer }
+import ./paging { Page, Wanted }
+import ./round
+import ./state { database, Ruling, State, Statement }
+
+pub fn add_routes(edit router: http.Router<Text>) {
+  router.read("GET /schools/:school/seats", show)
+  router.write("POST /schools/:school/extra-seats", authorize)
+
+  // The record is only for officers, since a reason may say what a family preferred.
+  router.read("GET /schools/:school/extra-seats", list_extra)
+}
+
+pub data Seats is Json { capacity: Int, extra: Int, placed: Int }
+
+pub fn seats(state: State, school: Str) -> Seats {
+  if not state.schools.has(school) { fail error.not_found() }
+  Seats {
+    capacity: state.capacity_of(school),
+    extra: state.extra_seats.count_under(school),
+    placed: state.placed_at(school),
+  }
+}
+
+fn show(_: SchoolOrOfficer, school: Str) -> Seats { seats(database.state(), school) }
+
+data NewSeat is Json { reason: Statement }
+
+fn authorize(officer: Officer, request: Request, school: Str, new: NewSeat) -> Response {
+  database.write(request, officer.caller, (state, tx) => {
+    if not state.schools.has(school) { fail error.not_found() }
+    round.refuse_unless_matched(state)
+    ruling = Ruling { by: tx.user_id, at: tx.now, reason: new.reason }
+    state.extra_seats.insert((school, tx.new_id()), ruling)
+    Created(ruling).respond()
+  })
+}
+
+fn list_extra(_: Officer, request: Request, school: Str, wanted: Wanted) -> Page<Ruling> {
+  database.read(request, state => {
+    if not state.schools.has(school) { fail error.not_found() }
+    rows = state.extra_seats.all().under(school)
+    paging.of(rows.page(wanted.from, wanted.limit, (_, ruling) => copy ruling))
+  })
+}
