@@ -109,3 +109,18 @@ pub fn add_extra_seat(school: Holder) -> Reply {
 }
 
 pub fn seats_of(school: Holder) -> Text { school.client.get("/schools/{school.id}/seats").body }
+
+pub fn Pupil.appeal(self, school: Holder) -> Reply {
+  body = json.object().put("school", school.id).put("grounds", "We have moved house.")
+  @family.post("/children/{@id}/appeals", body.finish())
+}
+
+// `made` is the reply to the family's appeal.
+pub fn decide_appeal(made: Reply, status: Str) -> Reply {
+  officer().post("/appeals/{made.text_at("id")}/decision", decision(status))
+}
+
+pub fn Pupil.appeal_statuses(self) -> List<Text> {
+  appeals = @family.get("/children/{@id}/appeals")
+  List.filled_by(appeals.int_at("items.size"), at => appeals.text_at("items.{at}.status"))
+}

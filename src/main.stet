@@ -9,6 +9,7 @@ import server/http
 import server/saved_state
 import ./access
 import ./accounts
+import ./appeals
 import ./applications
 import ./families
 import ./matching
@@ -29,6 +30,7 @@ fn add_routes(edit router: http.Router<Text>) {
   matching.add_routes(edit router)
   rosters.add_routes(edit router)
   seats.add_routes(edit router)
+  appeals.add_routes(edit router)
 }
 
 fn main() {

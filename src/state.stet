@@ -88,7 +88,7 @@ pub ClaimIndexes is store.Indexes<Text, PriorityClaim> {
 }
 
 // How a child came by their place.
-pub type Means = by_match
+pub type Means = by_match | by_appeal
 
 pub data Place is Json { school: Text, means: Means }
 
@@ -96,6 +96,26 @@ pub data PlaceIndexes { school: store.Index<Text> }
 
 pub PlaceIndexes is store.Indexes<Text, Place> {
   fn add_keys(edit self, _child: Text, place: Place) { @school.add(place.school) }
+}
+
+// An appeal lapses if its child moves to that school, or to one that the family likes no less.
+pub type AppealStatus = open | upheld | dismissed | lapsed
+
+pub data Appeal {
+  child: Text,
+  school: Text,
+  grounds: Statement,
+  status: AppealStatus = :open,
+  ruling: Ruling? = none,
+} where (status is :upheld | :dismissed) == (ruling is not none)
+
+pub data AppealIndexes { child: store.Index<Text>, status: store.Index<Text> }
+
+pub AppealIndexes is store.Indexes<Text, Appeal> {
+  fn add_keys(edit self, _id: Text, appeal: Appeal) {
+    @child.add(appeal.child)
+    @status.add(appeal.status.name)
+  }
 }
 
 pub type State {
@@ -115,6 +135,7 @@ pub type State {
 
   // By school and id. Each row is one seat beyond the school's published capacity.
   pub extra_seats: store.Table<(Text, Text), Ruling> = store.Table(),
+  pub appeals: store.Table<Text, Appeal, store.InMemory, AppealIndexes> = store.Table(),
 }
 
 pub State is store.Tables
@@ -128,6 +149,13 @@ pub fn State.is_closed(self, now: Moment) -> Bool {
 }
 
 pub fn State.choices_of(self, child: Str) -> List<Text> { @rankings.get(child)?.schools else [] }
+
+// The schools that a child's family ranked above this one. That's all of them if they didn't rank
+// it, or if it's none.
+pub fn State.choices_above(self, child: Str, school: Str?) -> List<Text> {
+  choices = @choices_of(child)
+  copy choices[..choices.find_where(id => school == some(id)) else choices.size]
+}
 
 pub fn State.placed_at(self, school: Str) -> Int { @places.count_by(it => it.school, school) }
 

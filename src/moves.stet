@@ -1,0 +1,26 @@
+// How a child's place changes after the match.
+import error
+import ./state { Appeal, Place, Ruling, State }
+
+// Gives an appeal's child a seat that's free.
+pub fn uphold(edit state: State, id: Str, appeal: Appeal, ruling: Ruling) {
+  if state.placed_at(appeal.school) >= state.seats_at(appeal.school) {
+    fail error.conflict("The school is full, so this needs an extra seat.", code: "no_seat")
+  }
+
+  state.appeals.put(id, Appeal { ..appeal, status: :upheld, ruling })
+  move_child(edit state, appeal.child, Place { school: appeal.school, means: :by_appeal })
+}
+
+// The child stops asking for any school but those that their family ranked higher, so that a later
+// decision can't send them somewhere worse.
+fn move_child(edit state: State, child: Str, place: Place) {
+  better = state.choices_above(child, place.school)
+  for (id, appeal) in state.appeals.all_with_key(it => it.child, child).to_list() {
+    if appeal.status is :open and not better.has(appeal.school) {
+      state.appeals.put(id, Appeal { ..appeal, status: :lapsed })
+    }
+  }
+
+  state.places.put(child, place)
+}
