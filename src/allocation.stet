@@ -1,4 +1,5 @@
-// Turns the stored applications into a problem for deferred acceptance, and reads its answer back.
+// Applies the schools' priority rules to the stored applications, for the match and the waiting
+// lists.
 import ./deferred_acceptance { Choice }
 import ./lottery
 import ./priority { Ground, Point, Standing }
@@ -25,6 +26,20 @@ fn in_lottery_order(state: State, children: [Text]) -> List<Text> {
   seed = state.round?.lottery_seed else panic("the seed is drawn when the deadline is set")
   tickets = children.map(child => (lottery.ticket(seed, child), copy child))
   tickets.sorted().map(((_, child)) => copy child)
+}
+
+// The children who are waiting for a school, with the highest priority first.
+pub fn waiting_list(state: State, school: Str) -> List<Text> {
+  applicants = state.rankings.all_with_key(it => it.school, school).keys()
+  waiting = applicants.filter(child => state.is_waiting(child, school))
+  if waiting.is_empty() { return [] }
+
+  policy = state.schools.get(school)?.policy else panic("only a school with a policy can be ranked")
+  scored = in_lottery_order(state, waiting)
+    .map(child => (facts_about(state, child).score_at(school, policy), copy child))
+
+  // The sort is stable, so the lottery breaks its ties.
+  scored.sorted_by(((score, _)) => score).map(((_, child)) => copy child)
 }
 
 // Returns each child who gets a place, with their school.

@@ -22,6 +22,7 @@ data ApplicationView {
   ranking: List<Text>,
   matched_school: Text?,
   place: Place?,
+  waiting_for: List<Text>,
 }
 
 ApplicationView is Json { writes_null = true }
@@ -34,6 +35,7 @@ fn view(state: State, id: Str, child: Child) -> ApplicationView {
     ranking: state.choices_of(id),
     matched_school: state.results.get(id),
     place: state.places.get(id),
+    waiting_for: state.choices_of(id).filter(school => state.is_waiting(id, school)),
   }
 }
 

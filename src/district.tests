@@ -124,3 +124,7 @@ pub fn Pupil.appeal_statuses(self) -> List<Text> {
   appeals = @family.get("/children/{@id}/appeals")
   List.filled_by(appeals.int_at("items.size"), at => appeals.text_at("items.{at}.status"))
 }
+
+pub fn admit_from_waiting_list(school: Holder) -> Reply {
+  officer().post("/schools/{school.id}/admissions", "")
+}

@@ -18,6 +18,7 @@ import ./rosters
 import ./round
 import ./schools
 import ./seats
+import ./waiting_lists
 import ./state { database }
 
 fn add_routes(edit router: http.Router<Text>) {
@@ -31,6 +32,7 @@ fn add_routes(edit router: http.Router<Text>) {
   rosters.add_routes(edit router)
   seats.add_routes(edit router)
   appeals.add_routes(edit router)
+  waiting_lists.add_routes(edit router)
 }
 
 fn main() {

@@ -27,7 +27,7 @@ fn run(officer: Officer, request: Request) -> Response {
   })
 }
 
-fn place_children(edit state: State, tx: Tx) {
+pub fn place_children(edit state: State, tx: Tx) {
   round.refuse_if_matched(state)
   if not state.is_closed(tx.now) {
     fail error.conflict("The deadline hasn't passed.", code: "still_open")

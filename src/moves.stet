@@ -1,5 +1,6 @@
 // How a child's place changes after the match.
 import error
+import ./allocation
 import ./state { Appeal, Place, Ruling, State }
 
 // Gives an appeal's child a seat that's free.
@@ -12,6 +13,19 @@ pub fn uphold(edit state: State, id: Str, appeal: Appeal, ruling: Ruling) {
   move_child(edit state, appeal.child, Place { school: appeal.school, means: :by_appeal })
 }
 
+// Gives a vacancy to the child at the head of a school's waiting list, and returns that child.
+// Extra seats are for appeals, so they don't count here.
+pub fn admit_next(edit state: State, school: Str) -> Text {
+  if state.placed_at(school) >= state.capacity_of(school) {
+    fail error.conflict("The school has no vacancy.", code: "no_seat")
+  }
+
+  waiting = allocation.waiting_list(state, school)
+  child = waiting.first() else fail error.conflict("Nobody is waiting.", code: "nobody_waiting")
+  move_child(edit state, child, Place { school, means: :by_waiting_list })
+  child
+}
+
 // The child stops asking for any school but those that their family ranked higher, so that a later
 // decision can't send them somewhere worse.
 fn move_child(edit state: State, child: Str, place: Place) {
@@ -20,6 +34,10 @@ fn move_child(edit state: State, child: Str, place: Place) {
     if appeal.status is :open and not better.has(appeal.school) {
       state.appeals.put(id, Appeal { ..appeal, status: :lapsed })
     }
+  }
+
+  for school in state.choices_of(child) {
+    if not better.has(school) { state.done_waiting.put((child, school), ()) }
   }
 
   state.places.put(child, place)

@@ -1,5 +1,7 @@
 // Small generated districts, and the spec's idea of priority, written without the program's code.
+import server/saved_state
 import ./lottery
+import ./matching
 import ./priority { Criterion, Ground, Point }
 import ./state {
   Child, ClaimStatus, Family, Policy, PriorityClaim, Ranking, Round, Ruling, School, State,
@@ -60,6 +62,14 @@ pub fn Sample.stored(self) -> State {
     }
   }
 
+  state
+}
+
+// The district just after the match. Claims that were still pending are left out.
+pub fn Sample.matched(self) -> State {
+  var state = @stored()
+  for id in state.claims.all_with_key(it => it.status, "pending").keys() { state.claims.remove(id) }
+  matching.place_children(edit state, saved_state.fake_tx("olga", Moment.epoch()))
   state
 }
 

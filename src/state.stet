@@ -88,7 +88,7 @@ pub ClaimIndexes is store.Indexes<Text, PriorityClaim> {
 }
 
 // How a child came by their place.
-pub type Means = by_match | by_appeal
+pub type Means = by_match | by_appeal | by_waiting_list
 
 pub data Place is Json { school: Text, means: Means }
 
@@ -136,6 +136,9 @@ pub type State {
   // By school and id. Each row is one seat beyond the school's published capacity.
   pub extra_seats: store.Table<(Text, Text), Ruling> = store.Table(),
   pub appeals: store.Table<Text, Appeal, store.InMemory, AppealIndexes> = store.Table(),
+
+  // By child and school: the waiting lists that a child has come off.
+  pub done_waiting: store.Table<(Text, Text), ()> = store.Table(),
 }
 
 pub State is store.Tables
@@ -155,6 +158,13 @@ pub fn State.choices_of(self, child: Str) -> List<Text> { @rankings.get(child)?.
 pub fn State.choices_above(self, child: Str, school: Str?) -> List<Text> {
   choices = @choices_of(child)
   copy choices[..choices.find_where(id => school == some(id)) else choices.size]
+}
+
+// A child waits for each school that turned them away in the match, until they come off its list.
+pub fn State.is_waiting(self, child: Str, school: Str) -> Bool {
+  @is_matched()
+    and @choices_above(child, @results.get(child)).has(school)
+    and not @done_waiting.has((child, school))
 }
 
 pub fn State.placed_at(self, school: Str) -> Int { @places.count_by(it => it.school, school) }

@@ -1,0 +1,58 @@
+// Waiting lists. Schools don't see them, since being on one shows what a family prefers.
+import error
+import json { Json }
+import server/http { Request, Response }
+import server/verbs { Verbs }
+import ./access { FamilyOrOfficer, Officer, Parent }
+import ./allocation
+import ./moves
+import ./paging { PageSize }
+import ./state { database }
+
+pub fn add_routes(edit router: http.Router<Text>) {
+  router.write("DELETE /children/:child/waiting-lists/:school", leave)
+
+  // Each of these puts a whole list in order, and every child in the district may be on it.
+  router.with(http.Options { cpu: 20s, time_limit: 1m }, group => {
+    group.read("GET /children/:child/waiting-lists/:school", show_position)
+    group.read("GET /schools/:school/waiting-list", show)
+    group.write("POST /schools/:school/admissions", admit_next)
+  })
+}
+
+data Wanted is http.Query { limit: PageSize = 100 }
+data WaitingList is Json { waiting: Int, first: List<Text> }
+
+fn show(_: Officer, request: Request, school: Str, wanted: Wanted) -> WaitingList {
+  database.read(request, state => {
+    if not state.schools.has(school) { fail error.not_found() }
+    children = allocation.waiting_list(state, school)
+    WaitingList { waiting: children.size, first: copy children.first_items(wanted.limit) }
+  })
+}
+
+data Position is Json { position: Int }
+
+fn show_position(viewer: FamilyOrOfficer, request: Request, child: Str, school: Str) -> Position {
+  database.read(request, state => {
+    _ = viewer.child(state, child)
+    Position { position: error.found(allocation.waiting_list(state, school).find(child)) + 1 }
+  })
+}
+
+data Admitted is Json { child: Text }
+
+fn admit_next(officer: Officer, request: Request, school: Str) -> Response {
+  database.write(request, officer.caller, (state, _) => {
+    if not state.schools.has(school) { fail error.not_found() }
+    http.json_of(200, Admitted { child: moves.admit_next(edit state, school) })
+  })
+}
+
+fn leave(parent: Parent, request: Request, child: Str, school: Str) -> Response {
+  database.write(request, parent.caller, (state, _) => {
+    if not state.is_waiting(child, school) { fail error.not_found() }
+    state.done_waiting.insert((child, school), ())
+    http.empty(204)
+  })
+}
