@@ -15,6 +15,7 @@ const max_appeals_per_child = 60
 pub fn add_routes(edit router: http.Router<Text>) {
   router.write("POST /children/:child/appeals", add)
   router.read("GET /children/:child/appeals", list_for_child)
+  router.write("DELETE /children/:child/appeals/:id", withdraw)
   router.read("GET /appeals", list)
   router.write("POST /appeals/:id/decision", decide)
 }
@@ -96,6 +97,16 @@ fn refuse_unless_open(appeal: Appeal) {
   if appeal.status is not :open {
     fail error.conflict("The appeal is {appeal.status}.", code: "not_open")
   }
+}
+
+fn withdraw(parent: Parent, request: Request, child: Str, id: Str) -> Response {
+  database.write(request, parent.caller, (state, _) => {
+    appeal = error.found(state.appeals.get(id))
+    if appeal.child != child { fail error.not_found() }
+    refuse_unless_open(appeal)
+    state.appeals.put(id, Appeal { ..appeal, status: :withdrawn })
+    http.empty(204)
+  })
 }
 
 type Verdict = upheld | dismissed

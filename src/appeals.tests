@@ -64,3 +64,15 @@ test "when three late children's appeals are heard at once, only one gets the va
     expect seats_of(oak) == `{"capacity":1,"extra":0,"placed":1}`
   })
 }
+
+test "a family can withdraw its own appeal, and make it again" with scenarios {
+  with_server(() => {
+    (oak, ann, bo) = (school_with_seats("Oak", 1), enroll("Ann", 100), enroll("Bo", 200))
+    run_match()
+    made = ann.appeal(oak)
+    expect bo.family.delete("/children/{bo.id}/appeals/{made.text_at("id")}").status() == 404
+    expect ann.family.delete("/children/{ann.id}/appeals/{made.text_at("id")}").status() == 204
+    expect refusal(decide_appeal(made, "upheld")) == "409 not_open"
+    expect ann.appeal(oak).status() == 201
+  })
+}

@@ -4,6 +4,7 @@ import json { Json }
 import server/http { Request, Response }
 import server/verbs { Verbs }
 import ./access { FamilyOrOfficer, Officer, Parent }
+import ./moves
 import ./paging { Page, Wanted }
 import ./round
 import ./schools
@@ -13,6 +14,7 @@ pub fn add_routes(edit router: http.Router<Text>) {
   router.read("GET /children", list)
   router.read("GET /children/:child", show)
   router.write("PUT /children/:child/ranking", set_ranking)
+  router.write("POST /children/:child/withdrawal", withdraw)
 }
 
 data ApplicationView {
@@ -65,6 +67,15 @@ fn set_ranking(parent: Parent, request: Request, child: Str, new: NewRanking) ->
     }
 
     state.rankings.put(child, Ranking { schools: new.schools })
+    http.empty(204)
+  })
+}
+
+// Before the deadline, a family withdraws by ranking no schools.
+fn withdraw(parent: Parent, request: Request, child: Str) -> Response {
+  database.write(request, parent.caller, (state, _) => {
+    round.refuse_unless_matched(state)
+    moves.withdraw(edit state, child)
     http.empty(204)
   })
 }

@@ -1,7 +1,7 @@
 import server/scenarios
 import ./district {
-  add_school, applicant, enroll, officer, pass_deadline, Pupil, refusal, school_with_seats,
-  with_server,
+  add_school, applicant, enroll, officer, pass_deadline, Pupil, refusal, run_match, seats_of,
+  school_with_seats, with_server,
 }
 
 test "a family can change its ranking until the deadline" with scenarios {
@@ -36,5 +36,20 @@ test "nobody else ranks for a family, and neither a school nor another family re
     }
 
     expect Pupil { ..ann, family: officer() }.rank([]).status() == 403
+  })
+}
+
+test "withdrawing gives up the place, the waiting lists and the appeals" with scenarios {
+  with_server(() => {
+    (oak, elm) = (school_with_seats("Oak", 0), school_with_seats("Elm", 1))
+    ann = applicant("Ann", 100, [oak, elm])
+    expect refusal(ann.withdraw()) == "409 not_matched"
+    run_match()
+    _ = ann.appeal(oak)
+    expect Pupil { ..ann, family: officer() }.withdraw().status() == 403
+    expect ann.withdraw().status() == 204
+    expect ann.is_unplaced() and ann.application().int_at("waiting_for.size") == 0
+    expect ann.appeal_statuses() == ["withdrawn"]
+    expect seats_of(elm) == `{"capacity":1,"extra":0,"placed":0}`
   })
 }

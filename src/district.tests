@@ -128,3 +128,5 @@ pub fn Pupil.appeal_statuses(self) -> List<Text> {
 pub fn admit_from_waiting_list(school: Holder) -> Reply {
   officer().post("/schools/{school.id}/admissions", "")
 }
+
+pub fn Pupil.withdraw(self) -> Reply { @family.post("/children/{@id}/withdrawal", "") }

@@ -1,7 +1,7 @@
 // How a child's place changes after the match.
 import error
 import ./allocation
-import ./state { Appeal, Place, Ruling, State }
+import ./state { Appeal, AppealStatus, Place, Ruling, State }
 
 // Gives an appeal's child a seat that's free.
 pub fn uphold(edit state: State, id: Str, appeal: Appeal, ruling: Ruling) {
@@ -26,19 +26,30 @@ pub fn admit_next(edit state: State, school: Str) -> Text {
   child
 }
 
+// The family gives up its child's place, and all that it's waiting or appealing for.
+pub fn withdraw(edit state: State, child: Str) {
+  stop_asking(edit state, child, except: [], appeals_become: :withdrawn)
+  state.places.remove(child)
+}
+
 // The child stops asking for any school but those that their family ranked higher, so that a later
 // decision can't send them somewhere worse.
 fn move_child(edit state: State, child: Str, place: Place) {
   better = state.choices_above(child, place.school)
+  stop_asking(edit state, child, except: better, appeals_become: :lapsed)
+  state.places.put(child, place)
+}
+
+type Unheard = AppealStatus where it is :withdrawn | :lapsed
+
+fn stop_asking(edit state: State, child: Str, except: [Text], appeals_become: Unheard) {
   for (id, appeal) in state.appeals.all_with_key(it => it.child, child).to_list() {
-    if appeal.status is :open and not better.has(appeal.school) {
-      state.appeals.put(id, Appeal { ..appeal, status: :lapsed })
+    if appeal.status is :open and not except.has(appeal.school) {
+      state.appeals.put(id, Appeal { ..appeal, status: appeals_become })
     }
   }
 
   for school in state.choices_of(child) {
-    if not better.has(school) { state.done_waiting.put((child, school), ()) }
+    if not except.has(school) { state.done_waiting.put((child, school), ()) }
   }
-
-  state.places.put(child, place)
 }

@@ -1,6 +1,9 @@
 import server/scenarios
 import server/two_worlds
-import ./district { applicant, enroll, officer, run_match, school_with_seats, with_server }
+import ./district {
+  add_extra_seat, applicant, decide_appeal, enroll, officer, run_match, school_with_seats,
+  with_server,
+}
 
 test "a school sees its own children, and not those it turned away" with scenarios {
   with_server(() => {
@@ -20,6 +23,7 @@ test "a school sees its own children, and not those it turned away" with scenari
 // This runs in two worlds. The schools then try every route, and the test fails if they're
 // sent anything different.
 test "no school can tell a first choice from a last resort" with scenarios {
+  set_time_limit(5m)
   is_matched = each(false, true)
   two_worlds.run(with_server, worlds => {
     (oak, elm) = (school_with_seats("Oak", 1), school_with_seats("Elm", 1))
@@ -32,5 +36,23 @@ test "no school can tell a first choice from a last resort" with scenarios {
     )
 
     if is_matched { run_match() }
+  })
+}
+
+test "a school can't tell a child who has withdrawn from one who left for a higher choice"
+    with scenarios {
+  set_time_limit(5m)
+  two_worlds.run(with_server, worlds => {
+    (oak, elm) = (school_with_seats("Oak", 0), school_with_seats("Elm", 1))
+    ann = applicant("Ann", 100, [oak, elm])
+    run_match()
+    _ = add_extra_seat(oak)
+    made = ann.appeal(oak)
+    _ = worlds.secretly_either(
+      owner: ann.family,
+      outsiders: [elm.client],
+      () => ann.withdraw(),
+      () => decide_appeal(made, "upheld"),
+    )
   })
 }

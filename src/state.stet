@@ -99,7 +99,7 @@ pub PlaceIndexes is store.Indexes<Text, Place> {
 }
 
 // An appeal lapses if its child moves to that school, or to one that the family likes no less.
-pub type AppealStatus = open | upheld | dismissed | lapsed
+pub type AppealStatus = open | upheld | dismissed | withdrawn | lapsed
 
 pub data Appeal {
   child: Text,
