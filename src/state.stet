@@ -5,6 +5,7 @@ import json { Json }
 import server/saved_state { Tx }
 import server/store
 import ./priority { Ground, Point, Priorities }
+import ./rules
 
 // The kinds of caller, with the number that the server library knows each by.
 pub table Role | number: Int {
@@ -185,7 +186,7 @@ pub fn State.seats_at(self, school: Str) -> Int {
 pub const database = saved_state.Database<State>.new()
 
 pub State is saved_state.Stored {
-  fn rules(_before: State, _after: State, edit _tx: Tx) {}
+  fn rules(before: State, after: State, edit tx: Tx) { rules.enforce(before, after, edit tx) }
 
   // A token that was replaced while its request was running can't save anything.
   fn check_caller(self, user: saved_state.AppUser, _now: Moment) {
