@@ -5,6 +5,14 @@ import ./state { Appeal, AppealStatus, Place, Ruling, State }
 
 // Gives an appeal's child a seat that's free.
 pub fn uphold(edit state: State, id: Str, appeal: Appeal, ruling: Ruling) {
+  claim succeeds == ((old state).placed_at(appeal.school) < (old state).seats_at(appeal.school))
+  claim if succeeds {
+    state.places.row(appeal.child)?.school == some(appeal.school)
+  }
+
+  // Nobody is displaced.
+  claim state.places.differs_only_at((old state).places, appeal.child)
+
   if state.placed_at(appeal.school) >= state.seats_at(appeal.school) {
     fail error.conflict("The school is full, so this needs an extra seat.", code: "no_seat")
   }
@@ -16,6 +24,15 @@ pub fn uphold(edit state: State, id: Str, appeal: Appeal, ruling: Ruling) {
 // Gives a vacancy to the child at the head of a school's waiting list, and returns that child.
 // Extra seats are for appeals, so they don't count here.
 pub fn admit_next(edit state: State, school: Str) -> Text {
+  claim if succeeds {
+    (old state).placed_at(school) < (old state).capacity_of(school)
+  }
+
+  claim if succeeds { state.places.row(result)?.school == some(school) }
+
+  // Nobody is displaced.
+  claim if succeeds { state.places.differs_only_at((old state).places, result) }
+
   if state.placed_at(school) >= state.capacity_of(school) {
     fail error.conflict("The school has no vacancy.", code: "no_seat")
   }

@@ -1,41 +1,57 @@
 // The rules that every change has to pass, whichever route made it. The routes refuse with their
 // own errors first, so a change that breaks one of these is a bug, and nothing of it is saved.
-import server/saved_state { Tx }
-import ./state { Role, State }
+part of state
 
-pub inline fn enforce(before: State, after: State, edit tx: Tx) {
-  // A new table won't compile until it's listed here.
-  State {
-    round: _,
-    accounts: _,
-    schools: _,
-    families: _,
-    children: _,
-    rankings: _,
-    claims: _,
-    results: _,
-    places: _,
-    extra_seats: _,
-    appeals: _,
-    done_waiting: _,
-  } = after
+pub State is saved_state.Stored {
+  fn rules(before: State, after: State, edit tx: Tx) {
+    // A new table won't compile until it's listed here.
+    State {
+      round: _,
+      accounts: _,
+      schools: _,
+      families: _,
+      children: _,
+      rankings: _,
+      claims: _,
+      results: _,
+      places: _,
+      extra_seats: _,
+      appeals: _,
+      done_waiting: _,
+    } = after
 
-  tx.guard_rule("no school has more children than seats", seats_suffice(before, after))
-  tx.guard_rule(
-    "an extra seat stays on the record, under its officer's name",
-    extra_seats_are_recorded(before, after, tx),
-  )
-  tx.guard_rule("only their family takes a child's place away", places_are_kept(before, after, tx))
-  tx.guard_rule(
-    "a child moves only to a school that they asked for",
-    moves_were_asked_for(before, after),
-  )
-  tx.guard_rule("only a child's family ranks for them", families_rank(before, after, tx))
-  tx.guard_rule(
-    "rankings and policies are fixed at the deadline",
-    deadline_is_kept(before, after, tx),
-  )
-  tx.guard_rule("the match is run once, after the deadline", match_is_final(before, after, tx))
+    // For the match itself, deferred_acceptance.stet has the proof.
+    has_room = seats_suffice(before, after)
+    tx.guard_rule("no school has more children than seats", has_room)
+    proved require tx.skips_proof or not before.is_matched() or has_room
+
+    is_recorded = extra_seats_are_recorded(before, after, tx)
+    tx.guard_rule("an extra seat stays on the record, under its officer's name", is_recorded)
+
+    is_kept = places_are_kept(before, after, tx)
+    tx.guard_rule("only their family takes a child's place away", is_kept)
+
+    was_asked = moves_were_asked_for(before, after)
+    tx.guard_rule("a child moves only to a school that they asked for", was_asked)
+
+    tx.guard_rule("only a child's family ranks for them", families_rank(before, after, tx))
+
+    is_in_time = deadline_is_kept(before, after, tx)
+    kept_deadline = tx.keeps_rule("rankings and policies are fixed at the deadline", is_in_time)
+    proved require kept_deadline
+
+    is_final = match_is_final(before, after, tx)
+    kept_match = tx.keeps_rule("the match is run once, after the deadline", is_final)
+    proved require kept_match
+  }
+
+  // A token that was replaced while its request was running can't save anything.
+  fn check_caller(self, user: saved_state.AppUser, _now: Moment) {
+    hash = user.key_hash else return
+    if @accounts.get(user.id)?.token_hash != some(hash) {
+      fail error.new(401, code: "token_replaced")
+    }
+  }
 }
 
 fn seats_suffice(before: State, after: State) -> Bool {
@@ -43,7 +59,10 @@ fn seats_suffice(before: State, after: State) -> Bool {
     before.places,
     place => place.school,
     school => has_seats(after, school),
-  ) and after.schools.all_changes(before.schools, (school, _, _) => has_seats(after, school))
+  )
+    and after.schools.all_changes(before.schools, (school, _, _) => {
+      has_seats(after, school) or after.seats_at(school) >= before.seats_at(school)
+    })
 }
 
 fn has_seats(state: State, school: Str) -> Bool {

@@ -1,7 +1,5 @@
 // These break each rule on purpose. The routes never do, so nothing else would notice if a rule
 // were weakened.
-import ./priority { Point }
-import ./state { Appeal, Child, Place, Policy, Ranking, Round, Ruling, School, Stamp }
 
 const deadline = Moment.from_ms(1_000)
 

@@ -1,11 +1,12 @@
 // The stored data. Rows are kept in memory, and each change is synced to disk before its response
 // is sent.
+part rules
+
 import error
 import json { Json }
 import server/saved_state { Tx }
 import server/store
 import ./priority { Ground, Point, Priorities }
-import ./rules
 
 // The kinds of caller, with the number that the server library knows each by.
 pub table Role | number: Int {
@@ -184,15 +185,3 @@ pub fn State.seats_at(self, school: Str) -> Int {
 }
 
 pub const database = saved_state.Database<State>.new()
-
-pub State is saved_state.Stored {
-  fn rules(before: State, after: State, edit tx: Tx) { rules.enforce(before, after, edit tx) }
-
-  // A token that was replaced while its request was running can't save anything.
-  fn check_caller(self, user: saved_state.AppUser, _now: Moment) {
-    hash = user.key_hash else return
-    if @accounts.get(user.id)?.token_hash != some(hash) {
-      fail error.new(401, code: "token_replaced")
-    }
-  }
-}
