@@ -14,6 +14,7 @@ import ./applications
 import ./families
 import ./matching
 import ./priority_claims
+import ./privacy
 import ./rosters
 import ./round
 import ./schools

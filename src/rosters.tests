@@ -1,8 +1,8 @@
 import server/scenarios
 import server/two_worlds
 import ./district {
-  add_extra_seat, applicant, decide_appeal, enroll, officer, run_match, school_with_seats,
-  with_server,
+  add_extra_seat, applicant, decide_appeal, enroll, Holder, Pupil, officer, run_match,
+  school_with_seats, with_server,
 }
 
 test "a school sees its own children, and not those it turned away" with scenarios {
@@ -18,6 +18,17 @@ test "a school sees its own children, and not those it turned away" with scenari
 
     expect elm.client.get(path).status() == 403 and ann.family.get(path).status() == 403
   })
+}
+
+fn pose_as_family(school: Holder, pupil: Pupil) {
+  posing = Pupil { ..pupil, family: school.client }
+  replies = [
+    posing.rank([school]),
+    posing.claim_priority(school, "sibling"),
+    posing.appeal(school),
+    posing.withdraw(),
+  ]
+  expect replies.all(reply => reply.status() == 403)
 }
 
 // This runs in two worlds. The schools then try every route, and the test fails if they're
@@ -36,6 +47,7 @@ test "no school can tell a first choice from a last resort" with scenarios {
     )
 
     if is_matched { run_match() }
+    for school in [oak, elm] { pose_as_family(school, bo) }
   })
 }
 
@@ -54,5 +66,7 @@ test "a school can't tell a child who has withdrawn from one who left for a high
       () => ann.withdraw(),
       () => decide_appeal(made, "upheld"),
     )
+
+    pose_as_family(elm, ann)
   })
 }

@@ -30,9 +30,9 @@ pub fn refuse_unless_matched(state: State) {
   }
 }
 
-type Phase = open | closed | matched
+pub type Phase = open | closed | matched
 
-data RoundView {
+pub data RoundView {
   phase: Phase,
   deadline: Moment?,
   lottery_seed_hash: Text?,
@@ -40,9 +40,9 @@ data RoundView {
   matched: Stamp?,
 }
 
-RoundView is Json { writes_null = true }
+pub RoundView is Json { writes_null = true }
 
-fn view(state: State, now: Moment) -> RoundView {
+pub fn view(state: State, now: Moment) -> RoundView {
   phase: Phase = if state.is_matched() {
     :matched
   } else if state.is_closed(now) {

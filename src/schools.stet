@@ -32,22 +32,26 @@ fn add(officer: Officer, request: Request, new: NewSchool) -> Response {
   })
 }
 
-data SchoolView { id: Text, name: Text, policy: Policy? }
-SchoolView is Json { writes_null = true }
+pub data SchoolView { id: Text, name: Text, policy: Policy? }
+pub SchoolView is Json { writes_null = true }
 
 fn view(id: Str, school: School) -> SchoolView {
   SchoolView { id, name: school.name, policy: school.policy }
 }
 
-fn list(_: SignedIn<Text>, request: Request, wanted: Wanted) -> Page<SchoolView> {
-  database.read(request, state => {
-    paging.of(state.schools.all().page(wanted.from, wanted.limit, (id, school) => view(id, school)))
-  })
+pub fn directory(state: State, wanted: Wanted) -> Page<SchoolView> {
+  paging.of(state.schools.all().page(wanted.from, wanted.limit, (id, school) => view(id, school)))
 }
 
-fn show(_: SignedIn<Text>, school: Str) -> SchoolView {
-  view(school, error.found(database.state().schools.get(school)))
+pub fn entry(state: State, school: Str) -> SchoolView {
+  view(school, error.found(state.schools.get(school)))
 }
+
+fn list(_: SignedIn<Text>, request: Request, wanted: Wanted) -> Page<SchoolView> {
+  database.read(request, state => directory(state, wanted))
+}
+
+fn show(_: SignedIn<Text>, school: Str) -> SchoolView { entry(database.state(), school) }
 
 fn set_policy(office: SchoolOffice, request: Request, school: Str, policy: Policy) -> Response {
   database.write(request, office.caller, (state, tx) => {
