@@ -1,0 +1,90 @@
+import server/saved_state
+import ./sample { child_id, Few, Sample, school_id }
+import ./state { Role }
+
+type ChildNumber = Int where 0 <= it < 7
+
+type Step =
+  | appeal(ChildNumber, Few)
+  | uphold_oldest
+  | add_seat(Few)
+  | admit(Few)
+  | withdraw(ChildNumber)
+
+// Returns the one child whose place the step may have changed.
+fn take_step(edit state: State, step: Step, id: Str) -> Text? {
+  match step {
+    :appeal(child, school) => {
+      appeal = Appeal { child: child_id(child), school: school_id(school), grounds: "We've moved." }
+      state.appeals.insert(id, appeal)
+      none
+    }
+    :uphold_oldest => {
+      (oldest, appeal) = try state.appeals.all_with_key(it => it.status, "open").to_list().first()
+      uphold(edit state, oldest, appeal, sample.ruling()) catch error.Error { status: 409, .. } {
+        return none
+      }
+
+      appeal.child
+    }
+    :add_seat(school) => {
+      state.extra_seats.insert((school_id(school), id), sample.ruling())
+      none
+    }
+    :admit(school) => admit_next(
+      edit state,
+      school_id(school),
+    ) catch error.Error { status: 409, .. } {
+      return none
+    }
+    :withdraw(child) => {
+      withdraw(edit state, child_id(child))
+      child_id(child)
+    }
+  }
+}
+
+test "whatever follows the match, no school is overfilled and nobody is displaced or sent lower" (
+  district: Sample,
+  steps: List<Step>,
+) {
+  var state = district.matched(), seats = district.schools.map(school => Int(school.capacity))
+  for at, step in steps {
+    before = copy state
+    mover = take_step(edit state, step, at.zero_pad(6))
+    if step is :add_seat(school) { seats[school] += 1 }
+
+    places = state.places.all().values()
+    for school, count in seats {
+      expect places.count(place => place.school == school_id(school)) <= count
+    }
+
+    for number in 0..7 {
+      child = child_id(number)
+      (was, now) = (before.places.get(child), state.places.get(child))
+      if mover != some(child) {
+        expect now == was
+        continue
+      }
+
+      if step is not :admit(_) { continue }
+
+      // A waiting list only moves a child up their family's own list.
+      ranking = district.children[number].ranking.map(school_id)
+      expect ranking.first_where(id => some(id) == now?.school or some(id) == was?.school)
+        == now?.school
+      expect now?.school != was?.school
+    }
+
+    // An honest step is never refused by the rules. A sample's family has its child's id.
+    (user, role) = if step is :withdraw(child) {
+      (child_id(child), Role.family)
+    } else {
+      ("olga", Role.officer)
+    }
+
+    var tx = saved_state.fake_tx(user, Moment.epoch(), role.number)
+    saved_state.run_rules(before, state, edit tx)
+    expect tx.broken_rule is none
+  }
+}
