@@ -22,6 +22,9 @@ import ./seats
 import ./waiting_lists
 import ./state { database }
 
+// The match saves every child's place in one change.
+const store_options = saved_state.Options { max_change_bytes: 256 << 20 }
+
 fn add_routes(edit router: http.Router<Text>) {
   accounts.add_routes(edit router)
   round.add_routes(edit router)
@@ -45,7 +48,7 @@ fn main() {
 
   // Check the settings first, since opening the data may upgrade it, and that can't be undone.
   http_config.validate(host)
-  with saved_state.Store = database.open() {
+  with saved_state.Store = database.open(store_options) {
     cores.each(config.core_count(port), _ => {
       http.serve(
         host,

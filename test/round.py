@@ -1,0 +1,167 @@
+#!/usr/bin/env python3
+# Runs a whole round on the built server, and checks its results from the outside, as an auditor
+# could. It needs PROGRAM and a free PORT, and an empty folder to run in.
+#
+#     round.py [CHILDREN [SCHOOLS]]
+#
+# Every child ranks 30 schools, and all rank the same one first, so its waiting list is the longest
+# that there can be.
+import hashlib
+import http.client
+import json
+import os
+import random
+import secrets
+import subprocess
+import sys
+import threading
+import time
+from concurrent.futures import ThreadPoolExecutor
+from datetime import datetime, timedelta, timezone
+
+CHILDREN = int(sys.argv[1]) if len(sys.argv) > 1 else 2_000
+SCHOOLS = int(sys.argv[2]) if len(sys.argv) > 2 else 40
+MAX_CHILDREN = 200_000
+CAPACITY = CHILDREN * 9 // 10 // SCHOOLS
+OFFICER = secrets.token_hex(16)
+local = threading.local()
+
+
+def start():
+    env = {**os.environ, "OFFICER_TOKENS": f"olga:{OFFICER}", "DATA": "data"}
+    with open("server.log", "a") as log:
+        server = subprocess.Popen([os.environ["PROGRAM"]], env=env, stdout=subprocess.PIPE, stderr=log)
+    assert server.stdout.readline().startswith(b"ready"), open("server.log").read()[-2000:]
+    local.connection = None
+    return server
+
+
+def call(method, path, body=None, token=OFFICER, status=200):
+    if not getattr(local, "connection", None):
+        local.connection = http.client.HTTPConnection("127.0.0.1", int(os.environ["PORT"]), timeout=300)
+    headers = {"Content-Type": "application/json", "Authorization": f"Bearer {token}"}
+    local.connection.request(method, path, None if body is None else json.dumps(body).encode(), headers)
+    reply = local.connection.getresponse()
+    text = reply.read()
+    assert reply.status == status, (method, path, reply.status, text)
+    return json.loads(text) if text else None
+
+
+def every_item(path, token=OFFICER):
+    cursor = ""
+    while cursor is not None:
+        page = call("GET", f"{path}?limit=1000&from={cursor}", token=token)
+        yield from page["items"]
+        cursor = page["next"]
+
+
+def timed(what, work):
+    began = time.monotonic()
+    result = work()
+    print(f"{what}: {time.monotonic() - began:.2f} s", flush=True)
+    return result
+
+
+def point(rng):
+    return {"east": rng.randrange(100) * 100, "north": rng.randrange(100) * 100}
+
+
+def add_school(number):
+    school = call("POST", "/schools", {"name": f"School {number}"}, status=201)
+    school["site"] = point(random.Random(-1 - number))
+    policy = {"capacity": CAPACITY, "site": school["site"], "priorities": ["sibling", "distance"]}
+    call("PUT", f"/schools/{school['id']}/policy", policy, school["token"])
+    return school
+
+
+def add_child(number):
+    rng = random.Random(number)
+    home = point(rng)
+    family = call("POST", "/families", {"name": f"Family {number}", "home": home}, status=201)
+    child = call("POST", f"/families/{family['id']}/children", {"name": f"Child {number}"}, status=201)
+    ranking = [ids[0]] + rng.sample(ids[1:], 29)
+    call("PUT", f"/children/{child['id']}/ranking", {"schools": ranking}, family["token"], 204)
+    sibling_at = rng.choice(ranking) if number % 10 == 0 else None
+    if sibling_at:
+        body = {"school": sibling_at, "ground": "sibling", "evidence": "A sister is in year 3."}
+        made = call("POST", f"/children/{child['id']}/claims", body, family["token"], 201)
+        call("POST", f"/claims/{made['id']}/decision", {"status": "verified", "reason": "On the roll."})
+    return child["id"], {"home": home, "ranking": ranking, "sibling_at": sibling_at, "family": family}
+
+
+def priority(child, school):
+    home, site = children[child]["home"], schools[school]["site"]
+    distance = (home["east"] - site["east"]) ** 2 + (home["north"] - site["north"]) ** 2
+    return children[child]["sibling_at"] != school, distance, tickets[child]
+
+
+def check_fairness():
+    rosters = {
+        school: [entry["id"] for entry in every_item(f"/schools/{school}/roster", schools[school]["token"])]
+        for school in schools
+    }
+    places = {row["id"]: row["matched_school"] for row in every_item("/children")}
+    assert {child: school for school in rosters for child in rosters[school]} == {
+        child: school for child, school in places.items() if school
+    }
+    assert all(len(roster) <= CAPACITY for roster in rosters.values())
+    lowest = {school: max(priority(child, school) for child in rosters[school]) for school in schools}
+    for child, application in children.items():
+        for school in application["ranking"]:
+            if school == places[child]:
+                break
+            assert len(rosters[school]) == CAPACITY and lowest[school] < priority(child, school)
+        else:
+            assert places[child] is None
+    return set(rosters[ids[0]])
+
+
+def check_waiting_list_and_appeal(admitted):
+    school = ids[0]
+    waiting = sorted(children.keys() - admitted, key=lambda child: priority(child, school))
+    listed = timed("waiting list", lambda: call("GET", f"/schools/{school}/waiting-list?limit=1000"))
+    assert listed == {"waiting": len(waiting), "first": waiting[:1000]}
+
+    last, leaver = waiting[-1], min(admitted)
+    token = children[last]["family"]["token"]
+    position = timed("position", lambda: call("GET", f"/children/{last}/waiting-lists/{school}", token=token))
+    assert position == {"position": len(waiting)}
+    call("POST", f"/children/{leaver}/withdrawal", token=children[leaver]["family"]["token"], status=204)
+    assert timed("admission", lambda: call("POST", f"/schools/{school}/admissions")) == {"child": waiting[0]}
+
+    made = call("POST", f"/children/{last}/appeals", {"school": school, "grounds": "g" * 8000}, token, 201)
+    decision = {"status": "upheld", "reason": "r" * 8000}
+    call("POST", f"/appeals/{made['id']}/decision", decision, status=409)
+    call("POST", f"/schools/{school}/extra-seats", {"reason": "For this appeal."}, status=201)
+    call("POST", f"/appeals/{made['id']}/decision", decision)
+    assert call("GET", f"/schools/{school}/seats") == {"capacity": CAPACITY, "extra": 1, "placed": CAPACITY + 1}
+
+
+server = start()
+try:
+    schools = {school["id"]: school for school in map(add_school, range(SCHOOLS))}
+    ids = list(schools)
+    with ThreadPoolExecutor(16) as pool:
+        children = timed("enrolling", lambda: dict(pool.map(add_child, range(CHILDREN))))
+    local.connection = None  # It has been idle for long enough to be closed.
+    if CHILDREN == MAX_CHILDREN:
+        family = next(iter(children.values()))["family"]["id"]
+        call("POST", f"/families/{family}/children", {"name": "One too many"}, status=409)
+
+    call("PUT", "/round", {"deadline": (datetime.now(timezone.utc) + timedelta(seconds=5)).isoformat()})
+    while call("GET", "/round")["phase"] == "open":
+        time.sleep(0.2)
+    assert timed("match", lambda: call("POST", "/match"))["applicants"] == CHILDREN
+
+    # The results are really on the disk.
+    server.kill()
+    server.wait()
+    server = timed("restart", start)
+    seed = call("GET", "/round")["lottery_seed"]
+    tickets = {child: hashlib.sha256(f"{seed}:{child}".encode()).hexdigest() for child in children}
+    check_waiting_list_and_appeal(check_fairness())
+
+    server.terminate()
+    assert server.wait(60) == 0
+finally:
+    server.kill()
