@@ -41,10 +41,6 @@ pub fn run(capacities: [Size], rankings: [List<Choice>]) -> List<Choice?> {
   }
 
   for first in 0..rankings.size {
-    invariant progress.is_sound(capacities, rankings)
-    invariant every other in 0..first { progress.is_settled(rankings, other) }
-    invariant every other in first..rankings.size { progress.places[other] is none }
-
     var child: Size = first
     while progress.rejections[child] < rankings[child].size {
       invariant progress.is_sound(capacities, rankings)

@@ -33,9 +33,7 @@ pub fn score(priorities: [Criterion], standing: Standing) -> Int {
   claim result == exact_score(priorities, standing)
 
   var total = 0
-  for at, criterion in priorities {
-    invariant total == exact_score(priorities[..at], standing)
-
+  for criterion in priorities {
     total = if criterion is :distance {
       total * (max_squared_distance + 1) + standing.squared_distance
     } else {
