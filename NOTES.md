@@ -23,3 +23,23 @@
 5. Nobody changes a ranking, a capacity or a priority rule after the deadline. The match runs once,
    after the deadline, and its results are kept as they were.
 6. Only we can rank schools for our child, and no other family can see our application.
+
+## Other rules
+- Only officers enroll families and children or enter a home, so that nobody can make up an address
+  or enter a child twice. A token is shown once.
+- The deadline can be set to any future time until the match, even if that reopens a closed round.
+  Until one is set, the round is open.
+- A school may change its policy until the deadline, even after families have ranked it. One that
+  hasn't published by then takes no part.
+- A home, or a decision on a claim, can be corrected until the match.
+- A child who is enrolled after the deadline has no ranking, and gets a place only by appeal.
+- A child waits for each school that turned them away in the match, in the match's order of priority.
+- Nobody moves off a waiting list until an officer admits them. The move then needs no acceptance, so
+  a family that would rather stay should leave the list. Leaving is final.
+- When a child moves, they keep only the waiting lists and open appeals for schools that they ranked
+  above the new one. A school that they didn't rank counts as below all that they did.
+- A dismissed appeal is final for that school. One that was withdrawn or has lapsed can be made again.
+- An extra seat can be authorized only after the match. It belongs to the school and not to one
+  appeal, and a waiting list never fills it.
+- A child can have 120 claims and 60 appeals. A name can have 400 bytes, and evidence, grounds or a
+  reason 8,000. A capacity can be up to 1,000,000.
