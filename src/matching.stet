@@ -6,7 +6,6 @@ import server/saved_state { Tx }
 import server/verbs { Verbs }
 import ./access { Officer }
 import ./allocation
-import ./priority_claims
 import ./round
 import ./state { database, Place, Stamp, State }
 
@@ -34,7 +33,7 @@ pub fn place_children(edit state: State, tx: Tx) {
   }
 
   // Otherwise a child could lose their priority just because nobody had looked at their claim.
-  if priority_claims.has_pending(state) {
+  if state.has_pending_claims() {
     fail error.conflict("Some priority claims haven't been decided.", code: "claims_pending")
   }
 

@@ -9,7 +9,7 @@ import ./paging { Page, Wanted }
 import ./priority { Ground }
 import ./round
 import ./schools
-import ./state { ClaimStatus, database, PriorityClaim, Ruling, State, Statement }
+import ./state { ClaimStatus, database, PriorityClaim, Ruling, Statement }
 
 // That's enough for every ground at every school of the longest ranking.
 const max_claims_per_child = 120
@@ -19,10 +19,6 @@ pub fn add_routes(edit router: http.Router<Text>) {
   router.read("GET /children/:child/claims", list_for_child)
   router.read("GET /claims", list)
   router.write("POST /claims/:id/decision", decide)
-}
-
-pub fn has_pending(state: State) -> Bool {
-  state.claims.count_by(it => it.status, ClaimStatus.pending.name) > 0
 }
 
 data ClaimView {

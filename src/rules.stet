@@ -40,6 +40,22 @@ pub State is saved_state.Stored {
     kept_deadline = tx.keeps_rule("rankings and policies are fixed at the deadline", is_in_time)
     proved require kept_deadline
 
+    // The match and the waiting lists are worked out from what the next four rules hold still.
+    are_in_time = claims_are_in_time(before, after, tx)
+    kept_claims = tx.keeps_rule("after the deadline, a claim can only be decided", are_in_time)
+    proved require kept_claims
+
+    are_settled = facts_are_settled(before, after)
+    kept_facts = tx.keeps_rule("homes and claims are settled by the match", are_settled)
+    proved require kept_facts
+
+    kept_seed = tx.keeps_rule("the lottery is drawn once", seed_is_kept(before, after))
+    proved require kept_seed
+
+    are_enrolled = enrollments_are_kept(before, after)
+    kept_enrollments = tx.keeps_rule("a child stays enrolled, in the same family", are_enrolled)
+    proved require kept_enrollments
+
     is_final = match_is_final(before, after, tx)
     kept_match = tx.keeps_rule("the match is run once, after the deadline", is_final)
     proved require kept_match
@@ -103,6 +119,39 @@ fn deadline_is_kept(before: State, after: State, tx: Tx) -> Bool {
   if not before.is_closed(tx.now) { return true }
   after.rankings.all_changes(before.rankings, (_, _, _) => false)
     and after.schools.all_changes(before.schools, (_, was, now) => was?.policy == now?.policy)
+}
+
+fn claims_are_in_time(before: State, after: State, tx: Tx) -> Bool {
+  if not before.is_closed(tx.now) { return true }
+  after.claims.all_changes(before.claims, (_, was, now) => {
+    was is some(made) and now is some(decided) and is_same_claim(made, decided)
+  })
+}
+
+// Whether two rows differ in nothing but an officer's decision.
+fn is_same_claim(a: PriorityClaim, b: PriorityClaim) -> Bool {
+  a.child == b.child and a.school == b.school and a.ground == b.ground and a.evidence == b.evidence
+}
+
+// This asks about `after`, so that it covers the match's own change too.
+fn facts_are_settled(before: State, after: State) -> Bool {
+  if not after.is_matched() { return true }
+  (before.is_matched() or not before.has_pending_claims())
+    and after.claims.all_changes(before.claims, (_, _, _) => false)
+    and after.families.all_changes(before.families, (_, was, now) => {
+      was is none or was?.home == now?.home
+    })
+}
+
+fn seed_is_kept(before: State, after: State) -> Bool {
+  before.round is none or after.round?.lottery_seed == before.round?.lottery_seed
+}
+
+fn enrollments_are_kept(before: State, after: State) -> Bool {
+  after.families.all_changes(before.families, (_, _, now) => now is not none)
+    and after.children.all_changes(before.children, (_, was, now) => {
+      was is none or was?.family == now?.family
+    })
 }
 
 fn match_is_final(before: State, after: State, tx: Tx) -> Bool {

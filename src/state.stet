@@ -153,6 +153,10 @@ pub fn State.is_closed(self, now: Moment) -> Bool {
   @is_matched() or (@round is some(round) and now >= round.deadline)
 }
 
+pub fn State.has_pending_claims(self) -> Bool {
+  @claims.count_by(it => it.status, ClaimStatus.pending.name) > 0
+}
+
 pub fn State.choices_of(self, child: Str) -> List<Text> { @rankings.get(child)?.schools else [] }
 
 // The schools that a child's family ranked above this one. That's all of them if they didn't rank
