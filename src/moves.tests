@@ -77,7 +77,7 @@ test "whatever follows the match, no school is overfilled and nobody is displace
     }
 
     // An honest step is never refused by the rules. A sample's family has its child's id.
-    (user, role) = if step is :withdraw(child) {
+    (user, role) = if step is :withdraw(child) | :appeal(child, _) {
       (child_id(child), Role.family)
     } else {
       ("olga", Role.officer)

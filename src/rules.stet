@@ -59,6 +59,18 @@ pub State is saved_state.Stored {
     is_final = match_is_final(before, after, tx)
     kept_match = tx.keeps_rule("the match is run once, after the deadline", is_final)
     proved require kept_match
+
+    // A proof doesn't know who a route's caller is, so these are only checked as the server runs.
+    is_official = officers_administer(before, after, tx)
+    tx.guard_rule("only an officer enrolls anyone, issues a token or runs the round", is_official)
+
+    tx.guard_rule("only a school sets its policy", schools_publish(before, after, tx))
+
+    are_checked = claims_are_checked(before, after, tx)
+    tx.guard_rule("a family makes a claim, and an officer decides it", are_checked)
+
+    are_heard = appeals_are_heard(before, after, tx)
+    tx.guard_rule("a family makes an appeal, and an officer decides it once", are_heard)
   }
 
   // A token that was replaced while its request was running can't save anything.
@@ -87,12 +99,20 @@ fn has_seats(state: State, school: Str) -> Bool {
 
 fn extra_seats_are_recorded(before: State, after: State, tx: Tx) -> Bool {
   after.extra_seats.all_changes(before.extra_seats, (_, was, now) => {
-    was is none and now?.by == some(tx.user_id) and tx.role == Role.officer.number
+    was is none and is_signed(now, tx)
   })
 }
 
+fn is_by_officer(tx: Tx) -> Bool { tx.role == Role.officer.number }
+
+// Whether a ruling has the name of the officer who is making this change.
+fn is_signed(ruling: Ruling?, tx: Tx) -> Bool {
+  is_by_officer(tx) and ruling?.by == some(tx.user_id)
+}
+
+// The operator names the officers, so one could have the same name as a family's id.
 fn is_by_family(state: State, tx: Tx, child: Str) -> Bool {
-  state.children.get(child)?.family == some(tx.user_id)
+  tx.role == Role.family.number and state.children.get(child)?.family == some(tx.user_id)
 }
 
 fn places_are_kept(before: State, after: State, tx: Tx) -> Bool {
@@ -161,4 +181,56 @@ fn match_is_final(before: State, after: State, tx: Tx) -> Bool {
   }
 
   not after.is_matched() or before.is_closed(tx.now)
+}
+
+// So nothing that a family sends can be copied into a row that a school is shown.
+fn officers_administer(before: State, after: State, tx: Tx) -> Bool {
+  if is_by_officer(tx) {
+    return before.is_matched() or not after.is_matched() or after.round?.matched?.by == tx.user_id
+  }
+
+  after.round == before.round
+    and after.accounts.all_changes(before.accounts, (_, _, _) => false)
+    and after.families.all_changes(before.families, (_, _, _) => false)
+    and after.children.all_changes(before.children, (_, _, _) => false)
+    and after.schools.all_changes(before.schools, (_, was, now) => was?.name == now?.name)
+}
+
+fn schools_publish(before: State, after: State, tx: Tx) -> Bool {
+  after.schools.all_changes(before.schools, (school, was, now) => {
+    was?.policy == now?.policy or (tx.role == Role.school.number and tx.user_id == school)
+  })
+}
+
+fn claims_are_checked(before: State, after: State, tx: Tx) -> Bool {
+  after.claims.all_changes(before.claims, (_, was, now) => {
+    if was is some(made) and now is some(decided) and decided.status is not :pending {
+      return is_same_claim(made, decided) and is_signed(decided.ruling, tx)
+    }
+
+    if was is some(earlier) and not is_by_family(before, tx, earlier.child) { return false }
+    made = now else return true
+    made.status is :pending and is_by_family(before, tx, made.child)
+  })
+}
+
+// Without this, an officer could move a child by first making up an appeal for them.
+fn appeals_are_heard(before: State, after: State, tx: Tx) -> Bool {
+  after.appeals.all_changes(before.appeals, (_, was, now) => {
+    appeal = now else return false
+    if was is none {
+      return appeal.status is :open and is_by_family(before, tx, appeal.child)
+    }
+
+    if was != some(Appeal { ..appeal, status: :open, ruling: none }) { return false }
+
+    place = after.places.get(appeal.child)
+    match appeal.status {
+      :open => true
+      :upheld => is_signed(appeal.ruling, tx) and place?.school == some(appeal.school)
+      :dismissed => is_signed(appeal.ruling, tx)
+      :withdrawn => is_by_family(before, tx, appeal.child)
+      :lapsed => place != before.places.get(appeal.child)
+    }
+  })
 }

@@ -30,6 +30,11 @@ fn sibling_claim(status: ClaimStatus) -> PriorityClaim {
   }
 }
 
+fn appeal_for(child: Str, school: Str, status: AppealStatus = :open) -> Appeal {
+  ruling = if status is :upheld | :dismissed { some(ruling_by("olga")) } else { none }
+  Appeal { child, school, grounds: "We've moved.", status, ruling }
+}
+
 // Ann and Bo both want Oak, which has one seat. Elm has one too.
 fn unmatched() -> State {
   var state = State { round: Round { deadline, lottery_seed: "seed" } }
@@ -62,10 +67,15 @@ fn matched() -> State {
   state
 }
 
-// Returns the name of the rule that an edit breaks, or "" if it's allowed. Olga is an officer.
+table role_of(user: Str) -> Role {
+  "olga" or "omar" => :officer
+  "oak" or "elm"   => :school
+  else             => :family
+}
+
+// Returns the name of the first rule that an edit breaks, or "" if it's allowed.
 fn broken(before: State, user: Str, make_edit: fn(edit State), now: Moment = deadline) -> Text {
-  role = if user == "olga" { Role.officer } else { Role.family }
-  var after = copy before, tx = saved_state.fake_tx(user, now, role.number)
+  var after = copy before, tx = saved_state.fake_tx(user, now, role_of(user).number)
   make_edit(edit after)
   saved_state.run_rules(before, after, edit tx)
   if tx.broken_rule is some(rule) { "{rule.text()}" } else { "" }
@@ -193,4 +203,92 @@ test "a child stays enrolled, in the same family" {
   expect broken(state, "olga", it => it.children.put("ann", renamed)).contains(stays)
   expect broken(state, "olga", it => it.children.remove("ann")).contains(stays)
   expect broken(unmatched(), "olga", it => it.families.remove("family of ann")).contains(stays)
+}
+
+type Chore = enroll_family | enroll_child | add_school | issue_token | move_deadline
+
+fn do_chore(edit state: State, chore: Chore) {
+  match chore {
+    :enroll_family => state.families.put("newcomers", living_at(1))
+    :enroll_child => state.children.put("cy", Child { family: "family of ann", name: "Cy" })
+    :add_school => state.schools.put("ash", School { name: "Ash" })
+    :issue_token => state.accounts.put("oak", Account { role: :school, token_hash: "00" })
+    :move_deadline => state.round = Round { deadline: deadline + 1h, lottery_seed: "seed" }
+  }
+}
+
+test "only an officer enrolls anyone, issues a token or moves the deadline" {
+  (chore, outsider) = (each(Chore.all), each("oak", "family of ann"))
+  expect broken(unmatched(), "olga", it => do_chore(edit it, chore)) == ""
+  expect broken(unmatched(), outsider, it => do_chore(edit it, chore)).contains("only an officer")
+}
+
+test "the match is recorded under the name of the officer who ran it" {
+  expect broken(unmatched(), each("omar", "oak"), give_oak_to_ann).contains("runs the round")
+}
+
+test "only a school sets its policy" {
+  outsider = each("olga", "elm", "family of ann")
+  expect broken(unmatched(), outsider, it => it.schools.put("oak", with_seats(2)), deadline - 1ms)
+    .contains("its policy")
+}
+
+test "an officer who has a family's name can't act for it" {
+  var before = matched(), tx = saved_state.fake_tx("family of ann", deadline, Role.officer.number)
+  var after = copy before
+  after.places.remove("ann")
+  saved_state.run_rules(before, after, edit tx)
+  expect tx.broken_rule is not none
+}
+
+test "a family makes a claim, and an officer decides it" {
+  var state = unmatched()
+  (made, verified) = (sibling_claim(:pending), sibling_claim(:verified))
+  (in_time, rule) = (deadline - 1ms, "makes a claim")
+  outsider = each("omar", "oak", "family of ann")
+  expect broken(state, outsider, it => it.claims.put("1", made), in_time).contains(rule)
+  expect broken(state, "family of bo", it => it.claims.put("1", verified), in_time).contains(rule)
+
+  state.claims.put("1", made)
+  expect broken(state, "olga", it => it.claims.put("1", verified), in_time) == ""
+  expect broken(state, outsider, it => it.claims.put("1", verified), in_time).contains(rule)
+  expect broken(state, outsider, it => it.claims.remove("1"), in_time).contains(rule)
+
+  // A family can't change a claim and keep its verdict.
+  state.claims.put("1", verified)
+  bolder = PriorityClaim { ..verified, ground: :in_care }
+  expect broken(state, "family of bo", it => it.claims.put("1", bolder), in_time).contains(rule)
+}
+
+// The rule that's broken if `user` makes this appeal the only one.
+fn broken_by_appeal(was: Appeal?, user: Str, appeal: Appeal) -> Text {
+  var state = matched()
+  if was is some(earlier) { state.appeals.put("1", earlier) }
+  broken(state, user, it => it.appeals.put("1", appeal))
+}
+
+test "only a child's family makes or withdraws an appeal" {
+  (open, withdrawn) = (appeal_for("bo", "elm"), appeal_for("bo", "elm", :withdrawn))
+  outsider = each("olga", "elm", "family of ann")
+  expect broken_by_appeal(none, "family of bo", open) == ""
+  expect broken_by_appeal(none, outsider, open).contains("makes an appeal")
+  expect broken_by_appeal(open, "family of bo", withdrawn) == ""
+  expect broken_by_appeal(open, outsider, withdrawn).contains("makes an appeal")
+}
+
+test "an officer decides an appeal once, as it was made" {
+  (open, dismissed) = (appeal_for("bo", "elm"), appeal_for("bo", "elm", :dismissed))
+  rule = "decides it once"
+  expect broken_by_appeal(open, "olga", dismissed) == ""
+  expect broken_by_appeal(open, each("omar", "family of bo"), dismissed).contains(rule)
+  expect broken_by_appeal(dismissed, "family of bo", open).contains(rule)
+  expect broken_by_appeal(open, "olga", appeal_for("bo", "oak")).contains(rule)
+
+  // Neither of these happens unless the child moves.
+  expect broken_by_appeal(open, "olga", appeal_for("bo", "elm", :upheld)).contains(rule)
+  expect broken_by_appeal(open, "olga", appeal_for("bo", "elm", :lapsed)).contains(rule)
+
+  var state = matched()
+  state.appeals.put("1", dismissed)
+  expect broken(state, "family of bo", it => it.appeals.remove("1")).contains(rule)
 }
