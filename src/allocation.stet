@@ -23,6 +23,8 @@ fn Facts.score_at(self, school: Str, policy: Policy) -> Int {
 }
 
 fn in_lottery_order(state: State, children: [Text]) -> List<Text> {
+  claim every child in result { children.has(child) }
+
   seed = state.round?.lottery_seed else panic("the seed is drawn when the deadline is set")
   tickets = children.map(child => (lottery.ticket(seed, child), copy child))
   tickets.sorted().map(((_, child)) => copy child)
@@ -30,6 +32,8 @@ fn in_lottery_order(state: State, children: [Text]) -> List<Text> {
 
 // The children who are waiting for a school, with the highest priority first.
 pub fn waiting_list(state: State, school: Str) -> List<Text> {
+  claim every child in result { state.is_waiting(child, school) }
+
   applicants = state.rankings.all_with_key(it => it.school, school).keys()
   waiting = applicants.filter(child => state.is_waiting(child, school))
   if waiting.is_empty() { return [] }

@@ -7,7 +7,8 @@ import ./state { Appeal, AppealStatus, Place, Ruling, State }
 pub fn uphold(edit state: State, id: Str, appeal: Appeal, ruling: Ruling) {
   claim succeeds == ((old state).placed_at(appeal.school) < (old state).seats_at(appeal.school))
   claim if succeeds {
-    state.places.row(appeal.child)?.school == some(appeal.school)
+    state.places.row(appeal.child) == some(Place { school: appeal.school, means: :by_appeal })
+      and state.appeals.row(id)?.status == :upheld
   }
 
   // Nobody is displaced.
@@ -28,7 +29,10 @@ pub fn admit_next(edit state: State, school: Str) -> Text {
     (old state).placed_at(school) < (old state).capacity_of(school)
   }
 
-  claim if succeeds { state.places.row(result)?.school == some(school) }
+  claim if succeeds {
+    (old state).is_waiting(result, school)
+      and state.places.row(result) == some(Place { school, means: :by_waiting_list })
+  }
 
   // Nobody is displaced.
   claim if succeeds { state.places.differs_only_at((old state).places, result) }

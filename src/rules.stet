@@ -31,8 +31,28 @@ pub State is saved_state.Stored {
     is_kept = places_are_kept(before, after, tx)
     tx.guard_rule("only their family takes a child's place away", is_kept)
 
-    was_asked = moves_were_asked_for(before, after)
-    tx.guard_rule("a child moves only to a school that they asked for", was_asked)
+    is_in_order = match_comes_first(before, after)
+    tx.guard_rule("nothing is given out before the match", is_in_order)
+
+    is_result = match_gives_its_results(before, after)
+    tx.guard_rule(
+      "the match places each child as its results say, at one of their choices",
+      is_result,
+    )
+
+    are_earned = moves_are_earned(before, after)
+    kept_moves =
+      tx.keeps_rule("a move takes an upheld appeal, or a vacancy that was waited for", are_earned)
+    proved require kept_moves
+
+    are_upward = waiting_lists_lead_up(before, after)
+    tx.guard_rule("a waiting list moves a child only to a higher choice", are_upward)
+
+    are_left = waiting_lists_are_kept(before, after, tx)
+    tx.guard_rule(
+      "only their family or a move takes a child off a waiting list, for good",
+      are_left,
+    )
 
     tx.guard_rule("only a child's family ranks for them", families_rank(before, after, tx))
 
@@ -64,6 +84,8 @@ pub State is saved_state.Stored {
     is_official = officers_administer(before, after, tx)
     tx.guard_rule("only an officer enrolls anyone, issues a token or runs the round", is_official)
 
+    tx.guard_rule("only an officer gives a child a place", officers_place(before, after, tx))
+
     tx.guard_rule("only a school sets its policy", schools_publish(before, after, tx))
 
     are_checked = claims_are_checked(before, after, tx)
@@ -71,6 +93,12 @@ pub State is saved_state.Stored {
 
     are_heard = appeals_are_heard(before, after, tx)
     tx.guard_rule("a family makes an appeal, and an officer decides it once", are_heard)
+
+    // The lines below never run. They're proved of every route, starting from an empty folder.
+    if not tx.skips_proof {
+      proved require if before.is_valid() { after.is_valid() }
+      proved require if before.is_valid() { is_in_order }
+    }
   }
 
   // A token that was replaced while its request was running can't save anything.
@@ -81,6 +109,17 @@ pub State is saved_state.Stored {
     }
   }
 }
+
+// What's true of the rows that a change doesn't read.
+spec fn State.is_valid(self) -> Bool { @is_matched() or @has_given_nothing_out() }
+
+pub spec fn State.has_given_nothing_out(self) -> Bool {
+  every id: Text {
+    @places.row(id) is none and @results.row(id) is none and @appeals.row(id) is none
+  }
+}
+
+pub proof fn new_state_is_valid() { claim State {}.is_valid() }
 
 fn seats_suffice(before: State, after: State) -> Bool {
   after.places.all_new_values(
@@ -121,13 +160,71 @@ fn places_are_kept(before: State, after: State, tx: Tx) -> Bool {
   })
 }
 
-fn moves_were_asked_for(before: State, after: State) -> Bool {
+fn match_comes_first(before: State, after: State) -> Bool {
+  if before.is_matched() { return true }
+  places_nobody = after.places.all_changes(before.places, (_, _, _) => false)
+    and after.results.all_changes(before.results, (_, _, _) => false)
+  (after.is_matched() or places_nobody)
+    and after.extra_seats.all_changes(before.extra_seats, (_, _, _) => false)
+    and after.appeals.all_changes(before.appeals, (_, _, _) => false)
+    and after.done_waiting.all_changes(before.done_waiting, (_, _, _) => false)
+}
+
+fn match_gives_its_results(before: State, after: State) -> Bool {
+  if before.is_matched() { return true }
   after.places.all_changes(before.places, (child, _, now) => {
+    place = now else return false
+    place.means is :by_match
+      and after.results.get(child) == some(place.school)
+      and before.choices_of(child).has(place.school)
+  })
+    and after.results.all_changes(before.results, (child, _, school) => {
+      after.places.get(child)?.school == school
+    })
+}
+
+fn moves_are_earned(before: State, after: State) -> Bool {
+  if not before.is_matched() { return true }
+  after.places.all_changes(before.places, (child, _, now) => {
+    Place { school, means } = now else return true
+    match means {
+      :by_match => false
+      :by_appeal => is_upheld_now(before, after, child, school)
+
+      // Extra seats are for appeals, so they don't count here.
+      :by_waiting_list =>
+        before.is_waiting(child, school) and after.placed_at(school) <= before.capacity_of(school)
+    }
+  })
+}
+
+// Whether this change upholds an open appeal by that child for that school.
+fn is_upheld_now(before: State, after: State, child: Str, school: Str) -> Bool {
+  before.appeals.all_with_key(it => it.child, child).to_list().any(((id, appeal)) => {
+    appeal.status is :open and appeal.school == school and after.appeals.get(id)?.status == :upheld
+  })
+}
+
+fn officers_place(before: State, after: State, tx: Tx) -> Bool {
+  is_by_officer(tx) or after.places.all_changes(before.places, (_, _, now) => now is none)
+}
+
+fn waiting_lists_lead_up(before: State, after: State) -> Bool {
+  after.places.all_changes(before.places, (child, was, now) => {
     place = now else return true
-    if not before.is_matched() { return before.choices_of(child).has(place.school) }
-    appeals = before.appeals.all_with_key(it => it.child, child).values()
-    before.is_waiting(child, place.school)
-      or appeals.any(appeal => appeal.status is :open and appeal.school == place.school)
+    place.means is not :by_waiting_list
+      or before.choices_above(child, was?.school).has(place.school)
+  })
+}
+
+// Without this, an officer could reach the second child on a list by first striking off the first.
+fn waiting_lists_are_kept(before: State, after: State, tx: Tx) -> Bool {
+  after.done_waiting.all_changes(before.done_waiting, ((child, school), _, now) => {
+    if now is none { return false }
+    if is_by_family(before, tx, child) { return true }
+    place = after.places.get(child) else return false
+    before.places.get(child) != some(place)
+      and not before.choices_above(child, place.school).has(school)
   })
 }
 

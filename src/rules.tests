@@ -10,7 +10,7 @@ fn with_seats(capacity: Int) -> School {
   }
 }
 
-fn at(school: Str) -> Place { Place { school, means: :by_appeal } }
+fn at(school: Str, means: Means) -> Place { Place { school, means } }
 
 fn ruling_by(officer: Str) -> Ruling {
   Ruling { by: officer, at: deadline, reason: "There's room." }
@@ -56,7 +56,7 @@ fn give_oak_to_ann(edit state: State) {
   }
 
   state.results.put("ann", "oak")
-  state.places.put("ann", at("oak"))
+  state.places.put("ann", at("oak", :by_match))
 }
 
 fn unmatch(edit state: State) { state.round = Round { deadline, lottery_seed: "seed" } }
@@ -81,11 +81,18 @@ fn broken(before: State, user: Str, make_edit: fn(edit State), now: Moment = dea
   if tx.broken_rule is some(rule) { "{rule.text()}" } else { "" }
 }
 
+// Upholds the appeal whose id is the child's, and moves the child.
+fn uphold(edit state: State, child: Str, school: Str) {
+  state.appeals.put(child, appeal_for(child, school, :upheld))
+  state.places.put(child, at(school, :by_appeal))
+}
+
 test "no school has more children than seats" {
   var state = matched()
-  expect broken(state, "olga", it => it.places.put("bo", at("oak"))).contains("than seats")
+  state.appeals.put("bo", appeal_for("bo", "oak"))
+  expect broken(state, "olga", it => uphold(edit it, "bo", "oak")).contains("than seats")
   state.extra_seats.put(("oak", "1"), ruling_by("olga"))
-  expect broken(state, "olga", it => it.places.put("bo", at("oak"))) == ""
+  expect broken(state, "olga", it => uphold(edit it, "bo", "oak")) == ""
 }
 
 test "an extra seat stays on the record, under its officer's name" {
@@ -103,19 +110,102 @@ test "only their family takes a child's place away" {
   expect broken(matched(), "olga", it => it.places.remove("ann")).contains("place away")
 }
 
-test "a child moves only to a school that they asked for" {
-  var state = matched()
-  expect broken(unmatched(), "olga", it => it.places.put("ann", at("elm"))).contains("asked for")
-  state.appeals.put("1", Appeal {
-    child: "ann",
-    school: "elm",
-    grounds: "Why.",
-    status: :withdrawn,
-  })
+test "nothing is given out before the match" {
+  (state, rule) = (unmatched(), "before the match")
+  expect broken(state, "olga", it => it.places.put("ann", at("oak", :by_match))).contains(rule)
+  expect broken(state, "olga", it => it.results.put("ann", "oak")).contains(rule)
+  expect broken(state, "olga", it => it.extra_seats.put(("oak", "1"), ruling_by("olga")))
+    .contains(rule)
+  expect broken(state, "family of bo", it => it.appeals.put("1", appeal_for("bo", "oak")))
+    .contains(rule)
+  expect broken(state, "family of bo", it => it.done_waiting.put(("bo", "oak"), ())).contains(rule)
+}
 
-  expect broken(state, "olga", it => it.places.put("ann", at("elm"))).contains("asked for")
-  state.appeals.put("2", Appeal { child: "ann", school: "elm", grounds: "Why." })
-  expect broken(state, "olga", it => it.places.put("ann", at("elm"))) == ""
+// The rule that's broken by a match that saves this result and this place for Ann.
+fn broken_by_match(result_at: Text?, place: Place?) -> Text {
+  broken(unmatched(), "olga", it => {
+    give_oak_to_ann(edit it)
+    if result_at is some(school) { it.results.put("ann", school) } else { it.results.remove("ann") }
+    if place is some(given) { it.places.put("ann", given) } else { it.places.remove("ann") }
+  })
+}
+
+test "the match places each child as its results say, at one of their choices" {
+  rule = "its results say"
+  expect broken_by_match("oak", at("oak", :by_match)) == ""
+  expect broken_by_match("elm", at("elm", :by_match)).contains(rule)
+  expect broken_by_match("elm", at("oak", :by_match)).contains(rule)
+  expect broken_by_match("oak", at("oak", :by_appeal)).contains(rule)
+  expect broken_by_match(none, at("oak", :by_match)).contains(rule)
+  expect broken_by_match("oak", none).contains(rule)
+}
+
+test "an appeal moves a child only as it's upheld" {
+  var state = matched()
+  (at_elm, rule) = (at("elm", :by_appeal), "upheld appeal")
+  expect broken(state, "olga", it => it.places.put("ann", at_elm)).contains(rule)
+
+  state.appeals.put("ann", appeal_for("ann", "elm", each(AppealStatus.all)))
+  expect broken(state, "olga", it => it.places.put("ann", at_elm)).contains(rule)
+
+  state.appeals.put("ann", appeal_for("ann", "elm"))
+  expect broken(state, "olga", it => uphold(edit it, "ann", "elm")) == ""
+  expect broken(state, "family of ann", it => uphold(edit it, "ann", "elm")).contains("an officer")
+  expect broken(state, "olga", it => {
+    it.appeals.put("ann", appeal_for("ann", "elm", :upheld))
+    it.places.put("bo", at_elm)
+  }).contains(rule)
+}
+
+fn admit_bo(edit state: State) { state.places.put("bo", at("oak", :by_waiting_list)) }
+
+test "an officer fills a vacancy from the waiting list, and leaves the extra seats alone" {
+  var state = matched()
+  state.extra_seats.put(("oak", "1"), ruling_by("olga"))
+  expect broken(state, "olga", admit_bo).contains("vacancy")
+
+  state.places.remove("ann")
+  expect broken(state, "olga", admit_bo) == ""
+  expect broken(state, each("oak", "family of bo"), admit_bo).contains("an officer")
+  expect broken(state, "olga", it => it.places.put("bo", at("oak", :by_match))).contains("vacancy")
+  expect broken(state, "olga", it => it.places.put("bo", at("elm", :by_waiting_list)))
+    .contains("vacancy")
+
+  state.done_waiting.put(("bo", "oak"), ())
+  expect broken(state, "olga", admit_bo).contains("vacancy")
+}
+
+test "a waiting list moves a child only to a higher choice" {
+  var state = matched()
+  state.rankings.put("bo", Ranking { schools: ["elm", "oak"] })
+  state.places.remove("ann")
+  state.places.put("bo", at("elm", :by_appeal))
+  expect broken(state, "olga", admit_bo).contains("higher choice")
+}
+
+fn strike_bo_off(edit state: State) { state.done_waiting.put(("bo", "oak"), ()) }
+
+test "only their family or a move takes a child off a waiting list, for good" {
+  var state = matched()
+  rule = "off a waiting list"
+  expect broken(state, "family of bo", strike_bo_off) == ""
+  expect broken(state, each("olga", "family of ann"), strike_bo_off).contains(rule)
+
+  // A move ends the wait for Oak only if Bo's family likes Elm better.
+  state.appeals.put("bo", appeal_for("bo", "elm"))
+  expect broken(state, "olga", it => {
+    uphold(edit it, "bo", "elm")
+    strike_bo_off(edit it)
+  }).contains(rule)
+
+  state.rankings.put("bo", Ranking { schools: ["elm", "oak"] })
+  expect broken(state, "olga", it => {
+    uphold(edit it, "bo", "elm")
+    strike_bo_off(edit it)
+  }) == ""
+
+  strike_bo_off(edit state)
+  expect broken(state, "family of bo", it => it.done_waiting.remove(("bo", "oak"))).contains(rule)
 }
 
 test "only a child's family ranks for them, and only before the deadline" {
