@@ -1,6 +1,7 @@
 // How a child's place changes after the match.
 import error
 import ./allocation
+import ./fairness
 import ./state { Appeal, AppealStatus, Place, Ruling, State }
 
 // Gives an appeal's child a seat that's free.
@@ -34,6 +35,15 @@ pub fn admit_next(edit state: State, school: Str) -> Text {
       and state.places.row(result) == some(Place { school, means: :by_waiting_list })
   }
 
+  // Nobody is passed over.
+  claim if succeeds {
+    every other: Text {
+      if fairness.is_waiting(old state, other, school) {
+        not fairness.outranks(old state, school, other, result)
+      }
+    }
+  }
+
   // Nobody is displaced.
   claim if succeeds { state.places.differs_only_at((old state).places, result) }
 
@@ -43,6 +53,8 @@ pub fn admit_next(edit state: State, school: Str) -> Text {
 
   waiting = allocation.waiting_list(state, school)
   child = waiting.first() else fail error.conflict("Nobody is waiting.", code: "nobody_waiting")
+  prove not fairness.outranks(state, school, child, child)
+  prove every other in waiting { not fairness.outranks(state, school, other, child) }
   move_child(edit state, child, Place { school, means: :by_waiting_list })
   child
 }
@@ -56,6 +68,12 @@ pub fn withdraw(edit state: State, child: Str) {
 // The child stops asking for any school but those that their family ranked higher, so that a later
 // decision can't send them somewhere worse.
 fn move_child(edit state: State, child: Str, place: Place) {
+  claim state.places.row(child) == some(place)
+  claim state.places.differs_only_at((old state).places, child)
+  claim every id: Text {
+    if (old state).appeals.row(id)?.status == :upheld { state.appeals.row(id)?.status == :upheld }
+  }
+
   better = state.choices_above(child, place.school)
   stop_asking(edit state, child, except: better, appeals_become: :lapsed)
   state.places.put(child, place)

@@ -57,19 +57,19 @@ spec fn is_better(criterion: Criterion, a: Standing, b: Standing) -> Bool {
   a.grounds.has(criterion) and not b.grounds.has(criterion)
 }
 
-spec fn ties(priorities: [Criterion], a: Standing, b: Standing) -> Bool {
+pub spec fn ties(priorities: [Criterion], a: Standing, b: Standing) -> Bool {
   every criterion in priorities {
     not is_better(criterion, a, b) and not is_better(criterion, b, a)
   }
 }
 
-spec fn comes_first(priorities: [Criterion], a: Standing, b: Standing) -> Bool {
+pub spec fn comes_first(priorities: [Criterion], a: Standing, b: Standing) -> Bool {
   last = priorities.last() else return false
   earlier = priorities[..priorities.size - 1]
   comes_first(earlier, a, b) or (ties(earlier, a, b) and is_better(last, a, b))
 }
 
-spec fn exact_score(priorities: [Criterion], standing: Standing) -> Int {
+pub spec fn exact_score(priorities: [Criterion], standing: Standing) -> Int {
   last = priorities.last() else return 0
   earlier = exact_score(priorities[..priorities.size - 1], standing)
   if last is :distance {
@@ -79,11 +79,18 @@ spec fn exact_score(priorities: [Criterion], standing: Standing) -> Int {
   earlier * 2 + if standing.grounds.has(last) { 0 } else { 1 }
 }
 
-proof fn exact_scores_follow_the_rules(priorities: [Criterion], a: Standing, b: Standing) {
+pub proof fn exact_scores_follow_the_rules(priorities: [Criterion], a: Standing, b: Standing) {
   claim (exact_score(priorities, a) < exact_score(priorities, b)) == comes_first(priorities, a, b)
   claim (exact_score(priorities, a) == exact_score(priorities, b)) == ties(priorities, a, b)
 
   if priorities.size > 0 {
     exact_scores_follow_the_rules(priorities[..priorities.size - 1], a, b)
   }
+}
+
+// A score depends on which grounds a child has, and not on how they're listed.
+pub proof fn equal_standings_score_alike(priorities: [Criterion], a: Standing, b: Standing) {
+  require a.squared_distance == b.squared_distance
+  require every ground: Ground { a.grounds.has(ground) == b.grounds.has(ground) }
+  claim exact_score(priorities, a) == exact_score(priorities, b)
 }

@@ -98,6 +98,7 @@ pub State is saved_state.Stored {
     if not tx.skips_proof {
       proved require if before.is_valid() { after.is_valid() }
       proved require if before.is_valid() { is_in_order }
+      proved require fairness.admits_in_order(before, after)
     }
   }
 

@@ -6,6 +6,7 @@ import error
 import json { Json }
 import server/saved_state { Tx }
 import server/store
+import ./fairness
 import ./priority { Ground, Point, Priorities }
 
 // The kinds of caller, with the number that the server library knows each by.
@@ -59,6 +60,10 @@ pub data RankingIndexes { school: store.Index<Text> }
 
 pub RankingIndexes is store.Indexes<Text, Ranking> {
   fn add_keys(edit self, _child: Text, ranking: Ranking) {
+    claim every id: Text {
+      @school.has(id) == ((old @school).has(id) or ranking.schools.has(id))
+    }
+
     for school in ranking.schools { @school.add(school) }
   }
 }
@@ -168,6 +173,8 @@ pub fn State.choices_above(self, child: Str, school: Str?) -> List<Text> {
 
 // A child waits for each school that turned them away in the match, until they come off its list.
 pub fn State.is_waiting(self, child: Str, school: Str) -> Bool {
+  claim result == fairness.is_waiting(self, child, school)
+
   @is_matched()
     and @choices_above(child, @results.get(child)).has(school)
     and not @done_waiting.has((child, school))

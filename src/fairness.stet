@@ -1,0 +1,73 @@
+// What it means to treat children fairly, in terms of the stored rows alone. None of this runs.
+// `State.rules` has every route prove it, so it mustn't call the code that it judges.
+import ./lottery
+import ./priority { Criterion, Ground, Point, Standing }
+import ./state { Policy, State }
+
+// A spec function's Text may be longer than any that code could hold, and so than any key.
+pub type Id = Text where it.size <= Size.max_items()
+
+// Whoever is admitted from a waiting list has no child on it who outranks them.
+pub spec fn admits_in_order(before: State, after: State) -> Bool {
+  every child: Text {
+    if after.places.row(child) is some(place)
+        and place.means is :by_waiting_list
+        and before.places.row(child) != some(place) {
+      every other: Text {
+        if is_waiting(before, other, place.school) {
+          not outranks(before, place.school, other, child)
+        }
+      }
+    }
+  }
+}
+
+pub spec fn is_waiting(state: State, child: Id, school: Id) -> Bool {
+  state.round?.matched is not none
+    and prefers(state, child, school, state.results.row(child))
+    and state.done_waiting.row((child, school)) is none
+}
+
+// Whether a child's family ranked `wanted` above the school that they got, if they got one.
+pub spec fn prefers(state: State, child: Id, wanted: Id, got: Text?) -> Bool {
+  ranking = state.rankings.row(child) else return false
+  any at, school in ranking.schools {
+    school == wanted and every above in 0..=at { got != some(ranking.schools[above]) }
+  }
+}
+
+// Whether child `a` has priority over child `b` at a school: by its rules, and then by the lottery.
+pub spec fn outranks(state: State, school: Id, a: Id, b: Id) -> Bool {
+  policy = state.schools.row(school)?.policy else return false
+  of_a = standing(state, a, school, policy.site)
+  of_b = standing(state, b, school, policy.site)
+  priority.comes_first(policy.priorities, of_a, of_b)
+    or (priority.ties(policy.priorities, of_a, of_b) and wins_lottery(state, a, b))
+}
+
+pub spec fn standing(state: State, child: Id, school: Id, site: Point) -> Standing {
+  home = home_of(state, child) else site
+  (east, north) = (home.east - site.east, home.north - site.north)
+  Standing {
+    grounds: Criterion.all.filter(
+      ground => ground is not :distance and is_verified(state, child, school, ground)
+    ),
+    squared_distance: east * east + north * north,
+  }
+}
+
+pub spec fn home_of(state: State, child: Id) -> Point? {
+  enrolled = try state.children.row(child)
+  state.families.row(enrolled.family)?.home
+}
+
+pub spec fn is_verified(state: State, child: Id, school: Id, ground: Ground) -> Bool {
+  any (_, row) in state.claims.entries() {
+    row.child == child and row.school == school and row.ground == ground and row.status is :verified
+  }
+}
+
+pub spec fn wins_lottery(state: State, a: Id, b: Id) -> Bool {
+  seed = state.round?.lottery_seed else return false
+  lottery.ticket(seed, a) < lottery.ticket(seed, b)
+}
