@@ -1,5 +1,7 @@
 // Applies the schools' priority rules to the stored applications, for the match and the waiting
 // lists.
+part proofs/allocation
+
 import ./deferred_acceptance { Choice }
 import ./fairness { Id }
 import ./lottery
@@ -162,29 +164,117 @@ proof fn scores_decide(state: State, school: Id, policy: Policy, a: Id, b: Id) {
   )
 }
 
-// Returns each child who gets a place, with their school.
-pub fn allocate(state: State) -> List<(Text, Text)> {
+// The schools that take part, with the number by which deferred acceptance knows each.
+type Numbering { schools: List<(Text, Policy)>, numbers: Map<Text, Size> }
+  claim every number, (id, _) in @schools { @numbers.get(id) == some(number) }
+  claim every id, number in @numbers { number < @schools.size and @schools[number].0 == id }
+
+spec fn Numbering.is_of(self, state: State) -> Bool {
+  every (id, policy) in @schools { state.schools.row(id)?.policy == some(policy) }
+}
+
+fn number_schools(state: State) -> Numbering {
+  claim result.is_of(state)
+
   var schools = List<(Text, Policy)>(), numbers = Map<Text, Size>()
-  for (id, school) in state.schools.all().to_list() {
+  rows = state.schools.all().to_list()
+  for at, (id, school) in rows {
+    invariant every number, (each, _) in schools { numbers.get(each) == some(number) }
+    invariant every each, number in numbers { number < schools.size and schools[number].0 == each }
+    invariant every (each, policy) in schools { state.schools.row(each)?.policy == some(policy) }
+    invariant every later in at..rows.size { not numbers.has(rows[later].0) }
+
     policy = school.policy else continue
     numbers[id] = schools.size
     schools.push((id, policy))
   }
 
-  children = in_lottery_order(state, state.rankings.all().keys())
-  rankings = children.map(child => {
-    facts = facts_about(state, child)
-    state.choices_of(child).map(id => {
-      school = numbers.get(id) else panic("only a school with a policy can be ranked")
-      Choice { school, score: facts.score_at(id, schools[school].1) }
-    })
-  })
+  Numbering { schools, numbers }
+}
 
-  capacities = schools.map(((_, policy)) => Size(policy.capacity))
+// Whether `choices` is a child's stored ranking, with their score at each school.
+spec fn Numbering.spells(self, state: State, child: Id, choices: [Choice]) -> Bool {
+  ranking = state.rankings.row(child) else return choices.is_empty()
+  choices.size == ranking.schools.size and every at, choice in choices {
+    choice.school < @schools.size
+      and @schools[choice.school].0 == ranking.schools[at]
+      and choice.score == score_of(state, child, ranking.schools[at], @schools[choice.school].1)
+  }
+}
+
+fn Numbering.scored_choices(self, state: State, child: Str) -> List<Choice> {
+  claim @spells(state, child, result)
+
+  facts = facts_about(state, child)
+  state.choices_of(child).map(id => {
+    school = @numbers.get(id) else panic("only a school with a policy can be ranked")
+    Choice { school, score: facts.score_at(id, @schools[school].1) }
+  })
+}
+
+pub spec fn count_at(placed: [(Text, Text)], school: Id) -> Int {
+  placed.count(((_, at)) => at == school)
+}
+
+// Turns the numbers in deferred acceptance's answer back into ids.
+fn Numbering.name_places(self, children: [Text], places: [Choice?]) -> List<(Text, Text)> {
+  claim @names(children, places, result)
+
   var placed = List<(Text, Text)>()
-  for number, place in deferred_acceptance.run(capacities, rankings) {
-    if place is some(got) { placed.push((children[number], schools[got.school].0)) }
+  for number, place in places {
+    invariant every school: Text {
+      count_at(placed, school)
+        == if @numbers.get(school) is some(n) {
+          deferred_acceptance.intake(places[..number], n)
+        } else {
+          0
+        }
+    }
+
+    if place is some(got) { placed.push((children[number], @schools[got.school].0)) }
   }
 
   placed
+}
+
+// Returns each child who gets a place, with their school.
+pub fn allocate(state: State) -> List<(Text, Text)> {
+  claim every (child, school) in result { fairness.prefers(state, child, school, none) }
+  claim every school: Text { count_at(result, school) <= fairness.capacity(state, school) }
+  claim every child: Text {
+    every wanted: Text {
+      if is_turned_away(state, result, child, wanted) { is_shut_out(state, result, child, wanted) }
+    }
+  }
+
+  numbering = number_schools(state)
+  children = in_lottery_order(state, state.rankings.all().keys())
+  rankings = children.map(child => numbering.scored_choices(state, child))
+  capacities = numbering.schools.map(((_, policy)) => Size(policy.capacity))
+  places = deferred_acceptance.run(capacities, rankings)
+  placed = numbering.name_places(children, places)
+  spec run = Run { numbering, children, rankings, capacities, places, placed }
+  prove every child: Text {
+    if state.rankings.row(child) is not none { children.has(child) }
+  }
+
+  prove every number, child in children { numbering.spells(state, child, rankings[number]) }
+  prove run.is_of(state)
+  proof placed_as_ranked(state, run)
+  proof turned_away_is_shut_out(state, run)
+  placed
+}
+
+// The child ranked `wanted`, and gets neither it nor a school that they ranked higher.
+pub spec fn is_turned_away(state: State, placed: [(Text, Text)], child: Id, wanted: Id) -> Bool {
+  fairness.prefers(state, child, wanted, none) and every (each, school) in placed {
+    each != child or fairness.prefers(state, child, wanted, school)
+  }
+}
+
+// The school is full, and the child outranks none of its children.
+pub spec fn is_shut_out(state: State, placed: [(Text, Text)], child: Id, wanted: Id) -> Bool {
+  count_at(placed, wanted) == fairness.capacity(state, wanted) and every (other, school) in placed {
+    school != wanted or not fairness.outranks(state, wanted, child, other)
+  }
 }

@@ -60,17 +60,17 @@ pub fn run(capacities: [Size], rankings: [List<Choice>]) -> List<Choice?> {
 }
 
 // How many children are placed at a school.
-spec fn intake(places: [Choice?], school: Int) -> Int {
+pub spec fn intake(places: [Choice?], school: Int) -> Int {
   places.count(place => place is some(got) and got.school == school)
 }
 
 // Whether a place is one of the first `count` choices in a ranking.
-spec fn gets_one_of(place: Choice?, ranking: [Choice], count: Int) -> Bool {
+pub spec fn gets_one_of(place: Choice?, ranking: [Choice], count: Int) -> Bool {
   any at, choice in ranking { at < count and place == some(choice) }
 }
 
 // Whether everyone who is placed at the school that `child` wanted has priority over them there.
-spec fn all_come_first(places: [Choice?], child: Int, wanted: Choice) -> Bool {
+pub spec fn all_come_first(places: [Choice?], child: Int, wanted: Choice) -> Bool {
   every other, place in places {
     if place is some(got) and got.school == wanted.school {
       got.score < wanted.score or (got.score == wanted.score and other < child)

@@ -7,6 +7,37 @@ import ./state { Policy, State }
 // A spec function's Text may be longer than any that code could hold, and so than any key.
 pub type Id = Text where it.size <= Size.max_items()
 
+// Rule 2. The applications are read from `before` the match, and the places from `after` it.
+pub spec fn is_fair_match(before: State, after: State) -> Bool {
+  // Each child's place is their result, and is at a school that they ranked.
+  (every child: Text { school_of(after, child) == after.results.row(child) })
+    and (every child: Text {
+      if school_of(after, child) is some(school) { prefers(before, child, school, none) }
+    })
+    // No school is overfilled.
+    and (every school: Text { intake(after, school) <= capacity(before, school) })
+    // A school that a child would rather have is full, and they outrank none of its children.
+    and every child: Text {
+      every wanted: Text {
+        if prefers(before, child, wanted, school_of(after, child)) {
+          intake(after, wanted) == capacity(before, wanted) and every other: Text {
+            school_of(after, other) != some(wanted) or not outranks(before, wanted, child, other)
+          }
+        }
+      }
+    }
+}
+
+pub spec fn school_of(state: State, child: Id) -> Text? { state.places.row(child)?.school }
+
+pub spec fn intake(state: State, school: Id) -> Int {
+  state.places.sum(place => if place.school == school { 1 } else { 0 })
+}
+
+pub spec fn capacity(state: State, school: Id) -> Int {
+  if state.schools.row(school)?.policy is some(policy) { policy.capacity } else { 0 }
+}
+
 // Whoever is admitted from a waiting list has no child on it who outranks them.
 pub spec fn admits_in_order(before: State, after: State) -> Bool {
   every child: Text {

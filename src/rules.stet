@@ -98,6 +98,10 @@ pub State is saved_state.Stored {
     if not tx.skips_proof {
       proved require if before.is_valid() { after.is_valid() }
       proved require if before.is_valid() { is_in_order }
+      proved require if before.is_valid() and after.is_matched() and not before.is_matched() {
+        fairness.is_fair_match(before, after)
+      }
+
       proved require fairness.admits_in_order(before, after)
     }
   }
