@@ -20,13 +20,15 @@ pub State is saved_state.Stored {
       done_waiting: _,
     } = after
 
-    // For the match itself, deferred_acceptance.stet has the proof.
+    // For the match itself, the proof is of `is_fair_match`, below.
     has_room = seats_suffice(before, after)
     tx.guard_rule("no school has more children than seats", has_room)
     proved require tx.skips_proof or not before.is_matched() or has_room
 
     is_recorded = extra_seats_are_recorded(before, after, tx)
-    tx.guard_rule("an extra seat stays on the record, under its officer's name", is_recorded)
+    kept_record =
+      tx.keeps_rule("an extra seat stays on the record, under its author's name", is_recorded)
+    proved require kept_record
 
     is_kept = places_are_kept(before, after, tx)
     tx.guard_rule("only their family takes a child's place away", is_kept)
@@ -86,6 +88,10 @@ pub State is saved_state.Stored {
 
     tx.guard_rule("only an officer gives a child a place", officers_place(before, after, tx))
 
+    are_authorized =
+      is_by_officer(tx) or after.extra_seats.all_changes(before.extra_seats, (_, _, _) => false)
+    tx.guard_rule("only an officer puts an extra seat on the record", are_authorized)
+
     tx.guard_rule("only a school sets its policy", schools_publish(before, after, tx))
 
     are_checked = claims_are_checked(before, after, tx)
@@ -143,7 +149,7 @@ fn has_seats(state: State, school: Str) -> Bool {
 
 fn extra_seats_are_recorded(before: State, after: State, tx: Tx) -> Bool {
   after.extra_seats.all_changes(before.extra_seats, (_, was, now) => {
-    was is none and is_signed(now, tx)
+    was is none and now?.by == some(tx.user_id)
   })
 }
 

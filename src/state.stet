@@ -155,6 +155,12 @@ pub fn State.is_matched(self) -> Bool { @round is some(round) and round.matched 
 // Whether it's too late to change a ranking or a policy. After the match that's so even if the
 // clock is set back.
 pub fn State.is_closed(self, now: Moment) -> Bool {
+  claim if @round is some(round) {
+    result == (round.matched is not none or not (now < round.deadline))
+  } else {
+    not result
+  }
+
   @is_matched() or (@round is some(round) and now >= round.deadline)
 }
 
@@ -180,10 +186,16 @@ pub fn State.is_waiting(self, child: Str, school: Str) -> Bool {
     and not @done_waiting.has((child, school))
 }
 
-pub fn State.placed_at(self, school: Str) -> Int { @places.count_by(it => it.school, school) }
+pub fn State.placed_at(self, school: Str) -> Int {
+  claim result == min(@places.rows_with(it => it.school, school).size(), 1 << 50)
+
+  @places.count_by(it => it.school, school)
+}
 
 // A school that has published nothing has no seats.
 pub fn State.capacity_of(self, school: Str) -> Capacity {
+  claim result == fairness.capacity(self, school)
+
   if @schools.get(school) is some(found) and found.policy is some(policy) {
     policy.capacity
   } else {
@@ -192,6 +204,8 @@ pub fn State.capacity_of(self, school: Str) -> Capacity {
 }
 
 pub fn State.seats_at(self, school: Str) -> Int {
+  claim result == fairness.capacity(self, school) + @extra_seats.count_in(:under(school))
+
   @capacity_of(school) + @extra_seats.count_under(school)
 }
 
