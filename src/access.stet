@@ -4,6 +4,7 @@ import error
 import server/auth
 import server/config
 import server/http { SignedIn }
+import server/saved_state
 import server/verbs
 import ./state { Child, database, Family, Role, State }
 
@@ -25,7 +26,14 @@ pub fn role_of(caller: SignedIn<Text>) -> Role {
 }
 
 fn permit(caller: SignedIn<Text>, allowed: [Role]) {
+  claim succeeds == any role in allowed { role.number == caller.role }
+
   if not allowed.has(role_of(caller)) { fail error.forbidden(code: "not_allowed") }
+}
+
+// Whether this request's caller has been checked, and isn't a school.
+pub spec fn is_no_school() -> Bool {
+  any permit(caller, _) returned _ { caller.role != Role.school.number }
 }
 
 pub check Officer { pub caller: SignedIn<Text> }
@@ -103,6 +111,8 @@ data ForChild { child: Text }
 pub Parent is verbs.Caller<Text> {
   checks = ["not a school", "not an officer", "own child"]
   fn admit(take by: SignedIn<Text>, given: ForChild, edit _tx: verbs.NoDatabase) -> Parent {
+    claim before saved_state.Database.state { is_no_school() }
+
     permit(by, [:family])
     if database.state().children.get(given.child)?.family != some(by.id) { fail error.not_found() }
     Parent { caller: by }

@@ -25,7 +25,23 @@ import ./state { database }
 // The match saves every child's place in one change.
 const store_options = saved_state.Options { max_change_bytes: 256 << 20 }
 
+// Whatever routes there are, a school's request reaches the stored data only through privacy.stet.
+claim before saved_state.Database.read inside http.run_route {
+  access.is_no_school() or saved_state.Database.read.calls.size < privacy.allow_one_read.calls.size
+}
+
+claim before saved_state.Database.write inside http.run_route {
+  access.is_no_school()
+    or saved_state.Database.write.calls.size < privacy.allow_one_write.calls.size
+}
+
 fn add_routes(edit router: http.Router<Text>) {
+  claim never uses saved_state.Store except [
+    saved_state.Database.read,
+    saved_state.Database.write,
+    access.Parent.admit,
+  ]
+
   accounts.add_routes(edit router)
   round.add_routes(edit router)
   schools.add_routes(edit router)

@@ -1,14 +1,15 @@
-// Proves that what a school can read doesn't depend on any family's ranking, other than through who
-// has a place. Nothing calls this code.
+// A school's only way to the stored data, which main.stet proves of every route. What it's told
+// here is proved not to depend on any family's ranking, other than through who has a place.
 import error
-import ./paging { Page, Wanted }
+import server/http { Request, Response }
+import ./access { SchoolOffice }
+import ./paging { Wanted }
 import ./rosters
 import ./round
 import ./schools
 import ./seats
-import ./state { State }
+import ./state { database, Policy, State }
 
-// Every route that reads stored data for a school. Add a case for each new one.
 pub type Question =
   | round(Moment)
   | schools(Wanted)
@@ -16,41 +17,79 @@ pub type Question =
   | seats(Text)
   | roster(Text, Wanted)
 
-type Answer =
-  | round(round.RoundView)
-  | schools(Page<schools.SchoolView>)
-  | school(schools.SchoolView)
-  | seats(seats.Seats)
-  | roster(Page<rosters.Entry>)
-  | refused(error.Error)
-
-fn answer(state: State, question: Question) -> Answer {
-  reply(state, question) catch refusal { :refused(refusal) }
+// The proofs below are of `reply` and `schools.set_policy`, so put nothing else in these two.
+pub fn ask(request: Request, question: Question) -> Response {
+  allow_one_read()
+  database.read(request, state => reply(state, question))
 }
 
-fn reply(state: State, question: Question) -> Answer {
+pub fn publish(office: SchoolOffice, request: Request, school: Str, policy: Policy) -> Response {
+  allow_one_write()
+  database.write(
+    request,
+    office.caller,
+    (state, tx) => schools.set_policy(edit state, tx.now, school, policy),
+  )
+}
+
+// main.stet's claims count these calls, which no other module can make.
+fn allow_one_read() {}
+
+fn allow_one_write() {}
+
+fn reply(state: State, question: Question) -> Response {
   match question {
-    :round(now) => :round(round.view(state, now))
-    :schools(wanted) => :schools(schools.directory(state, wanted))
-    :school(id) => :school(schools.entry(state, id))
-    :seats(id) => :seats(seats.seats(state, id))
-    :roster(id, wanted) => :roster(rosters.roster(state, id, wanted))
+    :round(now) => http.json_of(200, round.view(state, now))
+    :schools(wanted) => http.json_of(200, schools.directory(state, wanted))
+    :school(id) => http.json_of(200, schools.entry(state, id))
+    :seats(id) => http.json_of(200, seats.seats(state, id))
+    :roster(id, wanted) => http.json_of(200, rosters.roster(state, id, wanted))
   }
 }
 
-// Swapping in any other rankings, claims, results, appeals and waiting lists changes no answer.
-pub fn rankings_change_no_answer(
+// Nothing calls the rest of this file.
+
+type Outcome = replied(Response) | refused(error.Error)
+
+fn outcome(respond: fn() -> Response fails error.Error) -> Outcome {
+  :replied(respond() catch refusal { return :refused(refusal) })
+}
+
+// A table that's added to State is kept from schools, unless it's listed here.
+fn with_other_secrets(state: State, take other: State) -> State {
+  State {
+    ..other,
+    round: state.round,
+    schools: copy state.schools,
+    children: copy state.children,
+    places: copy state.places,
+    extra_seats: copy state.extra_seats,
+  }
+}
+
+pub fn rankings_change_no_answer(state: State, other: State, question: Question) -> ProofOnly<Bool>
+    fails nothing {
+  claim result
+
+  swapped = with_other_secrets(state, copy other)
+  (real, imagined) =
+    (outcome(() => reply(state, question)), outcome(() => reply(swapped, question)))
+  proof_only(identical(real, imagined))
+}
+
+pub fn rankings_change_no_publishing(
   edit state: State,
   other: State,
-  question: Question,
+  now: Moment,
+  school: Str,
+  policy: Policy,
 ) -> ProofOnly<Bool> fails nothing {
   claim result
 
-  before = answer(state, question)
-  state.rankings = copy other.rankings
-  state.claims = copy other.claims
-  state.results = copy other.results
-  state.appeals = copy other.appeals
-  state.done_waiting = copy other.done_waiting
-  proof_only(identical(before, answer(state, question)))
+  var swapped = with_other_secrets(state, copy other)
+  real = outcome(() => schools.set_policy(edit state, now, school, policy))
+
+  // allow(lost-edit): only the reply is compared.
+  imagined = outcome(() => schools.set_policy(edit swapped, now, school, policy))
+  proof_only(identical(real, imagined))
 }

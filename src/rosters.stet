@@ -2,11 +2,12 @@
 // in the order that they were enrolled, with nothing on how they came by their places.
 import error
 import json { Json }
-import server/http { Request }
+import server/http { Request, Response }
 import server/verbs { Verbs }
 import ./access { SchoolOrOfficer }
 import ./paging { Page, Wanted }
-import ./state { database, State }
+import ./privacy
+import ./state { State }
 
 pub fn add_routes(edit router: http.Router<Text>) {
   router.read("GET /schools/:school/roster", show)
@@ -22,6 +23,6 @@ pub fn roster(state: State, school: Str, wanted: Wanted) -> Page<Entry> {
   }))
 }
 
-fn show(_: SchoolOrOfficer, request: Request, school: Str, wanted: Wanted) -> Page<Entry> {
-  database.read(request, state => roster(state, school, wanted))
+fn show(_: SchoolOrOfficer, request: Request, school: Str, wanted: Wanted) -> Response {
+  privacy.ask(request, :roster(school, wanted))
 }

@@ -5,6 +5,7 @@ import server/http { Request, Response, SignedIn }
 import server/verbs { Verbs }
 import ./access { Officer }
 import ./lottery
+import ./privacy
 import ./state { database, Round, Stamp, State }
 
 pub fn add_routes(edit router: http.Router<Text>) {
@@ -61,7 +62,9 @@ pub fn view(state: State, now: Moment) -> RoundView {
   }
 }
 
-fn show(_: SignedIn<Text>) -> RoundView { view(database.state(), Clock.now()) }
+fn show(_: SignedIn<Text>, request: Request) -> Response {
+  privacy.ask(request, :round(Clock.now()))
+}
 
 data NewDeadline is Json { deadline: Moment }
 

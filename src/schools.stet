@@ -3,9 +3,10 @@ import error
 import json { Json }
 import server/http { Request, Response, SignedIn }
 import server/verbs { Verbs }
-import ./access { Officer, SchoolOffice }
+import ./access { Officer }
 import ./accounts
 import ./paging { Page, Wanted }
+import ./privacy
 import ./round
 import ./state { database, Name, Policy, School, State }
 
@@ -13,7 +14,7 @@ pub fn add_routes(edit router: http.Router<Text>) {
   router.write("POST /schools", add)
   router.read("GET /schools", list)
   router.read("GET /schools/:school", show)
-  router.write("PUT /schools/:school/policy", set_policy)
+  router.write("PUT /schools/:school/policy", privacy.publish)
 }
 
 // For a school that a request's body names.
@@ -47,17 +48,17 @@ pub fn entry(state: State, school: Str) -> SchoolView {
   view(school, error.found(state.schools.get(school)))
 }
 
-fn list(_: SignedIn<Text>, request: Request, wanted: Wanted) -> Page<SchoolView> {
-  database.read(request, state => directory(state, wanted))
+fn list(_: SignedIn<Text>, request: Request, wanted: Wanted) -> Response {
+  privacy.ask(request, :schools(wanted))
 }
 
-fn show(_: SignedIn<Text>, school: Str) -> SchoolView { entry(database.state(), school) }
+fn show(_: SignedIn<Text>, request: Request, school: Str) -> Response {
+  privacy.ask(request, :school(school))
+}
 
-fn set_policy(office: SchoolOffice, request: Request, school: Str, policy: Policy) -> Response {
-  database.write(request, office.caller, (state, tx) => {
-    round.refuse_if_closed(state, tx.now)
-    published = School { ..error.found(state.schools.get(school)), policy }
-    state.schools.put(school, published)
-    http.json_of(200, view(school, published))
-  })
+pub fn set_policy(edit state: State, now: Moment, school: Str, policy: Policy) -> Response {
+  round.refuse_if_closed(state, now)
+  published = School { ..error.found(state.schools.get(school)), policy }
+  state.schools.put(school, published)
+  http.json_of(200, view(school, published))
 }

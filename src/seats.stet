@@ -5,6 +5,7 @@ import server/http { Created, Reply, Request, Response }
 import server/verbs { Verbs }
 import ./access { Officer, SchoolOrOfficer }
 import ./paging { Page, Wanted }
+import ./privacy
 import ./round
 import ./state { database, Ruling, State, Statement }
 
@@ -27,7 +28,9 @@ pub fn seats(state: State, school: Str) -> Seats {
   }
 }
 
-fn show(_: SchoolOrOfficer, school: Str) -> Seats { seats(database.state(), school) }
+fn show(_: SchoolOrOfficer, request: Request, school: Str) -> Response {
+  privacy.ask(request, :seats(school))
+}
 
 data NewSeat is Json { reason: Statement }
 
