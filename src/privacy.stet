@@ -8,7 +8,7 @@ import ./rosters
 import ./round
 import ./schools
 import ./seats
-import ./state { database, Policy, State }
+import ./state { database, Policy, Ruling, State }
 
 pub type Question =
   | round(Moment)
@@ -91,5 +91,21 @@ pub fn rankings_change_no_publishing(
 
   // allow(lost-edit): only the reply is compared.
   imagined = outcome(() => schools.set_policy(edit swapped, now, school, policy))
+  proof_only(identical(real, imagined))
+}
+
+// An officer's reason for an extra seat may say what a family preferred.
+pub fn reasons_change_no_answer(
+  edit state: State,
+  seat: (Text, Text),
+  other: Ruling,
+  question: Question,
+) -> ProofOnly<Bool> fails nothing {
+  claim result
+
+  if not state.extra_seats.has(seat) { return proof_only(true) }
+  real = outcome(() => reply(state, question))
+  state.extra_seats.put(seat, other)
+  imagined = outcome(() => reply(state, question))
   proof_only(identical(real, imagined))
 }

@@ -16,6 +16,11 @@ pub fn add_routes(edit router: http.Router<Text>) {
 pub data Entry is Json { id: Text, name: Text }
 
 pub fn roster(state: State, school: Str, wanted: Wanted) -> Page<Entry> {
+  // It has only the school's own children.
+  claim if succeeds {
+    every entry in result.items { state.places.row(entry.id)?.school == some(school) }
+  }
+
   if not state.schools.has(school) { fail error.not_found() }
   rows = state.places.all_with_key(it => it.school, school)
   paging.of(rows.page(wanted.from, wanted.limit, (id, _) => {

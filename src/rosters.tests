@@ -1,8 +1,8 @@
 import server/scenarios
 import server/two_worlds
 import ./district {
-  add_extra_seat, applicant, decide_appeal, enroll, Holder, Pupil, officer, run_match,
-  school_with_seats, with_server,
+  add_extra_seat, admit_from_waiting_list, applicant, decide_appeal, enroll, Holder, Pupil, officer,
+  run_match, school_with_seats, with_server,
 }
 
 test "a school sees its own children, and not those it turned away" with scenarios {
@@ -68,5 +68,26 @@ test "a school can't tell a child who has withdrawn from one who left for a high
     )
 
     pose_as_family(elm, ann)
+  })
+}
+
+// A proof can't follow a roster's walk when `places` differs, so this is only tested.
+test "a school can't tell a child who was waiting for it from one who appealed" with scenarios {
+  set_time_limit(5m)
+  two_worlds.run(with_server, worlds => {
+    oak = school_with_seats("Oak", 1)
+    (ann, bo) = (applicant("Ann", 100, [oak]), applicant("Bo", 200, [oak]))
+    run_match()
+    _ = ann.withdraw()
+    made = bo.appeal(oak)
+    _ = worlds.secretly_either(
+      owner: bo.family,
+      outsiders: [oak.client],
+      () => admit_from_waiting_list(oak),
+      () => decide_appeal(made, "upheld"),
+    )
+
+    expect bo.is_at(oak)
+    pose_as_family(oak, bo)
   })
 }
