@@ -90,13 +90,21 @@ fn FamilyOrOfficer.may_see(self, family: Str) -> Bool {
   role_of(@caller) is :officer or @caller.id == family
 }
 
+spec fn FamilyOrOfficer.is_officer_or(self, family: Str) -> Bool {
+  @caller.role == Role.officer.number or @caller.id == family
+}
+
 // Another family gets 404, as if it didn't exist.
 pub fn FamilyOrOfficer.family(self, state: State, id: Str) -> Family {
+  claim succeeds == (state.families.row(id) is not none and @is_officer_or(id))
+
   if not @may_see(id) { fail error.not_found() }
   error.found(state.families.get(id))
 }
 
 pub fn FamilyOrOfficer.child(self, state: State, id: Str) -> Child {
+  claim succeeds == (state.children.row(id) is some(child) and @is_officer_or(child.family))
+
   child = error.found(state.children.get(id))
   if not @may_see(child.family) { fail error.not_found() }
   child

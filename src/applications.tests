@@ -1,7 +1,8 @@
 import server/scenarios
+import server/two_worlds
 import ./district {
-  add_school, applicant, enroll, officer, pass_deadline, Pupil, refusal, run_match, seats_of,
-  school_with_seats, with_server,
+  add_school, applicant, enroll, Holder, officer, pass_deadline, Pupil, refusal, run_match,
+  seats_of, school_with_seats, with_server,
 }
 
 test "a family can change its ranking until the deadline" with scenarios {
@@ -51,5 +52,62 @@ test "withdrawing gives up the place, the waiting lists and the appeals" with sc
     expect ann.is_unplaced() and ann.application().int_at("waiting_for.size") == 0
     expect ann.appeal_statuses() == ["withdrawn"]
     expect seats_of(elm) == `{"capacity":1,"extra":0,"placed":0}`
+  })
+}
+
+// Sends the writes that work in only one phase, for which two_worlds can't find arguments.
+fn pry(outsider: Pupil, pupil: Pupil, school: Holder) {
+  posing = Pupil { ..pupil, family: outsider.family }
+  replies = [posing.claim_priority(school, "sibling"), posing.appeal(school), posing.withdraw()]
+  expect replies.all(reply => reply.status() == 404)
+}
+
+// Each of these runs in two worlds. The outsiders then try every route, and the test fails if
+// they're sent anything different, even a count or a refusal.
+test "neither another family nor the school can tell that we have claimed priority" with scenarios {
+  set_time_limit(5m)
+  two_worlds.run(with_server, worlds => {
+    oak = school_with_seats("Oak", 1)
+    (ann, bo) = (applicant("Ann", 100, [oak]), applicant("Bo", 200, [oak]))
+    _ = worlds.secretly(
+      owner: ann.family,
+      outsiders: [bo.family, oak.client],
+      () => ann.claim_priority(oak, "medical_need"),
+    )
+
+    pry(bo, ann, oak)
+  })
+}
+
+test "another family can't tell how we ranked the schools" with scenarios {
+  set_time_limit(5m)
+  two_worlds.run(with_server, worlds => {
+    (oak, elm) = (school_with_seats("Oak", 1), school_with_seats("Elm", 1))
+    (ann, bo) = (enroll("Ann", 100), applicant("Bo", 200, [oak, elm]))
+    _ = worlds.secretly_either(
+      owner: ann.family,
+      outsiders: [bo.family],
+      () => ann.rank([oak, elm]),
+      () => ann.rank([elm]),
+    )
+
+    pry(bo, ann, oak)
+  })
+}
+
+test "neither another family nor the school can tell that we have appealed" with scenarios {
+  set_time_limit(5m)
+  two_worlds.run(with_server, worlds => {
+    oak = school_with_seats("Oak", 0)
+    (ann, bo) = (applicant("Ann", 100, [oak]), applicant("Bo", 200, [oak]))
+    run_match()
+    _ = bo.appeal(oak)
+    _ = worlds.secretly(
+      owner: ann.family,
+      outsiders: [bo.family, oak.client],
+      () => ann.appeal(oak),
+    )
+
+    pry(bo, ann, oak)
   })
 }
