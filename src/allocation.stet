@@ -5,19 +5,11 @@ part proofs/allocation
 import ./deferred_acceptance { Choice }
 import ./fairness { Id }
 import ./lottery
-import ./priority { Criterion, Ground, Point, Standing }
+import ./priority { Ground, Point, Standing }
 import ./state { Policy, State }
 
 // What has been verified about a child. Each ground is paired with the school that it's for.
 data Facts { home: Point, grounds: List<(Text, Ground)> }
-
-spec fn Facts.are_about(self, state: State, child: Id) -> Bool {
-  fairness.home_of(state, child) == some(@home) and every school: Text {
-    every ground: Ground {
-      @grounds.has((school, ground)) == fairness.is_verified(state, child, school, ground)
-    }
-  }
-}
 
 fn facts_about(state: State, child: Str) -> Facts {
   claim result.are_about(state, child)
@@ -65,10 +57,6 @@ fn Facts.score_at(self, school: Str, policy: Policy) -> Int {
   priority.score(policy.priorities, standing)
 }
 
-spec fn score_of(state: State, child: Id, school: Id, policy: Policy) -> Int {
-  priority.exact_score(policy.priorities, fairness.standing(state, child, school, policy.site))
-}
-
 fn in_lottery_order(state: State, children: [Text]) -> List<Text> {
   claim is_permutation(result, children)
   claim every j in 0..result.size {
@@ -92,21 +80,7 @@ pub fn waiting_list(state: State, school: Str) -> List<Text> {
   }
 
   applicants = state.rankings.all_with_key(it => it.school, school).keys()
-  prove every child: Text {
-    if fairness.is_waiting(state, child, school) {
-      state.rankings.row(child) is some(r) and r.schools.has(school)
-    }
-  }
-
-  prove every child: Text {
-    if fairness.is_waiting(state, child, school) { applicants.has(child) }
-  }
-
   waiting = applicants.filter(child => state.is_waiting(child, school))
-  prove every child: Text {
-    if fairness.is_waiting(state, child, school) { waiting.has(child) }
-  }
-
   if waiting.is_empty() { return [] }
 
   policy = state.schools.get(school)?.policy else panic("only a school with a policy can be ranked")
@@ -122,7 +96,6 @@ fn in_priority_order(state: State, school: Str, policy: Policy, children: [Text]
 
   scored = in_lottery_order(state, children)
     .map(child => (facts_about(state, child).score_at(school, policy), copy child))
-  prove every (score, child) in scored { score == score_of(state, child, school, policy) }
   prove every j in 0..scored.size {
     every i in 0..j { not fairness.wins_lottery(state, scored[j].1, scored[i].1) }
   }
@@ -130,13 +103,6 @@ fn in_priority_order(state: State, school: Str, policy: Policy, children: [Text]
   // The sort is stable, so the lottery breaks its ties.
   sorted = scored.sorted_by(((score, _)) => score)
   prove every (score, child) in sorted { score == score_of(state, child, school, policy) }
-  prove every j in 0..sorted.size {
-    every i in 0..j {
-      sorted[i].0 < sorted[j].0
-        or (sorted[i].0 == sorted[j].0
-          and not fairness.wins_lottery(state, sorted[j].1, sorted[i].1))
-    }
-  }
 
   prove every j in 0..sorted.size {
     every i in 0..=j {
@@ -149,29 +115,10 @@ fn in_priority_order(state: State, school: Str, policy: Policy, children: [Text]
   sorted.map(((_, child)) => copy child)
 }
 
-proof fn scores_decide(state: State, school: Id, policy: Policy, a: Id, b: Id) {
-  require state.schools.row(school)?.policy == some(policy)
-
-  spec of_a = score_of(state, a, school, policy)
-  spec of_b = score_of(state, b, school, policy)
-  claim fairness.outranks(state, school, a, b)
-    == (of_a < of_b or (of_a == of_b and fairness.wins_lottery(state, a, b)))
-
-  priority.exact_scores_follow_the_rules(
-    policy.priorities,
-    fairness.standing(state, a, school, policy.site),
-    fairness.standing(state, b, school, policy.site),
-  )
-}
-
 // The schools that take part, with the number by which deferred acceptance knows each.
 type Numbering { schools: List<(Text, Policy)>, numbers: Map<Text, Size> }
   claim every number, (id, _) in @schools { @numbers.get(id) == some(number) }
   claim every id, number in @numbers { number < @schools.size and @schools[number].0 == id }
-
-spec fn Numbering.is_of(self, state: State) -> Bool {
-  every (id, policy) in @schools { state.schools.row(id)?.policy == some(policy) }
-}
 
 fn number_schools(state: State) -> Numbering {
   claim result.is_of(state)
@@ -179,9 +126,6 @@ fn number_schools(state: State) -> Numbering {
   var schools = List<(Text, Policy)>(), numbers = Map<Text, Size>()
   rows = state.schools.all().to_list()
   for at, (id, school) in rows {
-    invariant every number, (each, _) in schools { numbers.get(each) == some(number) }
-    invariant every each, number in numbers { number < schools.size and schools[number].0 == each }
-    invariant every (each, policy) in schools { state.schools.row(each)?.policy == some(policy) }
     invariant every later in at..rows.size { not numbers.has(rows[later].0) }
 
     policy = school.policy else continue
@@ -190,16 +134,6 @@ fn number_schools(state: State) -> Numbering {
   }
 
   Numbering { schools, numbers }
-}
-
-// Whether `choices` is a child's stored ranking, with their score at each school.
-spec fn Numbering.spells(self, state: State, child: Id, choices: [Choice]) -> Bool {
-  ranking = state.rankings.row(child) else return choices.is_empty()
-  choices.size == ranking.schools.size and every at, choice in choices {
-    choice.school < @schools.size
-      and @schools[choice.school].0 == ranking.schools[at]
-      and choice.score == score_of(state, child, ranking.schools[at], @schools[choice.school].1)
-  }
 }
 
 fn Numbering.scored_choices(self, state: State, child: Str) -> List<Choice> {
@@ -222,15 +156,6 @@ fn Numbering.name_places(self, children: [Text], places: [Choice?]) -> List<(Tex
 
   var placed = List<(Text, Text)>()
   for number, place in places {
-    invariant every school: Text {
-      count_at(placed, school)
-        == if @numbers.get(school) is some(n) {
-          deferred_acceptance.intake(places[..number], n)
-        } else {
-          0
-        }
-    }
-
     if place is some(got) { placed.push((children[number], @schools[got.school].0)) }
   }
 
@@ -253,13 +178,8 @@ pub fn allocate(state: State) -> List<(Text, Text)> {
   capacities = numbering.schools.map(((_, policy)) => Size(policy.capacity))
   places = deferred_acceptance.run(capacities, rankings)
   placed = numbering.name_places(children, places)
-  spec run = Run { numbering, children, rankings, capacities, places, placed }
-  prove every child: Text {
-    if state.rankings.row(child) is not none { children.has(child) }
-  }
 
-  prove every number, child in children { numbering.spells(state, child, rankings[number]) }
-  prove run.is_of(state)
+  spec run = Run { numbering, children, rankings, capacities, places, placed }
   proof placed_as_ranked(state, run)
   proof turned_away_is_shut_out(state, run)
   placed

@@ -55,6 +55,7 @@ pub fn run(capacities: [Size], rankings: [List<Choice>]) -> List<Choice?> {
     }
   }
 
+  // Once every child is settled, the rejections that are still justified make the result fair.
   proof sound_is_fair(progress, capacities, rankings)
   progress.places
 }

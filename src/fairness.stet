@@ -77,7 +77,7 @@ pub spec fn outranks(state: State, school: Id, a: Id, b: Id) -> Bool {
 }
 
 pub spec fn standing(state: State, child: Id, school: Id, site: Point) -> Standing {
-  home = home_of(state, child) else site
+  home = home_of(state, child) else site  // The code panics at a child who has no home.
   (east, north) = (home.east - site.east, home.north - site.north)
   Standing {
     grounds: Criterion.all.filter(

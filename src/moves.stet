@@ -53,8 +53,6 @@ pub fn admit_next(edit state: State, school: Str) -> Text {
 
   waiting = allocation.waiting_list(state, school)
   child = waiting.first() else fail error.conflict("Nobody is waiting.", code: "nobody_waiting")
-  prove not fairness.outranks(state, school, child, child)
-  prove every other in waiting { not fairness.outranks(state, school, other, child) }
   move_child(edit state, child, Place { school, means: :by_waiting_list })
   child
 }

@@ -1,6 +1,47 @@
 // Why deferred acceptance's answer, which is in numbers and scores, is fair to the stored children.
 part of allocation
 
+spec fn Facts.are_about(self, state: State, child: Id) -> Bool {
+  fairness.home_of(state, child) == some(@home) and every school: Text {
+    every ground: Ground {
+      @grounds.has((school, ground)) == fairness.is_verified(state, child, school, ground)
+    }
+  }
+}
+
+spec fn score_of(state: State, child: Id, school: Id, policy: Policy) -> Int {
+  priority.exact_score(policy.priorities, fairness.standing(state, child, school, policy.site))
+}
+
+proof fn scores_decide(state: State, school: Id, policy: Policy, a: Id, b: Id) {
+  require state.schools.row(school)?.policy == some(policy)
+
+  spec of_a = score_of(state, a, school, policy)
+  spec of_b = score_of(state, b, school, policy)
+  claim fairness.outranks(state, school, a, b)
+    == (of_a < of_b or (of_a == of_b and fairness.wins_lottery(state, a, b)))
+
+  priority.exact_scores_follow_the_rules(
+    policy.priorities,
+    fairness.standing(state, a, school, policy.site),
+    fairness.standing(state, b, school, policy.site),
+  )
+}
+
+spec fn Numbering.is_of(self, state: State) -> Bool {
+  every (id, policy) in @schools { state.schools.row(id)?.policy == some(policy) }
+}
+
+// Whether `choices` is a child's stored ranking, with their score at each school.
+spec fn Numbering.spells(self, state: State, child: Id, choices: [Choice]) -> Bool {
+  ranking = state.rankings.row(child) else return choices.is_empty()
+  choices.size == ranking.schools.size and every at, choice in choices {
+    choice.school < @schools.size
+      and @schools[choice.school].0 == ranking.schools[at]
+      and choice.score == score_of(state, child, ranking.schools[at], @schools[choice.school].1)
+  }
+}
+
 // Whether `placed` is `places`, with ids for numbers.
 spec fn Numbering.names(self, children: [Text], places: [Choice?], placed: [(Text, Text)]) -> Bool {
   (every (child, school) in placed {
@@ -93,7 +134,6 @@ proof fn turned_away_is_shut_out(state: State, run: Run) {
           and ranking.schools.find(wanted) is some(at) {
         prove run.numbering.spells(state, child, run.rankings[number])
         turned_away_gets_less(state, run, number, at, wanted)
-        prove deferred_acceptance.all_come_first(run.places, number, run.rankings[number][at])
         prove count_at(run.placed, wanted) == fairness.capacity(state, wanted)
         prove every (other, school) in run.placed {
           school != wanted or not fairness.outranks(state, wanted, child, other)
@@ -113,13 +153,6 @@ proof fn turned_away_gets_less(state: State, run: Run, number: Size, at: Size, w
     and ranking.schools.find(wanted) == some(at)
   require is_turned_away(state, run.placed, run.children[number], wanted)
   claim not deferred_acceptance.gets_one_of(run.places[number], run.rankings[number], at + 1)
-
-  prove run.numbering.spells(state, run.children[number], run.rankings[number])
-
-  if run.places[number] is some(got) {
-    prove run.placed.has((run.children[number], run.numbering.schools[got.school].0))
-    prove fairness.prefers(state, run.children[number], wanted, run.numbering.schools[got.school].0)
-  }
 }
 
 proof fn holder_is_not_outranked(
