@@ -9,6 +9,8 @@
   Otherwise a child who is unplaced, or who came late, could never take a seat that's standing empty.
 - **Does an appeal go ahead of the waiting list?** Yes. The spec asks only for a vacancy or an extra
   seat, so the officer chooses which of the two gets a vacancy.
+- **May a closed round be reopened?** Yes, by an officer, until the match. So "after the deadline" in
+  rule 5 means the deadline as it then stands, and the earlier one isn't kept on the record.
 - **Is there more than one round?** The spec has one deadline and one match, so a data folder holds
   one round. Next year's starts from an empty folder.
 
@@ -19,9 +21,10 @@
    in favor of a child with lower priority.
 3. Nothing that a school is shown tells it where we ranked it.
 4. Once my child has a place, nobody else's appeal or offer takes it away. My child moves only to a
-   school that we asked for.
-5. Nobody changes a ranking, a capacity or a priority rule after the deadline. The match runs once,
-   after the deadline, and its results are kept as they were.
+   school that we asked for, when an officer upholds our appeal or we're first on its waiting list.
+5. Nobody changes a ranking, a capacity or a priority rule, or makes a claim, after the deadline. The
+   lottery is drawn once. The match runs once, after the deadline, and nothing is given out before
+   it. Its results, and the homes and claims that it used, are kept as they were.
 6. Only we can rank schools for our child, and no other family can see our application.
 
 ## Other rules

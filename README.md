@@ -86,27 +86,53 @@ seed's hash once there's a deadline, and the seed after the match, so anyone can
 of memory, and 10 seconds to match, during which other writes wait.
 
 ## What's proved, and what's tested
-**Proved**
-- Given the schools' capacities and each child's scored choices, deferred acceptance places a child
-  only at a school that they ranked, and overfills none. Any school that a child ranked higher is
-  full, of children with higher priority.
-- Scores compare just as going through a school's priority rules in order does.
-- After the match, no route takes a school past its capacity plus its extra seats.
-- An open appeal can be upheld exactly when there's a free seat. Neither that nor an admission from a
-  waiting list changes any other child's place.
-- The round, the list of schools, a roster and a count of seats read the same whatever the rankings,
-  claims, appeals and waiting lists are, as long as the places are the same.
-- No route changes a ranking or a policy once the round has closed. The match runs only then, and
-  its results never change.
+The numbers are those of the rules in NOTES.md. "No route" includes any that's added later, since
+`stet prove` fails for one that could. The proofs trust Stet's store and server library, and say
+nothing of a request that panics, which saves nothing.
 
-**Checked at run time, on every change.** The match itself overfills no school. Only a child's family
-ranks for them or gives up their place. A child moves only to a school that they ranked, are waiting
-for or have appealed for. An extra seat is recorded under its officer's name, and is never removed.
+**Proved**
+- *The match (1, 2).* In what the match saves, each child is at a school that they ranked, their
+  result says the same, and no school is overfilled. Any school that a child ranked higher is full,
+  and has no child of lower priority. Priority here is worked out from the stored homes, verified
+  claims, policies and lottery tickets (src/fairness.stet).
+- *Before the match (5).* No route saves a place, a result, an appeal or an extra seat. This and the
+  match's proof are for a data folder that began empty and has only been changed by such routes.
+- *Seats (1).* After the match, no route takes a school past its capacity plus its extra seats, going
+  by the store's index of places. No route edits or removes an extra seat, or records one under
+  someone else's name.
+- *Moves (4).* After the match, no route moves a child unless it upholds their open appeal for that
+  school, or they're waiting for it, it has a vacancy without its extra seats, and nobody on its list
+  has higher priority. Upholding an appeal or admitting a child changes no other child's place, and
+  an open appeal can be upheld exactly when there's a free seat.
+- *Waiting lists.* A school's list has just the children who ranked it above their result and haven't
+  come off it, in order of priority.
+- *What's final (5).* While the round is closed, no route changes a ranking or a policy, or adds,
+  removes or rewords a claim. The match runs only then, with no claim pending. From then on no route
+  changes its results, a home or a claim. No route redraws the seed, removes a family or a child, or
+  gives a child another family.
+- *Schools (3).* No route reads or writes stored data for a caller who may be a school, except through
+  src/privacy.stet. The replies and refusals from there are the same whatever the rankings, claims,
+  results, appeals, waiting lists and homes are, as long as the places are the same, and whatever
+  reason an extra seat has. A roster has only that school's children. This trusts sign-in to give a
+  school its role, and says nothing of how long a reply takes.
+- *Families (6).* The lookups that a family's reads begin with give a child or a family only to that
+  family or an officer. That each route uses them is only tested.
+
+**Checked at run time, on every change** (src/rules.stet), since most of it depends on who is calling
+- Only a child's family ranks, claims or appeals for them, withdraws an appeal, or gives up their place.
+- Only an officer enrolls anyone, issues a token, sets the deadline, gives a child a place or authorizes
+  an extra seat. Only an officer runs the match or decides a claim or an appeal, under their own name.
+- Only a school sets its policy.
+- An appeal is decided once. It's upheld only if the child gets that place, and lapses only if their
+  place changes.
+- A waiting list moves a child only to a school that they ranked above the one they have. A child comes
+  off a list only by their family's act or by a move to a school that's ranked no lower, and stays off.
 
 **Only tested**
-- Turning stored homes, claims and tickets into scores, and the match's answer into stored places.
-  That the match finishes, and gives the same result as the spec's rounds.
-- The order of a waiting list, when the round counts as closed, and how seats are counted.
-- Who may call each route, and that nothing else a school is sent depends on a ranking.
+- That valid requests are accepted, and that routes store what they're sent and show what's stored.
+- That the match finishes, and that of the fair results it gives the one from the spec's rounds.
+- That a ticket is the SHA-256 that's described above, and that the seed is hidden until the match.
+- Who may call each route. That a school can't tell an admission from an upheld appeal, and that
+  another family can't learn of a ranking before the match, a claim or an appeal.
 - That a crash, a failing disk or two requests at once leave no match or appeal half done.
 - A whole round on the built server (test/round.py), and one of the largest size (slow/largest.sh).
