@@ -123,8 +123,8 @@ nothing of a request that panics, which saves nothing.
 - Only an officer enrolls anyone, issues a token, sets the deadline, gives a child a place or authorizes
   an extra seat. Only an officer runs the match or decides a claim or an appeal, under their own name.
 - Only a school sets its policy.
-- An appeal is decided once. It's upheld only if the child gets that place, and lapses only if their
-  place changes.
+- An appeal is decided once. It's upheld only if the child gets that place, and lapses only as they're
+  given a school that's ranked no lower.
 - A waiting list moves a child only to a school that they ranked above the one they have. A child comes
   off a list only by their family's act or by a move to a school that's ranked no lower, and stays off.
 

@@ -338,7 +338,15 @@ fn appeals_are_heard(before: State, after: State, tx: Tx) -> Bool {
       :upheld => is_signed(appeal.ruling, tx) and place?.school == some(appeal.school)
       :dismissed => is_signed(appeal.ruling, tx)
       :withdrawn => is_by_family(before, tx, appeal.child)
-      :lapsed => place != before.places.get(appeal.child)
+      :lapsed => is_overtaken(before, after, appeal)
     }
   })
+}
+
+// Whether this change gives an appeal's child a school that their family ranked no lower.
+fn is_overtaken(before: State, after: State, appeal: Appeal) -> Bool {
+  place = after.places.get(appeal.child) else return false
+  is_given = before.places.get(appeal.child) != some(place)
+    or is_upheld_now(before, after, appeal.child, place.school)
+  is_given and not before.choices_above(appeal.child, place.school).has(appeal.school)
 }

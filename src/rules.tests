@@ -382,3 +382,25 @@ test "an officer decides an appeal once, as it was made" {
   state.appeals.put("1", dismissed)
   expect broken(state, "family of bo", it => it.appeals.remove("1")).contains(rule)
 }
+
+// Upholds Bo's appeal for Elm, and lets another appeal lapse.
+fn uphold_and_lapse(edit state: State, school: Str) {
+  uphold(edit state, "bo", "elm")
+  state.appeals.put("other", appeal_for("bo", school, :lapsed))
+}
+
+test "an appeal doesn't lapse for a school that the family would still rather have" {
+  var state = matched()
+  state.appeals.put("bo", appeal_for("bo", "elm"))
+  state.appeals.put("other", appeal_for("bo", "oak"))
+  expect broken(state, "olga", it => uphold_and_lapse(edit it, "oak")).contains("decides it once")
+  state.rankings.put("bo", Ranking { schools: ["elm", "oak"] })
+  expect broken(state, "olga", it => uphold_and_lapse(edit it, "oak")) == ""
+}
+
+test "a second appeal lapses when the first is upheld, even if the child had that place" {
+  var state = matched()
+  state.places.put("bo", at("elm", :by_appeal))
+  for id in ["bo", "other"] { state.appeals.put(id, appeal_for("bo", "elm")) }
+  expect broken(state, "olga", it => uphold_and_lapse(edit it, "elm")) == ""
+}
