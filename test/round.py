@@ -116,6 +116,25 @@ def check_fairness():
     return set(rosters[ids[0]])
 
 
+def server_cpu_seconds():
+    with open(f"/proc/{server.pid}/stat") as stat:
+        user, system = stat.read().rpartition(")")[2].split()[11:13]
+    return (int(user) + int(system)) / os.sysconf("SC_CLK_TCK")
+
+
+# A family may be on 30 lists and ask about them all at once. It gets every answer, but it doesn't
+# get every core. A short list is asked about more often, so that there's enough work to measure.
+def check_one_family_takes_one_core(path, token, position):
+    requests = max(30, 1_200_000 // CHILDREN)
+    began, cpu_before = time.monotonic(), server_cpu_seconds()
+    with ThreadPoolExecutor(30) as pool:
+        replies = list(pool.map(lambda _: call("GET", path, token=token), range(requests)))
+    cores = (server_cpu_seconds() - cpu_before) / (time.monotonic() - began)
+    print(f"cores that one family kept busy: {cores:.1f}", flush=True)
+    assert replies == [position] * requests
+    assert cores < 1.5
+
+
 def check_waiting_list_and_appeal(admitted):
     school = ids[0]
     waiting = sorted(children.keys() - admitted, key=lambda child: priority(child, school))
@@ -124,8 +143,10 @@ def check_waiting_list_and_appeal(admitted):
 
     last, leaver = waiting[-1], min(admitted)
     token = children[last]["family"]["token"]
-    position = timed("position", lambda: call("GET", f"/children/{last}/waiting-lists/{school}", token=token))
+    path = f"/children/{last}/waiting-lists/{school}"
+    position = timed("position", lambda: call("GET", path, token=token))
     assert position == {"position": len(waiting)}
+    check_one_family_takes_one_core(path, token, position)
     call("POST", f"/children/{leaver}/withdrawal", token=children[leaver]["family"]["token"], status=204)
     assert timed("admission", lambda: call("POST", f"/schools/{school}/admissions")) == {"child": waiting[0]}
 
