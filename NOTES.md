@@ -37,6 +37,8 @@
 - A home, or a decision on a claim, can be corrected until the match.
 - A child who is enrolled after the deadline has no ranking, and gets a place only by appeal.
 - A child waits for each school that turned them away in the match, in the match's order of priority.
+- A caller's requests for positions and waiting lists are answered one at a time. One that has waited
+  30 seconds for its turn gets 429.
 - Nobody moves off a waiting list until an officer admits them. The move then needs no acceptance, so
   a family that would rather stay should leave the list. Leaving is final.
 - When a child moves, they keep only the waiting lists and open appeals for schools that they ranked

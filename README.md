@@ -83,7 +83,9 @@ family claims for one school, and count only once verified. A `home` or a `site`
 seed's hash once there's a deadline, and the seed after the match, so anyone can repeat the draw.
 
 **Size.** A round takes 200,000 children with 30 choices each. On four cores, that took about 1 GB
-of memory, and 10 seconds to match, during which other writes wait.
+of memory, and 10 seconds to match, during which other writes wait. Each request for a waiting list,
+a position or an admission puts that whole list in order. If every child is on it, that takes over
+half a second, and many families who ask at once can take another 1 GB or more.
 
 ## What's proved, and what's tested
 The numbers are those of the rules in NOTES.md. "No route" includes any that's added later, since

@@ -76,7 +76,7 @@ pub SchoolOrOfficer is verbs.Caller<Text> {
 }
 
 // A caller who may read applications. A family may read only its own.
-pub check FamilyOrOfficer { caller: SignedIn<Text> }
+pub check FamilyOrOfficer { pub caller: SignedIn<Text> }
 
 pub FamilyOrOfficer is verbs.Caller<Text> {
   checks = ["not a school"]

@@ -1,7 +1,8 @@
 // Waiting lists. Schools don't see them, since being on one shows what a family prefers.
 import error
 import json { Json }
-import server/http { Request, Response }
+import server/http { Request, Response, SignedIn }
+import server/slots
 import server/verbs { Verbs }
 import ./access { FamilyOrOfficer, Officer, Parent }
 import ./allocation
@@ -23,21 +24,27 @@ pub fn add_routes(edit router: http.Router<Text>) {
 data Wanted is http.Query { limit: PageSize = 100 }
 data WaitingList is Json { waiting: Int, first: List<Text> }
 
-fn show(_: Officer, request: Request, school: Str, wanted: Wanted) -> WaitingList {
-  database.read(request, state => {
+// A caller's lists are put in order one at a time, so that nobody can keep every core busy.
+fn in_turn<T>(caller: SignedIn<Text>, answer: fn() -> T fails error.Error) -> T {
+  slots.run_when_free("waiting lists for {caller.id}", () => 1, 30s, answer)
+    else fail error.new(429, "Too many of your requests are waiting.", code: "busy")
+}
+
+fn show(officer: Officer, request: Request, school: Str, wanted: Wanted) -> WaitingList {
+  in_turn(officer.caller, () => database.read(request, state => {
     if not state.schools.has(school) { fail error.not_found() }
     children = allocation.waiting_list(state, school)
     WaitingList { waiting: children.size, first: copy children.first_items(wanted.limit) }
-  })
+  }))
 }
 
 data Position is Json { position: Int }
 
 fn show_position(viewer: FamilyOrOfficer, request: Request, child: Str, school: Str) -> Position {
-  database.read(request, state => {
+  in_turn(viewer.caller, () => database.read(request, state => {
     _ = viewer.child(state, child)
     Position { position: error.found(allocation.waiting_list(state, school).find(child)) + 1 }
-  })
+  }))
 }
 
 data Admitted is Json { child: Text }
