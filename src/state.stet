@@ -165,6 +165,8 @@ pub fn State.is_closed(self, now: Moment) -> Bool {
 }
 
 pub fn State.has_pending_claims(self) -> Bool {
+  claim result == any (_, row) in @claims.entries() { row.status is :pending }
+
   @claims.count_by(it => it.status, ClaimStatus.pending.name) > 0
 }
 
