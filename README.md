@@ -99,9 +99,8 @@ nothing of a request that panics, which saves nothing.
   claims, policies and lottery tickets (src/fairness.stet).
 - *Before the match (5).* No route saves a place, a result, an appeal or an extra seat. This and the
   match's proof are for a data folder that began empty and has only been changed by such routes.
-- *Seats (1).* After the match, no route takes a school past its capacity plus its extra seats, going
-  by the store's index of places. No route edits or removes an extra seat, or records one under
-  someone else's name.
+- *Seats (1).* After the match, no route takes a school past its capacity plus its extra seats. No
+  route edits or removes an extra seat, or records one under someone else's name.
 - *Moves (4).* After the match, no route moves a child unless it upholds their open appeal for that
   school, or they're waiting for it, it has a vacancy without its extra seats, and nobody on its list
   has higher priority. Upholding an appeal or admitting a child changes no other child's place, and

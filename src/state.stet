@@ -191,6 +191,12 @@ pub fn State.is_waiting(self, child: Str, school: Str) -> Bool {
 pub fn State.placed_at(self, school: Str) -> Int {
   claim result == min(@places.rows_with(it => it.school, school).size(), 1 << 50)
 
+  // The rows that it counts are just the children who have a place there.
+  claim every child: Text {
+    @places.rows_with(it => it.school, school).has(child)
+      == (fairness.school_of(self, child) == some(school))
+  }
+
   @places.count_by(it => it.school, school)
 }
 
