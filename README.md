@@ -103,8 +103,8 @@ nothing of a request that panics, which saves nothing.
   route edits or removes an extra seat, or records one under someone else's name.
 - *Moves (4).* After the match, no route moves a child unless it upholds their open appeal for that
   school, or they're waiting for it, it has a vacancy without its extra seats, and nobody on its list
-  has higher priority. Upholding an appeal or admitting a child changes no other child's place, and
-  an open appeal can be upheld exactly when there's a free seat.
+  has higher priority. No route that gives one child a place takes another's away. The step that
+  upholds an appeal (src/moves.stet) is refused exactly when there's no free seat.
 - *Waiting lists.* A school's list has just the children who ranked it above their result and haven't
   come off it, in order of priority.
 - *What's final (5).* While the round is closed, no route changes a ranking or a policy, or adds,

@@ -38,6 +38,17 @@ pub spec fn capacity(state: State, school: Id) -> Int {
   if state.schools.row(school)?.policy is some(policy) { policy.capacity } else { 0 }
 }
 
+// Rule 4. A change that gives one child a place leaves no child without theirs.
+pub spec fn displaces_nobody(before: State, after: State) -> Bool {
+  every child: Text {
+    if after.places.row(child) is some(place) and before.places.row(child) != some(place) {
+      every other: Text {
+        if before.places.row(other) is not none { after.places.row(other) is not none }
+      }
+    }
+  }
+}
+
 // Whoever is admitted from a waiting list has no child on it who outranks them.
 pub spec fn admits_in_order(before: State, after: State) -> Bool {
   every child: Text {

@@ -109,6 +109,7 @@ pub State is saved_state.Stored {
       }
 
       proved require fairness.admits_in_order(before, after)
+      proved require if before.is_matched() { fairness.displaces_nobody(before, after) }
     }
   }
 
