@@ -114,8 +114,9 @@ nothing of a request that panics, which saves nothing.
 - *Schools (3).* No route reads or writes stored data for a caller who may be a school, except through
   src/privacy.stet. The replies and refusals from there are the same whatever the rankings, claims,
   results, appeals, waiting lists and homes are, as long as the places are the same, and whatever
-  reason an extra seat has. A roster has only that school's children. This trusts sign-in to give a
-  school its role, and says nothing of how long a reply takes.
+  reason an extra seat has. A roster has only that school's children, and only their ids and names.
+  This trusts sign-in to give a school its role. It says nothing of how long a reply takes, or of what
+  a school can work out from who has a place (NOTES.md).
 - *Families (6).* The lookups that a family's reads begin with give a child or a family only to that
   family or an officer. That each route uses them is only tested.
 

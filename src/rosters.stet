@@ -21,6 +21,14 @@ pub fn roster(state: State, school: Str, wanted: Wanted) -> Page<Entry> {
     every entry in result.items { state.places.row(entry.id)?.school == some(school) }
   }
 
+  // An entry is the child's id and name, and so says nothing of how they came by their place.
+  claim if succeeds {
+    every entry in result.items {
+      state.children.row(entry.id) is some(child)
+        and entry == Entry { id: entry.id, name: child.name }
+    }
+  }
+
   if not state.schools.has(school) { fail error.not_found() }
   rows = state.places.all_with_key(it => it.school, school)
   paging.of(rows.page(wanted.from, wanted.limit, (id, _) => {
