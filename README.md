@@ -106,7 +106,7 @@ nothing of a request that panics, which saves nothing.
   has higher priority. No route that gives one child a place takes another's away. The step that
   upholds an appeal (src/moves.stet) is refused exactly when there's no free seat.
 - *Waiting lists.* A school's list has just the children who ranked it above their result and haven't
-  come off it, in order of priority.
+  come off it, each once, in order of priority.
 - *What's final (5).* While the round is closed, no route changes a ranking or a policy, or adds,
   removes or rewords a claim. The match runs only then, with no claim pending. From then on no route
   changes its results, a home or a claim. No route redraws the seed, removes a family or a child, or

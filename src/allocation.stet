@@ -75,6 +75,9 @@ pub fn waiting_list(state: State, school: Str) -> List<Text> {
     if fairness.is_waiting(state, child, school) { result.has(child) }
   }
 
+  // Nobody is on it twice, which would push back the positions of those behind them.
+  claim every child in result { result.count(each => each == child) == 1 }
+
   claim every j in 0..result.size {
     every i in 0..=j { not fairness.outranks(state, school, result[j], result[i]) }
   }
