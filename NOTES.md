@@ -5,12 +5,27 @@
   priority who isn't admitted must have preferred another school. A waiting list or an appeal would
   too. So a school sees only who has a place there, and officers check claims and hear appeals. A
   school can still see a child leave its roster, but not why or where to.
+- **May a school watch its roster change after the match?** It can, and that gives some hints. If the
+  match left it with empty seats, a child who arrives later didn't rank it above their result. If a
+  child takes it past its capacity, they won an appeal. The alternative is to show no roster or count
+  until an officer ends the appeals, which leaves schools less time to prepare.
 - **May a family appeal to a school that it didn't list, or ranked lower?** Yes, to any school.
   Otherwise a child who is unplaced, or who came late, could never take a seat that's standing empty.
 - **Does an appeal go ahead of the waiting list?** Yes. The spec asks only for a vacancy or an extra
   seat, so the officer chooses which of the two gets a vacancy.
+- **Should a waiting list move a child on from a school that they won on appeal?** It does, if they
+  ranked the list's school higher or didn't rank the other. So a family that has moved house has to
+  leave its old lists, or may lose the new place unasked. The alternative is that winning an appeal
+  ends every wait.
+- **Once a school is over its capacity, who gets a seat that's given up?** It counts as the extra seat,
+  so another appeal can take it with no new authorization, and the waiting list can't. The
+  alternative is to tie each extra seat to one child, and end it when they leave.
 - **May a closed round be reopened?** Yes, by an officer, until the match. So "after the deadline" in
-  rule 5 means the deadline as it then stands, and the earlier one isn't kept on the record.
+  rule 5 means the deadline as it then stands, and the earlier one isn't kept on the record. An
+  officer can read every ranking by then, so could reopen the round to favor one family. The
+  alternatives are to refuse, or to publish each change with its author and reason.
+- **May a school change its policy after families have ranked it?** Yes, until the deadline, even to a
+  capacity of 0, and nobody is told. The alternative is an earlier deadline for schools.
 - **Is there more than one round?** The spec has one deadline and one match, so a data folder holds
   one round. Next year's starts from an empty folder.
 
@@ -32,8 +47,7 @@
   or enter a child twice. A token is shown once.
 - The deadline can be set to any future time until the match, even if that reopens a closed round.
   Until one is set, the round is open.
-- A school may change its policy until the deadline, even after families have ranked it. One that
-  hasn't published by then takes no part.
+- A school that hasn't published a policy by the deadline takes no part.
 - A home, or a decision on a claim, can be corrected until the match.
 - A child who is enrolled after the deadline has no ranking, and gets a place only by appeal.
 - A child waits for each school that turned them away in the match, in the match's order of priority.

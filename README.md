@@ -134,7 +134,9 @@ nothing of a request that panics, which saves nothing.
 - That valid requests are accepted, and that routes store what they're sent and show what's stored.
 - That the match finishes, and that of the fair results it gives the one from the spec's rounds.
 - That a ticket is the SHA-256 that's described above, and that the seed is hidden until the match.
-- Who may call each route. That a school can't tell an admission from an upheld appeal, and that
-  another family can't learn of a ranking before the match, a claim or an appeal.
+- Who may call each route. That a school can't tell whether a vacancy went to its waiting list or to an
+  appeal, though it can see an extra seat being taken. That another family can't learn of a ranking
+  before the match, a claim or an appeal.
 - That a crash, a failing disk or two requests at once leave no match or appeal half done.
 - A whole round on the built server (test/round.py), and one of the largest size (slow/largest.sh).
+  Both check that a family's requests for positions keep only one core busy.

@@ -68,7 +68,7 @@ fn show(_: SignedIn<Text>, request: Request) -> Response {
 
 data NewDeadline is Json { deadline: Moment }
 
-// This can reopen a closed round, which is fair to all since no results are known before the match.
+// This can reopen a closed round, which is an open question in NOTES.md.
 fn set_deadline(officer: Officer, request: Request, new: NewDeadline) -> Response {
   database.write(request, officer.caller, (state, tx) => {
     refuse_if_matched(state)
