@@ -135,6 +135,20 @@ def check_one_family_takes_one_core(path, token, position):
     assert cores < 1.5
 
 
+# A position costs a third of what it does to put its list in order, or less. The two take turns, and
+# each one's best time counts, so that neither the machine's speed nor its other work decides.
+def check_position_is_quick(path, token, school):
+    def seconds(path, token):
+        began = time.monotonic()
+        call("GET", path, token=token)
+        return time.monotonic() - began
+
+    tries = [(seconds(path, token), seconds(f"/schools/{school}/waiting-list", OFFICER)) for _ in range(7)]
+    position, whole_list = map(min, zip(*tries))
+    print(f"best position: {position:.2f} s, best waiting list: {whole_list:.2f} s", flush=True)
+    assert 3 * position <= whole_list
+
+
 def check_waiting_list_and_appeal(admitted):
     school = ids[0]
     waiting = sorted(children.keys() - admitted, key=lambda child: priority(child, school))
@@ -146,6 +160,8 @@ def check_waiting_list_and_appeal(admitted):
     path = f"/children/{last}/waiting-lists/{school}"
     position = timed("position", lambda: call("GET", path, token=token))
     assert position == {"position": len(waiting)}
+    if CHILDREN == MAX_CHILDREN:
+        check_position_is_quick(path, token, school)
     check_one_family_takes_one_core(path, token, position)
     call("POST", f"/children/{leaver}/withdrawal", token=children[leaver]["family"]["token"], status=204)
     assert timed("admission", lambda: call("POST", f"/schools/{school}/admissions")) == {"child": waiting[0]}
