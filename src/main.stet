@@ -9,6 +9,7 @@ import server/http
 import server/saved_state
 import ./access
 import ./accounts
+import ./allocation
 import ./appeals
 import ./applications
 import ./families
@@ -34,6 +35,13 @@ claim before saved_state.Database.write inside http.run_route {
   access.is_no_school()
     or saved_state.Database.write.calls.size < privacy.allow_one_write.calls.size
 }
+
+// Putting children in order is too slow for families to ask for, so only these officers' routes do.
+claim never uses allocation.in_lottery_order except [
+  matching.run,
+  waiting_lists.show,
+  waiting_lists.admit_next,
+]
 
 fn add_routes(edit router: http.Router<Text>) {
   claim never uses saved_state.Store except [
