@@ -83,9 +83,9 @@ family claims for one school, and count only once verified. A `home` or a `site`
 seed's hash once there's a deadline, and the seed after the match, so anyone can repeat the draw.
 
 **Size.** A round takes 200,000 children with 30 choices each. On four cores, that took about 1 GB
-of memory, and 10 seconds to match, during which other writes wait. Each request for a waiting list,
-a position or an admission puts that whole list in order. If every child is on it, that takes over
-half a second, and many families who ask at once can take another 1 GB or more.
+of memory, and 10 seconds to match, during which other writes wait. An officer's request for a waiting
+list or an admission puts that whole list in order, which takes over a second if every child is on it.
+A position only counts the children ahead, which then takes about 0.3 seconds.
 
 ## What's proved, and what's tested
 The numbers are those of the rules in NOTES.md. "No route" includes any that's added later, since
@@ -106,7 +106,8 @@ nothing of a request that panics, which saves nothing.
   has higher priority. No route that gives one child a place takes another's away. The step that
   upholds an appeal (src/moves.stet) is refused exactly when there's no free seat.
 - *Waiting lists.* A school's list has just the children who ranked it above their result and haven't
-  come off it, each once, in order of priority.
+  come off it, each once, in order of priority. A child has a position just when they're on it, which
+  is one more than the number on it who have higher priority.
 - *What's final (5).* While the round is closed, no route changes a ranking or a policy, or adds,
   removes or rewords a claim. The match runs only then, with no claim pending. From then on no route
   changes its results, a home or a claim. No route redraws the seed, removes a family or a child, or
@@ -139,4 +140,5 @@ nothing of a request that panics, which saves nothing.
   before the match, a claim or an appeal.
 - That a crash, a failing disk or two requests at once leave no match or appeal half done.
 - A whole round on the built server (test/round.py), and one of the largest size (slow/largest.sh).
-  Both check that a family's requests for positions keep only one core busy.
+  Both check that a family's requests for positions keep only one core busy. The largest also checks
+  that a position takes no more than a third as long as putting its list in order.

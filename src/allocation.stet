@@ -11,11 +11,17 @@ import ./state { Policy, State }
 // What has been verified about a child. Each ground is paired with the school that it's for.
 data Facts { home: Point, grounds: List<(Text, Ground)> }
 
+fn home_of(state: State, child: Str) -> Point {
+  claim fairness.home_of(state, child) == some(result)
+
+  enrolled = state.children.get(child) else panic("a child is never removed")
+  state.families.get(enrolled.family)?.home else panic("a family is never removed")
+}
+
 fn facts_about(state: State, child: Str) -> Facts {
   claim result.are_about(state, child)
 
-  family_id = state.children.get(child)?.family else panic("a child is never removed")
-  home = state.families.get(family_id)?.home else panic("a family is never removed")
+  home = home_of(state, child)
   claims = state.claims.all_with_key(it => it.child, child).values()
   prove every (_, row) in state.claims.entries() { row.child != child or claims.has(row) }
   prove every row in claims {
@@ -116,6 +122,95 @@ fn in_priority_order(state: State, school: Str, policy: Policy, children: [Text]
   }
 
   sorted.map(((_, child)) => copy child)
+}
+
+// A child's position on a school's waiting list, from 1, or none if they aren't on it.
+pub fn position(state: State, school: Str, child: Str) -> Int? {
+  claim result
+    == if fairness.is_waiting(state, child, school) {
+      some(waiting_ahead(state, school, child).size + 1)
+    } else {
+      none
+    }
+
+  if not state.is_waiting(child, school) { return none }
+  waiting_ahead(state, school, child).size + 1
+}
+
+spec fn is_ahead(state: State, school: Id, other: Id, child: Id) -> Bool {
+  fairness.is_waiting(state, other, school) and fairness.outranks(state, school, other, child)
+}
+
+// The waiting children who have priority over this one. It sorts nothing, and reads the tables in
+// the order of their ids, which is several times as fast as putting the list in order.
+fn waiting_ahead(state: State, school: Str, child: Str) -> List<Text> {
+  claim every other: Text { result.has(other) == is_ahead(state, school, other, child) }
+  claim every other in result { result.count(each => each == other) == 1 }
+
+  policy = state.schools.get(school)?.policy else panic("only a school with a policy can be ranked")
+  seed = state.round?.lottery_seed else panic("the seed is drawn when the deadline is set")
+  verified = verified_at(state, school)
+  score = score_with(verified, state, child, school, policy)
+  ticket = lottery.ticket(seed, child)
+  var ahead = List<Text>()
+  applicants = state.rankings.all_with_key(it => it.school, school).keys()
+  for at, other in applicants {
+    invariant every each: Text {
+      ahead.has(each) == (applicants[..at].has(each) and is_ahead(state, school, each, child))
+    }
+
+    invariant every each in ahead { ahead.count(one => one == each) == 1 }
+
+    proof scores_decide(state, school, policy, other, child)
+    theirs = score_with(verified, state, other, school, policy)
+    has_priority = theirs < score or (theirs == score and lottery.ticket(seed, other) < ticket)
+    if has_priority and state.is_waiting(other, school) { ahead.push(other) }
+  }
+
+  ahead
+}
+
+// By child, the grounds that have been verified at one school. Looking them up once for the school
+// is much quicker than `facts_about` is for each of its applicants.
+type Verified = Map<Text, List<Ground>>
+
+fn verified_at(state: State, school: Str) -> Verified {
+  claim are_verified_at(result, state, school)
+
+  var verified = Verified()
+  ids = state.claims.all_with_key(it => it.school, school).keys()
+  for at, id in ids {
+    invariant every child: Text {
+      every ground: Ground {
+        lists(verified, child, ground) == any i in 0..at {
+          state.claims.row(ids[i]) is some(row)
+            and row.child == child
+            and row.ground == ground
+            and row.status is :verified
+        }
+      }
+    }
+
+    row = state.claims.get(id) else panic("it was just listed")
+    if row.status is :verified { verified.get_or_insert(row.child, []).push(row.ground) }
+  }
+
+  verified
+}
+
+fn score_with(verified: Verified, state: State, child: Str, school: Str, policy: Policy) -> Int {
+  proved require are_verified_at(verified, state, school)
+  claim result == score_of(state, child, school, policy)
+
+  squared_distance = priority.squared_distance(home_of(state, child), policy.site)
+  standing = Standing { grounds: verified.get(child) else [], squared_distance }
+  proof priority.equal_standings_score_alike(
+    policy.priorities,
+    standing,
+    fairness.standing(state, child, school, policy.site),
+  )
+
+  priority.score(policy.priorities, standing)
 }
 
 // The schools that take part, with the number by which deferred acceptance knows each.

@@ -45,3 +45,22 @@ test "in any district, a waiting list has the children who were turned away, by 
     expect district.has_priority(school, waiting[at - 1], waiting[at])
   }
 }
+
+test "in any district, a child's position is where the school's waiting list has them" (
+  district: Sample,
+  school: Few,
+  has_left: [Bool; 7],
+) {
+  var state = district.matched()
+  for child in 0..7 {
+    if has_left[child] {
+      state.done_waiting.insert((child_id(child), school_id(school)), ())
+    }
+  }
+
+  waiting = waiting_list(state, school_id(school))
+  for child in 0..7 {
+    expect position(state, school_id(school), child_id(child))
+      == waiting.find(child_id(child)).map(at => at + 1)
+  }
+}

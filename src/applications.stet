@@ -66,7 +66,7 @@ fn set_ranking(parent: Parent, request: Request, child: Str, new: NewRanking) ->
       )
     }
 
-    state.rankings.put(child, Ranking { schools: new.schools })
+    state.rankings.put(child, Ranking { schools: Frozen.of(new.schools) })
     http.empty(204)
   })
 }

@@ -42,7 +42,7 @@ fn unmatched() -> State {
   for child in ["ann", "bo"] {
     state.families.put("family of {child}", living_at(100))
     state.children.put(child, Child { family: "family of {child}", name: child })
-    state.rankings.put(child, Ranking { schools: ["oak"] })
+    state.rankings.put(child, Ranking { schools: Frozen.of(["oak"]) })
   }
 
   state
@@ -177,7 +177,7 @@ test "an officer fills a vacancy from the waiting list, and leaves the extra sea
 
 test "a waiting list moves a child only to a higher choice" {
   var state = matched()
-  state.rankings.put("bo", Ranking { schools: ["elm", "oak"] })
+  state.rankings.put("bo", Ranking { schools: Frozen.of(["elm", "oak"]) })
   state.places.remove("ann")
   state.places.put("bo", at("elm", :by_appeal))
   expect broken(state, "olga", admit_bo).contains("higher choice")
@@ -198,7 +198,7 @@ test "only their family or a move takes a child off a waiting list, for good" {
     strike_bo_off(edit it)
   }).contains(rule)
 
-  state.rankings.put("bo", Ranking { schools: ["elm", "oak"] })
+  state.rankings.put("bo", Ranking { schools: Frozen.of(["elm", "oak"]) })
   expect broken(state, "olga", it => {
     uphold(edit it, "bo", "elm")
     strike_bo_off(edit it)
@@ -394,7 +394,7 @@ test "an appeal doesn't lapse for a school that the family would still rather ha
   state.appeals.put("bo", appeal_for("bo", "elm"))
   state.appeals.put("other", appeal_for("bo", "oak"))
   expect broken(state, "olga", it => uphold_and_lapse(edit it, "oak")).contains("decides it once")
-  state.rankings.put("bo", Ranking { schools: ["elm", "oak"] })
+  state.rankings.put("bo", Ranking { schools: Frozen.of(["elm", "oak"]) })
   expect broken(state, "olga", it => uphold_and_lapse(edit it, "oak")) == ""
 }
 

@@ -47,7 +47,10 @@ pub fn Sample.stored(self) -> State {
     home = Point { east: child.home.0, north: child.home.1 }
     state.families.insert(id, Family { name: "A family", home })
     state.children.insert(id, Child { family: id, name: "A child" })
-    state.rankings.insert(id, Ranking { schools: Set.of(child.ranking).keys().map(school_id) })
+    state.rankings.insert(id, Ranking {
+      schools: Frozen.of(Set.of(child.ranking).keys().map(school_id)),
+    })
+
     for at, (school, ground, status) in child.claims {
       row = PriorityClaim {
         child: id,

@@ -54,7 +54,9 @@ pub ChildIndexes is store.Indexes<Text, Child> {
 // The ids of the schools that a family wants for a child, with its first choice first.
 pub type Choices = List<Text> where it.size <= 30, "can have 30 schools at most"
 
-pub data Ranking { schools: Choices }
+// It's Frozen so that the store doesn't pack it. A position reads every applicant's ranking, and
+// unpacking those would take longer than all the rest.
+pub data Ranking { schools: Frozen<Choices> }
 
 pub data RankingIndexes { school: store.Index<Text> }
 
@@ -85,11 +87,16 @@ pub data PriorityClaim {
   ruling: Ruling? = none,
 } where (status is :pending) == (ruling is none)
 
-pub data ClaimIndexes { child: store.Index<Text>, status: store.Index<Text> }
+pub data ClaimIndexes {
+  child: store.Index<Text>,
+  school: store.Index<Text>,
+  status: store.Index<Text>,
+}
 
 pub ClaimIndexes is store.Indexes<Text, PriorityClaim> {
   fn add_keys(edit self, _id: Text, row: PriorityClaim) {
     @child.add(row.child)
+    @school.add(row.school)
     @status.add(row.status.name)
   }
 }
@@ -183,9 +190,11 @@ pub fn State.choices_above(self, child: Str, school: Str?) -> List<Text> {
 pub fn State.is_waiting(self, child: Str, school: Str) -> Bool {
   claim result == fairness.is_waiting(self, child, school)
 
-  @is_matched()
-    and @choices_above(child, @results.get(child)).has(school)
-    and not @done_waiting.has((child, school))
+  if not @is_matched() { return false }
+  ranking = @rankings.get(child) else return false
+  wanted = ranking.schools.find(school) else return false
+  if @results.get(child) is some(got) and ranking.schools[..=wanted].has(got) { return false }
+  not @done_waiting.has((child, school))
 }
 
 pub fn State.placed_at(self, school: Str) -> Int {

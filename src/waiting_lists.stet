@@ -13,7 +13,7 @@ import ./state { database }
 pub fn add_routes(edit router: http.Router<Text>) {
   router.write("DELETE /children/:child/waiting-lists/:school", leave)
 
-  // Each of these puts a whole list in order, and every child in the district may be on it.
+  // Each of these reads a whole list, and every child in the district may be on it.
   router.with(http.Options { cpu: 20s, time_limit: 1m }, group => {
     group.read("GET /children/:child/waiting-lists/:school", show_position)
     group.read("GET /schools/:school/waiting-list", show)
@@ -24,7 +24,7 @@ pub fn add_routes(edit router: http.Router<Text>) {
 data Wanted is http.Query { limit: PageSize = 100 }
 data WaitingList is Json { waiting: Int, first: List<Text> }
 
-// A caller's lists are put in order one at a time, so that nobody can keep every core busy.
+// A caller's lists are read one at a time, so that nobody can keep every core busy.
 fn in_turn<T>(caller: SignedIn<Text>, answer: fn() -> T fails error.Error) -> T {
   slots.run_when_free("waiting lists for {caller.id}", () => 1, 30s, answer)
     else fail error.new(429, "Too many of your requests are waiting.", code: "busy")
@@ -43,7 +43,7 @@ data Position is Json { position: Int }
 fn show_position(viewer: FamilyOrOfficer, request: Request, child: Str, school: Str) -> Position {
   in_turn(viewer.caller, () => database.read(request, state => {
     _ = viewer.child(state, child)
-    Position { position: error.found(allocation.waiting_list(state, school).find(child)) + 1 }
+    Position { position: error.found(allocation.position(state, school, child)) }
   }))
 }
 

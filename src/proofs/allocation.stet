@@ -9,6 +9,18 @@ spec fn Facts.are_about(self, state: State, child: Id) -> Bool {
   }
 }
 
+spec fn lists(verified: Verified, child: Id, ground: Ground) -> Bool {
+  verified.get(child) is some(grounds) and grounds.has(ground)
+}
+
+spec fn are_verified_at(verified: Verified, state: State, school: Id) -> Bool {
+  every child: Text {
+    every ground: Ground {
+      lists(verified, child, ground) == fairness.is_verified(state, child, school, ground)
+    }
+  }
+}
+
 spec fn score_of(state: State, child: Id, school: Id, policy: Policy) -> Int {
   priority.exact_score(policy.priorities, fairness.standing(state, child, school, policy.site))
 }
