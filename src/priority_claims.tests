@@ -39,3 +39,23 @@ test "a child's claims are limited" with scenarios {
     expect refusal(ann.claim_priority(oak, "sibling")) == "409 too_many"
   })
 }
+
+test "the same claim can't be made or verified while another stands" with scenarios {
+  with_server(() => {
+    (oak, elm, ann) = (school_with_seats("Oak", 1), school_with_seats("Elm", 1), enroll("Ann", 100))
+    first = ann.claim_priority(oak, "sibling")
+    expect first.status() == 201
+    expect refusal(ann.claim_priority(oak, "sibling")) == "409 already_claimed"
+    expect ann.claim_priority(oak, "medical_need").status() == 201
+    expect ann.claim_priority(elm, "sibling").status() == 201
+
+    expect decide_claim(first, "rejected").status() == 200
+    second = ann.claim_priority(oak, "sibling")
+    expect second.status() == 201
+    expect refusal(decide_claim(first, "verified")) == "409 already_claimed"
+    expect ann.family.get("/children/{ann.id}/claims").text_at("items.0.status") == "rejected"
+    expect decide_claim(second, "verified").status() == 200
+    expect refusal(ann.claim_priority(oak, "sibling")) == "409 already_claimed"
+    expect refusal(decide_claim(first, "verified")) == "409 already_claimed"
+  })
+}
