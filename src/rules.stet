@@ -82,6 +82,10 @@ pub State is saved_state.Stored {
     kept_match = tx.keeps_rule("the match is run once, after the deadline", is_final)
     proved require kept_match
 
+    are_single = claims_stand_alone(before, after)
+    kept_single = tx.keeps_rule("a claim doesn't come to stand beside a copy", are_single)
+    proved require kept_single
+
     // A proof doesn't know who a route's caller is, so these are only checked as the server runs.
     is_official = officers_administer(before, after, tx)
     tx.guard_rule("only an officer enrolls anyone, issues a token or runs the round", is_official)
@@ -260,6 +264,15 @@ fn claims_are_in_time(before: State, after: State, tx: Tx) -> Bool {
 // Whether two rows differ in nothing but an officer's decision.
 fn is_same_claim(a: PriorityClaim, b: PriorityClaim) -> Bool {
   a.child == b.child and a.school == b.school and a.ground == b.ground and a.evidence == b.evidence
+}
+
+// Older data may have copies that stand already, and those can still be decided.
+fn claims_stand_alone(before: State, after: State) -> Bool {
+  after.claims.all_changes(before.claims, (id, was, now) => {
+    row = now else return true
+    stood = was is some(made) and made.stands() and is_same_claim(made, row)
+    stood or not row.stands() or not after.has_standing_copy(id, row)
+  })
 }
 
 // This asks about `after`, so that it covers the match's own change too.

@@ -249,6 +249,26 @@ test "after the deadline, a claim can only be decided" {
   expect broken(state, "olga", it => it.claims.put("1", reworded)).contains(late)
 }
 
+test "a claim doesn't come to stand beside a copy" {
+  var state = unmatched()
+  (made, in_time, rule) = (sibling_claim(:pending), deadline - 1ms, "beside a copy")
+  state.claims.put("1", sibling_claim(each(:pending, :verified)))
+  expect broken(state, "family of bo", it => it.claims.put("2", made), in_time).contains(rule)
+
+  other = each(PriorityClaim { ..made, school: "elm" }, PriorityClaim { ..made, ground: :in_care })
+  expect broken(state, "family of bo", it => it.claims.put("2", other), in_time) == ""
+  anns = PriorityClaim { ..made, child: "ann" }
+  expect broken(state, "family of ann", it => it.claims.put("2", anns), in_time) == ""
+
+  state.claims.put("2", sibling_claim(:rejected))
+  expect broken(state, "olga", it => it.claims.put("2", sibling_claim(:verified))).contains(rule)
+
+  // Older data may have two that stand.
+  state.claims.put("2", made)
+  verdict = sibling_claim(each(:verified, :rejected))
+  expect broken(state, "olga", it => it.claims.put("2", verdict)) == ""
+}
+
 fn move_house(edit state: State) { state.families.put("family of bo", living_at(1)) }
 
 test "a home is settled by the match, though a name isn't" {

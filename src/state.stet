@@ -87,6 +87,8 @@ pub data PriorityClaim {
   ruling: Ruling? = none,
 } where (status is :pending) == (ruling is none)
 
+pub fn PriorityClaim.stands(self) -> Bool { @status is not :rejected }
+
 pub data ClaimIndexes {
   child: store.Index<Text>,
   school: store.Index<Text>,
@@ -175,6 +177,20 @@ pub fn State.has_pending_claims(self) -> Bool {
   claim result == any (_, row) in @claims.entries() { row.status is :pending }
 
   @claims.count_by(it => it.status, ClaimStatus.pending.name) > 0
+}
+
+// Whether a claim with another id, for the same child, school and ground, is pending or verified.
+pub fn State.has_standing_copy(self, id: Str, row: PriorityClaim) -> Bool {
+  claim result == any other_id: Text {
+    other_id != id
+      and @claims.row(other_id) is some(other)
+      and (other.child, other.school, other.ground) == (row.child, row.school, row.ground)
+      and other.status is :pending | :verified
+  }
+
+  @claims.all_with_key(it => it.child, row.child).to_list().any(((other_id, other)) => {
+    other_id != id and other.school == row.school and other.ground == row.ground and other.stands()
+  })
 }
 
 pub fn State.choices_of(self, child: Str) -> List<Text> { @rankings.get(child)?.schools else [] }
