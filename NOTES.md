@@ -49,6 +49,9 @@
   Until one is set, the round is open.
 - A school that hasn't published a policy by the deadline takes no part.
 - A home, or a decision on a claim, can be corrected until the match.
+- While a claim is pending or verified, another for that child, school and ground gets 409
+  `already_claimed`, and so does verifying a rejected one. After a rejection the family may claim
+  again, until the deadline. Copies in older data stay, and pending ones can be decided either way.
 - A child who is enrolled after the deadline has no ranking, and gets a place only by appeal.
 - A child waits for each school that turned them away in the match, in the match's order of priority.
 - A caller's requests for positions and waiting lists are answered one at a time. One that has waited
@@ -60,5 +63,5 @@
 - A dismissed appeal is final for that school. One that was withdrawn or has lapsed can be made again.
 - An extra seat can be authorized only after the match. It belongs to the school and not to one
   appeal, and a waiting list never fills it.
-- A child can have 120 claims and 60 appeals. A name can have 400 bytes, and evidence, grounds or a
-  reason 8,000. A capacity can be up to 1,000,000.
+- A child can have 120 claims, counting rejected ones, and 60 appeals. A name can have 400 bytes, and
+  evidence, grounds or a reason 8,000. A capacity can be up to 1,000,000.

@@ -108,6 +108,8 @@ nothing of a request that panics, which saves nothing.
 - *Waiting lists.* A school's list has just the children who ranked it above their result and haven't
   come off it, each once, in order of priority. A child has a position just when they're on it, which
   is one more than the number on it who have higher priority.
+- *Claims.* No route adds a claim, or brings back a rejected one, while another for that child, school
+  and ground is pending or verified.
 - *What's final (5).* While the round is closed, no route changes a ranking or a policy, or adds,
   removes or rewords a claim. The match runs only then, with no claim pending. From then on no route
   changes its results, a home or a claim. No route redraws the seed, removes a family or a child, or

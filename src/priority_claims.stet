@@ -9,7 +9,7 @@ import ./paging { Page, Wanted }
 import ./priority { Ground }
 import ./round
 import ./schools
-import ./state { ClaimStatus, database, PriorityClaim, Ruling, Statement }
+import ./state { ClaimStatus, database, PriorityClaim, Ruling, State, Statement }
 
 // That's enough for every ground at every school of the longest ranking.
 const max_claims_per_child = 120
@@ -38,12 +38,21 @@ fn view(id: Str, row: PriorityClaim) -> ClaimView {
   ClaimView { id, child, school, ground, evidence, status, ruling }
 }
 
+fn refuse_copy(state: State, id: Str, row: PriorityClaim) {
+  if state.has_standing_copy(id, row) {
+    fail error.conflict("The same claim is pending, or has been verified.", code: "already_claimed")
+  }
+}
+
 data NewClaim is Json { school: Text, ground: Ground, evidence: Statement }
 
 fn add(parent: Parent, request: Request, child: Str, new: NewClaim) -> Response {
   database.write(request, parent.caller, (state, tx) => {
     round.refuse_if_closed(state, tx.now)
     schools.require_published(state, new.school)
+    id = tx.new_id()
+    row = PriorityClaim { child, school: new.school, ground: new.ground, evidence: new.evidence }
+    refuse_copy(state, id, row)
     if state.claims.count_by(it => it.child, child) >= max_claims_per_child {
       fail error.conflict(
         "A child can have {max_claims_per_child} claims at most.",
@@ -51,8 +60,6 @@ fn add(parent: Parent, request: Request, child: Str, new: NewClaim) -> Response 
       )
     }
 
-    id = tx.new_id()
-    row = PriorityClaim { child, school: new.school, ground: new.ground, evidence: new.evidence }
     state.claims.insert(id, row)
     Created(view(id, row)).respond()
   })
@@ -83,14 +90,19 @@ fn list(_: Officer, request: Request, filter: Filter, wanted: Wanted) -> Page<Cl
 type Verdict = ClaimStatus where it is not :pending, "must be verified or rejected"
 data Decision is Json { status: Verdict, reason: Statement }
 
-// An officer can correct a decision until the match has used it.
 fn decide(officer: Officer, request: Request, id: Str, decision: Decision) -> Response {
   database.write(request, officer.caller, (state, tx) => {
-    row = error.found(state.claims.get(id))
-    round.refuse_if_matched(state)
     ruling = Ruling { by: tx.user_id, at: tx.now, reason: decision.reason }
-    decided = PriorityClaim { ..row, status: decision.status, ruling }
-    state.claims.put(id, decided)
-    http.json_of(200, view(id, decided))
+    http.json_of(200, view(id, save_verdict(edit state, id, decision.status, ruling)))
   })
+}
+
+// An officer can correct a decision until the match has used it.
+fn save_verdict(edit state: State, id: Str, status: Verdict, ruling: Ruling) -> PriorityClaim {
+  row = error.found(state.claims.get(id))
+  round.refuse_if_matched(state)
+  if row.status is :rejected and status is :verified { refuse_copy(state, id, row) }
+  decided = PriorityClaim { ..row, status, ruling }
+  state.claims.put(id, decided)
+  decided
 }

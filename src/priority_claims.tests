@@ -1,4 +1,6 @@
+import tasks
 import server/scenarios
+import ./sample
 import ./district {
   decide_claim, decision, enroll, officer, pass_deadline, refusal, school_with_seats, with_server,
 }
@@ -35,8 +37,13 @@ test "a claim needs a real ground, and has to be in time" with scenarios {
 test "a child's claims are limited" with scenarios {
   with_server(() => {
     (oak, ann) = (school_with_seats("Oak", 1), enroll("Ann", 100))
-    for _ in 0..120 { expect ann.claim_priority(oak, "sibling").status() == 201 }
-    expect refusal(ann.claim_priority(oak, "sibling")) == "409 too_many"
+    for _ in 0..119 {
+      expect decide_claim(ann.claim_priority(oak, "sibling"), "rejected").status() == 200
+    }
+
+    expect ann.claim_priority(oak, "sibling").status() == 201
+    expect refusal(ann.claim_priority(oak, "sibling")) == "409 already_claimed"
+    expect refusal(ann.claim_priority(oak, "in_care")) == "409 too_many"
   })
 }
 
@@ -58,4 +65,45 @@ test "the same claim can't be made or verified while another stands" with scenar
     expect refusal(ann.claim_priority(oak, "sibling")) == "409 already_claimed"
     expect refusal(decide_claim(first, "verified")) == "409 already_claimed"
   })
+}
+
+test "when a claim is made twice as its rejected copy is verified, only one of them stands"
+    with scenarios {
+  with_server(() => {
+    (oak, ann) = (school_with_seats("Oak", 1), enroll("Ann", 100))
+    first = ann.claim_priority(oak, "sibling")
+    _ = decide_claim(first, "rejected")
+    statuses = simulate(only: [], () => tasks.map_index(3, at => {
+      reply = if at == 0 {
+        decide_claim(first, "verified")
+      } else {
+        ann.claim_priority(oak, "sibling")
+      }
+
+      reply.status()
+    }))
+
+    expect statuses.sorted() is [200 | 201, 409, 409]
+  })
+}
+
+test "copies in older data can still be decided" {
+  var state = State {}
+  row = PriorityClaim { child: "ann", school: "oak", ground: :sibling, evidence: "A letter." }
+  for id in ["1", "2", "3"] { state.claims.insert(id, row) }
+  verdicts: List<(Text, Verdict)> = [
+    ("1", :verified),
+    ("2", :verified),
+    ("2", :verified),
+    ("3", :rejected),
+    ("3", :rejected),
+  ]
+  for (id, status) in verdicts {
+    expect save_verdict(edit state, id, status, sample.ruling()).status == status
+  }
+
+  expect save_verdict(edit state, "3", :verified, sample.ruling()) fails error.Error {
+    status: 409,
+    ..,
+  }
 }
