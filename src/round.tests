@@ -1,4 +1,5 @@
-import server/scenarios
+import json
+import server/scenarios { Reply, TestClient }
 import ./district { add_school, officer, pass_deadline, refusal, with_server }
 
 test "the round closes at its deadline, and an officer can extend it" with scenarios {
@@ -38,5 +39,20 @@ test "the lottery's seed is drawn once, and hidden until the match" with scenari
     extended = officer().put("/round", `{"deadline":"2027-03-02T10:00:00Z"}`)
     expect extended.text_at("lottery_seed_hash") == first.text_at("lottery_seed_hash")
     expect first.json_at("lottery_seed") == "null" and extended.json_at("lottery_seed") == "null"
+  })
+}
+
+fn put_deadline(client: TestClient, deadline: Str) -> Reply {
+  client.put("/round", json.object().put("deadline", deadline).finish())
+}
+
+test "a deadline can't fall after the year 9999 in UTC" with scenarios {
+  with_server(() => {
+    for far in ["9999-12-31T23:59:59-01:00", "9999-12-31T23:59:60Z"] {
+      expect refusal(put_deadline(officer(), far)) == "400 far_deadline"
+    }
+
+    expect officer().get("/round").json_at("deadline") == "null"
+    expect put_deadline(officer(), "9999-12-31T23:59:59Z").status() == 200
   })
 }
