@@ -1,4 +1,5 @@
 import json
+import time
 import server/scenarios { Reply, TestClient }
 import ./district { add_school, officer, pass_deadline, refusal, with_server }
 
@@ -54,5 +55,33 @@ test "a deadline can't fall after the year 9999 in UTC" with scenarios {
 
     expect officer().get("/round").json_at("deadline") == "null"
     expect put_deadline(officer(), "9999-12-31T23:59:59Z").status() == 200
+  })
+}
+
+// These are all valid on 31 December. A leap second can only end a month, in UTC.
+fn odd_times_of_day() -> List<Text> {
+  var times: List<Text> = ["23:59:60Z", "23:59:60.5Z", "22:59:60-01:00"]
+  for clock in ["00:00:00", "23:59:00", "23:59:59", "23:59:59.999999", "23:59:59.9999999"] {
+    for offset in ["Z", "+00:01", "-00:01", "+23:59", "-23:59"] { times.push(clock + offset) }
+  }
+
+  times
+}
+
+// An offset or a leap second can carry a time past the end of what RFC 3339 can say in UTC.
+// `time.parse` refuses those, though a JSON body's reader doesn't.
+test "a future deadline is taken just if it can be shown in RFC 3339" with scenarios {
+  with_server(() => {
+    for time_of_day in odd_times_of_day() {
+      for year in [2030, 9998, 9999] {
+        sent = "{year}-12-31T{time_of_day}"
+        reply = put_deadline(officer(), sent)
+        if time.parse(sent) is some(moment) {
+          expect time.parse(reply.text_at("deadline")) == some(moment)
+        } else {
+          expect refusal(reply) == "400 far_deadline"
+        }
+      }
+    }
   })
 }
