@@ -46,7 +46,8 @@
 - Only officers enroll families and children or enter a home, so that nobody can make up an address
   or enter a child twice. A token is shown once.
 - The deadline can be set to any future time until the match, even if that reopens a closed round.
-  Until one is set, the round is open.
+  Until one is set, the round is open. One that falls after the year 9999 in UTC gets 400
+  `far_deadline`.
 - A school that hasn't published a policy by the deadline takes no part.
 - A home, or a decision on a claim, can be corrected until the match.
 - While a claim is pending or verified, another for that child, school and ground gets 409

@@ -66,6 +66,9 @@ fn show(_: SignedIn<Text>, request: Request) -> Response {
   privacy.ask(request, :round(Clock.now()))
 }
 
+// RFC 3339 can't show this moment in UTC, or any later one.
+const year_10000 = Moment.from_seconds(253_402_300_800)
+
 data NewDeadline is Json { deadline: Moment }
 
 // This can reopen a closed round, which is an open question in NOTES.md.
@@ -76,6 +79,11 @@ fn set_deadline(officer: Officer, request: Request, new: NewDeadline) -> Respons
       new.deadline > tx.now,
       "The deadline has to be in the future.",
       code: "past_deadline",
+    )
+    error.check(
+      new.deadline < year_10000,
+      "The deadline can't be after the year 9999 in UTC.",
+      code: "far_deadline",
     )
     lottery_seed = state.round?.lottery_seed else lottery.new_seed()
     state.round = Round { deadline: new.deadline, lottery_seed }
