@@ -140,6 +140,8 @@ nothing of a request that panics, which saves nothing.
 - Who may call each route. That a school can't tell whether a vacancy went to its waiting list or to an
   appeal, though it can see an extra seat being taken. That another family can't learn of a ranking
   before the match, a claim or an appeal.
+- That a roster is in the order of enrollment, and that none of its pages or cursors depends on how a
+  place was won (3).
 - That a crash, a failing disk or two requests at once leave no match or appeal half done.
 - A whole round on the built server (test/round.py), and one of the largest size (slow/largest.sh).
   Both check that a family's requests for positions keep only one core busy. The largest also checks
