@@ -1,53 +1,39 @@
 # Notes
 
 ## Open questions about the spec
-- **How much may a school see?** A list of applicants would give ranks away, since a child with high
-  priority who isn't admitted must have preferred another school. A waiting list or an appeal would
-  too. So a school sees only who has a place there, and officers check claims and hear appeals. A
-  school can still see a child leave its roster, but not why or where to.
-- **May a school watch its roster change after the match?** It can, and that gives some hints. If the
-  match left it with empty seats, a child who arrives later didn't rank it above their result. If a
-  child takes it past its capacity, they won an appeal. The alternative is to show no roster or count
-  until an officer ends the appeals, which leaves schools less time to prepare.
-- **May a family appeal to a school that it didn't list, or ranked lower?** Yes, to any school.
-  Otherwise a child who is unplaced, or who came late, could never take a seat that's standing empty.
-- **Does an appeal go ahead of the waiting list?** Yes. The spec asks only for a vacancy or an extra
-  seat, so the officer chooses which of the two gets a vacancy.
-- **Should a waiting list move a child on from a school that they won on appeal?** It does, if they
-  ranked the list's school higher or didn't rank the other. So a family that has moved house has to
-  leave its old lists, or may lose the new place unasked. The alternative is that winning an appeal
-  ends every wait.
-- **Once a school is over its capacity, who gets a seat that's given up?** It counts as the extra seat,
-  so another appeal can take it with no new authorization, and the waiting list can't. The
-  alternative is to tie each extra seat to one child, and end it when they leave.
-- **May a closed round be reopened?** Yes, by an officer, until the match. So "after the deadline" in
-  rule 5 means the deadline as it then stands, and the earlier one isn't kept on the record. An
-  officer can read every ranking by then, so could reopen the round to favor one family. The
-  alternatives are to refuse, or to publish each change with its author and reason.
-- **May a school change its policy after families have ranked it?** Yes, until the deadline, even to a
-  capacity of 0, and nobody is told. The alternative is an earlier deadline for schools.
-- **Is there more than one round?** The spec has one deadline and one match, so a data folder holds
-  one round. Next year's starts from an empty folder.
+None.
 
 ## Rules that must always hold
 1. No school has more children than its published capacity, plus the extra seats that an officer has
    authorized on the record.
 2. The match never turns my child away from a school that we preferred while it has a seat free, or
    in favor of a child with lower priority.
-3. Nothing that a school is shown tells it where we ranked it.
+3. Nothing that a school is shown tells it where we ranked it. Nothing in a roster's order or paging
+   tells it how my child came by their place.
 4. Once my child has a place, nobody else's appeal or offer takes it away. My child moves only to a
    school that we asked for, when an officer upholds our appeal or we're first on its waiting list.
 5. Nobody changes a ranking, a capacity or a priority rule, or makes a claim, after the deadline. The
    lottery is drawn once. The match runs once, after the deadline, and nothing is given out before
    it. Its results, and the homes and claims that it used, are kept as they were.
 6. Only we can rank schools for our child, and no other family can see our application.
+7. Every deadline that's set stays on the record, unchanged, under the name of the officer who set it.
+8. Once we win an appeal that said to leave the waiting lists, no waiting list moves my child.
 
 ## Other rules
+- A data folder holds one round. Next year's starts from an empty folder.
+- A school sees only who has a place there, and not its applicants, claims, waiting list or appeals.
+- A school sees its roster change after the match, but not why a child came or where one went. That
+  gives some hints, which are accepted. If the match left it empty seats, a later arrival didn't rank
+  it above their result, and a child who takes it past its capacity won an appeal.
 - Only officers enroll families and children or enter a home, so that nobody can make up an address
   or enter a child twice. A token is shown once.
 - The deadline can be set to any future time until the match, even if that reopens a closed round.
-  Until one is set, the round is open. One that falls after the year 9999 in UTC gets 400
-  `far_deadline`.
+  So in rule 5 it's the deadline as it then stands. Until one is set, the round is open. One that
+  falls after the year 9999 in UTC gets 400 `far_deadline`.
+- Anyone who is signed in can read the record of deadlines. One has `reopened` just if the round was
+  closed when it was set. Setting the same date again adds to the record, and a refused request or a
+  retry under the same `Idempotency-Key` doesn't. Older data starts with an empty record.
+- A school can change its policy until the deadline, even to a capacity of 0, and nobody is told.
 - A school that hasn't published a policy by the deadline takes no part.
 - A home, or a decision on a claim, can be corrected until the match.
 - While a claim is pending or verified, another for that child, school and ground gets 409
@@ -59,10 +45,17 @@
   30 seconds for its turn gets 429.
 - Nobody moves off a waiting list until an officer admits them. The move then needs no acceptance, so
   a family that would rather stay should leave the list. Leaving is final.
+- A family can appeal to any school, even one that it didn't list or ranked lower. The officer chooses
+  whether a vacancy goes to an appeal or to the waiting list.
 - When a child moves, they keep only the waiting lists and open appeals for schools that they ranked
-  above the new one. A school that they didn't rank counts as below all that they did.
+  above the new one. A school that they didn't rank counts as below all that they did. So a waiting
+  list can move a child on from a school that they won on appeal.
+- If an appeal with `leave_waiting_lists` is upheld, the child comes off every waiting list in the same
+  step, for good, and their other appeals follow the rule above. Otherwise the field does nothing.
+  It's false if it's left out, and for older appeals.
 - A dismissed appeal is final for that school. One that was withdrawn or has lapsed can be made again.
 - An extra seat can be authorized only after the match. It belongs to the school and not to one
-  appeal, and a waiting list never fills it.
+  appeal, and a waiting list never fills it. So if a child leaves a school that's over its capacity,
+  another appeal can take that seat with no new authorization.
 - A child can have 120 claims, counting rejected ones, and 60 appeals. A name can have 400 bytes, and
   evidence, grounds or a reason 8,000. A capacity can be up to 1,000,000.

@@ -71,7 +71,7 @@ const year_10000 = Moment.from_seconds(253_402_300_800)
 
 data NewDeadline is Json { deadline: Moment }
 
-// This can reopen a closed round, which is an open question in NOTES.md.
+// This can reopen a closed round.
 fn set_deadline(officer: Officer, request: Request, new: NewDeadline) -> Response {
   database.write(request, officer.caller, (state, tx) => {
     refuse_if_matched(state)
