@@ -52,6 +52,7 @@ an `Idempotency-Key` header within a day isn't done again.
 | `GET /families`, `/children` | officer | Every family, and every application with its result |
 | `GET /families/:family`, `/children/:child` | family, officer | One of those |
 | `PUT /round` | officer | `{deadline}`, in RFC 3339 |
+| `GET /round/deadlines` | all | Every deadline that was set, oldest first, as `{deadline, by, at, reopened}` |
 | **Before the deadline** | | |
 | `PUT /schools/:school/policy` | school | `{capacity, site, priorities}` |
 | `PUT /children/:child/ranking` | family | `{schools}`, with the first choice first |
@@ -114,6 +115,9 @@ nothing of a request that panics, which saves nothing.
   removes or rewords a claim. The match runs only then, with no claim pending. From then on no route
   changes its results, a home or a claim. No route redraws the seed, removes a family or a child, or
   gives a child another family.
+- *Deadlines (7).* No route changes the deadline without adding it to the record, or edits or removes
+  what's there. An item has the deadline that its request left, the caller's name, the time, and
+  whether the round was closed.
 - *Schools (3).* No route reads or writes stored data for a caller who may be a school, except through
   src/privacy.stet. The replies and refusals from there are the same whatever the rankings, claims,
   results, appeals, waiting lists and homes are, as long as the places are the same, and whatever
@@ -135,6 +139,7 @@ nothing of a request that panics, which saves nothing.
 
 **Only tested**
 - That valid requests are accepted, and that routes store what they're sent and show what's stored.
+- That the record of deadlines is shown oldest first, and that setting the same date again adds to it.
 - That the match finishes, and that of the fair results it gives the one from the spec's rounds.
 - That a ticket is the SHA-256 that's described above, and that the seed is hidden until the match.
 - Who may call each route. That a school can't tell whether a vacancy went to its waiting list or to an

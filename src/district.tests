@@ -3,14 +3,15 @@ import json
 import server/scenarios { Reply, TestClient, as_user, wait }
 import ./main
 
-const officer_token = "a-token-for-the-tests-only"
+fn token_of(name: Str) -> Text { "{name}-has-a-token-for-the-tests-only" }
 
 pub fn with_server(scene: fn()) {
-  scenarios.run(main.main, settings: ["OFFICER_TOKENS=olga:{officer_token}"], scene)
+  officers = "OFFICER_TOKENS=olga:{token_of("olga")},omar:{token_of("omar")}"
+  scenarios.run(main.main, settings: [officers], scene)
 }
 
-pub fn officer() -> TestClient {
-  as_user("olga").with_header("authorization", "Bearer {officer_token}")
+pub fn officer(name: Str = "olga") -> TestClient {
+  as_user(name).with_header("authorization", "Bearer {token_of(name)}")
 }
 
 // A family or a school, with a client that's signed in as it.

@@ -12,6 +12,7 @@ import ./state { database, Policy, Ruling, State }
 
 pub type Question =
   | round(Moment)
+  | deadlines(Wanted)
   | schools(Wanted)
   | school(Text)
   | seats(Text)
@@ -40,6 +41,7 @@ fn allow_one_write() {}
 fn reply(state: State, question: Question) -> Response {
   match question {
     :round(now) => http.json_of(200, round.view(state, now))
+    :deadlines(wanted) => http.json_of(200, round.deadlines(state, wanted))
     :schools(wanted) => http.json_of(200, schools.directory(state, wanted))
     :school(id) => http.json_of(200, schools.entry(state, id))
     :seats(id) => http.json_of(200, seats.seats(state, id))
@@ -60,6 +62,7 @@ fn with_other_secrets(state: State, take other: State) -> State {
   State {
     ..other,
     round: state.round,
+    deadlines: copy state.deadlines,
     schools: copy state.schools,
     children: copy state.children,
     places: copy state.places,

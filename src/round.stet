@@ -5,12 +5,14 @@ import server/http { Request, Response, SignedIn }
 import server/verbs { Verbs }
 import ./access { Officer }
 import ./lottery
+import ./paging { Page, Wanted }
 import ./privacy
-import ./state { database, Round, Stamp, State }
+import ./state { database, DeadlineSet, Round, Stamp, State }
 
 pub fn add_routes(edit router: http.Router<Text>) {
   router.read("GET /round", show)
   router.write("PUT /round", set_deadline)
+  router.read("GET /round/deadlines", list_deadlines)
 }
 
 pub fn refuse_if_closed(state: State, now: Moment) {
@@ -66,12 +68,21 @@ fn show(_: SignedIn<Text>, request: Request) -> Response {
   privacy.ask(request, :round(Clock.now()))
 }
 
+pub fn deadlines(state: State, wanted: Wanted) -> Page<DeadlineSet> {
+  paging.of(state.deadlines.all().page(wanted.from, wanted.limit, (_, row) => copy row))
+}
+
+fn list_deadlines(_: SignedIn<Text>, request: Request, wanted: Wanted) -> Response {
+  privacy.ask(request, :deadlines(wanted))
+}
+
 // RFC 3339 can't show this moment in UTC, or any later one.
 const year_10000 = Moment.from_seconds(253_402_300_800)
 
 data NewDeadline is Json { deadline: Moment }
 
-// This can reopen a closed round.
+// This can reopen a closed round, after officers have seen the rankings, so the record says if it
+// did.
 fn set_deadline(officer: Officer, request: Request, new: NewDeadline) -> Response {
   database.write(request, officer.caller, (state, tx) => {
     refuse_if_matched(state)
@@ -85,6 +96,9 @@ fn set_deadline(officer: Officer, request: Request, new: NewDeadline) -> Respons
       "The deadline can't be after the year 9999 in UTC.",
       code: "far_deadline",
     )
+    reopened = state.is_closed(tx.now)
+    row = DeadlineSet { deadline: new.deadline, by: tx.user_id, at: tx.now, reopened }
+    state.deadlines.insert(tx.new_id(), row)
     lottery_seed = state.round?.lottery_seed else lottery.new_seed()
     state.round = Round { deadline: new.deadline, lottery_seed }
     http.json_of(200, view(state, tx.now))

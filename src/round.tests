@@ -1,7 +1,8 @@
 import json
+import tasks
 import time
-import server/scenarios { Reply, TestClient }
-import ./district { add_school, officer, pass_deadline, refusal, with_server }
+import server/scenarios { anonymous, kill, Reply, start, TestClient, wait }
+import ./district { add_school, enroll, officer, pass_deadline, refusal, with_server }
 
 test "the round closes at its deadline, and an officer can extend it" with scenarios {
   with_server(() => {
@@ -54,6 +55,7 @@ test "a deadline can't fall after the year 9999 in UTC" with scenarios {
     }
 
     expect officer().get("/round").json_at("deadline") == "null"
+    expect officer().get("/round/deadlines").int_at("items.size") == 0
     expect put_deadline(officer(), "9999-12-31T23:59:59Z").status() == 200
   })
 }
@@ -83,5 +85,73 @@ test "a future deadline is taken just if it can be shown in RFC 3339" with scena
         }
       }
     }
+  })
+}
+
+// Each item of a page of the record, as its deadline, who set it and whether it reopened the round.
+fn summaries(page: Reply) -> List<Text> {
+  List.filled_by(page.int_at("items.size"), at => {
+    item = "items.{at}"
+    "{page.text_at("{item}.deadline")} {page.text_at("{item}.by")} {page.json_at("{item}.reopened")}"
+  })
+}
+
+test "everyone can see each deadline, who set it and whether it reopened the round" with scenarios {
+  with_server(() => {
+    clients = [enroll("Ann", 100).family, add_school("Oak").client, officer()]
+    (a, b, c) = ("2027-03-01T10:00:00.000Z", "2027-03-01T09:30:00.000Z", "2027-03-01T11:00:00.000Z")
+    expect put_deadline(officer(), a).status() == 200
+    expect put_deadline(officer("omar"), b).status() == 200
+    wait(45m)
+    expect refusal(put_deadline(officer(), b)) == "400 past_deadline"
+    expect put_deadline(officer(), c).status() == 200
+
+    record = officer().get("/round/deadlines")
+    expect summaries(record) == ["{a} olga false", "{b} omar false", "{c} olga true"]
+    expect record.text_at("items.1.at").starts_with("2027-03-01T09:00:")
+    expect record.text_at("items.2.at").starts_with("2027-03-01T09:45:")
+    expect clients.all(client => client.get("/round/deadlines").body == record.body)
+    expect anonymous().get("/round/deadlines").status() == 401
+
+    first = officer().get("/round/deadlines?limit=2")
+    second = officer().get("/round/deadlines?limit=2&from={first.text_at("next")}")
+    expect summaries(first).size == 2 and summaries(second) == ["{c} olga true"]
+    expect second.json_at("next") == "null"
+
+    wait(2h)
+    expect officer().post("/match", "").status() == 200
+    expect refusal(put_deadline(officer(), "2027-03-02T10:00:00Z")) == "409 already_matched"
+    expect clients.all(client => client.get("/round/deadlines").body == record.body)
+    kill()
+    start([])
+    expect clients.all(client => client.get("/round/deadlines").body == record.body)
+  })
+}
+
+test "the same date goes on the record again, but whatever fails, a retry doesn't" with scenarios {
+  with_server(() => {
+    date = "2027-04-01T10:00:00.000Z"
+    expect put_deadline(officer(), date).status() == 200
+    omar = officer("omar").with_header("idempotency-key", "once")
+    _ = simulate(() => put_deadline(omar, date))
+    expect put_deadline(omar, date).status() == 200
+    expect summaries(officer().get("/round/deadlines"))
+      == ["{date} olga false", "{date} omar false"]
+  })
+}
+
+test "when two officers set a deadline at once, the first reopens the round and the last stands"
+    with scenarios {
+  with_server(() => {
+    pass_deadline()
+    _ = simulate(only: [], () => tasks.map_index(2, at => {
+      put_deadline(officer(if at == 0 { "olga" } else { "omar" }), "2027-04-0{at + 1}T10:00:00Z")
+    }))
+
+    record = officer().get("/round/deadlines")
+    expect record.int_at("items.size") == 3
+    expect record.json_at("items.1.reopened") == "true"
+      and record.json_at("items.2.reopened") == "false"
+    expect record.text_at("items.2.deadline") == officer().get("/round").text_at("deadline")
   })
 }

@@ -7,6 +7,7 @@ pub State is saved_state.Stored {
     // A new table won't compile until it's listed here.
     State {
       round: _,
+      deadlines: _,
       accounts: _,
       schools: _,
       families: _,
@@ -81,6 +82,10 @@ pub State is saved_state.Stored {
     is_final = match_is_final(before, after, tx)
     kept_match = tx.keeps_rule("the match is run once, after the deadline", is_final)
     proved require kept_match
+
+    are_recorded = deadlines_are_recorded(before, after, tx)
+    kept_deadlines = tx.keeps_rule("each deadline stays on the record, as it was set", are_recorded)
+    proved require kept_deadlines
 
     are_single = claims_stand_alone(before, after)
     kept_single = tx.keeps_rule("a claim doesn't come to stand beside a copy", are_single)
@@ -254,6 +259,19 @@ fn deadline_is_kept(before: State, after: State, tx: Tx) -> Bool {
     and after.schools.all_changes(before.schools, (_, was, now) => was?.policy == now?.policy)
 }
 
+fn deadlines_are_recorded(before: State, after: State, tx: Tx) -> Bool {
+  is_left_off = after.round?.deadline != before.round?.deadline
+    and after.deadlines.all_changes(before.deadlines, (_, _, _) => false)
+  not is_left_off and after.deadlines.all_changes(before.deadlines, (_, was, now) => {
+    row = now else return false
+    was is none
+      and after.round?.deadline == some(row.deadline)
+      and row.by == tx.user_id
+      and row.at == tx.now
+      and row.reopened == before.is_closed(tx.now)
+  })
+}
+
 fn claims_are_in_time(before: State, after: State, tx: Tx) -> Bool {
   if not before.is_closed(tx.now) { return true }
   after.claims.all_changes(before.claims, (_, was, now) => {
@@ -312,6 +330,7 @@ fn officers_administer(before: State, after: State, tx: Tx) -> Bool {
   }
 
   after.round == before.round
+    and after.deadlines.all_changes(before.deadlines, (_, _, _) => false)
     and after.accounts.all_changes(before.accounts, (_, _, _) => false)
     and after.families.all_changes(before.families, (_, _, _) => false)
     and after.children.all_changes(before.children, (_, _, _) => false)

@@ -297,10 +297,54 @@ test "a claim is settled by the match" {
     .contains("settled")
 }
 
+// Sets the deadline an hour later, at the moment when the first one passes.
+fn extend(edit state: State, user: Str) {
+  reopened = state.round is not none
+  state.round = Round { deadline: deadline + 1h, lottery_seed: "seed" }
+  state.deadlines.put("1", DeadlineSet {
+    deadline: deadline + 1h,
+    by: user,
+    at: deadline,
+    reopened,
+  })
+}
+
+test "each deadline stays on the record, as it was set" {
+  var state = unmatched()
+  rule = "as it was set"
+  honest = DeadlineSet { deadline: deadline + 1h, by: "olga", at: deadline, reopened: true }
+  expect broken(state, "olga", it => extend(edit it, "olga")) == ""
+  expect broken(state, "olga", it => {
+    extend(edit it, "olga")
+    it.deadlines.remove("1")
+  }).contains(rule)
+
+  untrue = each(
+    DeadlineSet { ..honest, deadline },
+    DeadlineSet { ..honest, by: "omar" },
+    DeadlineSet { ..honest, at: deadline - 1ms },
+    DeadlineSet { ..honest, reopened: false },
+  )
+
+  expect broken(state, "olga", it => {
+    extend(edit it, "olga")
+    it.deadlines.put("1", untrue)
+  }).contains(rule)
+
+  // The round is open now, so `again` would be true of a new row.
+  extend(edit state, "olga")
+  again = DeadlineSet { ..honest, reopened: false }
+  expect broken(state, "olga", it => it.deadlines.put("2", again)) == ""
+  expect broken(state, "olga", it => it.deadlines.put("1", again)).contains(rule)
+  expect broken(state, "olga", it => it.deadlines.remove("1")).contains(rule)
+  expect broken(state, "oak", it => it.deadlines.put("2", DeadlineSet { ..again, by: "oak" }))
+    .contains("only an officer")
+}
+
 test "the lottery is drawn once, however the deadline moves" {
   later = Round { deadline: deadline + 1h, lottery_seed: "seed" }
-  expect broken(State {}, "olga", it => { it.round = later }) == ""
-  expect broken(unmatched(), "olga", it => { it.round = later }) == ""
+  expect broken(State {}, "olga", it => extend(edit it, "olga")) == ""
+  expect broken(unmatched(), "olga", it => extend(edit it, "olga")) == ""
 
   redrawn: Round? = each(some(Round { ..later, lottery_seed: "luckier" }), none)
   expect broken(unmatched(), "olga", it => { it.round = redrawn }).contains("drawn once")
@@ -317,20 +361,21 @@ test "a child stays enrolled, in the same family" {
 
 type Chore = enroll_family | enroll_child | add_school | issue_token | move_deadline
 
-fn do_chore(edit state: State, chore: Chore) {
+fn do_chore(edit state: State, chore: Chore, user: Str) {
   match chore {
     :enroll_family => state.families.put("newcomers", living_at(1))
     :enroll_child => state.children.put("cy", Child { family: "family of ann", name: "Cy" })
     :add_school => state.schools.put("ash", School { name: "Ash" })
     :issue_token => state.accounts.put("oak", Account { role: :school, token_hash: "00" })
-    :move_deadline => state.round = Round { deadline: deadline + 1h, lottery_seed: "seed" }
+    :move_deadline => extend(edit state, user)
   }
 }
 
 test "only an officer enrolls anyone, issues a token or moves the deadline" {
   (chore, outsider) = (each(Chore.all), each("oak", "family of ann"))
-  expect broken(unmatched(), "olga", it => do_chore(edit it, chore)) == ""
-  expect broken(unmatched(), outsider, it => do_chore(edit it, chore)).contains("only an officer")
+  expect broken(unmatched(), "olga", it => do_chore(edit it, chore, "olga")) == ""
+  expect broken(unmatched(), outsider, it => do_chore(edit it, chore, outsider))
+    .contains("only an officer")
 }
 
 test "the match is recorded under the name of the officer who ran it" {

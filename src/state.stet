@@ -40,6 +40,9 @@ pub data Stamp is Json { by: Text, at: Moment }
 // `matched` says who ran the match, once it has been run. Until then, the seed is a secret.
 pub data Round { deadline: Moment, lottery_seed: Text, matched: Stamp? = none }
 
+// A deadline as it was set, for the record. `reopened` says whether the round was closed then.
+pub data DeadlineSet is Json { deadline: Moment, by: Text, at: Moment, reopened: Bool }
+
 // An officer enters a family's home, so it has been checked before it counts for distance.
 pub data Family { name: Name, home: Point }
 
@@ -136,6 +139,9 @@ pub AppealIndexes is store.Indexes<Text, Appeal> {
 
 pub type State {
   pub round: Round? = none,
+
+  // By id, and so oldest first.
+  pub deadlines: store.Table<Text, DeadlineSet> = store.Table(),
   pub accounts: store.Table<Text, Account, store.InMemory, AccountIndexes> = store.Table(),
   pub schools: store.Table<Text, School> = store.Table(),
   pub families: store.Table<Text, Family> = store.Table(),
