@@ -64,7 +64,7 @@ an `Idempotency-Key` header within a day isn't done again.
 | `POST /match` | officer | Runs the match, once the deadline has passed and no claim is pending |
 | **After the match** | | |
 | `GET /schools/:school/roster`, `…/seats` | school, officer | Who has a place, and how many seats there are |
-| `POST /children/:child/appeals` | family | `{school, grounds}` |
+| `POST /children/:child/appeals` | family | `{school, grounds}`. With `"leave_waiting_lists": true`, winning it ends every wait |
 | `GET /children/:child/appeals` | family, officer | A child's appeals |
 | `DELETE /children/:child/appeals/:id` | family | Withdraws an open appeal |
 | `GET /appeals` | officer | The open ones, or `?status=` |
@@ -109,6 +109,8 @@ nothing of a request that panics, which saves nothing.
 - *Waiting lists.* A school's list has just the children who ranked it above their result and haven't
   come off it, each once, in order of priority. A child has a position just when they're on it, which
   is one more than the number on it who have higher priority.
+- *Leaving the lists (8).* A route that upholds an appeal with `leave_waiting_lists` leaves its child
+  on no waiting list, and after the match no route puts a child on one. So by *Moves*, none moves them.
 - *Claims.* No route adds a claim, or brings back a rejected one, while another for that child, school
   and ground is pending or verified.
 - *What's final (5).* While the round is closed, no route changes a ranking or a policy, or adds,
@@ -132,10 +134,11 @@ nothing of a request that panics, which saves nothing.
 - Only an officer enrolls anyone, issues a token, sets the deadline, gives a child a place or authorizes
   an extra seat. Only an officer runs the match or decides a claim or an appeal, under their own name.
 - Only a school sets its policy.
-- An appeal is decided once. It's upheld only if the child gets that place, and lapses only as they're
-  given a school that's ranked no lower.
+- An appeal is decided once, as it was made. It's upheld only if the child gets that place, and lapses
+  only as they're given a school that's ranked no lower.
 - A waiting list moves a child only to a school that they ranked above the one they have. A child comes
-  off a list only by their family's act or by a move to a school that's ranked no lower, and stays off.
+  off a list only by their family's act, by winning an appeal that said so, or by a move to a school
+  that's ranked no lower.
 
 **Only tested**
 - That valid requests are accepted, and that routes store what they're sent and show what's stored.

@@ -25,6 +25,7 @@ data AppealView {
   child: Text,
   school: Text,
   grounds: Text,
+  leave_waiting_lists: Bool,
   status: AppealStatus,
   ruling: Ruling?,
 }
@@ -32,11 +33,11 @@ data AppealView {
 AppealView is Json { writes_null = true }
 
 fn view(id: Str, appeal: Appeal) -> AppealView {
-  Appeal { child, school, grounds, status, ruling } = appeal
-  AppealView { id, child, school, grounds, status, ruling }
+  Appeal { child, school, grounds, leave_waiting_lists, status, ruling } = appeal
+  AppealView { id, child, school, grounds, leave_waiting_lists, status, ruling }
 }
 
-data NewAppeal is Json { school: Text, grounds: Statement }
+data NewAppeal is Json { school: Text, grounds: Statement, leave_waiting_lists: Bool = false }
 
 fn add(parent: Parent, request: Request, child: Str, new: NewAppeal) -> Response {
   database.write(request, parent.caller, (state, tx) => {
@@ -44,7 +45,8 @@ fn add(parent: Parent, request: Request, child: Str, new: NewAppeal) -> Response
     schools.require_published(state, new.school)
     refuse_needless(state, child, new.school)
     id = tx.new_id()
-    appeal = Appeal { child, school: new.school, grounds: new.grounds }
+    NewAppeal { school, grounds, leave_waiting_lists } = new
+    appeal = Appeal { child, school, grounds, leave_waiting_lists }
     state.appeals.insert(id, appeal)
     Created(view(id, appeal)).respond()
   })

@@ -1,8 +1,8 @@
 import tasks
 import server/scenarios
 import ./district {
-  add_extra_seat, applicant, decide_appeal, decision, enroll, officer, refusal, run_match,
-  school_with_seats, seats_of, with_server,
+  add_extra_seat, admit_from_waiting_list, applicant, decide_appeal, decision, enroll, Holder,
+  officer, Pupil, refusal, run_match, school_with_seats, seats_of, with_server,
 }
 
 test "an appeal at a full school needs an extra seat, and displaces nobody" with scenarios {
@@ -74,5 +74,103 @@ test "a family can withdraw its own appeal, and make it again" with scenarios {
     expect ann.family.delete("/children/{ann.id}/appeals/{made.text_at("id")}").status() == 204
     expect refusal(decide_appeal(made, "upheld")) == "409 not_open"
     expect ann.appeal(oak).status() == 201
+  })
+}
+
+data Town { oak: Holder, elm: Holder, ash: Holder, yew: Holder, ann: Pupil, ben: Pupil, cal: Pupil }
+
+// Ann gets Oak and Ben gets Elm. Ben and then Cal wait for Oak, and nobody ranks Ash or Yew.
+fn matched_town() -> Town {
+  (oak, elm) = (school_with_seats("Oak", 1), school_with_seats("Elm", 1))
+  (ash, yew) = (school_with_seats("Ash", 1), school_with_seats("Yew", 1))
+  (ann, ben) = (applicant("Ann", 100, [oak]), applicant("Ben", 200, [oak, elm]))
+  cal = applicant("Cal", 300, [oak])
+  run_match()
+  expect ann.is_at(oak) and ben.is_at(elm)
+  expect position(ben, oak) == 1 and position(cal, oak) == 2
+  Town { oak, elm, ash, yew, ann, ben, cal }
+}
+
+fn position(pupil: Pupil, school: Holder) -> Int {
+  pupil.family.get("/children/{pupil.id}/waiting-lists/{school.id}").int_at("position")
+}
+
+// Ann withdraws. Returns the id of the child who is then admitted to Oak.
+fn Town.next_at_oak(self) -> Text {
+  expect @ann.withdraw().status() == 204
+  admit_from_waiting_list(@oak).text_at("child")
+}
+
+test "winning an appeal that says so takes the child off the waiting lists" with scenarios {
+  with_server(() => {
+    town = matched_town()
+    Town { oak, ash, ben, cal, .. } = town
+    made = ben.appeal_to_stop_waiting(ash)
+    expect made.json_at("leave_waiting_lists") == "true" and position(ben, oak) == 1
+    for list in [officer().get("/appeals"), ben.family.get("/children/{ben.id}/appeals")] {
+      expect list.json_at("items.0.leave_waiting_lists") == "true"
+    }
+
+    expect decide_appeal(made, "upheld").json_at("leave_waiting_lists") == "true"
+    expect ben.is_at(ash) and ben.application().json_at("waiting_for") == "[]"
+    expect position(cal, oak) == 1 and town.next_at_oak() == cal.id
+  })
+}
+
+test "such an appeal ends no wait if it's dismissed or withdrawn, or lapses" with scenarios {
+  ending = each("dismissed", "withdrawn", "lapsed")
+  with_server(() => {
+    town = matched_town()
+    Town { oak, ash, ben, .. } = town
+    made = ben.appeal_to_stop_waiting(ash)
+    _ = match ending {
+      "dismissed" => decide_appeal(made, "dismissed")
+      "withdrawn" => ben.family.delete("/children/{ben.id}/appeals/{made.text_at("id")}")
+      else => decide_appeal(ben.appeal(town.yew), "upheld")
+    }
+
+    expect ben.appeal_statuses()[0] == ending
+    expect ben.is_at(if ending == "lapsed" { town.yew } else { town.elm })
+    expect position(ben, oak) == 1 and town.next_at_oak() == ben.id
+  })
+}
+
+test "winning an appeal that doesn't say so leaves the child waiting" with scenarios {
+  with_server(() => {
+    town = matched_town()
+    Town { oak, ash, ben, .. } = town
+    made = ben.appeal(ash)
+    expect made.json_at("leave_waiting_lists") == "false"
+    expect decide_appeal(made, "upheld").status() == 200
+    expect ben.is_at(ash) and position(ben, oak) == 1 and town.next_at_oak() == ben.id
+  })
+}
+
+test "leaving the waiting lists leaves an appeal for a higher choice open" with scenarios {
+  with_server(() => {
+    Town { oak, ash, ben, .. } = matched_town()
+    for_oak = ben.appeal(oak)
+    _ = decide_appeal(ben.appeal_to_stop_waiting(ash), "upheld")
+    expect ben.appeal_statuses() == ["open", "upheld"]
+    _ = add_extra_seat(oak)
+    expect decide_appeal(for_oak, "upheld").status() == 200 and ben.is_at(oak)
+  })
+}
+
+test "when such an appeal is heard as a vacancy is filled, the child never gets both"
+    with scenarios {
+  with_server(() => {
+    Town { oak, ash, ann, ben, cal, .. } = matched_town()
+    made = ben.appeal_to_stop_waiting(ash)
+    _ = ann.withdraw()
+    replies = simulate(only: [], () => tasks.map_index(2, at => {
+      if at == 0 { decide_appeal(made, "upheld") } else { admit_from_waiting_list(oak) }
+    }))
+
+    if replies[0].status() == 200 {
+      expect ben.is_at(ash) and cal.is_at(oak)
+    } else {
+      expect ben.is_at(oak) and ben.appeal_statuses() == ["lapsed"]
+    }
   })
 }

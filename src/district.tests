@@ -116,6 +116,11 @@ pub fn Pupil.appeal(self, school: Holder) -> Reply {
   @family.post("/children/{@id}/appeals", body.finish())
 }
 
+pub fn Pupil.appeal_to_stop_waiting(self, school: Holder) -> Reply {
+  body = json.object().put("school", school.id).put("grounds", "We have moved house.")
+  @family.post("/children/{@id}/appeals", body.put("leave_waiting_lists", true).finish())
+}
+
 // `made` is the reply to the family's appeal.
 pub fn decide_appeal(made: Reply, status: Str) -> Reply {
   officer().post("/appeals/{made.text_at("id")}/decision", decision(status))

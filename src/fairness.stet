@@ -64,6 +64,15 @@ pub spec fn admits_in_order(before: State, after: State) -> Bool {
   }
 }
 
+// Rule 8. A child who is off a waiting list never gets back on it, and so it can't move them.
+pub spec fn nobody_starts_waiting(before: State, after: State) -> Bool {
+  every child: Text {
+    every school: Text {
+      if is_waiting(after, child, school) { is_waiting(before, child, school) }
+    }
+  }
+}
+
 pub spec fn is_waiting(state: State, child: Id, school: Id) -> Bool {
   state.round?.matched is not none
     and prefers(state, child, school, state.results.row(child))

@@ -15,12 +15,26 @@ pub fn uphold(edit state: State, id: Str, appeal: Appeal, ruling: Ruling) {
   // Nobody is displaced.
   claim state.places.differs_only_at((old state).places, appeal.child)
 
+  claim if succeeds and appeal.leave_waiting_lists {
+    every school: Text { not fairness.is_waiting(state, appeal.child, school) }
+  }
+
+  claim fairness.nobody_starts_waiting(old state, state)
+
+  // No other appeal is upheld.
+  claim every other: Text {
+    if other != id and state.appeals.row(other)?.status == :upheld {
+      state.appeals.row(other) == (old state).appeals.row(other)
+    }
+  }
+
   if state.placed_at(appeal.school) >= state.seats_at(appeal.school) {
     fail error.conflict("The school is full, so this needs an extra seat.", code: "no_seat")
   }
 
   state.appeals.put(id, Appeal { ..appeal, status: :upheld, ruling })
   move_child(edit state, appeal.child, Place { school: appeal.school, means: :by_appeal })
+  if appeal.leave_waiting_lists { stop_waiting(edit state, appeal.child, except: []) }
 }
 
 // Gives a vacancy to the child at the head of a school's waiting list, and returns that child.
@@ -85,6 +99,16 @@ fn stop_asking(edit state: State, child: Str, except: [Text], appeals_become: Un
       state.appeals.put(id, Appeal { ..appeal, status: appeals_become })
     }
   }
+
+  stop_waiting(edit state, child, except)
+}
+
+fn stop_waiting(edit state: State, child: Str, except: [Text]) {
+  claim every school: Text {
+    if fairness.is_waiting(state, child, school) { except.has(school) }
+  }
+
+  claim fairness.nobody_starts_waiting(old state, state)
 
   for school in state.choices_of(child) {
     if not except.has(school) { state.done_waiting.put((child, school), ()) }

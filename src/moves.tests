@@ -5,7 +5,7 @@ import ./state { Role }
 type ChildNumber = Int where 0 <= it < 7
 
 type Step =
-  | appeal(ChildNumber, Few)
+  | appeal(ChildNumber, Few, Bool)
   | uphold_oldest
   | add_seat(Few)
   | admit(Few)
@@ -14,8 +14,14 @@ type Step =
 // Returns the one child whose place the step may have changed.
 fn take_step(edit state: State, step: Step, id: Str) -> Text? {
   match step {
-    :appeal(child, school) => {
-      appeal = Appeal { child: child_id(child), school: school_id(school), grounds: "We've moved." }
+    :appeal(child, school, leave_waiting_lists) => {
+      appeal = Appeal {
+        child: child_id(child),
+        school: school_id(school),
+        grounds: "We've moved.",
+        leave_waiting_lists,
+      }
+
       state.appeals.insert(id, appeal)
       none
     }
@@ -74,10 +80,14 @@ test "whatever follows the match, no school is overfilled and nobody is displace
       expect ranking.first_where(id => some(id) == now?.school or some(id) == was?.school)
         == now?.school
       expect now?.school != was?.school
+
+      // Nor does it move one who has won an appeal that said to leave the lists.
+      appeals = before.appeals.all_with_key(it => it.child, child).values()
+      expect not appeals.any(appeal => appeal.status is :upheld and appeal.leave_waiting_lists)
     }
 
     // An honest step is never refused by the rules. A sample's family has its child's id.
-    (user, role) = if step is :withdraw(child) | :appeal(child, _) {
+    (user, role) = if step is :withdraw(child) | :appeal(child, _, _) {
       (child_id(child), Role.family)
     } else {
       ("olga", Role.officer)

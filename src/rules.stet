@@ -57,6 +57,10 @@ pub State is saved_state.Stored {
       are_left,
     )
 
+    are_ended = waits_end_as_asked(before, after)
+    kept_ending = tx.keeps_rule("winning an appeal that says so ends every wait", are_ended)
+    proved require kept_ending
+
     tx.guard_rule("only a child's family ranks for them", families_rank(before, after, tx))
 
     is_in_time = deadline_is_kept(before, after, tx)
@@ -119,6 +123,7 @@ pub State is saved_state.Stored {
 
       proved require fairness.admits_in_order(before, after)
       proved require if before.is_matched() { fairness.displaces_nobody(before, after) }
+      proved require if before.is_matched() { fairness.nobody_starts_waiting(before, after) }
     }
   }
 
@@ -243,9 +248,28 @@ fn waiting_lists_are_kept(before: State, after: State, tx: Tx) -> Bool {
   after.done_waiting.all_changes(before.done_waiting, ((child, school), _, now) => {
     if now is none { return false }
     if is_by_family(before, tx, child) { return true }
+    if wins_and_leaves_now(before, after, child) { return true }
     place = after.places.get(child) else return false
     before.places.get(child) != some(place)
       and not before.choices_above(child, place.school).has(school)
+  })
+}
+
+// Whether this change upholds an open appeal in which that child's family asked to stop waiting.
+fn wins_and_leaves_now(before: State, after: State, child: Str) -> Bool {
+  before.appeals.all_with_key(it => it.child, child).to_list().any(((id, appeal)) => {
+    appeal.status is :open
+      and appeal.leave_waiting_lists
+      and after.appeals.get(id)?.status == :upheld
+  })
+}
+
+// This goes by the appeal as it was made, so a route can't get round it by dropping the field.
+fn waits_end_as_asked(before: State, after: State) -> Bool {
+  after.appeals.all_changes(before.appeals, (_, was, now) => {
+    made = was else return true
+    if not made.leave_waiting_lists or now?.status != :upheld { return true }
+    after.choices_of(made.child).all(school => not after.is_waiting(made.child, school))
   })
 }
 

@@ -208,6 +208,37 @@ test "only their family or a move takes a child off a waiting list, for good" {
   expect broken(state, "family of bo", it => it.done_waiting.remove(("bo", "oak"))).contains(rule)
 }
 
+test "winning an appeal that says so ends every wait" {
+  var state = matched()
+  open = Appeal { ..appeal_for("bo", "elm"), leave_waiting_lists: true }
+  state.appeals.put("bo", open)
+  decided = Appeal { ..open, status: :upheld, ruling: ruling_by("olga") }
+  expect broken(state, "olga", it => {
+    uphold(edit it, "bo", "elm")
+    it.appeals.put("bo", decided)
+    strike_bo_off(edit it)
+  }) == ""
+
+  expect broken(state, "olga", it => {
+    uphold(edit it, "bo", "elm")
+    it.appeals.put("bo", Appeal { ..decided, leave_waiting_lists: each(false, true) })
+  }).contains("ends every wait")
+
+  // It has to be won, and it was the family that had to say so.
+  expect broken(state, "olga", strike_bo_off).contains("off a waiting list")
+  expect broken(state, "olga", it => {
+    it.appeals.put("bo", Appeal { ..decided, status: :dismissed })
+    strike_bo_off(edit it)
+  }).contains("off a waiting list")
+
+  state.appeals.put("bo", appeal_for("bo", "elm"))
+  expect broken(state, "olga", it => {
+    uphold(edit it, "bo", "elm")
+    it.appeals.put("bo", decided)
+    strike_bo_off(edit it)
+  }).contains("off a waiting list")
+}
+
 test "only a child's family ranks for them, and only before the deadline" {
   (state, in_time) = (unmatched(), deadline - 1ms)
   expect broken(state, "family of bo", it => it.rankings.remove("bo"), in_time) == ""

@@ -124,6 +124,7 @@ pub data Appeal {
   child: Text,
   school: Text,
   grounds: Statement,
+  leave_waiting_lists: Bool = false,
   status: AppealStatus = :open,
   ruling: Ruling? = none,
 } where (status is :upheld | :dismissed) == (ruling is not none)
