@@ -174,6 +174,18 @@ def check_waiting_list_and_appeal(admitted):
     assert call("GET", f"/schools/{school}/seats") == {"capacity": CAPACITY, "extra": 1, "placed": CAPACITY + 1}
 
 
+# A child who got no place waits for all 30 of their schools, until they win an appeal that says not to.
+def check_leaving_every_list():
+    child = next(row["id"] for row in every_item("/children") if len(row["waiting_for"]) == 30)
+    token, school = children[child]["family"]["token"], children[child]["ranking"][-1]
+    body = {"school": school, "grounds": "g" * 8000, "leave_waiting_lists": True}
+    made = call("POST", f"/children/{child}/appeals", body, token, 201)
+    call("POST", f"/schools/{school}/extra-seats", {"reason": "For this appeal."}, status=201)
+    decision = {"status": "upheld", "reason": "r" * 8000}
+    timed("appeal", lambda: call("POST", f"/appeals/{made['id']}/decision", decision))
+    assert call("GET", f"/children/{child}", token=token)["waiting_for"] == []
+
+
 server = start()
 try:
     schools = {school["id"]: school for school in map(add_school, range(SCHOOLS))}
@@ -197,6 +209,8 @@ try:
     seed = call("GET", "/round")["lottery_seed"]
     tickets = {child: hashlib.sha256(f"{seed}:{child}".encode()).hexdigest() for child in children}
     check_waiting_list_and_appeal(check_fairness())
+    check_leaving_every_list()
+    assert [(row["by"], row["reopened"]) for row in every_item("/round/deadlines")] == [("olga", False)]
 
     server.terminate()
     assert server.wait(60) == 0
