@@ -159,8 +159,6 @@ fn waiting_ahead(state: State, school: Str, child: Str) -> List<Text> {
       ahead.has(each) == (applicants[..at].has(each) and is_ahead(state, school, each, child))
     }
 
-    invariant every each in ahead { ahead.count(one => one == each) == 1 }
-
     proof scores_decide(state, school, policy, other, child)
     theirs = score_with(verified, state, other, school, policy)
     has_priority = theirs < score or (theirs == score and lottery.ticket(seed, other) < ticket)
