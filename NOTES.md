@@ -29,7 +29,8 @@ None.
   or enter a child twice. A token is shown once.
 - The deadline can be set to any future time until the match, even if that reopens a closed round.
   So in rule 5 it's the deadline as it then stands. Until one is set, the round is open. One that
-  falls after the year 9999 in UTC gets 400 `far_deadline`.
+  falls after the year 9999 in UTC gets 400 `far_deadline`. If older data has one, it's shown with
+  a six-digit year until an officer sets another.
 - Anyone who is signed in can read the record of deadlines. One has `reopened` just if the round was
   closed when it was set. Setting the same date again adds to the record, and a refused request or a
   retry under the same `Idempotency-Key` doesn't. Older data starts with an empty record.
