@@ -15,9 +15,15 @@ None.
 5. Nobody changes a ranking, a capacity or a priority rule, or makes a claim, after the deadline. The
    lottery is drawn once. The match runs once, after the deadline, and nothing is given out before
    it. Its results, and the homes and claims that it used, are kept as they were.
-6. Only we can rank schools for our child, and no other family can see our application.
+6. Only we can rank schools or make late choices for our child, and no other family can see our
+   application.
 7. Every deadline that's set stays on the record, unchanged, under the name of the officer who set it.
 8. Once we win an appeal that said to leave the waiting lists, no waiting list moves my child.
+9. A late choice never puts a child ahead of mine at a school that we ranked on time and are still
+   waiting for.
+10. After a clearing, no school that we're waiting for has a vacancy, or was just given a child who
+    stood behind mine.
+11. A clearing overfills no school, and moves my child only to one that we prefer.
 
 ## Other rules
 - A data folder holds one round. Next year's starts from an empty folder.
@@ -40,16 +46,34 @@ None.
 - While a claim is pending or verified, another for that child, school and ground gets 409
   `already_claimed`, and so does verifying a rejected one. After a rejection the family may claim
   again, until the deadline. Copies in older data stay, and pending ones can be decided either way.
-- A child who is enrolled after the deadline has no ranking, and gets a place only by appeal.
-- A child waits for each school that turned them away in the match, in the match's order of priority.
+- A child who is enrolled after the deadline has no ranking, and gets a place only by a late choice or
+  an appeal.
+- After the match, the family of a child with no place can add late choices, even if it withdrew the
+  child. A refusal adds none, and is the first of these that applies: 409 `not_matched`; 400 for an
+  empty list, or as for a ranking; 409 `already_placed`; 409 `left_waiting_lists` if they've won an
+  appeal with `leave_waiting_lists`; 409 `already_chosen` for a school in the ranking or the earlier
+  late choices; 409 `too_many` beyond 30 in all. As on every route, a body that can't be read gets
+  400 before any of those, and that includes one with over 30 schools.
+- Wherever a rule asks which school a family ranked higher, late choices count in their order, below
+  the whole ranking and above any other school. They never change `ranking` or `matched_school`.
+- A child waits for each school that turned them away in the match, and for each late choice. On a
+  list, those who ranked the school come before those who chose it late. Each group goes by the
+  school's priorities and then the lottery. A claim that was verified for that school counts for both.
 - A caller's requests for positions and waiting lists are answered one at a time. One that has waited
   30 seconds for its turn gets 429.
-- Nobody moves off a waiting list until an officer admits them. The move then needs no acceptance, so
-  a family that would rather stay should leave the list. Leaving is final.
+- Nobody moves off a waiting list until an officer admits them or runs a clearing. The move then needs
+  no acceptance, so a family that would rather stay should leave the list. Leaving is final.
+- A vacancy is a free seat within a school's capacity. An open appeal doesn't reserve one.
+- A clearing does what admissions would, in any order, until no school had both a vacancy and a child
+  waiting. It's saved whole or not at all. It goes on the record even if it moves nobody, with each
+  moved child's school before and after, and that record never changes.
+- The list of unplaced children leaves out one who was withdrawn and has made no late choice since,
+  even if they've appealed. A withdrawal in older data isn't recognized, so that child is listed until
+  their family withdraws them again.
 - A family can appeal to any school, even one that it didn't list or ranked lower. The officer chooses
   whether a vacancy goes to an appeal or to the waiting list.
 - When a child moves, they keep only the waiting lists and open appeals for schools that they ranked
-  above the new one. A school that they didn't rank counts as below all that they did. So a waiting
+  above the new one. A school that they didn't choose counts as below all that they did. So a waiting
   list can move a child on from a school that they won on appeal.
 - If an appeal with `leave_waiting_lists` is upheld, the child comes off every waiting list in the same
   step, for good, and their other appeals follow the rule above. Otherwise the field does nothing.
