@@ -37,7 +37,7 @@ fn view(state: State, id: Str, child: Child) -> ApplicationView {
     ranking: state.choices_of(id),
     matched_school: state.results.get(id),
     place: state.places.get(id),
-    waiting_for: state.choices_of(id).filter(school => state.is_waiting(id, school)),
+    waiting_for: state.waits_of(id),
   }
 }
 

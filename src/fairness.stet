@@ -76,6 +76,7 @@ pub spec fn nobody_starts_waiting(before: State, after: State) -> Bool {
 pub spec fn is_waiting(state: State, child: Id, school: Id) -> Bool {
   state.round?.matched is not none
     and prefers(state, child, school, state.results.row(child))
+    and prefers(state, child, school, school_of(state, child))
     and state.done_waiting.row((child, school)) is none
 }
 

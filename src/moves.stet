@@ -32,9 +32,12 @@ pub fn uphold(edit state: State, id: Str, appeal: Appeal, ruling: Ruling) {
     fail error.conflict("The school is full, so this needs an extra seat.", code: "no_seat")
   }
 
+  // The new place may be lower than the old, and that mustn't bring back a wait that has ended.
+  waits = if appeal.leave_waiting_lists { [] } else { state.waits_of(appeal.child) }
+  stop_waiting(edit state, appeal.child, except: waits)
+
   state.appeals.put(id, Appeal { ..appeal, status: :upheld, ruling })
   move_child(edit state, appeal.child, Place { school: appeal.school, means: :by_appeal })
-  if appeal.leave_waiting_lists { stop_waiting(edit state, appeal.child, except: []) }
 }
 
 // Gives a vacancy to the child at the head of a school's waiting list, and returns that child.
@@ -73,12 +76,13 @@ pub fn admit_next(edit state: State, school: Str) -> Text {
 
 // The family gives up its child's place, and all that it's waiting or appealing for.
 pub fn withdraw(edit state: State, child: Str) {
-  stop_asking(edit state, child, except: [], appeals_become: :withdrawn)
+  end_appeals(edit state, child, except: [], status: :withdrawn)
+  stop_waiting(edit state, child, except: [])
   state.places.remove(child)
 }
 
 // The child stops asking for any school but those that their family ranked higher, so that a later
-// decision can't send them somewhere worse.
+// decision can't send them somewhere worse. For the waiting lists, the place itself does that.
 fn move_child(edit state: State, child: Str, place: Place) {
   claim state.places.row(child) == some(place)
   claim state.places.differs_only_at((old state).places, child)
@@ -87,20 +91,18 @@ fn move_child(edit state: State, child: Str, place: Place) {
   }
 
   better = state.choices_above(child, place.school)
-  stop_asking(edit state, child, except: better, appeals_become: :lapsed)
+  end_appeals(edit state, child, except: better, status: :lapsed)
   state.places.put(child, place)
 }
 
 type Unheard = AppealStatus where it is :withdrawn | :lapsed
 
-fn stop_asking(edit state: State, child: Str, except: [Text], appeals_become: Unheard) {
+fn end_appeals(edit state: State, child: Str, except: [Text], status: Unheard) {
   for (id, appeal) in state.appeals.all_with_key(it => it.child, child).to_list() {
     if appeal.status is :open and not except.has(appeal.school) {
-      state.appeals.put(id, Appeal { ..appeal, status: appeals_become })
+      state.appeals.put(id, Appeal { ..appeal, status })
     }
   }
-
-  stop_waiting(edit state, child, except)
 }
 
 fn stop_waiting(edit state: State, child: Str, except: [Text]) {

@@ -43,13 +43,13 @@ pub State is saved_state.Stored {
       is_result,
     )
 
+    are_upward = waiting_lists_lead_up(before, after)
+    tx.guard_rule("a waiting list moves a child only to a higher choice", are_upward)
+
     are_earned = moves_are_earned(before, after)
     kept_moves =
       tx.keeps_rule("a move takes an upheld appeal, or a vacancy that was waited for", are_earned)
     proved require kept_moves
-
-    are_upward = waiting_lists_lead_up(before, after)
-    tx.guard_rule("a waiting list moves a child only to a higher choice", are_upward)
 
     are_left = waiting_lists_are_kept(before, after, tx)
     tx.guard_rule(
@@ -249,6 +249,9 @@ fn waiting_lists_are_kept(before: State, after: State, tx: Tx) -> Bool {
     if now is none { return false }
     if is_by_family(before, tx, child) { return true }
     if wins_and_leaves_now(before, after, child) { return true }
+
+    // This only writes down the end of a wait that was over already.
+    if before.choices_of(child).has(school) and not before.is_waiting(child, school) { return true }
     place = after.places.get(child) else return false
     before.places.get(child) != some(place)
       and not before.choices_above(child, place.school).has(school)

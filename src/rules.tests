@@ -169,7 +169,7 @@ test "an officer fills a vacancy from the waiting list, and leaves the extra sea
   expect broken(state, each("oak", "family of bo"), admit_bo).contains("an officer")
   expect broken(state, "olga", it => it.places.put("bo", at("oak", :by_match))).contains("vacancy")
   expect broken(state, "olga", it => it.places.put("bo", at("elm", :by_waiting_list)))
-    .contains("vacancy")
+    .contains("higher choice")
 
   state.done_waiting.put(("bo", "oak"), ())
   expect broken(state, "olga", admit_bo).contains("vacancy")

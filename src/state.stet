@@ -160,7 +160,8 @@ pub type State {
   pub extra_seats: store.Table<(Text, Text), Ruling> = store.Table(),
   pub appeals: store.Table<Text, Appeal, store.InMemory, AppealIndexes> = store.Table(),
 
-  // By child and school: the waiting lists that a child has come off.
+  // By child and school: the waiting lists that a child has come off. A move up needs no rows here,
+  // since nobody waits for a school that they like no better than the one that they have.
   pub done_waiting: store.Table<(Text, Text), ()> = store.Table(),
 }
 
@@ -209,15 +210,23 @@ pub fn State.choices_above(self, child: Str, school: Str?) -> List<Text> {
   copy choices[..choices.find_where(id => school == some(id)) else choices.size]
 }
 
-// A child waits for each school that turned them away in the match, until they come off its list.
+// A child waits for each school that turned them away in the match, until they come off its list or
+// have a place that's as good.
 pub fn State.is_waiting(self, child: Str, school: Str) -> Bool {
   claim result == fairness.is_waiting(self, child, school)
 
   if not @is_matched() { return false }
   ranking = @rankings.get(child) else return false
   wanted = ranking.schools.find(school) else return false
-  if @results.get(child) is some(got) and ranking.schools[..=wanted].has(got) { return false }
+  as_good = ranking.schools[..=wanted]
+  if @results.get(child) is some(got) and as_good.has(got) { return false }
+  if @places.get(child) is some(place) and as_good.has(place.school) { return false }
   not @done_waiting.has((child, school))
+}
+
+// The schools that a child is waiting for, with the best first.
+pub fn State.waits_of(self, child: Str) -> List<Text> {
+  @choices_of(child).filter(school => @is_waiting(child, school))
 }
 
 pub fn State.placed_at(self, school: Str) -> Int {

@@ -54,3 +54,22 @@ test "a child who has left a list, or done better, isn't moved by it" with scena
     expect refusal(admit_from_waiting_list(elm)) == "409 nobody_waiting"
   })
 }
+
+test "a wait that a move has ended stays ended, wherever the child goes next" with scenarios {
+  ending = each("appeal", "withdrawal")
+  with_server(() => {
+    (oak, elm) = (school_with_seats("Oak", 0), school_with_seats("Elm", 1))
+    (ash, yew) = (school_with_seats("Ash", 0), school_with_seats("Yew", 1))
+    (ann, bo) = (applicant("Ann", 100, [elm]), applicant("Bo", 200, [oak, elm, ash]))
+    run_match()
+    _ = ann.withdraw()
+    expect admit_from_waiting_list(elm).text_at("child") == bo.id
+    expect bo.application().json_at("waiting_for") == json.encode([oak.id])
+
+    if ending == "withdrawal" { _ = bo.withdraw() }
+    expect decide_appeal(bo.appeal(yew), "upheld").status() == 200
+    expect bo.application().json_at("waiting_for")
+      == if ending == "appeal" { json.encode([oak.id]) } else { "[]" }
+    expect refusal(admit_from_waiting_list(elm)) == "409 nobody_waiting"
+  })
+}
