@@ -75,13 +75,14 @@ fn after_the_match(name: Str) -> Customer {
   (pupil, rival) = (enrolled_child(2 * at), enrolled_child(2 * at + 1))
   ranked = pupil.application()
   school = sign_in_again("{name} school", ranked.text_at("ranking.1"))
+  oak = Holder { id: ranked.text_at("ranking.0"), client: anonymous() }
 
   _ = rival.withdraw()
+  _ = rival.choose_late([oak])
   _ = admit_from_waiting_list(school)
   _ = add_extra_seat(school)
   _ = decide_appeal(rival.appeal(school), "upheld")
 
-  oak = Holder { id: ranked.text_at("ranking.0"), client: anonymous() }
   _ = pupil.family.get("/children/{pupil.id}/waiting-lists/{oak.id}")
   _ = pupil.family.delete("/children/{pupil.id}/appeals/{pupil.appeal(oak).text_at("id")}")
   _ = pupil.appeal(oak)
@@ -111,6 +112,7 @@ const only_before_the_match: List<Text> = [
 const only_after_the_match: List<Text> = [
   "/children/:child/appeals/*",
   "/children/:child/waiting-lists/:school",
+  "POST /children/:child/late-choices",
   "POST /children/:child/withdrawal",
   "POST /appeals/:id/decision",
   "POST /schools/:school/extra-seats",

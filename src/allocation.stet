@@ -74,7 +74,8 @@ fn in_lottery_order(state: State, children: [Text]) -> List<Text> {
   tickets.sorted().map(((_, child)) => copy child)
 }
 
-// The children who are waiting for a school, with the highest priority first.
+// The children who are waiting for a school: those who ranked it, and then those who chose it late,
+// each with the highest priority first.
 pub fn waiting_list(state: State, school: Str) -> List<Text> {
   claim every child in result { fairness.is_waiting(state, child, school) }
   claim every child: Text {
@@ -85,15 +86,28 @@ pub fn waiting_list(state: State, school: Str) -> List<Text> {
   claim every child in result { result.count(each => each == child) == 1 }
 
   claim every j in 0..result.size {
-    every i in 0..=j { not fairness.outranks(state, school, result[j], result[i]) }
+    every i in 0..=j {
+      not fairness.stands_ahead(state, school, result[j], result[i])
+    }
   }
 
-  applicants = state.rankings.all_with_key(it => it.school, school).keys()
-  waiting = applicants.filter(child => state.is_waiting(child, school))
-  if waiting.is_empty() { return [] }
+  on_time = waiting_on_time(state, school)
+  late = late_choosers(state, school).filter(child => state.is_waiting(child, school))
+  if on_time.is_empty() and late.is_empty() { return [] }
 
   policy = state.schools.get(school)?.policy else panic("only a school with a policy can be ranked")
-  in_priority_order(state, school, policy, waiting)
+  in_priority_order(state, school, policy, on_time) + in_priority_order(state, school, policy, late)
+}
+
+fn waiting_on_time(state: State, school: Str) -> List<Text> {
+  applicants = state.rankings.all_with_key(it => it.school, school).keys()
+  applicants.filter(child => state.is_waiting(child, school))
+}
+
+// The routes keep a ranked school out of the late choices, but a proof can't assume that.
+fn late_choosers(state: State, school: Str) -> List<Text> {
+  choosers = state.late_choices.all_with_key(it => it.school, school).keys()
+  choosers.filter(child => not state.is_ranked(child, school))
 }
 
 fn in_priority_order(state: State, school: Str, policy: Policy, children: [Text]) -> List<Text> {
@@ -138,14 +152,33 @@ pub fn position(state: State, school: Str, child: Str) -> Int? {
 }
 
 spec fn is_ahead(state: State, school: Id, other: Id, child: Id) -> Bool {
-  fairness.is_waiting(state, other, school) and fairness.outranks(state, school, other, child)
+  fairness.is_waiting(state, other, school) and fairness.stands_ahead(state, school, other, child)
 }
 
-// The waiting children who have priority over this one. It sorts nothing, and reads the tables in
-// the order of their ids, which is several times as fast as putting the list in order.
+// The waiting children who stand ahead of this one. It sorts nothing, and reads the tables in the
+// order of their ids, which is several times as fast as putting the list in order.
 fn waiting_ahead(state: State, school: Str, child: Str) -> List<Text> {
   claim every other: Text { result.has(other) == is_ahead(state, school, other, child) }
   claim every other in result { result.count(each => each == other) == 1 }
+
+  if state.is_ranked(child, school) {
+    applicants = state.rankings.all_with_key(it => it.school, school).keys()
+    return waiting_with_priority(state, school, child, applicants)
+  }
+
+  waiting_on_time(state, school)
+    + waiting_with_priority(state, school, child, late_choosers(state, school))
+}
+
+spec fn waits_and_outranks(state: State, school: Id, other: Id, child: Id) -> Bool {
+  fairness.is_waiting(state, other, school) and fairness.outranks(state, school, other, child)
+}
+
+// Those of `rivals` who are waiting, and have priority over this child.
+fn waiting_with_priority(state: State, school: Str, child: Str, rivals: [Text]) -> List<Text> {
+  claim every other: Text {
+    result.has(other) == (rivals.has(other) and waits_and_outranks(state, school, other, child))
+  }
 
   policy = state.schools.get(school)?.policy else panic("only a school with a policy can be ranked")
   seed = state.round?.lottery_seed else panic("the seed is drawn when the deadline is set")
@@ -153,10 +186,9 @@ fn waiting_ahead(state: State, school: Str, child: Str) -> List<Text> {
   score = score_with(verified, state, child, school, policy)
   ticket = lottery.ticket(seed, child)
   var ahead = List<Text>()
-  applicants = state.rankings.all_with_key(it => it.school, school).keys()
-  for at, other in applicants {
+  for at, other in rivals {
     invariant every each: Text {
-      ahead.has(each) == (applicants[..at].has(each) and is_ahead(state, school, each, child))
+      ahead.has(each) == (rivals[..at].has(each) and waits_and_outranks(state, school, each, child))
     }
 
     proof scores_decide(state, school, policy, other, child)
@@ -236,7 +268,7 @@ fn Numbering.scored_choices(self, state: State, child: Str) -> List<Choice> {
   claim @spells(state, child, result)
 
   facts = facts_about(state, child)
-  state.choices_of(child).map(id => {
+  state.ranking_of(child).map(id => {
     school = @numbers.get(id) else panic("only a school with a policy can be ranked")
     Choice { school, score: facts.score_at(id, @schools[school].1) }
   })

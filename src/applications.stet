@@ -14,6 +14,7 @@ pub fn add_routes(edit router: http.Router<Text>) {
   router.read("GET /children", list)
   router.read("GET /children/:child", show)
   router.write("PUT /children/:child/ranking", set_ranking)
+  router.write("POST /children/:child/late-choices", add_late_choices)
   router.write("POST /children/:child/withdrawal", withdraw)
 }
 
@@ -22,6 +23,7 @@ data ApplicationView {
   name: Text,
   family: Text,
   ranking: List<Text>,
+  late_choices: List<Text>,
   matched_school: Text?,
   place: Place?,
   waiting_for: List<Text>,
@@ -34,7 +36,8 @@ fn view(state: State, id: Str, child: Child) -> ApplicationView {
     id,
     name: child.name,
     family: child.family,
-    ranking: state.choices_of(id),
+    ranking: state.ranking_of(id),
+    late_choices: state.late_choices_of(id),
     matched_school: state.results.get(id),
     place: state.places.get(id),
     waiting_for: state.waits_of(id),
@@ -57,18 +60,48 @@ data NewRanking is Json { schools: Choices }
 fn set_ranking(parent: Parent, request: Request, child: Str, new: NewRanking) -> Response {
   database.write(request, parent.caller, (state, tx) => {
     round.refuse_if_closed(state, tx.now)
-    for at, school in new.schools {
-      schools.require_published(state, school)
-      error.check(
-        not new.schools[..at].has(school),
-        "A school is ranked twice.",
-        code: "repeated_school",
-      )
-    }
-
+    check_schools(state, new.schools)
     state.rankings.put(child, Ranking { schools: Frozen.of(new.schools) })
     http.empty(204)
   })
+}
+
+fn check_schools(state: State, chosen: [Text]) {
+  for at, school in chosen {
+    schools.require_published(state, school)
+    error.check(not chosen[..at].has(school), "A school is ranked twice.", code: "repeated_school")
+  }
+}
+
+fn add_late_choices(parent: Parent, request: Request, child: Str, new: NewRanking) -> Response {
+  database.write(request, parent.caller, (state, _) => {
+    choose_late(edit state, child, new.schools)
+    http.empty(204)
+  })
+}
+
+// Puts a child who has no place on more waiting lists.
+pub fn choose_late(edit state: State, child: Str, added: [Text]) {
+  round.refuse_unless_matched(state)
+  error.check(not added.is_empty(), "Choose at least one school.", code: "no_schools")
+  check_schools(state, added)
+  if state.places.has(child) {
+    fail error.conflict("The child has a place.", code: "already_placed")
+  }
+
+  if state.has_left_waiting_lists(child) {
+    fail error.conflict("The child has left the waiting lists.", code: "left_waiting_lists")
+  }
+
+  // Otherwise a child could get back on a list that they've left.
+  earlier = state.choices_of(child)
+  if added.any(school => earlier.has(school)) {
+    fail error.conflict("A school has been chosen already.", code: "already_chosen")
+  }
+
+  late = Choices.of(state.late_choices_of(child) + added)
+    else fail error.conflict("A child can have 30 late choices at most.", code: "too_many")
+  state.late_choices.put(child, Ranking { schools: Frozen.of(late) })
 }
 
 // Before the deadline, a family withdraws by ranking no schools.

@@ -136,3 +136,41 @@ pub fn admit_from_waiting_list(school: Holder) -> Reply {
 }
 
 pub fn Pupil.withdraw(self) -> Reply { @family.post("/children/{@id}/withdrawal", "") }
+
+pub fn Pupil.choose_late(self, schools: [Holder]) -> Reply {
+  @family.post("/children/{@id}/late-choices", "\{\"schools\":{ids_of(schools)}}")
+}
+
+// The schools' ids, as JSON.
+pub fn ids_of(schools: [Holder]) -> Text { json.encode(schools.map(school => copy school.id)) }
+
+pub fn Pupil.waits_for(self, schools: [Holder]) -> Bool {
+  @application().json_at("waiting_for") == ids_of(schools)
+}
+
+pub data Village {
+  oak: Holder,
+  elm: Holder,
+  ash: Holder,
+  yew: Holder,
+  ann: Pupil,
+  ben: Pupil,
+  cal: Pupil,
+  dee: Pupil,
+  eve: Pupil,
+}
+
+// Each school has one seat. The match gives Ann Oak and Ben Elm, and Eve is enrolled after it.
+pub fn matched_village(dee_has_sibling_at_oak: Bool = false) -> Village {
+  (oak, elm) = (school_with_seats("Oak", 1), school_with_seats("Elm", 1))
+  (ash, yew) = (school_with_seats("Ash", 1), school_with_seats("Yew", 1))
+  (ann, ben) = (applicant("Ann", 100, [oak]), applicant("Ben", 200, [oak, elm]))
+  (cal, dee) = (applicant("Cal", 300, [oak, elm]), applicant("Dee", 400, [elm]))
+  if dee_has_sibling_at_oak {
+    expect decide_claim(dee.claim_priority(oak, "sibling"), "verified").status() == 200
+  }
+
+  run_match()
+  expect ann.is_at(oak) and ben.is_at(elm)
+  Village { oak, elm, ash, yew, ann, ben, cal, dee, eve: enroll("Eve", 50) }
+}

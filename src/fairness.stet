@@ -2,7 +2,7 @@
 // `State.rules` has every route prove it, so it mustn't call the code that it judges.
 import ./lottery
 import ./priority { Criterion, Ground, Point, Standing }
-import ./state { Policy, State }
+import ./state { Policy, Ranking, State }
 
 // A spec function's Text may be longer than any that code could hold, and so than any key.
 pub type Id = Text where it.size <= Size.max_items()
@@ -49,7 +49,7 @@ pub spec fn displaces_nobody(before: State, after: State) -> Bool {
   }
 }
 
-// Whoever is admitted from a waiting list has no child on it who outranks them.
+// Whoever is admitted from a waiting list has no child on it who stands ahead of them.
 pub spec fn admits_in_order(before: State, after: State) -> Bool {
   every child: Text {
     if after.places.row(child) is some(place)
@@ -57,14 +57,27 @@ pub spec fn admits_in_order(before: State, after: State) -> Bool {
         and before.places.row(child) != some(place) {
       every other: Text {
         if is_waiting(before, other, place.school) {
-          not outranks(before, place.school, other, child)
+          not stands_ahead(before, place.school, other, child)
         }
       }
     }
   }
 }
 
-// Rule 8. A child who is off a waiting list never gets back on it, and so it can't move them.
+// Rule 8. A child gets on a waiting list only by a late choice of a school that's new to them, and
+// never once they've won an appeal that said to leave the lists.
+pub spec fn only_late_choices_start_waits(before: State, after: State) -> Bool {
+  every child: Text {
+    every school: Text {
+      if is_waiting(after, child, school) and not is_waiting(before, child, school) {
+        not choices(before, child).has(school)
+          and school_of(before, child) is none
+          and not has_left_waiting_lists(before, child)
+      }
+    }
+  }
+}
+
 pub spec fn nobody_starts_waiting(before: State, after: State) -> Bool {
   every child: Text {
     every school: Text {
@@ -73,11 +86,51 @@ pub spec fn nobody_starts_waiting(before: State, after: State) -> Bool {
   }
 }
 
+pub spec fn has_left_waiting_lists(state: State, child: Id) -> Bool {
+  any id: Text {
+    state.appeals.row(id) is some(appeal)
+      and appeal.child == child
+      and appeal.status is :upheld
+      and appeal.leave_waiting_lists
+  }
+}
+
 pub spec fn is_waiting(state: State, child: Id, school: Id) -> Bool {
   state.round?.matched is not none
-    and prefers(state, child, school, state.results.row(child))
-    and prefers(state, child, school, school_of(state, child))
+    and would_rather(state, child, school, school_of(state, child))
+    and (prefers(state, child, school, state.results.row(child))
+      or not is_ranked(state, child, school))
     and state.done_waiting.row((child, school)) is none
+}
+
+// The order of a waiting list. Those who ranked the school on time come before those who didn't.
+pub spec fn stands_ahead(state: State, school: Id, a: Id, b: Id) -> Bool {
+  if is_ranked(state, a, school) == is_ranked(state, b, school) {
+    outranks(state, school, a, b)
+  } else {
+    is_ranked(state, a, school)
+  }
+}
+
+pub spec fn is_ranked(state: State, child: Id, school: Id) -> Bool {
+  state.rankings.row(child) is some(ranking) and ranking.schools.has(school)
+}
+
+// A child's ranking, and then their late choices.
+pub spec fn choices(state: State, child: Id) -> [Text] {
+  schools_in(state.rankings.row(child)) + schools_in(state.late_choices.row(child))
+}
+
+spec fn schools_in(row: Ranking?) -> [Text] {
+  if row is some(ranking) { ranking.schools[..] } else { [] }
+}
+
+// Like `prefers`, but with the late choices too.
+pub spec fn would_rather(state: State, child: Id, wanted: Id, got: Text?) -> Bool {
+  chosen = choices(state, child)
+  any at, school in chosen {
+    school == wanted and every above in 0..=at { got != some(chosen[above]) }
+  }
 }
 
 // Whether a child's family ranked `wanted` above the school that they got, if they got one.

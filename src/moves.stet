@@ -56,7 +56,7 @@ pub fn admit_next(edit state: State, school: Str) -> Text {
   claim if succeeds {
     every other: Text {
       if fairness.is_waiting(old state, other, school) {
-        not fairness.outranks(old state, school, other, result)
+        not fairness.stands_ahead(old state, school, other, result)
       }
     }
   }

@@ -29,6 +29,7 @@ fn pose_as_family(school: Holder, pupil: Pupil) {
     posing.rank([school]),
     posing.claim_priority(school, "sibling"),
     posing.appeal(school),
+    posing.choose_late([school]),
     posing.withdraw(),
   ]
   expect replies.all(reply => reply.status() == 403)

@@ -14,6 +14,7 @@ pub State is saved_state.Stored {
       children: _,
       rankings: _,
       claims: _,
+      late_choices: _,
       results: _,
       places: _,
       extra_seats: _,
@@ -62,6 +63,14 @@ pub State is saved_state.Stored {
     proved require kept_ending
 
     tx.guard_rule("only a child's family ranks for them", families_rank(before, after, tx))
+
+    are_added = late_choices_are_added(before, after)
+    kept_late = tx.keeps_rule("late choices are only added, for a child who may wait", are_added)
+    proved require kept_late
+
+    are_won = after.appeals.all_old_rows(before.appeals, appeal => appeal.status is not :upheld)
+    kept_wins = tx.keeps_rule("an appeal that has been won stays as it is", are_won)
+    proved require kept_wins
 
     is_in_time = deadline_is_kept(before, after, tx)
     kept_deadline = tx.keeps_rule("rankings and policies are fixed at the deadline", is_in_time)
@@ -123,7 +132,9 @@ pub State is saved_state.Stored {
 
       proved require fairness.admits_in_order(before, after)
       proved require if before.is_matched() { fairness.displaces_nobody(before, after) }
-      proved require if before.is_matched() { fairness.nobody_starts_waiting(before, after) }
+      proved require if before.is_matched() {
+        fairness.only_late_choices_start_waits(before, after)
+      }
     }
   }
 
@@ -202,7 +213,7 @@ fn match_gives_its_results(before: State, after: State) -> Bool {
     place = now else return false
     place.means is :by_match
       and after.results.get(child) == some(place.school)
-      and before.choices_of(child).has(place.school)
+      and before.ranking_of(child).has(place.school)
   })
     and after.results.all_changes(before.results, (child, _, school) => {
       after.places.get(child)?.school == school
@@ -278,6 +289,19 @@ fn waits_end_as_asked(before: State, after: State) -> Bool {
 
 fn families_rank(before: State, after: State, tx: Tx) -> Bool {
   after.rankings.all_changes(before.rankings, (child, _, _) => is_by_family(before, tx, child))
+    and after.late_choices.all_changes(before.late_choices, (child, _, _) => {
+      is_by_family(before, tx, child)
+    })
+}
+
+fn late_choices_are_added(before: State, after: State) -> Bool {
+  after.late_choices.all_changes(before.late_choices, (child, _, _) => {
+    (earlier, late) = (before.late_choices_of(child), after.late_choices_of(child))
+    before.is_matched()
+      and not before.places.has(child)
+      and not before.has_left_waiting_lists(child)
+      and late.first_items(earlier.size) == earlier
+  })
 }
 
 fn deadline_is_kept(before: State, after: State, tx: Tx) -> Bool {

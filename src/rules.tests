@@ -246,6 +246,29 @@ test "only a child's family ranks for them, and only before the deadline" {
   expect broken(state, "family of bo", it => it.rankings.remove("bo")).contains("fixed")
 }
 
+fn choose_late(edit state: State, child: Str, take schools: Choices) {
+  state.late_choices.put(child, Ranking { schools: Frozen.of(schools) })
+}
+
+test "late choices are only added, by the family of a child who may wait" {
+  var state = matched()
+  (bos, rule) = ("family of bo", "only added")
+  expect broken(state, bos, it => choose_late(edit it, "bo", ["elm"])) == ""
+  expect broken(state, each("olga", "family of ann"), it => choose_late(edit it, "bo", ["elm"]))
+    .contains("ranks")
+  expect broken(unmatched(), bos, it => choose_late(edit it, "bo", ["elm"])).contains(rule)
+  expect broken(state, "family of ann", it => choose_late(edit it, "ann", ["elm"])).contains(rule)
+
+  choose_late(edit state, "bo", ["elm"])
+  expect broken(state, bos, it => choose_late(edit it, "bo", ["elm", "ash"])) == ""
+  expect broken(state, bos, it => choose_late(edit it, "bo", ["ash", "elm"])).contains(rule)
+  expect broken(state, bos, it => it.late_choices.remove("bo")).contains(rule)
+
+  state.appeals.put("1", Appeal { ..appeal_for("bo", "oak", :upheld), leave_waiting_lists: true })
+  expect broken(state, bos, it => choose_late(edit it, "bo", ["elm", "ash"])).contains(rule)
+  expect broken(state, bos, it => it.appeals.remove("1")).contains("has been won")
+}
+
 test "a policy is fixed at the deadline" {
   expect broken(unmatched(), "oak", it => it.schools.put("oak", with_seats(2)), deadline - 1ms)
     == ""

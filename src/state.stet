@@ -152,6 +152,9 @@ pub type State {
   pub rankings: store.Table<Text, Ranking, store.InMemory, RankingIndexes> = store.Table(),
   pub claims: store.Table<Text, PriorityClaim, store.InMemory, ClaimIndexes> = store.Table(),
 
+  // By child: the schools that their family has added since the match.
+  pub late_choices: store.Table<Text, Ranking, store.InMemory, RankingIndexes> = store.Table(),
+
   // By child: the school that the match gave them, and the place that they have now.
   pub results: store.Table<Text, Text> = store.Table(),
   pub places: store.Table<Text, Place, store.InMemory, PlaceIndexes> = store.Table(),
@@ -201,32 +204,65 @@ pub fn State.has_standing_copy(self, id: Str, row: PriorityClaim) -> Bool {
   })
 }
 
-pub fn State.choices_of(self, child: Str) -> List<Text> { @rankings.get(child)?.schools else [] }
+pub fn State.ranking_of(self, child: Str) -> List<Text> { @rankings.get(child)?.schools else [] }
 
-// The schools that a child's family ranked above this one. That's all of them if they didn't rank
+pub fn State.late_choices_of(self, child: Str) -> List<Text> {
+  @late_choices.get(child)?.schools else []
+}
+
+pub fn State.is_ranked(self, child: Str, school: Str) -> Bool {
+  @rankings.get(child) is some(ranking) and ranking.schools.has(school)
+}
+
+// Every school that a child's family has chosen, with the best first.
+pub fn State.choices_of(self, child: Str) -> List<Text> {
+  @ranking_of(child) + @late_choices_of(child)
+}
+
+// The schools that a child's family chose above this one. That's all of them if they didn't choose
 // it, or if it's none.
 pub fn State.choices_above(self, child: Str, school: Str?) -> List<Text> {
   choices = @choices_of(child)
   copy choices[..choices.find_where(id => school == some(id)) else choices.size]
 }
 
-// A child waits for each school that turned them away in the match, until they come off its list or
-// have a place that's as good.
+// A child waits for each school that turned them away in the match, and for each late choice, until
+// they come off its list or have a place that's as good.
 pub fn State.is_waiting(self, child: Str, school: Str) -> Bool {
   claim result == fairness.is_waiting(self, child, school)
 
   if not @is_matched() { return false }
-  ranking = @rankings.get(child) else return false
-  wanted = ranking.schools.find(school) else return false
-  as_good = ranking.schools[..=wanted]
-  if @results.get(child) is some(got) and as_good.has(got) { return false }
-  if @places.get(child) is some(place) and as_good.has(place.school) { return false }
+  ranking = @rankings.get(child)
+  place = @places.get(child)
+  if ranking is some(ranked) and ranked.schools.find(school) is some(wanted) {
+    as_good = ranked.schools[..=wanted]
+    if @results.get(child) is some(got) and as_good.has(got) { return false }
+    if place is some(held) and as_good.has(held.school) { return false }
+  } else {
+    late = @late_choices.get(child) else return false
+    wanted = late.schools.find(school) else return false
+    if place is some(held) {
+      if ranking is some(ranked) and ranked.schools.has(held.school) { return false }
+      if late.schools[..=wanted].has(held.school) { return false }
+    }
+  }
+
   not @done_waiting.has((child, school))
 }
 
 // The schools that a child is waiting for, with the best first.
 pub fn State.waits_of(self, child: Str) -> List<Text> {
   @choices_of(child).filter(school => @is_waiting(child, school))
+}
+
+// Whether a child has won an appeal that said to leave the waiting lists.
+pub fn State.has_left_waiting_lists(self, child: Str) -> Bool {
+  claim result == fairness.has_left_waiting_lists(self, child)
+
+  @appeals
+    .all_with_key(it => it.child, child)
+    .to_list()
+    .any(((_, appeal)) => { appeal.status is :upheld and appeal.leave_waiting_lists })
 }
 
 pub fn State.placed_at(self, school: Str) -> Int {

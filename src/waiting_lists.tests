@@ -1,7 +1,7 @@
 import server/scenarios
 import ./district {
-  add_extra_seat, admit_from_waiting_list, applicant, decide_appeal, officer, refusal, run_match,
-  school_with_seats, with_server,
+  add_extra_seat, admit_from_waiting_list, applicant, decide_appeal, Holder, ids_of,
+  matched_village, officer, Pupil, refusal, run_match, school_with_seats, Village, with_server,
 }
 
 test "a vacancy goes to the waiting child with the highest priority" with scenarios {
@@ -71,5 +71,54 @@ test "a wait that a move has ended stays ended, wherever the child goes next" wi
     expect bo.application().json_at("waiting_for")
       == if ending == "appeal" { json.encode([oak.id]) } else { "[]" }
     expect refusal(admit_from_waiting_list(elm)) == "409 nobody_waiting"
+  })
+}
+
+// Checks the officer's list, and the position that each family is told.
+fn expect_list(school: Holder, pupils: [Pupil]) {
+  expect officer().get("/schools/{school.id}/waiting-list").json_at("first")
+    == json.encode(pupils.map(pupil => copy pupil.id))
+  for at, pupil in pupils {
+    expect pupil.family.get("/children/{pupil.id}/waiting-lists/{school.id}").int_at("position")
+      == at + 1
+  }
+}
+
+test "late choosers come after those who ranked the school, and go by its priorities"
+    with scenarios {
+  has_sibling = each(false, true)
+  with_server(() => {
+    Village { oak, elm, ben, cal, dee, eve, .. } = matched_village(has_sibling)
+    expect dee.choose_late([oak]).status() == 204 and eve.choose_late([oak, elm]).status() == 204
+    expect_list(oak, if has_sibling { [ben, cal, dee, eve] } else { [ben, cal, eve, dee] })
+    expect_list(elm, [cal, dee, eve])
+
+    application = dee.application()
+    expect application.json_at("ranking") == ids_of([elm])
+    expect application.json_at("late_choices") == ids_of([oak]) and dee.waits_for([elm, oak])
+  })
+}
+
+test "a child who was withdrawn waits only for the late choices that they make afterward"
+    with scenarios {
+  with_server(() => {
+    Village { elm, ash, yew, ben, .. } = matched_village()
+    _ = ben.withdraw()
+    expect ben.choose_late([ash]).status() == 204 and ben.waits_for([ash])
+    _ = ben.withdraw()
+    expect ben.choose_late([yew]).status() == 204 and ben.waits_for([yew])
+    expect refusal(admit_from_waiting_list(ash)) == "409 nobody_waiting"
+    expect admit_from_waiting_list(yew).text_at("child") == ben.id and ben.waits_for([])
+    expect ben.application().text_at("matched_school") == elm.id
+  })
+}
+
+test "late choices count below the ranking, and above any other school" with scenarios {
+  with_server(() => {
+    Village { oak, elm, ash, yew, dee, .. } = matched_village()
+    _ = dee.choose_late([ash, oak])
+    _ = decide_appeal(dee.appeal(yew), "upheld")
+    expect dee.is_at(yew) and dee.waits_for([elm, ash, oak])
+    expect admit_from_waiting_list(ash).text_at("child") == dee.id and dee.waits_for([elm])
   })
 }
