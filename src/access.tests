@@ -17,6 +17,7 @@ const officers_only: List<Text> = [
   "PUT /families/:family",
   "POST /families/:family/children",
   "GET /children",
+  "GET /unplaced",
   "/claims/*",
   "/appeals/*",
   "/schools/:school/extra-seats",
@@ -93,6 +94,7 @@ fn after_the_match(name: Str) -> Customer {
 const schools_are_public: List<access_test.Exception> = [
   :shared("/schools"),
   :shared("/schools/:school"),
+  :shared("/vacancies"),
   :shared_input("/children/*", "school"),
 
   // An exception can't name a list's items, so applications.tests checks whose child this is.
@@ -118,6 +120,8 @@ const only_after_the_match: List<Text> = [
   "POST /schools/:school/extra-seats",
   "POST /schools/:school/admissions",
   "GET /schools/:school/roster",
+  "GET /unplaced",
+  "GET /vacancies",
 ]
 
 fn leaving_out(routes: [Text]) -> List<access_test.Exception> {

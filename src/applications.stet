@@ -12,6 +12,7 @@ import ./state { Child, Choices, database, Place, Ranking, State }
 
 pub fn add_routes(edit router: http.Router<Text>) {
   router.read("GET /children", list)
+  router.read("GET /unplaced", list_unplaced)
   router.read("GET /children/:child", show)
   router.write("PUT /children/:child/ranking", set_ranking)
   router.write("POST /children/:child/late-choices", add_late_choices)
@@ -48,6 +49,16 @@ fn list(_: Officer, request: Request, wanted: Wanted) -> Page<ApplicationView> {
   database.read(request, state => {
     rows = state.children.all()
     paging.of(rows.page(wanted.from, wanted.limit, (id, child) => view(state, id, child)))
+  })
+}
+
+fn list_unplaced(_: Officer, request: Request, wanted: Wanted) -> Page<ApplicationView> {
+  database.read(request, state => {
+    round.refuse_unless_matched(state)
+    paging.of(state.children.all().page<ApplicationView>(wanted.from, wanted.limit, (id, child) => {
+      if state.places.has(id) or state.withdrawn.has(id) { return none }
+      view(state, id, child)
+    }))
   })
 }
 
@@ -102,6 +113,7 @@ pub fn choose_late(edit state: State, child: Str, added: [Text]) {
   late = Choices.of(state.late_choices_of(child) + added)
     else fail error.conflict("A child can have 30 late choices at most.", code: "too_many")
   state.late_choices.put(child, Ranking { schools: Frozen.of(late) })
+  state.withdrawn.remove(child)
 }
 
 // Before the deadline, a family withdraws by ranking no schools.

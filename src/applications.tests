@@ -2,8 +2,9 @@ import tasks
 import server/scenarios
 import server/two_worlds
 import ./district {
-  add_school, applicant, decide_appeal, enroll, Holder, ids_of, matched_village, officer,
-  pass_deadline, Pupil, refusal, run_match, seats_of, school_with_seats, Village, with_server,
+  add_school, admit_from_waiting_list, applicant, decide_appeal, enroll, Holder, ids_of,
+  matched_village, officer, pass_deadline, Pupil, refusal, run_match, seats_of, school_with_seats,
+  unplaced_names, Village, with_server,
 }
 
 test "a family can change its ranking until the deadline" with scenarios {
@@ -106,6 +107,27 @@ test "a child can have 30 late choices beside their ranking, even if two request
     replies = tasks.map_index(2, at => ann.choose_late([full[29 + at]]))
     expect replies.filter(reply => reply.status() != 204).map(refusal) == ["409 too_many"]
     expect ann.application().int_at("waiting_for.size") == 31
+  })
+}
+
+test "a child is listed as unplaced unless they were withdrawn and have made no late choice since"
+    with scenarios {
+  with_server(() => {
+    expect refusal(officer().get("/unplaced")) == "409 not_matched"
+    Village { elm, yew, ann, cal, dee, .. } = matched_village()
+    expect unplaced_names() == ["Cal", "Dee", "Eve"]
+    expect officer().get("/unplaced").json_at("items.0") == cal.application().body
+    expect cal.family.get("/unplaced").status() == 403
+
+    _ = dee.withdraw()
+    expect dee.choose_late([elm]).status() == 409 and unplaced_names() == ["Cal", "Eve"]
+    _ = dee.choose_late([yew])
+    expect unplaced_names() == ["Cal", "Dee", "Eve"] and dee.waits_for([yew])
+    expect admit_from_waiting_list(yew).text_at("child") == dee.id
+    expect unplaced_names() == ["Cal", "Eve"]
+
+    for pupil in [ann, dee] { _ = pupil.withdraw() }
+    expect unplaced_names() == ["Cal", "Eve"]
   })
 }
 

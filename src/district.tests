@@ -174,3 +174,16 @@ pub fn matched_village(dee_has_sibling_at_oak: Bool = false) -> Village {
   expect ann.is_at(oak) and ben.is_at(elm)
   Village { oak, elm, ash, yew, ann, ben, cal, dee, eve: enroll("Eve", 50) }
 }
+
+// One field of every item in a list. It reads pages of one item, so as to try every cursor.
+pub fn listed(client: TestClient, path: Str, field: Str) -> List<Text> {
+  var page = client.get("{path}?limit=1"), values = List<Text>()
+  if page.int_at("items.size") == 0 and page.json_at("next") == "null" { return [] }
+  loop {
+    values.push(page.text_at("items.0.{field}"))
+    if page.json_at("next") == "null" { return values }
+    page = client.get("{path}?limit=1&from={page.text_at("next")}")
+  }
+}
+
+pub fn unplaced_names() -> List<Text> { listed(officer(), "/unplaced", "name") }

@@ -41,7 +41,6 @@ pub fn uphold(edit state: State, id: Str, appeal: Appeal, ruling: Ruling) {
 }
 
 // Gives a vacancy to the child at the head of a school's waiting list, and returns that child.
-// Extra seats are for appeals, so they don't count here.
 pub fn admit_next(edit state: State, school: Str) -> Text {
   claim if succeeds {
     (old state).placed_at(school) < (old state).capacity_of(school)
@@ -64,7 +63,7 @@ pub fn admit_next(edit state: State, school: Str) -> Text {
   // Nobody is displaced.
   claim if succeeds { state.places.differs_only_at((old state).places, result) }
 
-  if state.placed_at(school) >= state.capacity_of(school) {
+  if state.vacancies_at(school) == 0 {
     fail error.conflict("The school has no vacancy.", code: "no_seat")
   }
 
@@ -79,6 +78,7 @@ pub fn withdraw(edit state: State, child: Str) {
   end_appeals(edit state, child, except: [], status: :withdrawn)
   stop_waiting(edit state, child, except: [])
   state.places.remove(child)
+  state.withdrawn.put(child, ())
 }
 
 // The child stops asking for any school but those that their family ranked higher, so that a later

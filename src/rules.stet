@@ -20,6 +20,7 @@ pub State is saved_state.Stored {
       extra_seats: _,
       appeals: _,
       done_waiting: _,
+      withdrawn: _,
     } = after
 
     // For the match itself, the proof is of `is_fair_match`, below.
@@ -34,6 +35,12 @@ pub State is saved_state.Stored {
 
     is_kept = places_are_kept(before, after, tx)
     tx.guard_rule("only their family takes a child's place away", is_kept)
+
+    are_withdrawn = after.withdrawn.all_changes(
+      before.withdrawn,
+      (child, _, _) => is_by_family(before, tx, child),
+    )
+    tx.guard_rule("only their family withdraws a child, or brings them back", are_withdrawn)
 
     is_in_order = match_comes_first(before, after)
     tx.guard_rule("nothing is given out before the match", is_in_order)

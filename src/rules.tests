@@ -110,6 +110,15 @@ test "only their family takes a child's place away" {
   expect broken(matched(), "olga", it => it.places.remove("ann")).contains("place away")
 }
 
+test "only their family withdraws a child, or brings them back" {
+  var state = matched()
+  outsider = each("olga", "family of ann")
+  expect broken(state, "family of bo", it => it.withdrawn.put("bo", ())) == ""
+  expect broken(state, outsider, it => it.withdrawn.put("bo", ())).contains("withdraws")
+  state.withdrawn.put("bo", ())
+  expect broken(state, outsider, it => it.withdrawn.remove("bo")).contains("withdraws")
+}
+
 test "nothing is given out before the match" {
   (state, rule) = (unmatched(), "before the match")
   expect broken(state, "olga", it => it.places.put("ann", at("oak", :by_match))).contains(rule)

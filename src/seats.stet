@@ -3,7 +3,7 @@ import error
 import json { Json }
 import server/http { Created, Reply, Request, Response }
 import server/verbs { Verbs }
-import ./access { Officer, SchoolOrOfficer }
+import ./access { FamilyOrOfficer, Officer, SchoolOrOfficer }
 import ./paging { Page, Wanted }
 import ./privacy
 import ./round
@@ -11,6 +11,7 @@ import ./state { database, Ruling, State, Statement }
 
 pub fn add_routes(edit router: http.Router<Text>) {
   router.read("GET /schools/:school/seats", show)
+  router.read("GET /vacancies", list_vacancies)
   router.write("POST /schools/:school/extra-seats", authorize)
 
   // The record is only for officers, since a reason may say what a family preferred.
@@ -30,6 +31,19 @@ pub fn seats(state: State, school: Str) -> Seats {
 
 fn show(_: SchoolOrOfficer, request: Request, school: Str) -> Response {
   privacy.ask(request, :seats(school))
+}
+
+data Vacancies is Json { id: Text, name: Text, vacancies: Int }
+
+fn list_vacancies(_: FamilyOrOfficer, request: Request, wanted: Wanted) -> Page<Vacancies> {
+  database.read(request, state => {
+    round.refuse_unless_matched(state)
+    paging.of(state.schools.all().page<Vacancies>(wanted.from, wanted.limit, (id, school) => {
+      vacancies = state.vacancies_at(id)
+      if vacancies == 0 { return none }
+      Vacancies { id, name: school.name, vacancies }
+    }))
+  })
 }
 
 data NewSeat is Json { reason: Statement }

@@ -1,6 +1,7 @@
 import server/scenarios
 import ./district {
-  add_extra_seat, applicant, officer, refusal, run_match, school_with_seats, seats_of, with_server,
+  add_extra_seat, applicant, decide_appeal, listed, matched_village, officer, refusal, run_match,
+  school_with_seats, seats_of, Village, with_server,
 }
 
 test "an officer authorizes an extra seat after the match, on the record" with scenarios {
@@ -20,5 +21,28 @@ test "an officer authorizes an extra seat after the match, on the record" with s
     expect record.text_at("items.0.by") == "olga"
     expect record.text_at("items.0.reason") == "The hall can be a classroom."
     expect oak.client.get(path).status() == 403
+  })
+}
+
+test "families and officers see which schools have vacancies" with scenarios {
+  with_server(() => {
+    expect refusal(officer().get("/vacancies")) == "409 not_matched"
+    Village { oak, ash, yew, cal, .. } = matched_village()
+    left = [
+      Vacancies { id: ash.id, name: "Ash", vacancies: 1 },
+      Vacancies { id: yew.id, name: "Yew", vacancies: 1 },
+    ]
+
+    for client in [cal.family, officer()] {
+      expect client.get("/vacancies").json_at("items") == json.encode(left)
+    }
+
+    expect ash.client.get("/vacancies").status() == 403
+
+    // An extra seat is no vacancy, whether it's free or takes its school past its capacity.
+    for school in [oak, ash] { _ = add_extra_seat(school) }
+    expect officer().get("/vacancies").json_at("items") == json.encode(left)
+    expect decide_appeal(cal.appeal(oak), "upheld").status() == 200
+    expect listed(cal.family, "/vacancies", "name") == ["Ash", "Yew"]
   })
 }

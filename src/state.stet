@@ -166,6 +166,9 @@ pub type State {
   // By child and school: the waiting lists that a child has come off. A move up needs no rows here,
   // since nobody waits for a school that they like no better than the one that they have.
   pub done_waiting: store.Table<(Text, Text), ()> = store.Table(),
+
+  // The children who were withdrawn, and have made no late choice since.
+  pub withdrawn: store.Table<Text, ()> = store.Table(),
 }
 
 pub State is store.Tables
@@ -286,6 +289,11 @@ pub fn State.capacity_of(self, school: Str) -> Capacity {
   } else {
     0
   }
+}
+
+// Extra seats are for appeals, so they don't count here.
+pub fn State.vacancies_at(self, school: Str) -> Int {
+  max(@capacity_of(school) - @placed_at(school), 0)
 }
 
 pub fn State.seats_at(self, school: Str) -> Int {
