@@ -19,6 +19,7 @@ const officers_only: List<Text> = [
   "GET /children",
   "GET /unplaced",
   "/claims/*",
+  "/clearings/*",
   "/appeals/*",
   "/schools/:school/extra-seats",
   "/schools/:school/waiting-list",
@@ -122,6 +123,7 @@ const only_after_the_match: List<Text> = [
   "GET /schools/:school/roster",
   "GET /unplaced",
   "GET /vacancies",
+  "/clearings/*",
 ]
 
 fn leaving_out(routes: [Text]) -> List<access_test.Exception> {

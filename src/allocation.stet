@@ -1,10 +1,11 @@
-// Applies the schools' priority rules to the stored applications, for the match and the waiting
-// lists.
+// Applies the schools' priority rules to the stored applications, for the match, the waiting lists
+// and clearings.
 part proofs/allocation
 
 import ./deferred_acceptance { Choice }
 import ./fairness { Id }
 import ./lottery
+import ./offers { Wait, Waiter }
 import ./priority { Ground, Point, Standing }
 import ./state { Policy, State }
 
@@ -269,7 +270,7 @@ fn Numbering.scored_choices(self, state: State, child: Str) -> List<Choice> {
 
   facts = facts_about(state, child)
   state.ranking_of(child).map(id => {
-    school = @numbers.get(id) else panic("only a school with a policy can be ranked")
+    school = @number_of(id)
     Choice { school, score: facts.score_at(id, @schools[school].1) }
   })
 }
@@ -325,4 +326,38 @@ pub spec fn is_shut_out(state: State, placed: [(Text, Text)], child: Id, wanted:
   count_at(placed, wanted) == fairness.capacity(state, wanted) and every (other, school) in placed {
     school != wanted or not fairness.outranks(state, wanted, child, other)
   }
+}
+
+fn Numbering.number_of(self, school: Str) -> Size {
+  @numbers.get(school) else panic("only a school with a policy can be chosen")
+}
+
+fn Numbering.waiter(self, state: State, child: Str) -> Waiter {
+  facts = facts_about(state, child)
+  ranking = state.ranking_of(child)
+  waits = state.waits_of(child).map(id => {
+    school = @number_of(id)
+    Wait { school, is_late: not ranking.has(id), score: facts.score_at(id, @schools[school].1) }
+  })
+
+  Waiter { school: state.places.get(child).map(place => @number_of(place.school)), waits }
+}
+
+// Returns each child whom a clearing moves, with their new school.
+pub fn reallocate(state: State) -> List<(Text, Text)> {
+  numbering = number_schools(state)
+  only_late = state.late_choices.all().keys().filter(child => not state.rankings.has(child))
+  children = in_lottery_order(state, state.rankings.all().keys() + only_late)
+  waiters = children.map(child => numbering.waiter(state, child))
+  room = numbering.schools.map(((id, policy)) => policy.capacity - state.placed_at(id))
+  outcomes = offers.run(room, waiters)
+
+  var moved = List<(Text, Text)>()
+  for number, outcome in outcomes {
+    if waiters[number].waits.get(outcome.waits_left) is some(won) {
+      moved.push((children[number], numbering.schools[won.school].0))
+    }
+  }
+
+  moved
 }

@@ -49,15 +49,17 @@ pub spec fn displaces_nobody(before: State, after: State) -> Bool {
   }
 }
 
-// Whoever is admitted from a waiting list has no child on it who stands ahead of them.
+// Rules 9 and 10. If a child is admitted from a waiting list, anyone who stood ahead of them on it
+// gets that school too, or one that they'd rather have.
 pub spec fn admits_in_order(before: State, after: State) -> Bool {
   every child: Text {
     if after.places.row(child) is some(place)
         and place.means is :by_waiting_list
         and before.places.row(child) != some(place) {
       every other: Text {
-        if is_waiting(before, other, place.school) {
-          not stands_ahead(before, place.school, other, child)
+        if is_waiting(before, other, place.school)
+            and stands_ahead(before, place.school, other, child) {
+          not would_rather(before, other, place.school, school_of(after, other))
         }
       }
     }

@@ -12,6 +12,7 @@ import ./accounts
 import ./allocation
 import ./appeals
 import ./applications
+import ./clearings
 import ./families
 import ./matching
 import ./priority_claims
@@ -38,6 +39,7 @@ claim before saved_state.Database.write inside http.run_route {
 
 // Putting children in order is too slow for families to ask for, so only these officers' routes do.
 claim never uses allocation.in_lottery_order except [
+  clearings.run,
   matching.run,
   waiting_lists.show,
   waiting_lists.admit_next,
@@ -61,6 +63,7 @@ fn add_routes(edit router: http.Router<Text>) {
   seats.add_routes(edit router)
   appeals.add_routes(edit router)
   waiting_lists.add_routes(edit router)
+  clearings.add_routes(edit router)
 }
 
 fn main() {

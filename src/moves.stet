@@ -2,7 +2,7 @@
 import error
 import ./allocation
 import ./fairness
-import ./state { Appeal, AppealStatus, Place, Ruling, State }
+import ./state { Appeal, AppealStatus, Move, Place, Ruling, State }
 
 // Gives an appeal's child a seat that's free.
 pub fn uphold(edit state: State, id: Str, appeal: Appeal, ruling: Ruling) {
@@ -71,6 +71,22 @@ pub fn admit_next(edit state: State, school: Str) -> Text {
   child = waiting.first() else fail error.conflict("Nobody is waiting.", code: "nobody_waiting")
   move_child(edit state, child, Place { school, means: :by_waiting_list })
   child
+}
+
+// Does what `admit_next` would, if it were repeated until no school had both a vacancy and a child
+// waiting. It records each move under this clearing's id, and returns how many there were.
+pub fn clear(edit state: State, id: Str) -> Int {
+  moved = allocation.reallocate(state)
+  save_moves(edit state, id, moved)
+  moved.size
+}
+
+fn save_moves(edit state: State, id: Str, moved: [(Text, Text)]) {
+  for (child, school) in moved {
+    move = Move { from: state.places.get(child)?.school, to: school }
+    state.clearing_moves.insert((id, child), move)
+    move_child(edit state, child, Place { school, means: :by_waiting_list })
+  }
 }
 
 // The family gives up its child's place, and all that it's waiting or appealing for.

@@ -21,6 +21,8 @@ pub State is saved_state.Stored {
       appeals: _,
       done_waiting: _,
       withdrawn: _,
+      clearings: _,
+      clearing_moves: _,
     } = after
 
     // For the match itself, the proof is of `is_fair_match`, below.
@@ -112,6 +114,12 @@ pub State is saved_state.Stored {
     proved require kept_single
 
     // A proof doesn't know who a route's caller is, so these are only checked as the server runs.
+    are_listed = clearings_are_recorded(before, after, tx)
+    tx.guard_rule(
+      "an officer's clearing stays on the record, with the moves that it made",
+      are_listed,
+    )
+
     is_official = officers_administer(before, after, tx)
     tx.guard_rule("only an officer enrolls anyone, issues a token or runs the round", is_official)
 
@@ -328,6 +336,26 @@ fn deadlines_are_recorded(before: State, after: State, tx: Tx) -> Bool {
       and row.at == tx.now
       and row.reopened == before.is_closed(tx.now)
   })
+}
+
+fn clearings_are_recorded(before: State, after: State, tx: Tx) -> Bool {
+  after.clearings.all_changes(before.clearings, (id, was, now) => {
+    made = Clearing { by: tx.user_id, at: tx.now, moved: after.clearing_moves.count_under(id) }
+    was is none
+      and now == some(made)
+      and is_by_officer(tx)
+      and after.places.all_changes(before.places, (child, _, _) => {
+        after.clearing_moves.has((id, child))
+      })
+  })
+    and after.clearing_moves.all_changes(before.clearing_moves, ((id, child), _, now) => {
+      Move { from, to } = now else return false
+      after.clearings.has(id)
+        and not before.clearings.has(id)
+        and from == before.places.get(child)?.school
+        and some(to) == after.places.get(child)?.school
+        and from != some(to)
+    })
 }
 
 fn claims_are_in_time(before: State, after: State, tx: Tx) -> Bool {

@@ -138,6 +138,12 @@ pub AppealIndexes is store.Indexes<Text, Appeal> {
   }
 }
 
+// A clearing, for the record. `moved` counts children.
+pub data Clearing { by: Text, at: Moment, moved: Int }
+
+// A child's school before a clearing, and after it.
+pub data Move { from: Text?, to: Text }
+
 pub type State {
   pub round: Round? = none,
 
@@ -169,6 +175,10 @@ pub type State {
 
   // The children who were withdrawn, and have made no late choice since.
   pub withdrawn: store.Table<Text, ()> = store.Table(),
+
+  // By id, and so oldest first. The moves are by clearing and child.
+  pub clearings: store.Table<Text, Clearing> = store.Table(),
+  pub clearing_moves: store.Table<(Text, Text), Move> = store.Table(),
 }
 
 pub State is store.Tables

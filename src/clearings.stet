@@ -1,0 +1,56 @@
+// Clearings, in which an officer fills every vacancy from the waiting lists at once.
+import error
+import json { Json }
+import server/http { Created, Reply, Request, Response }
+import server/verbs { Verbs }
+import ./access { Officer }
+import ./moves
+import ./paging { Page, Wanted }
+import ./round
+import ./state { Clearing, database }
+
+pub fn add_routes(edit router: http.Router<Text>) {
+  router.read("GET /clearings", list)
+  router.read("GET /clearings/:id/moves", list_moves)
+
+  // Like the match, it's worked out inside its change, and other writes wait for it.
+  long = http.Options { cpu: 60s, time_limit: 5m, memory: 2 << 30 }
+  router.with(long, group => group.write("POST /clearings", run))
+}
+
+data ClearingView is Json { id: Text, by: Text, at: Moment, moved: Int }
+
+fn view(id: Str, clearing: Clearing) -> ClearingView {
+  ClearingView { id, by: clearing.by, at: clearing.at, moved: clearing.moved }
+}
+
+fn run(officer: Officer, request: Request) -> Response {
+  database.write(request, officer.caller, (state, tx) => {
+    round.refuse_unless_matched(state)
+    id = tx.new_id()
+    clearing = Clearing { by: tx.user_id, at: tx.now, moved: moves.clear(edit state, id) }
+    state.clearings.insert(id, clearing)
+    Created(view(id, clearing)).respond()
+  })
+}
+
+fn list(_: Officer, request: Request, wanted: Wanted) -> Page<ClearingView> {
+  database.read(request, state => {
+    round.refuse_unless_matched(state)
+    paging.of(state.clearings.all().page(wanted.from, wanted.limit, (id, row) => view(id, row)))
+  })
+}
+
+data MoveView { child: Text, from: Text?, to: Text }
+MoveView is Json { writes_null = true }
+
+fn list_moves(_: Officer, request: Request, id: Str, wanted: Wanted) -> Page<MoveView> {
+  database.read(request, state => {
+    round.refuse_unless_matched(state)
+    if not state.clearings.has(id) { fail error.not_found() }
+    rows = state.clearing_moves.all().under(id)
+    paging.of(rows.page(wanted.from, wanted.limit, ((_, child), move) => {
+      MoveView { child, from: move.from, to: move.to }
+    }))
+  })
+}
