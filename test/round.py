@@ -16,6 +16,7 @@ import subprocess
 import sys
 import threading
 import time
+from collections import Counter
 from concurrent.futures import ThreadPoolExecutor
 from datetime import datetime, timedelta, timezone
 
@@ -186,6 +187,72 @@ def check_leaving_every_list():
     assert call("GET", f"/children/{child}", token=token)["waiting_for"] == []
 
 
+# Where single admissions would leave each child. It edits `places` and `waits`.
+def admit_until_done(places, waits):
+    lists = {school: [] for school in schools}
+    for child, wanted in waits.items():
+        for school in wanted:
+            lists[school].append(child)
+    for school, waiting in lists.items():
+        waiting.sort(key=lambda child: (school not in children[child]["ranking"], priority(child, school)))
+        waiting.reverse()
+    placed = Counter(places.values())
+    while ready := [school for school in schools if placed[school] < CAPACITY and lists[school]]:
+        for school in ready:
+            child = lists[school].pop()
+            if school in waits[child]:
+                placed[places[child]] -= 1
+                placed[school] += 1
+                places[child], waits[child] = school, waits[child][: waits[child].index(school)]
+
+
+def places_and_waits():
+    rows = list(every_item("/children"))
+    return (
+        {row["id"]: row["place"] and row["place"]["school"] for row in rows},
+        {row["id"]: row["waiting_for"] for row in rows},
+    )
+
+
+# An eighth of the children are withdrawn. Half of those then choose all the schools that they can, as
+# do half of the children whom the match left out.
+def check_clearing():
+    places, _ = places_and_waits()
+    leavers = list(children)[::8]
+    choosers = set(leavers[::2] + [child for child in children if not places[child]][::2])
+    choosers -= {row["child"] for row in call("GET", "/appeals?status=upheld")["items"]}
+
+    def post(child, action, body=None):
+        call("POST", f"/children/{child}/{action}", body, children[child]["family"]["token"], 204)
+
+    def choose_late(child):
+        others = [school for school in ids if school not in children[child]["ranking"]]
+        post(child, "late-choices", {"schools": random.Random(child).sample(others, min(30, len(others)))})
+
+    with ThreadPoolExecutor(16) as pool:
+        list(pool.map(lambda child: post(child, "withdrawal"), leavers))
+        list(pool.map(choose_late, choosers))
+    local.connection = None
+    before, waits = places_and_waits()
+    places = dict(before)
+    admit_until_done(places, waits)
+    moves = [{"child": child, "from": was, "to": places[child]} for child, was in before.items() if was != places[child]]
+
+    local.connection = None
+    began = time.monotonic()
+    clearing = timed(f"clearing of {len(moves)}", lambda: call("POST", "/clearings", status=201))
+    assert time.monotonic() - began < 60 and clearing["moved"] == len(moves) >= CHILDREN // 10
+    assert list(every_item(f"/clearings/{clearing['id']}/moves")) == moves
+    assert places_and_waits() == (places, waits)
+
+    gone, placed = set(leavers) - choosers, Counter(places.values())
+    unplaced = timed("unplaced", lambda: [row["id"] for row in every_item("/unplaced")])
+    assert unplaced == [child for child in places if not places[child] and child not in gone]
+    vacancies = timed("vacancies", lambda: [(row["id"], row["vacancies"]) for row in every_item("/vacancies")])
+    assert vacancies == [(school, CAPACITY - placed[school]) for school in ids if placed[school] < CAPACITY]
+    assert timed("second clearing", lambda: call("POST", "/clearings", status=201))["moved"] == 0
+
+
 server = start()
 try:
     schools = {school["id"]: school for school in map(add_school, range(SCHOOLS))}
@@ -210,6 +277,7 @@ try:
     tickets = {child: hashlib.sha256(f"{seed}:{child}".encode()).hexdigest() for child in children}
     check_waiting_list_and_appeal(check_fairness())
     check_leaving_every_list()
+    check_clearing()
     assert [(row["by"], row["reopened"]) for row in every_item("/round/deadlines")] == [("olga", False)]
 
     server.terminate()
