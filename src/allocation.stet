@@ -1,11 +1,11 @@
 // Applies the schools' priority rules to the stored applications, for the match, the waiting lists
 // and clearings.
-part proofs/allocation
+part proofs/allocation, proofs/clearing
 
 import ./deferred_acceptance { Choice }
 import ./fairness { Id }
 import ./lottery
-import ./offers { Wait, Waiter }
+import ./offers { Outcome, Wait, Waiter }
 import ./priority { Ground, Point, Standing }
 import ./state { Policy, State }
 
@@ -93,22 +93,38 @@ pub fn waiting_list(state: State, school: Str) -> List<Text> {
   }
 
   on_time = waiting_on_time(state, school)
-  late = late_choosers(state, school).filter(child => state.is_waiting(child, school))
+  late = waiting_late(state, school)
   if on_time.is_empty() and late.is_empty() { return [] }
 
   policy = state.schools.get(school)?.policy else panic("only a school with a policy can be ranked")
-  in_priority_order(state, school, policy, on_time) + in_priority_order(state, school, policy, late)
+  first = in_priority_order(state, school, policy, on_time)
+  rest = in_priority_order(state, school, policy, late)
+  proof groups_have_no_repeats(state, school, first, rest)
+  first + rest
 }
 
 fn waiting_on_time(state: State, school: Str) -> List<Text> {
+  claim has_no_repeats(result)
+  claim every child: Text {
+    result.has(child)
+      == (fairness.is_ranked(state, child, school) and fairness.is_waiting(state, child, school))
+  }
+
   applicants = state.rankings.all_with_key(it => it.school, school).keys()
   applicants.filter(child => state.is_waiting(child, school))
 }
 
 // The routes keep a ranked school out of the late choices, but a proof can't assume that.
-fn late_choosers(state: State, school: Str) -> List<Text> {
+fn waiting_late(state: State, school: Str) -> List<Text> {
+  claim has_no_repeats(result)
+  claim every child: Text {
+    result.has(child)
+      == (not fairness.is_ranked(state, child, school)
+        and fairness.is_waiting(state, child, school))
+  }
+
   choosers = state.late_choices.all_with_key(it => it.school, school).keys()
-  choosers.filter(child => not state.is_ranked(child, school))
+  choosers.filter(child => not state.is_ranked(child, school) and state.is_waiting(child, school))
 }
 
 fn in_priority_order(state: State, school: Str, policy: Policy, children: [Text]) -> List<Text> {
@@ -167,8 +183,10 @@ fn waiting_ahead(state: State, school: Str, child: Str) -> List<Text> {
     return waiting_with_priority(state, school, child, applicants)
   }
 
-  waiting_on_time(state, school)
-    + waiting_with_priority(state, school, child, late_choosers(state, school))
+  on_time = waiting_on_time(state, school)
+  late = waiting_with_priority(state, school, child, waiting_late(state, school))
+  proof groups_have_no_repeats(state, school, on_time, late)
+  on_time + late
 }
 
 spec fn waits_and_outranks(state: State, school: Id, other: Id, child: Id) -> Bool {
@@ -177,6 +195,8 @@ spec fn waits_and_outranks(state: State, school: Id, other: Id, child: Id) -> Bo
 
 // Those of `rivals` who are waiting, and have priority over this child.
 fn waiting_with_priority(state: State, school: Str, child: Str, rivals: [Text]) -> List<Text> {
+  proved require has_no_repeats(rivals)
+  claim has_no_repeats(result)
   claim every other: Text {
     result.has(other) == (rivals.has(other) and waits_and_outranks(state, school, other, child))
   }
@@ -191,6 +211,8 @@ fn waiting_with_priority(state: State, school: Str, child: Str, rivals: [Text]) 
     invariant every each: Text {
       ahead.has(each) == (rivals[..at].has(each) and waits_and_outranks(state, school, each, child))
     }
+
+    invariant has_no_repeats(ahead)
 
     proof scores_decide(state, school, policy, other, child)
     theirs = score_with(verified, state, other, school, policy)
@@ -333,31 +355,118 @@ fn Numbering.number_of(self, school: Str) -> Size {
 }
 
 fn Numbering.waiter(self, state: State, child: Str) -> Waiter {
+  claim @describes(state, child, result)
+
   facts = facts_about(state, child)
   ranking = state.ranking_of(child)
-  waits = state.waits_of(child).map(id => {
+  schools = state.waits_of(child)
+  waits = schools.map(id => {
     school = @number_of(id)
     Wait { school, is_late: not ranking.has(id), score: facts.score_at(id, @schools[school].1) }
   })
 
+  prove @lists_waits(state, child, schools, waits)
   Waiter { school: state.places.get(child).map(place => @number_of(place.school)), waits }
 }
 
-// Returns each child whom a clearing moves, with their new school.
-pub fn reallocate(state: State) -> List<(Text, Text)> {
-  numbering = number_schools(state)
-  only_late = state.late_choices.all().keys().filter(child => not state.rankings.has(child))
-  children = in_lottery_order(state, state.rankings.all().keys() + only_late)
-  waiters = children.map(child => numbering.waiter(state, child))
-  room = numbering.schools.map(((id, policy)) => policy.capacity - state.placed_at(id))
-  outcomes = offers.run(room, waiters)
+// Each school's capacity, less its children.
+fn Numbering.room(self, state: State) -> List<Int> {
+  claim result.size == @schools.size
+  claim every school, (id, policy) in @schools {
+    result[school] == policy.capacity - fairness.intake(state, id)
+  }
+
+  var room = @schools.map(((_, policy)) => Int(policy.capacity))
+  places = state.places.all().to_list()
+  for at, (_, place) in places {
+    invariant room.size == @schools.size
+    invariant every school, (id, policy) in @schools {
+      room[school]
+        == policy.capacity - places[..at].sum(((_, each)) => if each.school == id { 1 } else { 0 })
+    }
+
+    room[@number_of(place.school)] -= 1
+  }
+
+  room
+}
+
+// Turns the numbers in the outcomes back into ids, for the children who move.
+fn Numbering.name_moves(
+  self,
+  state: State,
+  children: [Text],
+  waiters: [Waiter],
+  outcomes: [Outcome],
+) -> List<(Text, Text)> {
+  proved require @has_schools_of(state, children, waiters)
+  proved require offers.are_outcomes_of(waiters, outcomes)
+  claim @names_moves(children, waiters, outcomes, outcomes.size, result)
+  claim every school, (id, _) in @schools {
+    gain(state, result, id) == offers.gain(waiters, outcomes, school)
+  }
 
   var moved = List<(Text, Text)>()
   for number, outcome in outcomes {
+    invariant @names_moves(children, waiters, outcomes, number, moved)
+    invariant every school, (id, _) in @schools {
+      gain(state, moved, id) == offers.gain(waiters[..number], outcomes[..number], school)
+    }
+
     if waiters[number].waits.get(outcome.waits_left) is some(won) {
-      moved.push((children[number], numbering.schools[won.school].0))
+      moved.push((children[number], @schools[won.school].0))
     }
   }
 
   moved
+}
+
+// Returns each child whom a clearing moves, with their new school.
+pub fn reallocate(state: State) -> List<(Text, Text)> {
+  claim every (child, school) in result {
+    fairness.is_waiting(state, child, school) and room_after(state, result, school) >= 0
+  }
+
+  claim every child: Text {
+    every wanted: Text {
+      if still_waits(state, result, child, wanted) { has_to_wait(state, result, child, wanted) }
+    }
+  }
+
+  numbering = number_schools(state)
+  only_late = state.late_choices.all().keys().filter(child => not state.rankings.has(child))
+  children = in_lottery_order(state, state.rankings.all().keys() + only_late)
+  waiters = children.map(child => numbering.waiter(state, child))
+  room = numbering.room(state)
+  outcomes = offers.run(room, waiters)
+  moved = numbering.name_moves(state, children, waiters, outcomes)
+
+  spec clearing = Reallocation { numbering, children, waiters, room, outcomes, moved }
+  proof moved_as_waited(state, clearing)
+  proof still_waiting_has_to_wait(state, clearing)
+  moved
+}
+
+// How many more children a school has after these moves.
+pub spec fn gain(state: State, moved: [(Text, Text)], school: Id) -> Int {
+  count_at(moved, school)
+    - moved.count(((child, _)) => fairness.school_of(state, child) == some(school))
+}
+
+pub spec fn room_after(state: State, moved: [(Text, Text)], school: Id) -> Int {
+  fairness.capacity(state, school) - fairness.intake(state, school) - gain(state, moved, school)
+}
+
+// The child is waiting for `wanted`, and gets neither it nor a school that they'd rather have.
+pub spec fn still_waits(state: State, moved: [(Text, Text)], child: Id, wanted: Id) -> Bool {
+  fairness.is_waiting(state, child, wanted) and every (each, school) in moved {
+    each != child or fairness.would_rather(state, child, wanted, school)
+  }
+}
+
+// The school has no vacancy left, and took nobody who stood behind the child.
+pub spec fn has_to_wait(state: State, moved: [(Text, Text)], child: Id, wanted: Id) -> Bool {
+  room_after(state, moved, wanted) <= 0 and every (other, school) in moved {
+    school != wanted or not fairness.stands_ahead(state, wanted, child, other)
+  }
 }

@@ -53,17 +53,51 @@ pub spec fn displaces_nobody(before: State, after: State) -> Bool {
 // gets that school too, or one that they'd rather have.
 pub spec fn admits_in_order(before: State, after: State) -> Bool {
   every child: Text {
-    if after.places.row(child) is some(place)
-        and place.means is :by_waiting_list
-        and before.places.row(child) != some(place) {
+    if admitted_to(before, after, child) is some(school) {
       every other: Text {
-        if is_waiting(before, other, place.school)
-            and stands_ahead(before, place.school, other, child) {
-          not would_rather(before, other, place.school, school_of(after, other))
+        if is_waiting(before, other, school) and stands_ahead(before, school, other, child) {
+          not would_rather(before, other, school, school_of(after, other))
         }
       }
     }
   }
+}
+
+// Rule 9, from the side of a family that ranked on time: while it's waiting, its school's list
+// gives no seat to a child who didn't.
+pub spec fn late_choosers_wait_their_turn(before: State, after: State) -> Bool {
+  every child: Text {
+    if admitted_to(before, after, child) is some(school) and not is_ranked(before, child, school) {
+      every mine: Text {
+        not (is_ranked(before, mine, school) and is_waiting(after, mine, school))
+      }
+    }
+  }
+}
+
+// Rule 10. After a clearing, no school that anyone is waiting for has a vacancy.
+pub spec fn nobody_waits_for_a_vacancy(state: State) -> Bool {
+  every child: Text {
+    every school: Text {
+      if is_waiting(state, child, school) { intake(state, school) >= capacity(state, school) }
+    }
+  }
+}
+
+// Rule 11. A waiting list moves a child only to a school that their family would rather have.
+pub spec fn admissions_lead_up(before: State, after: State) -> Bool {
+  every child: Text {
+    if admitted_to(before, after, child) is some(school) {
+      would_rather(before, child, school, school_of(before, child))
+    }
+  }
+}
+
+// The school whose waiting list gives a child a new place in this change, if any does.
+pub spec fn admitted_to(before: State, after: State, child: Id) -> Text? {
+  place = try after.places.row(child)
+  if place.means is not :by_waiting_list or before.places.row(child) == some(place) { return none }
+  place.school
 }
 
 // Rule 8. A child gets on a waiting list only by a late choice of a school that's new to them, and
@@ -103,6 +137,22 @@ pub spec fn is_waiting(state: State, child: Id, school: Id) -> Bool {
     and (prefers(state, child, school, state.results.row(child))
       or not is_ranked(state, child, school))
     and state.done_waiting.row((child, school)) is none
+}
+
+pub spec fn are_waits_of(state: State, child: Id, waits: [Text]) -> Bool {
+  (every school: Text { waits.has(school) == is_waiting(state, child, school) })
+    and are_best_first(state, child, waits)
+}
+
+// Each school comes after all those that the child is waiting for and would rather have.
+pub spec fn are_best_first(state: State, child: Id, waits: [Text]) -> Bool {
+  every at, school in waits {
+    every better: Text {
+      if is_waiting(state, child, better) and would_rather(state, child, better, school) {
+        waits[..at].has(better)
+      }
+    }
+  }
 }
 
 // The order of a waiting list. Those who ranked the school on time come before those who didn't.

@@ -76,17 +76,61 @@ pub fn admit_next(edit state: State, school: Str) -> Text {
 // Does what `admit_next` would, if it were repeated until no school had both a vacancy and a child
 // waiting. It records each move under this clearing's id, and returns how many there were.
 pub fn clear(edit state: State, id: Str) -> Int {
+  claim fairness.nobody_waits_for_a_vacancy(state)
+  claim fairness.admits_in_order(old state, state)
+  claim fairness.nobody_starts_waiting(old state, state)
+  claim upholds_the_same(old state, state)
+
+  // A child stays as they were, or goes to a school that they were waiting for and that has room.
+  claim every child: Text {
+    state.places.row(child) == (old state).places.row(child)
+      or (state.places.row(child) is some(place)
+        and place.means is :by_waiting_list
+        and fairness.is_waiting(old state, child, place.school)
+        and fairness.intake(state, place.school) <= fairness.capacity(state, place.school)
+        and state.placed_at(place.school) <= fairness.capacity(state, place.school))
+  }
+
   moved = allocation.reallocate(state)
   save_moves(edit state, id, moved)
+
+  // The rules count by the index, and a proof can't tell that it agrees with the rows.
+  if moved.any(((_, school)) => state.placed_at(school) > state.capacity_of(school)) {
+    panic("a clearing overfills no school")
+  }
+
   moved.size
 }
 
 fn save_moves(edit state: State, id: Str, moved: [(Text, Text)]) {
-  for (child, school) in moved {
+  claim are_made(old state, state, moved)
+  claim upholds_the_same(old state, state)
+
+  for at, (child, school) in moved {
+    invariant are_made(old state, state, moved[..at])
+    invariant upholds_the_same(old state, state)
+
+    // So `insert` would panic at a child who came twice.
+    invariant every (each, _) in moved[..at] { state.clearing_moves.row((id, each)) is not none }
+
     move = Move { from: state.places.get(child)?.school, to: school }
     state.clearing_moves.insert((id, child), move)
     move_child(edit state, child, Place { school, means: :by_waiting_list })
   }
+}
+
+spec fn are_made(before: State, after: State, moved: [(Text, Text)]) -> Bool {
+  (every (child, school) in moved {
+    after.places.row(child) == some(Place { school, means: :by_waiting_list })
+  })
+    and (every child: Text {
+      after.places.row(child) == before.places.row(child)
+        or any (each, _) in moved { each == child }
+    })
+    and every school: Text {
+      fairness.intake(after, school)
+        == fairness.intake(before, school) + allocation.gain(before, moved, school)
+    }
 }
 
 // The family gives up its child's place, and all that it's waiting or appealing for.
@@ -102,19 +146,36 @@ pub fn withdraw(edit state: State, child: Str) {
 fn move_child(edit state: State, child: Str, place: Place) {
   claim state.places.row(child) == some(place)
   claim state.places.differs_only_at((old state).places, child)
-  claim every id: Text {
-    if (old state).appeals.row(id)?.status == :upheld { state.appeals.row(id)?.status == :upheld }
+  claim every school: Text {
+    fairness.intake(state, school)
+      == fairness.intake(old state, school)
+        + (if place.school == school { 1 } else { 0 })
+        - (if fairness.school_of(old state, child) == some(school) { 1 } else { 0 })
   }
+
+  claim upholds_the_same(old state, state)
 
   better = state.choices_above(child, place.school)
   end_appeals(edit state, child, except: better, status: :lapsed)
   state.places.put(child, place)
 }
 
+spec fn upholds_the_same(before: State, after: State) -> Bool {
+  every id: Text {
+    if before.appeals.row(id)?.status == :upheld or after.appeals.row(id)?.status == :upheld {
+      after.appeals.row(id) == before.appeals.row(id)
+    }
+  }
+}
+
 type Unheard = AppealStatus where it is :withdrawn | :lapsed
 
 fn end_appeals(edit state: State, child: Str, except: [Text], status: Unheard) {
+  claim upholds_the_same(old state, state)
+
   for (id, appeal) in state.appeals.all_with_key(it => it.child, child).to_list() {
+    invariant upholds_the_same(old state, state)
+
     if appeal.status is :open and not except.has(appeal.school) {
       state.appeals.put(id, Appeal { ..appeal, status })
     }
@@ -123,7 +184,13 @@ fn end_appeals(edit state: State, child: Str, except: [Text], status: Unheard) {
 
 fn stop_waiting(edit state: State, child: Str, except: [Text]) {
   claim every school: Text {
-    if fairness.is_waiting(state, child, school) { except.has(school) }
+    if fairness.choices(state, child).has(school) and not except.has(school) {
+      state.done_waiting.row((child, school)) is not none
+    }
+  }
+
+  claim every key: (Text, Text) {
+    if (old state).done_waiting.row(key) is not none { state.done_waiting.row(key) is not none }
   }
 
   claim fairness.nobody_starts_waiting(old state, state)

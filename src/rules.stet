@@ -113,10 +113,15 @@ pub State is saved_state.Stored {
     kept_single = tx.keeps_rule("a claim doesn't come to stand beside a copy", are_single)
     proved require kept_single
 
+    are_fixed = after.clearings.all_old_rows(before.clearings, _ => false)
+      and after.clearing_moves.all_old_rows(before.clearing_moves, _ => false)
+    kept_clearings = tx.keeps_rule("a clearing and the moves that it made never change", are_fixed)
+    proved require kept_clearings
+
     // A proof doesn't know who a route's caller is, so these are only checked as the server runs.
     are_listed = clearings_are_recorded(before, after, tx)
     tx.guard_rule(
-      "an officer's clearing stays on the record, with the moves that it made",
+      "an officer's clearing goes on the record, with the moves that it made",
       are_listed,
     )
 
@@ -146,6 +151,8 @@ pub State is saved_state.Stored {
       }
 
       proved require fairness.admits_in_order(before, after)
+      proved require fairness.late_choosers_wait_their_turn(before, after)
+      proved require fairness.admissions_lead_up(before, after)
       proved require if before.is_matched() { fairness.displaces_nobody(before, after) }
       proved require if before.is_matched() {
         fairness.only_late_choices_start_waits(before, after)

@@ -229,6 +229,8 @@ pub fn State.is_ranked(self, child: Str, school: Str) -> Bool {
 
 // Every school that a child's family has chosen, with the best first.
 pub fn State.choices_of(self, child: Str) -> List<Text> {
+  claim result == fairness.choices(self, child)
+
   @ranking_of(child) + @late_choices_of(child)
 }
 
@@ -265,7 +267,21 @@ pub fn State.is_waiting(self, child: Str, school: Str) -> Bool {
 
 // The schools that a child is waiting for, with the best first.
 pub fn State.waits_of(self, child: Str) -> List<Text> {
-  @choices_of(child).filter(school => @is_waiting(child, school))
+  claim fairness.are_waits_of(self, child, result)
+
+  var waits = List<Text>()
+  choices = @choices_of(child)
+  for at, school in choices {
+    invariant every each: Text {
+      waits.has(each) == (choices[..at].has(each) and fairness.is_waiting(self, child, each))
+    }
+
+    invariant fairness.are_best_first(self, child, waits)
+
+    if @is_waiting(child, school) { waits.push(school) }
+  }
+
+  waits
 }
 
 // Whether a child has won an appeal that said to leave the waiting lists.
