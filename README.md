@@ -2,8 +2,8 @@
 
 An HTTP admissions service for a school district. Schools publish their capacities and priority
 rules, families rank schools, and after the deadline an officer matches them by deferred acceptance.
-Appeals and waiting lists then fill free seats without displacing anyone. SPEC.md is the brief, and
-NOTES.md has the decisions that it left open.
+Appeals, late choices and waiting lists then fill free seats without displacing anyone. SPEC.md is
+the brief, and NOTES.md has the decisions that it left open.
 
 ## Running it
 
@@ -74,6 +74,11 @@ an `Idempotency-Key` header within a day isn't done again.
 | `POST /schools/:school/admissions` | officer | Gives a vacancy to the first on the waiting list |
 | `GET /children/:child/waiting-lists/:school` | family, officer | The child's position. The family can `DELETE` it to leave |
 | `POST /children/:child/withdrawal` | family | Gives up the place, the waiting lists and the open appeals |
+| `POST /children/:child/late-choices` | family | `{schools}`, best first. Puts a child with no place on those waiting lists |
+| `GET /vacancies` | family, officer | `{id, name, vacancies}` for each school that has any |
+| `GET /unplaced` | officer | The applications of children who have no place and aren't withdrawn |
+| `POST /clearings` | officer | Fills every vacancy that it can from the waiting lists. Returns `{id, by, at, moved}` |
+| `GET /clearings`, `/clearings/:id/moves` | officer | Every clearing, oldest first, and `{child, from, to}` for each child that one moved |
 
 **Priority.** `priorities` lists any of `in_care`, `medical_need`, `sibling`, `staff_child` and
 `distance`, and the first on which two children differ decides. All but distance are grounds that a
@@ -103,14 +108,25 @@ nothing of a request that panics, which saves nothing.
 - *Seats (1).* After the match, no route takes a school past its capacity plus its extra seats. No
   route edits or removes an extra seat, or records one under someone else's name.
 - *Moves (4).* After the match, no route moves a child unless it upholds their open appeal for that
-  school, or they're waiting for it, it has a vacancy without its extra seats, and nobody on its list
-  has higher priority. No route that gives one child a place takes another's away. The step that
+  school, or they're waiting for it, it has a vacancy without its extra seats, and anyone ahead of them
+  gets that school or a better one in the same step. No route that gives one child a place takes another's away. The step that
   upholds an appeal (src/moves.stet) is refused exactly when there's no free seat.
-- *Waiting lists.* A school's list has just the children who ranked it above their result and haven't
-  come off it, each once, in order of priority. A child has a position just when they're on it, which
-  is one more than the number on it who have higher priority.
+- *Waiting lists.* A school's list has just the children who ranked it above their result or chose it
+  late, haven't come off it, and would rather have it than their place. Each is on it once. Those who
+  ranked it come first, and each group is in order of priority. A child has a position just when
+  they're on it, which is one more than the number who stand ahead of them.
+- *Late choices (9).* No route gives a late chooser a seat from a list on which a child who ranked the
+  school is left waiting. No route removes or reorders late choices, or adds one before the match or
+  for a child who has a place.
+- *Clearings (10, 11).* After the step that a clearing takes (src/moves.stet), no school that anyone
+  is waiting for has a vacancy, and none that took a child is past its capacity. By *Moves*, it passes
+  nobody over. No route moves a child from a waiting list to a school that their family doesn't prefer,
+  or edits or removes a clearing or its moves. For *Seats* and *Moves*, which count children by an
+  index, each clearing also checks that count as it runs.
 - *Leaving the lists (8).* A route that upholds an appeal with `leave_waiting_lists` leaves its child
-  on no waiting list, and after the match no route puts a child on one. So by *Moves*, none moves them.
+  on no waiting list. After the match, no route changes an upheld appeal, or puts such a child on a
+  list. So by *Moves*, none moves them. Any other child gets on a list only by a late choice of a
+  school that's new to them, so leaving one is final.
 - *Claims.* No route adds a claim, or brings back a rejected one, while another for that child, school
   and ground is pending or verified.
 - *What's final (5).* While the round is closed, no route changes a ranking or a policy, or adds,
@@ -122,7 +138,7 @@ nothing of a request that panics, which saves nothing.
   whether the round was closed.
 - *Schools (3).* No route reads or writes stored data for a caller who may be a school, except through
   src/privacy.stet. The replies and refusals from there are the same whatever the rankings, claims,
-  results, appeals, waiting lists and homes are, as long as the places are the same, and whatever
+  results, appeals, late choices, waiting lists, clearings and homes are, as long as the places are the same, and whatever
   reason an extra seat has. A roster has only that school's children, and only their ids and names.
   This trusts sign-in to give a school its role. It says nothing of how long a reply takes, or of what
   a school can work out from who has a place (NOTES.md).
@@ -130,7 +146,9 @@ nothing of a request that panics, which saves nothing.
   family or an officer. That each route uses them is only tested.
 
 **Checked at run time, on every change** (src/rules.stet), since most of it depends on who is calling
-- Only a child's family ranks, claims or appeals for them, withdraws an appeal, or gives up their place.
+- Only a child's family ranks, makes late choices, claims or appeals for them, withdraws an appeal, or
+  gives up their place.
+- Only an officer runs a clearing. It's recorded under their name, with just the moves that it made.
 - Only an officer enrolls anyone, issues a token, sets the deadline, gives a child a place or authorizes
   an extra seat. Only an officer runs the match or decides a claim or an appeal, under their own name.
 - Only a school sets its policy.
@@ -144,13 +162,15 @@ nothing of a request that panics, which saves nothing.
 - That valid requests are accepted, and that routes store what they're sent and show what's stored.
 - That the record of deadlines is shown oldest first, and that setting the same date again adds to it.
 - That the match finishes, and that of the fair results it gives the one from the spec's rounds.
+- That a clearing finishes, and ends where single admissions would in any order. Which refusal a late
+  choice gets, and what the lists of vacancies and of unplaced children have.
 - That a ticket is the SHA-256 that's described above, and that the seed is hidden until the match.
 - Who may call each route. That a school can't tell whether a vacancy went to its waiting list or to an
   appeal, though it can see an extra seat being taken. That another family can't learn of a ranking
   before the match, a claim or an appeal.
 - That a roster is in the order of enrollment, and that none of its pages or cursors depends on how a
   place was won (3).
-- That a crash, a failing disk or two requests at once leave no match or appeal half done.
+- That a crash, a failing disk or two requests at once leave no match, appeal or clearing half done.
 - A whole round on the built server (test/round.py), and one of the largest size (slow/largest.sh).
   Both check that a family's requests for positions keep only one core busy. The largest also checks
   that a position takes no more than a third as long as putting its list in order.
