@@ -373,7 +373,7 @@ fn Numbering.waiter(self, state: State, child: Str) -> Waiter {
 fn Numbering.room(self, state: State) -> List<Int> {
   claim result.size == @schools.size
   claim every school, (id, policy) in @schools {
-    result[school] == policy.capacity - fairness.intake(state, id)
+    result[school] == policy.capacity - fairness.roll(state, id)
   }
 
   var room = @schools.map(((_, policy)) => Int(policy.capacity))
@@ -381,8 +381,7 @@ fn Numbering.room(self, state: State) -> List<Int> {
   for at, (_, place) in places {
     invariant room.size == @schools.size
     invariant every school, (id, policy) in @schools {
-      room[school]
-        == policy.capacity - places[..at].sum(((_, each)) => if each.school == id { 1 } else { 0 })
+      room[school] == policy.capacity - places[..at].count(((_, each)) => each.school == id)
     }
 
     room[@number_of(place.school)] -= 1
@@ -454,7 +453,7 @@ pub spec fn gain(state: State, moved: [(Text, Text)], school: Id) -> Int {
 }
 
 pub spec fn room_after(state: State, moved: [(Text, Text)], school: Id) -> Int {
-  fairness.capacity(state, school) - fairness.intake(state, school) - gain(state, moved, school)
+  fairness.capacity(state, school) - fairness.roll(state, school) - gain(state, moved, school)
 }
 
 // The child is waiting for `wanted`, and gets neither it nor a school that they'd rather have.

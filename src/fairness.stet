@@ -34,6 +34,11 @@ pub spec fn intake(state: State, school: Id) -> Int {
   state.places.sum(place => if place.school == school { 1 } else { 0 })
 }
 
+// The same count, in a form that a loop over the rows can be proved to find.
+pub spec fn roll(state: State, school: Id) -> Int {
+  state.places.entries().count(((_, place)) => place.school == school)
+}
+
 pub spec fn capacity(state: State, school: Id) -> Int {
   if state.schools.row(school)?.policy is some(policy) { policy.capacity } else { 0 }
 }
@@ -79,7 +84,7 @@ pub spec fn late_choosers_wait_their_turn(before: State, after: State) -> Bool {
 pub spec fn nobody_waits_for_a_vacancy(state: State) -> Bool {
   every child: Text {
     every school: Text {
-      if is_waiting(state, child, school) { intake(state, school) >= capacity(state, school) }
+      if is_waiting(state, child, school) { roll(state, school) >= capacity(state, school) }
     }
   }
 }

@@ -87,7 +87,7 @@ pub fn clear(edit state: State, id: Str) -> Int {
       or (state.places.row(child) is some(place)
         and place.means is :by_waiting_list
         and fairness.is_waiting(old state, child, place.school)
-        and fairness.intake(state, place.school) <= fairness.capacity(state, place.school)
+        and fairness.roll(state, place.school) <= fairness.capacity(state, place.school)
         and state.placed_at(place.school) <= fairness.capacity(state, place.school))
   }
 
@@ -128,8 +128,8 @@ spec fn are_made(before: State, after: State, moved: [(Text, Text)]) -> Bool {
         or any (each, _) in moved { each == child }
     })
     and every school: Text {
-      fairness.intake(after, school)
-        == fairness.intake(before, school) + allocation.gain(before, moved, school)
+      fairness.roll(after, school)
+        == fairness.roll(before, school) + allocation.gain(before, moved, school)
     }
 }
 
@@ -147,8 +147,8 @@ fn move_child(edit state: State, child: Str, place: Place) {
   claim state.places.row(child) == some(place)
   claim state.places.differs_only_at((old state).places, child)
   claim every school: Text {
-    fairness.intake(state, school)
-      == fairness.intake(old state, school)
+    fairness.roll(state, school)
+      == fairness.roll(old state, school)
         + (if place.school == school { 1 } else { 0 })
         - (if fairness.school_of(old state, child) == some(school) { 1 } else { 0 })
   }
