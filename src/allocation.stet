@@ -15,8 +15,10 @@ data Facts { home: Point, grounds: List<(Text, Ground)> }
 fn home_of(state: State, child: Str) -> Point {
   claim fairness.home_of(state, child) == some(result)
 
-  enrolled = state.children.get(child) else panic("a child is never removed")
-  state.families.get(enrolled.family)?.home else panic("a family is never removed")
+  // Unlike `get`, `read` copies no names, and a position comes here for every applicant.
+  home = state.children.read(child, enrolled => state.families.read(enrolled.family, it => it.home))
+    else panic("a child is never removed")
+  home else panic("a family is never removed")
 }
 
 fn facts_about(state: State, child: Str) -> Facts {

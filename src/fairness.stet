@@ -139,7 +139,9 @@ pub spec fn has_left_waiting_lists(state: State, child: Id) -> Bool {
 pub spec fn is_waiting(state: State, child: Id, school: Id) -> Bool {
   state.round?.matched is not none
     and would_rather(state, child, school, school_of(state, child))
-    and (prefers(state, child, school, state.results.row(child))
+    // They ranked it above their result, or chose it late. A place by the match is that result.
+    and (state.places.row(child)?.means == :by_match
+      or prefers(state, child, school, state.results.row(child))
       or not is_ranked(state, child, school))
     and state.done_waiting.row((child, school)) is none
 }

@@ -248,17 +248,24 @@ pub fn State.is_waiting(self, child: Str, school: Str) -> Bool {
 
   if not @is_matched() { return false }
   ranking = @rankings.get(child)
-  place = @places.get(child)
   if ranking is some(ranked) and ranked.schools.find(school) is some(wanted) {
     as_good = ranked.schools[..=wanted]
-    if @results.get(child) is some(got) and as_good.has(got) { return false }
-    if place is some(held) and as_good.has(held.school) { return false }
+    (is_served, is_result) = @places.read(
+      child,
+      place => (as_good.has(place.school), place.means is :by_match),
+    ) else (false, false)
+    if is_served { return false }
+
+    // Most places are the match's result, and a position is slower if it looks up both.
+    if not is_result and @results.read(child, got => as_good.has(got)) == some(true) {
+      return false
+    }
   } else {
     late = @late_choices.get(child) else return false
     wanted = late.schools.find(school) else return false
-    if place is some(held) {
-      if ranking is some(ranked) and ranked.schools.has(held.school) { return false }
-      if late.schools[..=wanted].has(held.school) { return false }
+    if @places.get(child) is some(place) {
+      if ranking is some(ranked) and ranked.schools.has(place.school) { return false }
+      if late.schools[..=wanted].has(place.school) { return false }
     }
   }
 
