@@ -1,4 +1,5 @@
 import server/saved_state
+import ./applications
 import ./sample { child_id, Few, Sample, school_id }
 import ./state { Role }
 
@@ -97,4 +98,35 @@ test "whatever follows the match, no school is overfilled and nobody is displace
     saved_state.run_rules(before, state, edit tx)
     expect tx.broken_rule is none
   }
+}
+
+test "a clearing ends where admissions do, with late choices, appeals and withdrawals before it" (
+  district: Sample,
+  steps: List<Step>,
+  late: List<(ChildNumber, Few)>,
+  first_tries: List<Few>,
+) {
+  var state = district.matched()
+  for at, step in steps { _ = take_step(edit state, step, at.zero_pad(6)) }
+  for (child, school) in late {
+    applications.choose_late(edit state, child_id(child), [
+      school_id(school),
+    ]) catch error.Error { status: 409, .. } {}
+  }
+
+  var cleared = copy state
+  moved = clear(edit cleared, "1")
+  expect moved == cleared.clearing_moves.size()
+
+  for school in first_tries { _ = take_step(edit state, :admit(school), "") }
+  while List.filled_by(3, at => Few(at)).any(school => can_admit(state, school_id(school))) {
+    for school in 0..3 { _ = take_step(edit state, :admit(school), "") }
+  }
+
+  expect cleared.places.all().to_list() == state.places.all().to_list()
+  expect cleared.appeals.all().to_list() == state.appeals.all().to_list()
+}
+
+fn can_admit(state: State, school: Str) -> Bool {
+  state.vacancies_at(school) > 0 and not allocation.waiting_list(state, school).is_empty()
 }
