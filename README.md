@@ -92,6 +92,9 @@ seed's hash once there's a deadline, and the seed after the match, so anyone can
 of memory, and 10 seconds to match, during which other writes wait. An officer's request for a waiting
 list or an admission puts that whole list in order, which takes over a second if every child is on it.
 A position only counts the children ahead, which then takes about 0.3 seconds.
+A clearing reads every wait, so it takes some seconds even if nobody moves, and other writes wait for it.
+The hardest one moved all 200,000 children, each with 60 waits, and took 51 seconds and 1.8 GB on a
+busy machine. Like the match, it can save 256 MiB, which includes each appeal that lapses.
 
 ## What's proved, and what's tested
 The numbers are those of the rules in NOTES.md. "No route" includes any that's added later, since
