@@ -173,6 +173,7 @@ def check_waiting_list_and_appeal(admitted):
     call("POST", f"/schools/{school}/extra-seats", {"reason": "For this appeal."}, status=201)
     call("POST", f"/appeals/{made['id']}/decision", decision)
     assert call("GET", f"/schools/{school}/seats") == {"capacity": CAPACITY, "extra": 1, "placed": CAPACITY + 1}
+    return leaver
 
 
 # A child who got no place waits for all 30 of their schools, until they win an appeal that says not to.
@@ -216,7 +217,7 @@ def places_and_waits():
 
 # An eighth of the children are withdrawn. Half of those then choose all the schools that they can, as
 # do half of the children whom the match left out.
-def check_clearing():
+def check_clearing(withdrawn_earlier):
     places, _ = places_and_waits()
     leavers = list(children)[::8]
     choosers = set(leavers[::2] + [child for child in children if not places[child]][::2])
@@ -245,7 +246,7 @@ def check_clearing():
     assert list(every_item(f"/clearings/{clearing['id']}/moves")) == moves
     assert places_and_waits() == (places, waits)
 
-    gone, placed = set(leavers) - choosers, Counter(places.values())
+    gone, placed = {withdrawn_earlier, *leavers} - choosers, Counter(places.values())
     unplaced = timed("unplaced", lambda: [row["id"] for row in every_item("/unplaced")])
     assert unplaced == [child for child in places if not places[child] and child not in gone]
     vacancies = timed("vacancies", lambda: [(row["id"], row["vacancies"]) for row in every_item("/vacancies")])
@@ -275,9 +276,9 @@ try:
     server = timed("restart", start)
     seed = call("GET", "/round")["lottery_seed"]
     tickets = {child: hashlib.sha256(f"{seed}:{child}".encode()).hexdigest() for child in children}
-    check_waiting_list_and_appeal(check_fairness())
+    leaver = check_waiting_list_and_appeal(check_fairness())
     check_leaving_every_list()
-    check_clearing()
+    check_clearing(leaver)
     assert [(row["by"], row["reopened"]) for row in every_item("/round/deadlines")] == [("olga", False)]
 
     server.terminate()
