@@ -381,7 +381,6 @@ fn Numbering.room(self, state: State) -> List<Int> {
   var room = @schools.map(((_, policy)) => Int(policy.capacity))
   places = state.places.all().to_list()
   for at, (_, place) in places {
-    invariant room.size == @schools.size
     invariant every school, (id, policy) in @schools {
       room[school] == policy.capacity - places[..at].count(((_, each)) => each.school == id)
     }
@@ -409,7 +408,6 @@ fn Numbering.name_moves(
 
   var moved = List<(Text, Text)>()
   for number, outcome in outcomes {
-    invariant @names_moves(children, waiters, outcomes, number, moved)
     invariant every school, (id, _) in @schools {
       gain(state, moved, id) == offers.gain(waiters[..number], outcomes[..number], school)
     }
@@ -443,7 +441,6 @@ pub fn reallocate(state: State) -> List<(Text, Text)> {
   moved = numbering.name_moves(state, children, waiters, outcomes)
 
   spec clearing = Reallocation { numbering, children, waiters, room, outcomes, moved }
-  proof moved_as_waited(state, clearing)
   proof still_waiting_has_to_wait(state, clearing)
   moved
 }

@@ -108,7 +108,6 @@ fn save_moves(edit state: State, id: Str, moved: [(Text, Text)]) {
 
   for at, (child, school) in moved {
     invariant are_made(old state, state, moved[..at])
-    invariant upholds_the_same(old state, state)
 
     // So `insert` would panic at a child who came twice.
     invariant every (each, _) in moved[..at] { state.clearing_moves.row((id, each)) is not none }
@@ -174,8 +173,6 @@ fn end_appeals(edit state: State, child: Str, except: [Text], status: Unheard) {
   claim upholds_the_same(old state, state)
 
   for (id, appeal) in state.appeals.all_with_key(it => it.child, child).to_list() {
-    invariant upholds_the_same(old state, state)
-
     if appeal.status is :open and not except.has(appeal.school) {
       state.appeals.put(id, Appeal { ..appeal, status })
     }

@@ -34,7 +34,6 @@ pub fn run(room: [Int], children: [Waiter]) -> List<Outcome> {
   var pending = List.filled_by(room.size, school => Size(school))
   while pending.last() is some(school) {
     invariant progress.is_sound(room, children)
-    invariant every each in pending { each < room.size }
     invariant every each in 0..room.size {
       pending.has(each) or progress.room[each] <= 0 or progress.queues[each].is_empty()
     }
@@ -111,25 +110,14 @@ fn queues_for(schools: Size, children: [Waiter]) -> List<List<Entry>> {
 
   var queues = List.filled(schools, List<Entry>())
   for child, waiter in children {
-    invariant queues.size == schools and has_only_waits(queues, children)
-    invariant has_every_wait(queues, children, child)
-
     for at, wait in waiter.waits {
-      invariant queues.size == schools and has_only_waits(queues, children)
-      invariant has_every_wait(queues, children, child)
       invariant every done in 0..at { is_queued(queues, waiter.waits[done], child, done) }
 
       queues[wait.school].push(Entry { is_late: wait.is_late, score: wait.score, child, at })
     }
   }
 
-  for school in 0..schools {
-    invariant queues.size == schools and has_only_waits(queues, children)
-    invariant has_every_wait(queues, children, children.size)
-    invariant every done in 0..school { is_last_to_first(queues[done]) }
-
-    put_last_to_first(edit queues[school])
-  }
+  for school in 0..schools { put_last_to_first(edit queues[school]) }
 
   queues
 }

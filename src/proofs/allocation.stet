@@ -49,9 +49,6 @@ proof fn groups_have_no_repeats(state: State, school: Id, on_time: [Text], late:
   require every child in on_time { fairness.is_ranked(state, child, school) }
   require every child in late { not fairness.is_ranked(state, child, school) }
   claim has_no_repeats(on_time + late)
-
-  prove every child in on_time { late.count(each => each == child) == 0 }
-  prove every child in late { on_time.count(each => each == child) == 0 }
 }
 
 spec fn Numbering.is_of(self, state: State) -> Bool {

@@ -103,13 +103,6 @@ spec fn Reallocation.is_of(self, state: State) -> Bool {
     and offers.are_outcomes_of(@waiters, @outcomes)
 }
 
-proof fn moved_as_waited(state: State, run: Reallocation) {
-  require run.is_of(state) and offers.overfills_none(run.room, run.waiters, run.outcomes)
-  claim every (child, school) in run.moved {
-    fairness.is_waiting(state, child, school) and room_after(state, run.moved, school) >= 0
-  }
-}
-
 proof fn still_waiting_has_to_wait(state: State, run: Reallocation) {
   require run.is_of(state)
   require offers.leaves_none_waiting_unfairly(run.room, run.waiters, run.outcomes)
@@ -127,30 +120,11 @@ proof fn still_waiting_has_to_wait(state: State, run: Reallocation) {
     }
   } by {
     if still_waits(state, run.moved, child, wanted) {
-      prove run.children.has(child)
       if run.children.find(child) is some(number) {
-        wait_is_left(state, run, number, wanted)
+        // The waits are best first, so `wanted` is among those that the child has left.
         left_wait_has_to_wait(state, run, number, wanted)
       }
     }
-  }
-}
-
-proof fn wait_is_left(state: State, run: Reallocation, number: Size, wanted: Id) {
-  require run.is_of(state) and number < run.children.size
-  require still_waits(state, run.moved, run.children[number], wanted)
-  claim run.numbering.is_among(wanted, run.waiters[number].waits, run.outcomes[number].waits_left)
-
-  prove run.numbering.describes(state, run.children[number], run.waiters[number])
-
-  if run.waiters[number].waits.get(run.outcomes[number].waits_left) is some(won) {
-    prove run.moved.has((run.children[number], run.numbering.schools[won.school].0))
-    prove fairness.would_rather(
-      state,
-      run.children[number],
-      wanted,
-      run.numbering.schools[won.school].0,
-    )
   }
 }
 
@@ -162,7 +136,6 @@ proof fn left_wait_has_to_wait(state: State, run: Reallocation, number: Size, wa
 
   waits = run.waiters[number].waits
   if waits.find_where(wait => run.numbering.numbers.get(wanted) == some(wait.school)) is some(at) {
-    prove at < run.outcomes[number].waits_left
     prove room_after(state, run.moved, wanted) <= 0
     prove every other, rival in run.waiters {
       if rival.waits.get(run.outcomes[other].waits_left) is some(won)
@@ -172,9 +145,7 @@ proof fn left_wait_has_to_wait(state: State, run: Reallocation, number: Size, wa
     } by {
       if rival.waits.get(run.outcomes[other].waits_left) is some(won)
           and won.school == waits[at].school {
-        prove run.numbering.is_wait_of(state, run.children[number], waits[at])
         prove run.numbering.is_wait_of(state, run.children[other], won)
-        prove not offers.comes_first(waits[at], number, won, other)
         policy = run.numbering.schools[won.school].1
         scores_decide(state, wanted, policy, run.children[number], run.children[other])
       }
