@@ -1,7 +1,11 @@
 # Notes
 
 ## Open questions about the spec
-None.
+- What if the school has filled up before a withdrawal is undone? The ticket lists no refusal for that,
+  but giving the place back would break rule 1 or 4. So it gets 409 `no_seat`, and the family can try
+  again once a seat is free. No seat is held for a withdrawn child.
+- May an undoing take a free extra seat? Rule 1 allows it, so it does, whatever the place's `means`,
+  and even if the officer had another child's appeal in mind.
 
 ## Rules that must always hold
 1. No school has more children than its published capacity, plus the extra seats that an officer has
@@ -11,7 +15,8 @@ None.
 3. Nothing that a school is shown tells it where we ranked it. Nothing in a roster's order or paging
    tells it how my child came by their place.
 4. Once my child has a place, nobody else's appeal or offer takes it away. My child moves only to a
-   school that we asked for, when an officer upholds our appeal or we're first on its waiting list.
+   school that we asked for, when an officer upholds our appeal, we're first on its waiting list, or we
+   undo our withdrawal.
 5. Nobody changes a ranking, a capacity or a priority rule, or makes a claim, after the deadline. The
    lottery is drawn once. The match runs once, after the deadline, and nothing is given out before
    it. Its results, and the homes and claims that it used, are kept as they were.
@@ -24,13 +29,16 @@ None.
 10. After a clearing, no school that we're waiting for has a vacancy, or was just given a child who
     stood behind mine.
 11. A clearing overfills no school, and moves my child only to one that we prefer.
+12. Only we can undo our child's withdrawal, and it gives back only the place that we last gave up.
+13. Undoing a withdrawal puts my child on no waiting list, and reopens no appeal.
 
 ## Other rules
 - A data folder holds one round. Next year's starts from an empty folder.
 - A school sees only who has a place there, and not its applicants, claims, waiting list or appeals.
 - A school sees its roster change after the match, but not why a child came or where one went. That
   gives some hints, which are accepted. If the match left it empty seats, a later arrival didn't rank
-  it above their result, and a child who takes it past its capacity won an appeal.
+  it above their result. A child who takes it past its capacity won an appeal or had a withdrawal
+  undone.
 - Only officers enroll families and children or enter a home, so that nobody can make up an address
   or enter a child twice. A token is shown once.
 - The deadline can be set to any future time until the match, even if that reopens a closed round.
@@ -70,7 +78,13 @@ None.
 - The list of unplaced children leaves out one who was withdrawn and has made no late choice since,
   even if they've appealed. A withdrawal in older data isn't recognized, so that child is listed until
   their family withdraws them again.
-- A family can appeal to any school, even one that it didn't list or ranked lower. The officer chooses
+- A family can undo a withdrawal at any time, with no officer and ahead of the waiting list. The child
+  gets the place that they last gave up, with its `means`, and that counts as a move for the late choices
+  and appeals made since. Withdrawing a child who has no place gives up none, and nor did a withdrawal in
+  older data. A refusal changes nothing, and is the first of these 409s that applies: `not_matched`,
+  `already_placed`, `nothing_to_restore`, and `no_seat` if the school's seats, with its extra ones, are
+  all taken.
+ even one that it didn't list or ranked lower. The officer chooses
   whether a vacancy goes to an appeal or to the waiting list.
 - When a child moves, they keep only the waiting lists and open appeals for schools that they ranked
   above the new one. A school that they didn't choose counts as below all that they did. So a waiting
@@ -81,6 +95,6 @@ None.
 - A dismissed appeal is final for that school. One that was withdrawn or has lapsed can be made again.
 - An extra seat can be authorized only after the match. It belongs to the school and not to one
   appeal, and a waiting list never fills it. So if a child leaves a school that's over its capacity,
-  another appeal can take that seat with no new authorization.
+  another appeal, or an undone withdrawal, can take that seat with no new authorization.
 - A child can have 120 claims, counting rejected ones, and 60 appeals. A name can have 400 bytes, and
   evidence, grounds or a reason 8,000. A capacity can be up to 1,000,000.
