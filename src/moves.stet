@@ -136,6 +136,7 @@ spec fn are_made(before: State, after: State, moved: [(Text, Text)]) -> Bool {
 pub fn withdraw(edit state: State, child: Str) {
   end_appeals(edit state, child, except: [], status: :withdrawn)
   stop_waiting(edit state, child, except: [])
+  if state.places.get(child) is some(place) { state.given_up.put(child, place) }
   state.places.remove(child)
   state.withdrawn.put(child, ())
 }

@@ -21,6 +21,7 @@ pub State is saved_state.Stored {
       appeals: _,
       done_waiting: _,
       withdrawn: _,
+      given_up: _,
       clearings: _,
       clearing_moves: _,
     } = after
@@ -43,6 +44,10 @@ pub State is saved_state.Stored {
       (child, _, _) => is_by_family(before, tx, child),
     )
     tx.guard_rule("only their family withdraws a child, or brings them back", are_withdrawn)
+
+    are_remembered = given_up_places_are_remembered(before, after)
+    kept_given_up = tx.keeps_rule("the place that was last given up is remembered", are_remembered)
+    proved require kept_given_up
 
     is_in_order = match_comes_first(before, after)
     tx.guard_rule("nothing is given out before the match", is_in_order)
@@ -217,6 +222,15 @@ fn places_are_kept(before: State, after: State, tx: Tx) -> Bool {
   after.places.all_changes(before.places, (child, _, place) => {
     place is not none or is_by_family(before, tx, child)
   })
+}
+
+fn given_up_places_are_remembered(before: State, after: State) -> Bool {
+  after.places.all_changes(before.places, (child, was, now) => {
+    now is not none or after.given_up.get(child) == was
+  })
+    and after.given_up.all_changes(before.given_up, (child, _, now) => {
+      now is not none and now == before.places.get(child) and not after.places.has(child)
+    })
 }
 
 fn match_comes_first(before: State, after: State) -> Bool {

@@ -105,9 +105,30 @@ test "an extra seat stays on the record, under its officer's name" {
   expect broken(state, "olga", it => it.extra_seats.remove(key)).contains("record")
 }
 
+fn give_up_oak(edit state: State) {
+  state.places.remove("ann")
+  state.given_up.put("ann", at("oak", :by_match))
+}
+
 test "only their family takes a child's place away" {
-  expect broken(matched(), "family of ann", it => it.places.remove("ann")) == ""
-  expect broken(matched(), "olga", it => it.places.remove("ann")).contains("place away")
+  expect broken(matched(), "family of ann", give_up_oak) == ""
+  expect broken(matched(), "olga", give_up_oak).contains("place away")
+}
+
+test "the place that was last given up is remembered" {
+  var state = matched()
+  (anns, rule) = ("family of ann", "is remembered")
+  other = each(at("elm", :by_match), at("oak", :by_appeal))
+  expect broken(state, anns, it => it.places.remove("ann")).contains(rule)
+  expect broken(state, anns, it => it.given_up.put("ann", at("oak", :by_match))).contains(rule)
+  expect broken(state, anns, it => {
+    it.places.remove("ann")
+    it.given_up.put("ann", other)
+  }).contains(rule)
+
+  give_up_oak(edit state)
+  expect broken(state, anns, it => it.given_up.put("ann", other)).contains(rule)
+  expect broken(state, anns, it => it.given_up.remove("ann")).contains(rule)
 }
 
 test "only their family withdraws a child, or brings them back" {
@@ -454,7 +475,7 @@ test "only a school sets its policy" {
 test "an officer who has a family's name can't act for it" {
   var before = matched(), tx = saved_state.fake_tx("family of ann", deadline, Role.officer.number)
   var after = copy before
-  after.places.remove("ann")
+  give_up_oak(edit after)
   saved_state.run_rules(before, after, edit tx)
   expect tx.broken_rule is not none
 }

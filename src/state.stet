@@ -176,6 +176,9 @@ pub type State {
   // The children who were withdrawn, and have made no late choice since.
   pub withdrawn: store.Table<Text, ()> = store.Table(),
 
+  // By child: the place that they last gave up. It stays here when they get a place again.
+  pub given_up: store.Table<Text, Place> = store.Table(),
+
   // By id, and so oldest first. The moves are by clearing and child.
   pub clearings: store.Table<Text, Clearing> = store.Table(),
   pub clearing_moves: store.Table<(Text, Text), Move> = store.Table(),
