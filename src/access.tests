@@ -80,6 +80,8 @@ fn after_the_match(name: Str) -> Customer {
   oak = Holder { id: ranked.text_at("ranking.0"), client: anonymous() }
 
   _ = rival.withdraw()
+  _ = rival.undo_withdrawal()
+  _ = rival.withdraw()
   _ = rival.choose_late([oak])
   _ = admit_from_waiting_list(school)
   _ = add_extra_seat(school)
@@ -116,7 +118,7 @@ const only_after_the_match: List<Text> = [
   "/children/:child/appeals/*",
   "/children/:child/waiting-lists/:school",
   "POST /children/:child/late-choices",
-  "POST /children/:child/withdrawal",
+  "/children/:child/withdrawal",
   "POST /appeals/:id/decision",
   "POST /schools/:school/extra-seats",
   "POST /schools/:school/admissions",

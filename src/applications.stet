@@ -17,6 +17,7 @@ pub fn add_routes(edit router: http.Router<Text>) {
   router.write("PUT /children/:child/ranking", set_ranking)
   router.write("POST /children/:child/late-choices", add_late_choices)
   router.write("POST /children/:child/withdrawal", withdraw)
+  router.write("DELETE /children/:child/withdrawal", undo_withdrawal)
 }
 
 data ApplicationView {
@@ -121,6 +122,14 @@ fn withdraw(parent: Parent, request: Request, child: Str) -> Response {
   database.write(request, parent.caller, (state, _) => {
     round.refuse_unless_matched(state)
     moves.withdraw(edit state, child)
+    http.empty(204)
+  })
+}
+
+fn undo_withdrawal(parent: Parent, request: Request, child: Str) -> Response {
+  database.write(request, parent.caller, (state, _) => {
+    round.refuse_unless_matched(state)
+    moves.undo_withdrawal(edit state, child)
     http.empty(204)
   })
 }

@@ -1,10 +1,10 @@
 import tasks
-import server/scenarios
+import server/scenarios { kill, start }
 import server/two_worlds
 import ./district {
-  add_school, admit_from_waiting_list, applicant, decide_appeal, enroll, Holder, ids_of,
-  matched_village, officer, pass_deadline, Pupil, refusal, run_match, seats_of, school_with_seats,
-  unplaced_names, Village, with_server,
+  add_extra_seat, add_school, admit_from_waiting_list, applicant, decide_appeal, enroll, Holder,
+  ids_of, listed, matched_village, officer, pass_deadline, Pupil, refusal, run_match, seats_of,
+  school_with_seats, unplaced_names, Village, with_server,
 }
 
 test "a family can change its ranking until the deadline" with scenarios {
@@ -131,6 +131,155 @@ test "a child is listed as unplaced unless they were withdrawn and have made no 
   })
 }
 
+data Hamlet { oak: Holder, elm: Holder, ash: Holder, ann: Pupil, ben: Pupil, cal: Pupil }
+
+// Each school has one seat. The match gives Ann Oak and Ben Elm.
+fn matched_hamlet() -> Hamlet {
+  (oak, elm, ash) = (add_school("Oak"), add_school("Elm"), add_school("Ash"))
+  for school in [oak, elm, ash] {
+    expect district.publish(school, 1, `["distance"]`).status() == 200
+  }
+
+  (ann, ben) = (applicant("Ann", 100, [oak]), applicant("Ben", 200, [oak, elm]))
+  cal = applicant("Cal", 300, [oak, elm])
+  run_match()
+  Hamlet { oak, elm, ash, ann, ben, cal }
+}
+
+fn Pupil.has_place(self, school: Holder, means: Str) -> Bool {
+  @is_at(school) and @application().text_at("place.means") == means
+}
+
+fn roster_of(school: Holder) -> List<Text> {
+  listed(school.client, "/schools/{school.id}/roster", "name")
+}
+
+fn has_waiting(school: Holder, pupils: [Pupil]) -> Bool {
+  officer().get("/schools/{school.id}/waiting-list").json_at("first")
+    == json.encode(pupils.map(pupil => copy pupil.id))
+}
+
+test "undoing a withdrawal gives the place back, ahead of the waiting list" with scenarios {
+  with_server(() => {
+    Hamlet { oak, ann, ben, cal, .. } = matched_hamlet()
+    expect ann.withdraw().status() == 204 and roster_of(oak) == []
+    expect ann.undo_withdrawal().status() == 204
+    expect ann.has_place(oak, "by_match") and roster_of(oak) == ["Ann"]
+    expect listed(officer(), "/vacancies", "name") == ["Ash"] and has_waiting(oak, [ben, cal])
+    expect refusal(ann.undo_withdrawal()) == "409 already_placed"
+  })
+}
+
+test "undoing brings back no wait or appeal, and works after two withdrawals and a restart"
+    with scenarios {
+  with_server(() => {
+    Hamlet { oak, elm, ben, cal, .. } = matched_hamlet()
+    _ = ben.appeal(oak)
+    for _ in 0..2 { expect ben.withdraw().status() == 204 }
+    kill()
+    start([])
+    expect ben.undo_withdrawal().status() == 204
+    expect ben.has_place(elm, "by_match") and ben.waits_for([])
+    expect ben.appeal_statuses() == ["withdrawn"] and has_waiting(oak, [cal])
+  })
+}
+
+test "undoing is for the family of a child who gave up a place" with scenarios {
+  with_server(() => {
+    Hamlet { oak, ann, ben, cal, .. } = matched_hamlet()
+    expect refusal(cal.undo_withdrawal()) == "409 nothing_to_restore"
+    _ = cal.withdraw()
+    expect refusal(cal.undo_withdrawal()) == "409 nothing_to_restore" and unplaced_names() == []
+
+    _ = ann.withdraw()
+    for (client, status) in [(officer(), 403), (oak.client, 403), (ben.family, 404)] {
+      expect Pupil { ..ann, family: client }.undo_withdrawal().status() == status
+    }
+
+    expect ann.is_unplaced()
+  })
+}
+
+test "there's no undoing before the match" with scenarios {
+  with_server(() => {
+    ann = applicant("Ann", 100, [school_with_seats("Oak", 1)])
+    expect refusal(ann.undo_withdrawal()) == "409 not_matched"
+  })
+}
+
+test "undoing ends later waits and appeals for schools that are no better" with scenarios {
+  with_server(() => {
+    Hamlet { oak, elm, ash, ann, .. } = matched_hamlet()
+    _ = ann.withdraw()
+    _ = ann.choose_late([ash])
+    _ = ann.appeal(elm)
+    expect ann.undo_withdrawal().status() == 204 and ann.is_at(oak)
+    expect ann.application().json_at("late_choices") == ids_of([ash])
+    expect ann.waits_for([]) and ann.appeal_statuses() == ["lapsed"]
+    expect officer().post("/clearings", "").int_at("moved") == 0
+  })
+}
+
+test "undoing keeps later waits and appeals for better schools" with scenarios {
+  with_server(() => {
+    Hamlet { oak, elm, ash, ann, .. } = matched_hamlet()
+    _ = decide_appeal(ann.appeal(ash), "upheld")
+    _ = ann.withdraw()
+    _ = ann.choose_late([elm, ash])
+    for school in [oak, elm, ash] { _ = ann.appeal(school) }
+    expect ann.undo_withdrawal().status() == 204 and ann.has_place(ash, "by_appeal")
+    expect ann.waits_for([elm]) and ann.appeal_statuses() == ["upheld", "open", "open", "lapsed"]
+  })
+}
+
+test "undoing gives back the last of the places that were given up" with scenarios {
+  with_server(() => {
+    Hamlet { oak, ash, ann, .. } = matched_hamlet()
+    _ = ann.withdraw()
+    _ = ann.choose_late([ash])
+    expect admit_from_waiting_list(ash).text_at("child") == ann.id
+    expect refusal(ann.undo_withdrawal()) == "409 already_placed"
+    _ = ann.withdraw()
+    expect ann.undo_withdrawal().status() == 204 and ann.has_place(ash, "by_waiting_list")
+    expect ann.application().text_at("matched_school") == oak.id
+  })
+}
+
+test "undoing gives back a place that was won on appeal" with scenarios {
+  with_server(() => {
+    Hamlet { oak, elm, ash, cal, .. } = matched_hamlet()
+    _ = decide_appeal(cal.appeal(ash), "upheld")
+    expect cal.waits_for([oak, elm]) and cal.withdraw().status() == 204
+    expect cal.undo_withdrawal().status() == 204 and cal.has_place(ash, "by_appeal")
+    expect cal.appeal_statuses() == ["upheld"] and cal.waits_for([])
+
+    // A new appeal can still win the same place.
+    _ = cal.withdraw()
+    expect decide_appeal(cal.appeal(ash), "upheld").status() == 200
+  })
+}
+
+test "undoing is refused while the school is full, and can take an extra seat" with scenarios {
+  with_server(() => {
+    Hamlet { oak, ash, ann, ben, .. } = matched_hamlet()
+    _ = ann.withdraw()
+    record = "/clearings/{officer().post("/clearings", "").text_at("id")}/moves"
+    _ = ann.choose_late([ash])
+    _ = ann.appeal(ash)
+    (application, moved) = (ann.application().body, officer().get(record).body)
+    expect refusal(ann.undo_withdrawal()) == "409 no_seat" and roster_of(oak) == ["Ben"]
+    expect ann.application().body == application and ann.appeal_statuses() == ["open"]
+
+    _ = add_extra_seat(oak)
+    expect ann.undo_withdrawal().status() == 204 and roster_of(oak) == ["Ann", "Ben"]
+
+    // Oak has no vacancy without Ben, but it has a seat.
+    _ = ben.withdraw()
+    expect ben.undo_withdrawal().status() == 204 and ben.has_place(oak, "by_waiting_list")
+    expect officer().get(record).body == moved
+  })
+}
+
 // Sends the writes that work in only one phase, for which two_worlds can't find arguments.
 fn pry(outsider: Pupil, pupil: Pupil, school: Holder) {
   posing = Pupil { ..pupil, family: outsider.family }
@@ -139,6 +288,7 @@ fn pry(outsider: Pupil, pupil: Pupil, school: Holder) {
     posing.appeal(school),
     posing.choose_late([school]),
     posing.withdraw(),
+    posing.undo_withdrawal(),
   ]
   expect replies.all(reply => reply.status() == 404)
 }

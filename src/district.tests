@@ -137,6 +137,8 @@ pub fn admit_from_waiting_list(school: Holder) -> Reply {
 
 pub fn Pupil.withdraw(self) -> Reply { @family.post("/children/{@id}/withdrawal", "") }
 
+pub fn Pupil.undo_withdrawal(self) -> Reply { @family.delete("/children/{@id}/withdrawal") }
+
 pub fn Pupil.choose_late(self, schools: [Holder]) -> Reply {
   @family.post("/children/{@id}/late-choices", "\{\"schools\":{ids_of(schools)}}")
 }

@@ -141,6 +141,22 @@ pub fn withdraw(edit state: State, child: Str) {
   state.withdrawn.put(child, ())
 }
 
+// Gives a child back the place that they last gave up, if its school has a seat free.
+pub fn undo_withdrawal(edit state: State, child: Str) {
+  if state.places.has(child) {
+    fail error.conflict("The child has a place.", code: "already_placed")
+  }
+
+  place = state.given_up.get(child)
+    else fail error.conflict("The child has given up no place.", code: "nothing_to_restore")
+  if state.placed_at(place.school) >= state.seats_at(place.school) {
+    fail error.conflict("The school has filled up since.", code: "no_seat")
+  }
+
+  move_child(edit state, child, place)
+  state.withdrawn.remove(child)
+}
+
 // The child stops asking for any school but those that their family ranked higher, so that a later
 // decision can't send them somewhere worse. For the waiting lists, the place itself does that.
 fn move_child(edit state: State, child: Str, place: Place) {

@@ -31,6 +31,7 @@ fn pose_as_family(school: Holder, pupil: Pupil) {
     posing.appeal(school),
     posing.choose_late([school]),
     posing.withdraw(),
+    posing.undo_withdrawal(),
   ]
   expect replies.all(reply => reply.status() == 403)
 }

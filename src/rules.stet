@@ -62,8 +62,10 @@ pub State is saved_state.Stored {
     tx.guard_rule("a waiting list moves a child only to a higher choice", are_upward)
 
     are_earned = moves_are_earned(before, after)
-    kept_moves =
-      tx.keeps_rule("a move takes an upheld appeal, or a vacancy that was waited for", are_earned)
+    kept_moves = tx.keeps_rule(
+      "a move takes an upheld appeal, a vacancy that was waited for, or a place that was given up",
+      are_earned,
+    )
     proved require kept_moves
 
     are_left = waiting_lists_are_kept(before, after, tx)
@@ -133,7 +135,8 @@ pub State is saved_state.Stored {
     is_official = officers_administer(before, after, tx)
     tx.guard_rule("only an officer enrolls anyone, issues a token or runs the round", is_official)
 
-    tx.guard_rule("only an officer gives a child a place", officers_place(before, after, tx))
+    tx.guard_rule("only an officer gives a child a new place", officers_place(before, after, tx))
+    tx.guard_rule("only their family undoes a child's withdrawal", families_undo(before, after, tx))
 
     are_authorized =
       is_by_officer(tx) or after.extra_seats.all_changes(before.extra_seats, (_, _, _) => false)
@@ -259,16 +262,26 @@ fn match_gives_its_results(before: State, after: State) -> Bool {
 fn moves_are_earned(before: State, after: State) -> Bool {
   if not before.is_matched() { return true }
   after.places.all_changes(before.places, (child, _, now) => {
-    Place { school, means } = now else return true
-    match means {
-      :by_match => false
-      :by_appeal => is_upheld_now(before, after, child, school)
-
-      // Extra seats are for appeals, so they don't count here.
-      :by_waiting_list =>
-        before.is_waiting(child, school) and after.placed_at(school) <= before.capacity_of(school)
-    }
+    place = now else return true
+    is_earned(before, after, child, place) or may_come_back(before, child, place)
   })
+}
+
+fn is_earned(before: State, after: State, child: Str, place: Place) -> Bool {
+  Place { school, means } = place
+  match means {
+    :by_match => false
+    :by_appeal => is_upheld_now(before, after, child, school)
+
+    // Extra seats are for appeals, so they don't count here.
+    :by_waiting_list =>
+      before.is_waiting(child, school) and after.placed_at(school) <= before.capacity_of(school)
+  }
+}
+
+// Whether a child has no place, and this is the one that they last gave up.
+fn may_come_back(state: State, child: Str, place: Place) -> Bool {
+  state.given_up.get(child) == some(place) and not state.places.has(child)
 }
 
 // Whether this change upholds an open appeal by that child for that school.
@@ -279,7 +292,21 @@ fn is_upheld_now(before: State, after: State, child: Str, school: Str) -> Bool {
 }
 
 fn officers_place(before: State, after: State, tx: Tx) -> Bool {
-  is_by_officer(tx) or after.places.all_changes(before.places, (_, _, now) => now is none)
+  is_by_officer(tx) or after.places.all_changes(before.places, (child, _, now) => {
+    place = now else return true
+    may_come_back(before, child, place)
+  })
+}
+
+// A child can also win the same place again by a new appeal, which an officer decides.
+fn families_undo(before: State, after: State, tx: Tx) -> Bool {
+  if not before.is_matched() { return true }
+  after.places.all_changes(before.places, (child, _, now) => {
+    place = now else return true
+    not may_come_back(before, child, place)
+      or is_by_family(before, tx, child)
+      or is_earned(before, after, child, place)
+  })
 }
 
 fn waiting_lists_lead_up(before: State, after: State) -> Bool {

@@ -131,6 +131,26 @@ test "the place that was last given up is remembered" {
   expect broken(state, anns, it => it.given_up.remove("ann")).contains(rule)
 }
 
+test "only their family undoes a withdrawal, and gets back only the place that it last gave up" {
+  var state = matched()
+  give_up_oak(edit state)
+  (anns, place, rule) = ("family of ann", at("oak", :by_match), "that was given up")
+  expect broken(state, anns, it => it.places.put("ann", place)) == ""
+  expect broken(state, each("olga", "oak", "family of bo"), it => it.places.put("ann", place))
+    .contains("undoes")
+
+  other = each(at("elm", :by_match), at("oak", :by_appeal))
+  expect broken(state, anns, it => it.places.put("ann", other)).contains(rule)
+  expect broken(state, "family of bo", it => it.places.put("bo", place)).contains(rule)
+
+  state.places.put("ann", at("elm", :by_appeal))
+  expect broken(state, anns, it => it.places.put("ann", place)).contains(rule)
+
+  state.places.remove("ann")
+  admit_bo(edit state)
+  expect broken(state, anns, it => it.places.put("ann", place)).contains("than seats")
+}
+
 test "only their family withdraws a child, or brings them back" {
   var state = matched()
   outsider = each("olga", "family of ann")

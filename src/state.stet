@@ -173,7 +173,7 @@ pub type State {
   // since nobody waits for a school that they like no better than the one that they have.
   pub done_waiting: store.Table<(Text, Text), ()> = store.Table(),
 
-  // The children who were withdrawn, and have made no late choice since.
+  // The children who were withdrawn, until that's undone or they make a late choice.
   pub withdrawn: store.Table<Text, ()> = store.Table(),
 
   // By child: the place that they last gave up. It stays here when they get a place again.
