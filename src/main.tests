@@ -2,8 +2,8 @@
 import tasks
 import server/scenarios { Reply }
 import ./district {
-  add_extra_seat, applicant, decide_appeal, enroll, Holder, officer, pass_deadline, run_match,
-  school_with_seats, seats_of, with_server,
+  add_extra_seat, admit_from_waiting_list, applicant, decide_appeal, enroll, Holder, officer,
+  pass_deadline, run_match, school_with_seats, seats_of, with_server,
 }
 
 test "whatever fails, the match is saved whole or not at all, and a retry finishes it"
@@ -39,6 +39,27 @@ test "whatever fails, two appeals don't share one seat, and a place that was gra
     for at, pupil in pupils {
       if replies[at].end is :status(200) { expect pupil.is_at(oak) }
       expect pupil.appeal_statuses() == [if pupil.is_at(oak) { "upheld" } else { "open" }]
+    }
+  })
+}
+
+test "whatever fails, an undoing and an admission don't share one seat" with scenarios {
+  with_server(() => {
+    oak = school_with_seats("Oak", 1)
+    pupils = [applicant("Ann", 100, [oak]), applicant("Bo", 200, [oak])]
+    ann = pupils[0]
+    run_match()
+    _ = ann.withdraw()
+    _ = ann.appeal(oak)
+    replies = simulate(() => tasks.map_index(2, at => {
+      if at == 0 { ann.undo_withdrawal() } else { admit_from_waiting_list(oak) }
+    }))
+
+    expect pupils.count(pupil => pupil.is_at(oak)) <= 1
+    expect ann.appeal_statuses() == [if ann.is_at(oak) { "lapsed" } else { "open" }]
+    for at, reply in replies {
+      if reply.end is :status(200 | 204) { expect pupils[at].is_at(oak) }
+      if reply.end is :status(409) { expect pupils.any(pupil => pupil.is_at(oak)) }
     }
   })
 }

@@ -11,6 +11,8 @@ type Step =
   | add_seat(Few)
   | admit(Few)
   | withdraw(ChildNumber)
+  | undo(ChildNumber)
+  | choose_late(ChildNumber, Few)
 
 // Returns the one child whose place the step may have changed.
 fn take_step(edit state: State, step: Step, id: Str) -> Text? {
@@ -48,7 +50,32 @@ fn take_step(edit state: State, step: Step, id: Str) -> Text? {
       withdraw(edit state, child_id(child))
       child_id(child)
     }
+    :undo(child) => {
+      undo_withdrawal(edit state, child_id(child)) catch error.Error { status: 409, .. } {
+        return none
+      }
+
+      child_id(child)
+    }
+    :choose_late(child, school) => {
+      (chooser, added) = (child_id(child), [school_id(school)])
+      applications.choose_late(edit state, chooser, added) catch error.Error { status: 409, .. } {}
+      none
+    }
   }
+}
+
+// A sample's family has its child's id.
+fn passes_the_rules(before: State, after: State, step: Step) -> Bool {
+  (user, role) = match step {
+    :withdraw(child) | :undo(child) | :choose_late(child, _) | :appeal(child, _, _) =>
+      (child_id(child), Role.family)
+    else => ("olga", Role.officer)
+  }
+
+  var tx = saved_state.fake_tx(user, Moment.epoch(), role.number)
+  saved_state.run_rules(before, after, edit tx)
+  tx.broken_rule is none
 }
 
 test "whatever follows the match, no school is overfilled and nobody is displaced or sent lower" (
@@ -77,7 +104,7 @@ test "whatever follows the match, no school is overfilled and nobody is displace
       if step is not :admit(_) { continue }
 
       // A waiting list only moves a child up their family's own list.
-      ranking = district.children[number].ranking.map(school_id)
+      ranking = district.children[number].ranking.map(school_id) + before.late_choices_of(child)
       expect ranking.first_where(id => some(id) == now?.school or some(id) == was?.school)
         == now?.school
       expect now?.school != was?.school
@@ -87,17 +114,35 @@ test "whatever follows the match, no school is overfilled and nobody is displace
       expect not appeals.any(appeal => appeal.status is :upheld and appeal.leave_waiting_lists)
     }
 
-    // An honest step is never refused by the rules. A sample's family has its child's id.
-    (user, role) = if step is :withdraw(child) | :appeal(child, _, _) {
-      (child_id(child), Role.family)
-    } else {
-      ("olga", Role.officer)
+    expect passes_the_rules(before, state, step)
+  }
+}
+
+test "at any point, undoing gives back the last place given up, just if its school has a seat" (
+  district: Sample,
+  steps: List<Step>,
+) {
+  var state = district.matched(), last_given_up = Map<ChildNumber, Place>()
+  for at, step in steps {
+    if step is :withdraw(number) and state.places.get(child_id(number)) is some(place) {
+      last_given_up[number] = place
     }
 
-    var tx = saved_state.fake_tx(user, Moment.epoch(), role.number)
-    saved_state.run_rules(before, state, edit tx)
-    expect tx.broken_rule is none
+    _ = take_step(edit state, step, at.zero_pad(6))
+    for number in 0..7 { check_undoing(state, number, last_given_up.get(number)) }
   }
+}
+
+fn check_undoing(before: State, number: ChildNumber, given_up: Place?) {
+  var after = copy before
+  child = child_id(number)
+  is_undone = take_step(edit after, :undo(number), "") is not none
+  has_seat =
+    given_up is some(place) and before.placed_at(place.school) < before.seats_at(place.school)
+  expect is_undone == (has_seat and not before.places.has(child))
+  expect after.places.get(child) == if is_undone { given_up } else { before.places.get(child) }
+  expect after.waits_of(child).all(school => before.is_waiting(child, school))
+  expect passes_the_rules(before, after, :undo(number))
 }
 
 test "a clearing ends where admissions do, with late choices, appeals and withdrawals before it" (
@@ -108,11 +153,7 @@ test "a clearing ends where admissions do, with late choices, appeals and withdr
 ) {
   var state = district.matched()
   for at, step in steps { _ = take_step(edit state, step, at.zero_pad(6)) }
-  for (child, school) in late {
-    applications.choose_late(edit state, child_id(child), [
-      school_id(school),
-    ]) catch error.Error { status: 409, .. } {}
-  }
+  for (child, school) in late { _ = take_step(edit state, :choose_late(child, school), "") }
 
   var cleared = copy state
   moved = clear(edit cleared, "1")

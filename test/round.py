@@ -164,8 +164,10 @@ def check_waiting_list_and_appeal(admitted):
     if CHILDREN == MAX_CHILDREN:
         check_position_is_quick(path, token, school)
     check_one_family_takes_one_core(path, token, position)
-    call("POST", f"/children/{leaver}/withdrawal", token=children[leaver]["family"]["token"], status=204)
+    withdrawal, leavers_token = f"/children/{leaver}/withdrawal", children[leaver]["family"]["token"]
+    call("POST", withdrawal, token=leavers_token, status=204)
     assert timed("admission", lambda: call("POST", f"/schools/{school}/admissions")) == {"child": waiting[0]}
+    assert call("DELETE", withdrawal, token=leavers_token, status=409)["error"] == "no_seat"
 
     made = call("POST", f"/children/{last}/appeals", {"school": school, "grounds": "g" * 8000}, token, 201)
     decision = {"status": "upheld", "reason": "r" * 8000}
@@ -254,6 +256,28 @@ def check_clearing(withdrawn_earlier):
     assert timed("second clearing", lambda: call("POST", "/clearings", status=201))["moved"] == 0
 
 
+# Before it's undone, the family makes all the late choices and appeals that it can.
+def check_undoing_a_withdrawal():
+    appealed = {appeal["child"] for appeal in call("GET", "/appeals?status=upheld")["items"]}
+    placed = (row for row in every_item("/children") if row["place"])
+    row = next(row for row in placed if not row["late_choices"] and row["id"] not in appealed)
+    path, token = f"/children/{row['id']}", children[row["id"]]["family"]["token"]
+    school, ranking = row["place"]["school"], row["ranking"]
+    roster = list(every_item(f"/schools/{school}/roster"))
+    timed("withdrawal", lambda: call("POST", f"{path}/withdrawal", token=token, status=204))
+
+    late = [other for other in ids if other not in ranking][:30]
+    call("POST", f"{path}/late-choices", {"schools": late}, token, 204)
+    for wanted in ranking + late:
+        call("POST", f"{path}/appeals", {"school": wanted, "grounds": "g" * 8000}, token, 201)
+
+    timed("undoing", lambda: call("DELETE", f"{path}/withdrawal", token=token, status=204))
+    assert call("GET", path) == {**row, "late_choices": late, "waiting_for": []}
+    assert list(every_item(f"/schools/{school}/roster")) == roster
+    still_open = [appeal["school"] for appeal in every_item(f"{path}/appeals") if appeal["status"] == "open"]
+    assert still_open == ranking[: ranking.index(school)]
+
+
 server = start()
 try:
     schools = {school["id"]: school for school in map(add_school, range(SCHOOLS))}
@@ -279,6 +303,7 @@ try:
     leaver = check_waiting_list_and_appeal(check_fairness())
     check_leaving_every_list()
     check_clearing(leaver)
+    check_undoing_a_withdrawal()
     assert [(row["by"], row["reopened"]) for row in every_item("/round/deadlines")] == [("olga", False)]
 
     server.terminate()
