@@ -2,7 +2,7 @@
 // `State.rules` has every route prove it, so it mustn't call the code that it judges.
 import ./lottery
 import ./priority { Criterion, Ground, Point, Standing }
-import ./state { Policy, Ranking, State }
+import ./state { Place, Policy, Ranking, State }
 
 // A spec function's Text may be longer than any that code could hold, and so than any key.
 pub type Id = Text where it.size <= Size.max_items()
@@ -80,6 +80,24 @@ pub spec fn late_choosers_wait_their_turn(before: State, after: State) -> Bool {
   }
 }
 
+// Rule 9 again, since undoing a withdrawal doesn't queue. If a late chooser has a place from a
+// waiting list, or could get one back, then nobody who ranked that school is waiting for it.
+pub spec fn no_late_chooser_is_ahead(state: State) -> Bool {
+  every child: Text {
+    passes_nobody(state, child, state.places.row(child))
+      and passes_nobody(state, child, state.given_up.row(child))
+  }
+}
+
+spec fn passes_nobody(state: State, child: Id, held: Place?) -> Bool {
+  place = held else return true
+  if place.means is not :by_waiting_list { return true }
+  if state.round?.matched is none { return false }
+  is_ranked(state, child, place.school) or every mine: Text {
+    not (is_ranked(state, mine, place.school) and is_waiting(state, mine, place.school))
+  }
+}
+
 // Rule 10. After a clearing, no school that anyone is waiting for has a vacancy.
 pub spec fn nobody_waits_for_a_vacancy(state: State) -> Bool {
   every child: Text {
@@ -102,7 +120,18 @@ pub spec fn admissions_lead_up(before: State, after: State) -> Bool {
 pub spec fn admitted_to(before: State, after: State, child: Id) -> Text? {
   place = try after.places.row(child)
   if place.means is not :by_waiting_list or before.places.row(child) == some(place) { return none }
+  if is_restored(before, after, child) and not is_waiting(before, child, place.school) {
+    return none
+  }
+
   place.school
+}
+
+// Whether a child had no place, and now has the one that they last gave up.
+pub spec fn is_restored(before: State, after: State, child: Id) -> Bool {
+  before.places.row(child) is none
+    and after.places.row(child) is some(place)
+    and before.given_up.row(child) == some(place)
 }
 
 // Rule 8. A child gets on a waiting list only by a late choice of a school that's new to them, and

@@ -143,6 +143,20 @@ pub fn withdraw(edit state: State, child: Str) {
 
 // Gives a child back the place that they last gave up, if its school has a seat free.
 pub fn undo_withdrawal(edit state: State, child: Str) {
+  claim succeeds
+    == ((old state).places.row(child) is none
+      and (old state).given_up.row(child) is some(last)
+      and (old state).placed_at(last.school) < (old state).seats_at(last.school))
+
+  claim if succeeds { fairness.is_restored(old state, state, child) }
+  claim if fails { identical(state, old state) }
+
+  // Nobody is displaced.
+  claim state.places.differs_only_at((old state).places, child)
+
+  claim fairness.nobody_starts_waiting(old state, state)
+  claim opens_no_appeal(old state, state)
+
   if state.places.has(child) {
     fail error.conflict("The child has a place.", code: "already_placed")
   }
@@ -151,6 +165,15 @@ pub fn undo_withdrawal(edit state: State, child: Str) {
     else fail error.conflict("The child has given up no place.", code: "nothing_to_restore")
   if state.placed_at(place.school) >= state.seats_at(place.school) {
     fail error.conflict("The school has filled up since.", code: "no_seat")
+  }
+
+  // A proof starts from any rows at all, so it can't assume either of these.
+  if place.means is :by_match and state.results.get(child) != some(place.school) {
+    panic("a place by the match is the child's result")
+  }
+
+  if place.means is :by_waiting_list and state.is_waiting(child, place.school) {
+    panic("the withdrawal ended that wait for good")
   }
 
   move_child(edit state, child, place)
@@ -181,6 +204,12 @@ spec fn upholds_the_same(before: State, after: State) -> Bool {
     if before.appeals.row(id)?.status == :upheld or after.appeals.row(id)?.status == :upheld {
       after.appeals.row(id) == before.appeals.row(id)
     }
+  }
+}
+
+spec fn opens_no_appeal(before: State, after: State) -> Bool {
+  every id: Text {
+    if after.appeals.row(id)?.status == :open { after.appeals.row(id) == before.appeals.row(id) }
   }
 }
 

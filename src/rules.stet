@@ -160,6 +160,10 @@ pub State is saved_state.Stored {
 
       proved require fairness.admits_in_order(before, after)
       proved require fairness.late_choosers_wait_their_turn(before, after)
+      proved require if fairness.no_late_chooser_is_ahead(before) {
+        fairness.no_late_chooser_is_ahead(after)
+      }
+
       proved require fairness.admissions_lead_up(before, after)
       proved require if before.is_matched() { fairness.displaces_nobody(before, after) }
       proved require if before.is_matched() {
@@ -186,7 +190,10 @@ pub spec fn State.has_given_nothing_out(self) -> Bool {
   }
 }
 
-pub proof fn new_state_is_valid() { claim State {}.is_valid() }
+pub proof fn new_state_is_valid() {
+  claim State {}.is_valid()
+  claim fairness.no_late_chooser_is_ahead(State {})
+}
 
 fn seats_suffice(before: State, after: State) -> Bool {
   after.places.all_new_values(
