@@ -74,6 +74,7 @@ an `Idempotency-Key` header within a day isn't done again.
 | `POST /schools/:school/admissions` | officer | Gives a vacancy to the first on the waiting list |
 | `GET /children/:child/waiting-lists/:school` | family, officer | The child's position. The family can `DELETE` it to leave |
 | `POST /children/:child/withdrawal` | family | Gives up the place, the waiting lists and the open appeals |
+| `DELETE /children/:child/withdrawal` | family | Gives back just the place that was last given up, or 409 `no_seat` if that school is now full |
 | `POST /children/:child/late-choices` | family | `{schools}`, best first. Puts a child with no place on those waiting lists |
 | `GET /vacancies` | family, officer | `{id, name, vacancies}` for each school that has any |
 | `GET /unplaced` | officer | The applications of children who have no place and aren't withdrawn |
@@ -110,17 +111,25 @@ nothing of a request that panics, which saves nothing.
   match's proof are for a data folder that began empty and has only been changed by such routes.
 - *Seats (1).* After the match, no route takes a school past its capacity plus its extra seats. No
   route edits or removes an extra seat, or records one under someone else's name.
-- *Moves (4).* After the match, no route moves a child unless it upholds their open appeal for that
-  school, or they're waiting for it, it has a vacancy without its extra seats, and anyone ahead of them
-  gets that school or a better one in the same step. No route that gives one child a place takes another's away. The step that
+- *Moves (4).* After the match, a route can move a child in only three ways. It upholds their open
+  appeal for that school. Or they have no place, and get the one that they last gave up. Or they're
+  waiting for the school, it has a vacancy without its extra seats, and anyone ahead of them gets it or a
+  better one in the same step. No route that gives one child a place takes another's away. The step that
   upholds an appeal (src/moves.stet) is refused exactly when there's no free seat.
+- *Undoing a withdrawal (12, 13).* A route that takes a child's place away remembers it, with its `means`,
+  and nothing else changes what's remembered. The step that undoes a withdrawal (src/moves.stet) gives
+  that place back exactly when the child has none and the school has a free seat, and otherwise changes
+  nothing. It moves nobody else, starts no wait and opens no appeal. For this and *Moves*, it checks on
+  every call that a place by the match is the child's result, and that the child is no longer on the
+  waiting list that gave them a place.
 - *Waiting lists.* A school's list has just the children who ranked it above their result or chose it
   late, haven't come off it, and would rather have it than their place. Each is on it once. Those who
   ranked it come first, and each group is in order of priority. A child has a position just when
   they're on it, which is one more than the number who stand ahead of them.
 - *Late choices (9).* No route gives a late chooser a seat from a list on which a child who ranked the
   school is left waiting. No route removes or reorders late choices, or adds one before the match or
-  for a child who has a place.
+  for a child who has a place. Nor is a child who ranked the school waiting when a late chooser gets such
+  a seat back, in a data folder that began empty and has only been changed by such routes.
 - *Clearings (10, 11).* After the step that a clearing takes (src/moves.stet), no school that anyone
   is waiting for has a vacancy, and none that took a child is past its capacity. By *Moves*, it passes
   nobody over. No route moves a child from a waiting list to a school that their family doesn't prefer,
@@ -128,7 +137,7 @@ nothing of a request that panics, which saves nothing.
   index, each clearing also checks that count as it runs.
 - *Leaving the lists (8).* A route that upholds an appeal with `leave_waiting_lists` leaves its child
   on no waiting list. After the match, no route changes an upheld appeal, or puts such a child on a
-  list. So by *Moves*, none moves them. Any other child gets on a list only by a late choice of a
+  list. So by *Moves*, no list moves them. Any other child gets on a list only by a late choice of a
   school that's new to them, so leaving one is final.
 - *Claims.* No route adds a claim, or brings back a rejected one, while another for that child, school
   and ground is pending or verified.
@@ -149,10 +158,10 @@ nothing of a request that panics, which saves nothing.
   family or an officer. That each route uses them is only tested.
 
 **Checked at run time, on every change** (src/rules.stet), since most of it depends on who is calling
-- Only a child's family ranks, makes late choices, claims or appeals for them, withdraws an appeal, or
-  gives up their place.
+- Only a child's family ranks, makes late choices, claims or appeals for them, withdraws an appeal,
+  gives up their place or undoes that.
 - Only an officer runs a clearing. It's recorded under their name, with just the moves that it made.
-- Only an officer enrolls anyone, issues a token, sets the deadline, gives a child a place or authorizes
+- Only an officer enrolls anyone, issues a token, sets the deadline, gives a child a new place or authorizes
   an extra seat. Only an officer runs the match or decides a claim or an appeal, under their own name.
 - Only a school sets its policy.
 - An appeal is decided once, as it was made. It's upheld only if the child gets that place, and lapses
@@ -167,13 +176,15 @@ nothing of a request that panics, which saves nothing.
 - That the match finishes, and that of the fair results it gives the one from the spec's rounds.
 - That a clearing finishes, and ends where single admissions would in any order. Which refusal a late
   choice gets, and what the lists of vacancies and of unplaced children have.
+- Which refusal an undoing gets, and which of the later waits and appeals it ends.
 - That a ticket is the SHA-256 that's described above, and that the seed is hidden until the match.
 - Who may call each route. That a school can't tell whether a vacancy went to its waiting list or to an
   appeal, though it can see an extra seat being taken. That another family can't learn of a ranking
   before the match, a claim or an appeal.
 - That a roster is in the order of enrollment, and that none of its pages or cursors depends on how a
   place was won (3).
-- That a crash, a failing disk or two requests at once leave no match, appeal or clearing half done.
+- That a crash, a failing disk or two requests at once leave no match, appeal, clearing or undoing half
+  done.
 - A whole round on the built server (test/round.py), and one of the largest size (slow/largest.sh).
   Both check that a family's requests for positions keep only one core busy. The largest also checks
   that a position takes no more than a third as long as putting its list in order.
