@@ -84,7 +84,7 @@
   older data. A refusal changes nothing, and is the first of these 409s that applies: `not_matched`,
   `already_placed`, `nothing_to_restore`, and `no_seat` if the school's seats, with its extra ones, are
   all taken.
- even one that it didn't list or ranked lower. The officer chooses
+- A family can appeal to any school, even one that it didn't list or ranked lower. The officer chooses
   whether a vacancy goes to an appeal or to the waiting list.
 - When a child moves, they keep only the waiting lists and open appeals for schools that they ranked
   above the new one. A school that they didn't choose counts as below all that they did. So a waiting
