@@ -99,63 +99,71 @@ busy machine. Like the match, it can save 256 MiB, which includes each appeal th
 
 ## What's proved, and what's tested
 The numbers are those of the rules in NOTES.md. "No route" includes any that's added later, since
-`stet prove` fails for one that could. The proofs trust Stet's store and server library, and say
-nothing of a request that panics, which saves nothing.
+`stet prove` fails for one that could. The proofs have these limits:
+- They trust Stet's store and server library, and say nothing of a request that panics, which saves
+  nothing.
+- They don't say who may make a change, or when a child may lose a place or come off a waiting list.
+  That's checked at run time, as listed below.
+- "The step" is the function in src/moves.stet that does a route's work. That the route calls it, and
+  does no more, is only tested.
+- Those marked † are for a data folder that began empty, and that only proved routes have changed.
 
 **Proved**
-- *The match (1, 2).* In what the match saves, each child is at a school that they ranked, their
-  result says the same, and no school is overfilled. Any school that a child ranked higher is full,
-  and has no child of lower priority. Priority here is worked out from the stored homes, verified
-  claims, policies and lottery tickets (src/fairness.stet).
-- *Before the match (5).* No route saves a place, a result, an appeal or an extra seat. This and the
-  match's proof are for a data folder that began empty and has only been changed by such routes.
+- *The match (1, 2).*† Each child whom the match places is at a school that they ranked, their result
+  says the same, and no school is overfilled. Any school that a child ranked higher is full, and has no
+  child of lower priority. Priority here is worked out from the stored homes, verified claims, policies
+  and lottery tickets (src/fairness.stet).
+- *Before the match (5).*† No route saves a place, a result, an appeal or an extra seat.
 - *Seats (1).* After the match, no route takes a school past its capacity plus its extra seats. No
-  route edits or removes an extra seat, or records one under someone else's name.
-- *Moves (4).* After the match, a route can move a child in only three ways. It upholds their open
-  appeal for that school. Or they have no place, and get the one that they last gave up. Or they're
-  waiting for the school, it has a vacancy without its extra seats, and anyone ahead of them gets it or a
-  better one in the same step. No route that gives one child a place takes another's away. The step that
-  upholds an appeal (src/moves.stet) is refused exactly when there's no free seat.
-- *Undoing a withdrawal (12, 13).* A route that takes a child's place away remembers it, with its `means`,
-  and nothing else changes what's remembered. The step that undoes a withdrawal (src/moves.stet) gives
-  that place back exactly when the child has none and the school has a free seat, and otherwise changes
-  nothing. It moves nobody else, starts no wait and opens no appeal. For this and *Moves*, it checks on
-  every call that a place by the match is the child's result, and that the child is no longer on the
-  waiting list that gave them a place.
+  route edits or removes an extra seat, or records one under someone else's name. The step that upholds
+  an appeal is refused exactly when there's no free seat.
+- *Moves (4).* No route that gives one child a place takes another's away. After the match, a child gets
+  a place in only three ways:
+  - Their open appeal for that school is upheld.
+  - They have no place, and get back the one that they last gave up.
+  - They're waiting for the school, and it stays within its capacity. Everyone ahead of them on its list
+    gets it too, or a school that they prefer.
+- *Undoing a withdrawal (12, 13).* When a child loses a place, it's remembered with its `means`, and
+  nothing else changes what's remembered. The step that undoes a withdrawal gives that place back exactly
+  when the child has none and the school has a free seat. Otherwise it changes nothing. It moves nobody
+  else, starts no wait and opens no appeal.
 - *Waiting lists.* A school's list has just the children who ranked it above their result or chose it
   late, haven't come off it, and would rather have it than their place. Each is on it once. Those who
   ranked it come first, and each group is in order of priority. A child has a position just when
   they're on it, which is one more than the number who stand ahead of them.
-- *Late choices (9).* No route gives a late chooser a seat from a list on which a child who ranked the
-  school is left waiting. No route removes or reorders late choices, or adds one before the match or
-  for a child who has a place. Nor is a child who ranked the school waiting when a late chooser gets such
-  a seat back, in a data folder that began empty and has only been changed by such routes.
-- *Clearings (10, 11).* After the step that a clearing takes (src/moves.stet), no school that anyone
-  is waiting for has a vacancy, and none that took a child is past its capacity. By *Moves*, it passes
-  nobody over. No route moves a child from a waiting list to a school that their family doesn't prefer,
-  or edits or removes a clearing or its moves. For *Seats* and *Moves*, which count children by an
-  index, each clearing also checks that count as it runs.
-- *Leaving the lists (8).* A route that upholds an appeal with `leave_waiting_lists` leaves its child
-  on no waiting list. After the match, no route changes an upheld appeal, or puts such a child on a
-  list. So by *Moves*, no list moves them. Any other child gets on a list only by a late choice of a
-  school that's new to them, so leaving one is final.
+- *Late choices (9).* While a child who ranked a school is left waiting for it, its list gives no seat to
+  a child who chose it late. Nor does an undoing give such a seat back.† No route removes or reorders
+  late choices, or adds one before the match or for a child who has a place.
+- *Clearings (10, 11).* After a clearing's step, no school that anyone is still waiting for has a vacancy,
+  and none that took a child is past its capacity. Nobody is passed over. No route moves a child from a
+  waiting list to a school that their family doesn't prefer, or edits or removes a clearing or its moves.
+- *Leaving the lists (8).* Winning an appeal with `leave_waiting_lists` takes the child off every waiting
+  list. No route puts them back on one, or changes an upheld appeal, so no list moves them again. After
+  the match, any other child joins a list only by a late choice of a school that's new to them. So
+  leaving a list is final.
 - *Claims.* No route adds a claim, or brings back a rejected one, while another for that child, school
   and ground is pending or verified.
 - *What's final (5).* While the round is closed, no route changes a ranking or a policy, or adds,
-  removes or rewords a claim. The match runs only then, with no claim pending. From then on no route
-  changes its results, a home or a claim. No route redraws the seed, removes a family or a child, or
-  gives a child another family.
+  removes or rewords a claim. But until the match, an officer can reopen the round, or correct a home or
+  a claim's decision. The match runs only in a closed round, with no claim pending. From then on the
+  round stays closed, and no route changes the results, a home or a claim. No route ever redraws the
+  seed, removes a family or a child, or gives a child another family.
 - *Deadlines (7).* No route changes the deadline without adding it to the record, or edits or removes
-  what's there. An item has the deadline that its request left, the caller's name, the time, and
-  whether the round was closed.
-- *Schools (3).* No route reads or writes stored data for a caller who may be a school, except through
-  src/privacy.stet. The replies and refusals from there are the same whatever the rankings, claims,
-  results, appeals, late choices, waiting lists, clearings and homes are, as long as the places are the same, and whatever
-  reason an extra seat has. A roster has only that school's children, and only their ids and names.
-  This trusts sign-in to give a school its role. It says nothing of how long a reply takes, or of what
-  a school can work out from who has a place (NOTES.md).
+  what's there. Each item has the new deadline, the caller's name, the time, and whether the round was
+  closed.
+- *Schools (3).* A school's requests reach the stored data only through src/privacy.stet, provided that
+  sign-in gives it a school's role. What it's told can depend on who has which place, and on how they
+  won it. Beyond that, it doesn't depend on rankings, claims, results, appeals, late choices, waiting
+  lists, clearings, homes or the reason for an extra seat. A roster has only that school's children, and
+  only their ids and names. That nothing else shows how a place was won is only tested. The proof says
+  nothing of how long a reply takes, or of what a school can work out from who has a place (NOTES.md).
 - *Families (6).* The lookups that a family's reads begin with give a child or a family only to that
   family or an officer. That each route uses them is only tested.
+
+**Checked on every call,** since the proofs of seats, moves and undoing rely on it
+- A clearing counts each school that took a child a second time, and none may be past its capacity.
+- If an undoing gives back a place from the match, that school has to be the child's result. If it gives
+  back one from a waiting list, the child has to be off that list.
 
 **Checked at run time, on every change** (src/rules.stet), since most of it depends on who is calling
 - Only a child's family ranks, makes late choices, claims or appeals for them, withdraws an appeal,
