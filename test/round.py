@@ -7,60 +7,18 @@
 # Every child ranks 30 schools, and all rank the same one first, so its waiting list is the longest
 # that there can be.
 import hashlib
-import http.client
-import json
-import os
 import random
-import secrets
-import subprocess
 import sys
-import threading
 import time
 from collections import Counter
 from concurrent.futures import ThreadPoolExecutor
-from datetime import datetime, timedelta, timezone
+
+from client import OFFICER, call, cpu_seconds, every_item, local, pass_deadline, start, timed
 
 CHILDREN = int(sys.argv[1]) if len(sys.argv) > 1 else 2_000
 SCHOOLS = int(sys.argv[2]) if len(sys.argv) > 2 else 40
 MAX_CHILDREN = 200_000
 CAPACITY = CHILDREN * 9 // 10 // SCHOOLS
-OFFICER = secrets.token_hex(16)
-local = threading.local()
-
-
-def start():
-    env = {**os.environ, "OFFICER_TOKENS": f"olga:{OFFICER}", "DATA": "data"}
-    with open("server.log", "a") as log:
-        server = subprocess.Popen([os.environ["PROGRAM"]], env=env, stdout=subprocess.PIPE, stderr=log)
-    assert server.stdout.readline().startswith(b"ready"), open("server.log").read()[-2000:]
-    local.connection = None
-    return server
-
-
-def call(method, path, body=None, token=OFFICER, status=200):
-    if not getattr(local, "connection", None):
-        local.connection = http.client.HTTPConnection("127.0.0.1", int(os.environ["PORT"]), timeout=300)
-    headers = {"Content-Type": "application/json", "Authorization": f"Bearer {token}"}
-    local.connection.request(method, path, None if body is None else json.dumps(body).encode(), headers)
-    reply = local.connection.getresponse()
-    text = reply.read()
-    assert reply.status == status, (method, path, reply.status, text)
-    return json.loads(text) if text else None
-
-
-def every_item(path, token=OFFICER):
-    cursor = ""
-    while cursor is not None:
-        page = call("GET", f"{path}?limit=1000&from={cursor}", token=token)
-        yield from page["items"]
-        cursor = page["next"]
-
-
-def timed(what, work):
-    began = time.monotonic()
-    result = work()
-    print(f"{what}: {time.monotonic() - began:.2f} s", flush=True)
-    return result
 
 
 def point(rng):
@@ -117,20 +75,14 @@ def check_fairness():
     return set(rosters[ids[0]])
 
 
-def server_cpu_seconds():
-    with open(f"/proc/{server.pid}/stat") as stat:
-        user, system = stat.read().rpartition(")")[2].split()[11:13]
-    return (int(user) + int(system)) / os.sysconf("SC_CLK_TCK")
-
-
 # A family may be on 30 lists and ask about them all at once. It gets every answer, but it doesn't
 # get every core. A short list is asked about more often, so that there's enough work to measure.
 def check_one_family_takes_one_core(path, token, position):
     requests = max(30, 1_200_000 // CHILDREN)
-    began, cpu_before = time.monotonic(), server_cpu_seconds()
+    began, cpu_before = time.monotonic(), cpu_seconds(server)
     with ThreadPoolExecutor(30) as pool:
         replies = list(pool.map(lambda _: call("GET", path, token=token), range(requests)))
-    cores = (server_cpu_seconds() - cpu_before) / (time.monotonic() - began)
+    cores = (cpu_seconds(server) - cpu_before) / (time.monotonic() - began)
     print(f"cores that one family kept busy: {cores:.1f}", flush=True)
     assert replies == [position] * requests
     assert cores < 1.5
@@ -289,9 +241,7 @@ try:
         family = next(iter(children.values()))["family"]["id"]
         call("POST", f"/families/{family}/children", {"name": "One too many"}, status=409)
 
-    call("PUT", "/round", {"deadline": (datetime.now(timezone.utc) + timedelta(seconds=5)).isoformat()})
-    while call("GET", "/round")["phase"] == "open":
-        time.sleep(0.2)
+    pass_deadline()
     assert timed("match", lambda: call("POST", "/match"))["applicants"] == CHILDREN
 
     # The results are really on the disk.
