@@ -7,6 +7,7 @@ import system
 import server/config
 import server/http
 import server/saved_state
+import server/slots
 import ./access
 import ./accounts
 import ./allocation
@@ -44,6 +45,9 @@ claim never uses allocation.in_lottery_order except [
   waiting_lists.show,
   waiting_lists.admit_next,
 ]
+
+// No write reaches the store except in its turn, so none can be waiting there behind a long one.
+claim before saved_state.Database.write inside slots.run_when_free_by_size { true }
 
 fn add_routes(edit router: http.Router<Text>) {
   claim never uses saved_state.Store except [
