@@ -31,6 +31,7 @@
 11. A clearing overfills no school, and moves my child only to one that we prefer.
 12. Only we can undo our child's withdrawal, and it gives back only the place that we last gave up.
 13. Undoing a withdrawal puts my child on no waiting list, and reopens no appeal.
+14. Once a match or a clearing has begun, no other write makes it fail.
 
 ## Other rules
 - A data folder holds one round. Next year's starts from an empty folder.

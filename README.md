@@ -90,12 +90,17 @@ family claims for one school, and count only once verified. A `home` or a `site`
 seed's hash once there's a deadline, and the seed after the match, so anyone can repeat the draw.
 
 **Size.** A round takes 200,000 children with 30 choices each. On four cores, that took about 1 GB
-of memory, and 10 seconds to match, during which other writes wait. An officer's request for a waiting
+of memory, and 10 seconds to match. An officer's request for a waiting
 list or an admission puts that whole list in order, which takes over a second if every child is on it.
 A position only counts the children ahead, which then takes about 0.3 seconds.
-A clearing reads every wait, so it takes some seconds even if nobody moves, and other writes wait for it.
+A clearing reads every wait, so it takes some seconds even if nobody moves.
 The hardest one moved all 200,000 children, each with 60 waits, and took 51 seconds and 1.8 GB on a
 busy machine. Like the match, it can save 256 MiB, which includes each appeal that lapses.
+
+**While the match, a clearing or an admission runs,** reads are answered and other writes wait. One that
+has waited 20 seconds gets 503 `busy` and changes nothing, so it can be sent again. No request's write can
+make them fail. But if a machine is so slow that one takes about two minutes, and any `Idempotency-Key`
+is stored, the store's own upkeep can: it then gets 503 and isn't saved.
 
 ## What's proved, and what's tested
 The numbers are those of the rules in NOTES.md. "No route" includes any that's added later, since
@@ -159,6 +164,9 @@ The numbers are those of the rules in NOTES.md. "No route" includes any that's a
   nothing of how long a reply takes, or of what a school can work out from who has a place (NOTES.md).
 - *Families (6).* The lookups that a family's reads begin with give a child or a family only to that
   family or an officer. That each route uses them is only tested.
+- *Turns (14).* No route's write reaches the store without having waited for a turn. One that puts children
+  in order, as the match, a clearing and an admission do, asks for the whole store. That this keeps the
+  other writes out is only tested.
 
 **Checked on every call,** since the proofs of seats, moves and undoing rely on it
 - A clearing counts each school that took a child a second time, and none may be past its capacity.
@@ -193,6 +201,8 @@ The numbers are those of the rules in NOTES.md. "No route" includes any that's a
   place was won (3).
 - That a crash, a failing disk or two requests at once leave no match, appeal, clearing or undoing half
   done.
+- That a match or a clearing of over 10 seconds succeeds when a write arrives (test/long_changes.py, and
+  slow/long_changes.sh at the largest size), and that reads are answered while writes wait.
 - A whole round on the built server (test/round.py), and one of the largest size (slow/largest.sh).
   Both check that a family's requests for positions keep only one core busy. The largest also checks
   that a position takes no more than a third as long as putting its list in order.

@@ -6,11 +6,12 @@ import server/auth
 import server/http { Request, Response, SignedIn }
 import server/verbs { Verbs }
 import ./access { Officer }
-import ./state { Account, database, Role, State }
+import ./state { Account, Role, State }
+import ./turns
 
 pub fn add_routes(edit router: http.Router<Text>) {
   router.read("GET /me", show_caller)
-  router.write("POST /accounts/:id/token", replace_token)
+  router.with(turns.may_wait, group => group.write("POST /accounts/:id/token", replace_token))
 }
 
 // Gives an account a new token in place of any that it had. Only the token's hash is saved, so the
@@ -28,7 +29,7 @@ fn show_caller(caller: SignedIn<Text>) -> CallerView {
 }
 
 fn replace_token(officer: Officer, request: Request, id: Str) -> Response {
-  database.write(request, officer.caller, (state, _) => {
+  turns.write(request, officer.caller, (state, _) => {
     role = error.found(state.accounts.get(id)).role
     issue_token(edit state, id, role)
   })

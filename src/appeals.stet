@@ -9,15 +9,18 @@ import ./paging { Page, Wanted }
 import ./round
 import ./schools
 import ./state { Appeal, AppealStatus, database, Ruling, State, Statement }
+import ./turns
 
 const max_appeals_per_child = 60
 
 pub fn add_routes(edit router: http.Router<Text>) {
-  router.write("POST /children/:child/appeals", add)
   router.read("GET /children/:child/appeals", list_for_child)
-  router.write("DELETE /children/:child/appeals/:id", withdraw)
   router.read("GET /appeals", list)
-  router.write("POST /appeals/:id/decision", decide)
+  router.with(turns.may_wait, group => {
+    group.write("POST /children/:child/appeals", add)
+    group.write("DELETE /children/:child/appeals/:id", withdraw)
+    group.write("POST /appeals/:id/decision", decide)
+  })
 }
 
 data AppealView {
@@ -40,7 +43,7 @@ fn view(id: Str, appeal: Appeal) -> AppealView {
 data NewAppeal is Json { school: Text, grounds: Statement, leave_waiting_lists: Bool = false }
 
 fn add(parent: Parent, request: Request, child: Str, new: NewAppeal) -> Response {
-  database.write(request, parent.caller, (state, tx) => {
+  turns.write(request, parent.caller, (state, tx) => {
     round.refuse_unless_matched(state)
     schools.require_published(state, new.school)
     refuse_needless(state, child, new.school)
@@ -102,7 +105,7 @@ fn refuse_unless_open(appeal: Appeal) {
 }
 
 fn withdraw(parent: Parent, request: Request, child: Str, id: Str) -> Response {
-  database.write(request, parent.caller, (state, _) => {
+  turns.write(request, parent.caller, (state, _) => {
     appeal = error.found(state.appeals.get(id))
     if appeal.child != child { fail error.not_found() }
     refuse_unless_open(appeal)
@@ -115,7 +118,7 @@ type Verdict = upheld | dismissed
 data Decision is Json { status: Verdict, reason: Statement }
 
 fn decide(officer: Officer, request: Request, id: Str, decision: Decision) -> Response {
-  database.write(request, officer.caller, (state, tx) => {
+  turns.write(request, officer.caller, (state, tx) => {
     appeal = error.found(state.appeals.get(id))
     refuse_unless_open(appeal)
     ruling = Ruling { by: tx.user_id, at: tx.now, reason: decision.reason }

@@ -9,15 +9,18 @@ import ./paging { Page, Wanted }
 import ./round
 import ./schools
 import ./state { Child, Choices, database, Place, Ranking, State }
+import ./turns
 
 pub fn add_routes(edit router: http.Router<Text>) {
   router.read("GET /children", list)
   router.read("GET /unplaced", list_unplaced)
   router.read("GET /children/:child", show)
-  router.write("PUT /children/:child/ranking", set_ranking)
-  router.write("POST /children/:child/late-choices", add_late_choices)
-  router.write("POST /children/:child/withdrawal", withdraw)
-  router.write("DELETE /children/:child/withdrawal", undo_withdrawal)
+  router.with(turns.may_wait, group => {
+    group.write("PUT /children/:child/ranking", set_ranking)
+    group.write("POST /children/:child/late-choices", add_late_choices)
+    group.write("POST /children/:child/withdrawal", withdraw)
+    group.write("DELETE /children/:child/withdrawal", undo_withdrawal)
+  })
 }
 
 data ApplicationView {
@@ -70,7 +73,7 @@ fn show(viewer: FamilyOrOfficer, request: Request, child: Str) -> ApplicationVie
 data NewRanking is Json { schools: Choices }
 
 fn set_ranking(parent: Parent, request: Request, child: Str, new: NewRanking) -> Response {
-  database.write(request, parent.caller, (state, tx) => {
+  turns.write(request, parent.caller, (state, tx) => {
     round.refuse_if_closed(state, tx.now)
     check_schools(state, new.schools)
     state.rankings.put(child, Ranking { schools: Frozen.of(new.schools) })
@@ -86,7 +89,7 @@ fn check_schools(state: State, chosen: [Text]) {
 }
 
 fn add_late_choices(parent: Parent, request: Request, child: Str, new: NewRanking) -> Response {
-  database.write(request, parent.caller, (state, _) => {
+  turns.write(request, parent.caller, (state, _) => {
     choose_late(edit state, child, new.schools)
     http.empty(204)
   })
@@ -119,7 +122,7 @@ pub fn choose_late(edit state: State, child: Str, added: [Text]) {
 
 // Before the deadline, a family withdraws by ranking no schools.
 fn withdraw(parent: Parent, request: Request, child: Str) -> Response {
-  database.write(request, parent.caller, (state, _) => {
+  turns.write(request, parent.caller, (state, _) => {
     round.refuse_unless_matched(state)
     moves.withdraw(edit state, child)
     http.empty(204)
@@ -127,7 +130,7 @@ fn withdraw(parent: Parent, request: Request, child: Str) -> Response {
 }
 
 fn undo_withdrawal(parent: Parent, request: Request, child: Str) -> Response {
-  database.write(request, parent.caller, (state, _) => {
+  turns.write(request, parent.caller, (state, _) => {
     round.refuse_unless_matched(state)
     moves.undo_withdrawal(edit state, child)
     http.empty(204)

@@ -8,6 +8,7 @@ import ./moves
 import ./paging { Page, Wanted }
 import ./round
 import ./state { Clearing, database }
+import ./turns
 
 pub fn add_routes(edit router: http.Router<Text>) {
   router.read("GET /clearings", list)
@@ -25,7 +26,7 @@ fn view(id: Str, clearing: Clearing) -> ClearingView {
 }
 
 fn run(officer: Officer, request: Request) -> Response {
-  database.write(request, officer.caller, (state, tx) => {
+  turns.write_alone(request, officer.caller, (state, tx) => {
     round.refuse_unless_matched(state)
     id = tx.new_id()
     clearing = Clearing { by: tx.user_id, at: tx.now, moved: moves.clear(edit state, id) }

@@ -10,16 +10,19 @@ import ./paging { Page, Wanted }
 import ./priority { Point }
 import ./round
 import ./state { Child, database, Family, Name, State }
+import ./turns
 
 // The match is saved in one change, which has to stay a size that the store can take.
 const max_children = 200_000
 
 pub fn add_routes(edit router: http.Router<Text>) {
-  router.write("POST /families", add)
   router.read("GET /families", list)
   router.read("GET /families/:family", show)
-  router.write("PUT /families/:family", correct)
-  router.write("POST /families/:family/children", add_child)
+  router.with(turns.may_wait, group => {
+    group.write("POST /families", add)
+    group.write("PUT /families/:family", correct)
+    group.write("POST /families/:family/children", add_child)
+  })
 }
 
 data Details is Json { name: Name, home: Point }
@@ -35,7 +38,7 @@ fn view(state: State, id: Str, family: Family) -> FamilyView {
 }
 
 fn add(officer: Officer, request: Request, details: Details) -> Response {
-  database.write(request, officer.caller, (state, tx) => {
+  turns.write(request, officer.caller, (state, tx) => {
     id = tx.new_id()
     state.families.insert(id, Family { name: details.name, home: details.home })
     accounts.issue_token(edit state, id, :family)
@@ -54,7 +57,7 @@ fn show(viewer: FamilyOrOfficer, request: Request, family: Str) -> FamilyView {
 }
 
 fn correct(officer: Officer, request: Request, family: Str, details: Details) -> Response {
-  database.write(request, officer.caller, (state, _) => {
+  turns.write(request, officer.caller, (state, _) => {
     // The home that the match used stays, so that its result can be checked.
     if error.found(state.families.get(family)).home != details.home {
       round.refuse_if_matched(state)
@@ -67,7 +70,7 @@ fn correct(officer: Officer, request: Request, family: Str, details: Details) ->
 }
 
 fn add_child(officer: Officer, request: Request, family: Str, new: NewChild) -> Response {
-  database.write(request, officer.caller, (state, tx) => {
+  turns.write(request, officer.caller, (state, tx) => {
     if not state.families.has(family) { fail error.not_found() }
     if state.children.size() >= max_children {
       fail error.conflict("A round can have {max_children} children at most.", code: "too_many")

@@ -22,6 +22,7 @@ import ./rosters
 import ./round
 import ./schools
 import ./seats
+import ./turns
 import ./waiting_lists
 import ./state { database }
 
@@ -48,6 +49,11 @@ claim never uses allocation.in_lottery_order except [
 
 // No write reaches the store except in its turn, so none can be waiting there behind a long one.
 claim before saved_state.Database.write inside slots.run_when_free_by_size { true }
+
+// A change that puts children in order is a long one, and has the store to itself.
+claim before allocation.in_lottery_order inside turns.write_alone, saved_state.Database.read {
+  true
+}
 
 fn add_routes(edit router: http.Router<Text>) {
   claim never uses saved_state.Store except [

@@ -8,7 +8,8 @@ import ./access { Officer }
 import ./allocation
 import ./fairness
 import ./round
-import ./state { database, Place, Stamp, State }
+import ./state { Place, Stamp, State }
+import ./turns
 
 pub fn add_routes(edit router: http.Router<Text>) {
   // The match is worked out inside its change, so nothing that it read can be out of date. Other
@@ -20,7 +21,7 @@ pub fn add_routes(edit router: http.Router<Text>) {
 data Summary is Json { applicants: Int, placed: Int }
 
 fn run(officer: Officer, request: Request) -> Response {
-  database.write(request, officer.caller, (state, tx) => {
+  turns.write_alone(request, officer.caller, (state, tx) => {
     place_children(edit state, tx)
     applicants = state.rankings.all().values().count(ranking => not ranking.schools.is_empty())
     http.json_of(200, Summary { applicants, placed: state.results.size() })

@@ -10,15 +10,18 @@ import ./priority { Ground }
 import ./round
 import ./schools
 import ./state { ClaimStatus, database, PriorityClaim, Ruling, State, Statement }
+import ./turns
 
 // That's enough for every ground at every school of the longest ranking.
 const max_claims_per_child = 120
 
 pub fn add_routes(edit router: http.Router<Text>) {
-  router.write("POST /children/:child/claims", add)
   router.read("GET /children/:child/claims", list_for_child)
   router.read("GET /claims", list)
-  router.write("POST /claims/:id/decision", decide)
+  router.with(turns.may_wait, group => {
+    group.write("POST /children/:child/claims", add)
+    group.write("POST /claims/:id/decision", decide)
+  })
 }
 
 data ClaimView {
@@ -47,7 +50,7 @@ fn refuse_copy(state: State, id: Str, row: PriorityClaim) {
 data NewClaim is Json { school: Text, ground: Ground, evidence: Statement }
 
 fn add(parent: Parent, request: Request, child: Str, new: NewClaim) -> Response {
-  database.write(request, parent.caller, (state, tx) => {
+  turns.write(request, parent.caller, (state, tx) => {
     round.refuse_if_closed(state, tx.now)
     schools.require_published(state, new.school)
     id = tx.new_id()
@@ -91,7 +94,7 @@ type Verdict = ClaimStatus where it is not :pending, "must be verified or reject
 data Decision is Json { status: Verdict, reason: Statement }
 
 fn decide(officer: Officer, request: Request, id: Str, decision: Decision) -> Response {
-  database.write(request, officer.caller, (state, tx) => {
+  turns.write(request, officer.caller, (state, tx) => {
     ruling = Ruling { by: tx.user_id, at: tx.now, reason: decision.reason }
     http.json_of(200, view(id, save_verdict(edit state, id, decision.status, ruling)))
   })

@@ -9,6 +9,7 @@ import ./round
 import ./schools
 import ./seats
 import ./state { database, Policy, Ruling, State }
+import ./turns
 
 pub type Question =
   | round(Moment)
@@ -26,7 +27,7 @@ pub fn ask(request: Request, question: Question) -> Response {
 
 pub fn publish(office: SchoolOffice, request: Request, school: Str, policy: Policy) -> Response {
   allow_one_write()
-  database.write(
+  turns.write(
     request,
     office.caller,
     (state, tx) => schools.set_policy(edit state, tx.now, school, policy),

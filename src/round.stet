@@ -7,12 +7,13 @@ import ./access { Officer }
 import ./lottery
 import ./paging { Page, Wanted }
 import ./privacy
-import ./state { database, DeadlineSet, Round, Stamp, State }
+import ./state { DeadlineSet, Round, Stamp, State }
+import ./turns
 
 pub fn add_routes(edit router: http.Router<Text>) {
   router.read("GET /round", show)
-  router.write("PUT /round", set_deadline)
   router.read("GET /round/deadlines", list_deadlines)
+  router.with(turns.may_wait, group => group.write("PUT /round", set_deadline))
 }
 
 pub fn refuse_if_closed(state: State, now: Moment) {
@@ -84,7 +85,7 @@ data NewDeadline is Json { deadline: Moment }
 // This can reopen a closed round, after officers have seen the rankings, so the record says if it
 // did.
 fn set_deadline(officer: Officer, request: Request, new: NewDeadline) -> Response {
-  database.write(request, officer.caller, (state, tx) => {
+  turns.write(request, officer.caller, (state, tx) => {
     refuse_if_matched(state)
     error.check(
       new.deadline > tx.now,

@@ -8,13 +8,16 @@ import ./accounts
 import ./paging { Page, Wanted }
 import ./privacy
 import ./round
-import ./state { database, Name, Policy, School, State }
+import ./state { Name, Policy, School, State }
+import ./turns
 
 pub fn add_routes(edit router: http.Router<Text>) {
-  router.write("POST /schools", add)
   router.read("GET /schools", list)
   router.read("GET /schools/:school", show)
-  router.write("PUT /schools/:school/policy", privacy.publish)
+  router.with(turns.may_wait, group => {
+    group.write("POST /schools", add)
+    group.write("PUT /schools/:school/policy", privacy.publish)
+  })
 }
 
 // For a school that a request's body names.
@@ -26,7 +29,7 @@ pub fn require_published(state: State, school: Str) {
 data NewSchool is Json { name: Name }
 
 fn add(officer: Officer, request: Request, new: NewSchool) -> Response {
-  database.write(request, officer.caller, (state, tx) => {
+  turns.write(request, officer.caller, (state, tx) => {
     id = tx.new_id()
     state.schools.insert(id, School { name: new.name })
     accounts.issue_token(edit state, id, :school)

@@ -8,11 +8,12 @@ import ./paging { Page, Wanted }
 import ./privacy
 import ./round
 import ./state { database, Ruling, State, Statement }
+import ./turns
 
 pub fn add_routes(edit router: http.Router<Text>) {
   router.read("GET /schools/:school/seats", show)
   router.read("GET /vacancies", list_vacancies)
-  router.write("POST /schools/:school/extra-seats", authorize)
+  router.with(turns.may_wait, group => group.write("POST /schools/:school/extra-seats", authorize))
 
   // The record is only for officers, since a reason may say what a family preferred.
   router.read("GET /schools/:school/extra-seats", list_extra)
@@ -49,7 +50,7 @@ fn list_vacancies(_: FamilyOrOfficer, request: Request, wanted: Wanted) -> Page<
 data NewSeat is Json { reason: Statement }
 
 fn authorize(officer: Officer, request: Request, school: Str, new: NewSeat) -> Response {
-  database.write(request, officer.caller, (state, tx) => {
+  turns.write(request, officer.caller, (state, tx) => {
     if not state.schools.has(school) { fail error.not_found() }
     round.refuse_unless_matched(state)
     ruling = Ruling { by: tx.user_id, at: tx.now, reason: new.reason }

@@ -9,9 +9,13 @@ import ./allocation
 import ./moves
 import ./paging { PageSize }
 import ./state { database }
+import ./turns
 
 pub fn add_routes(edit router: http.Router<Text>) {
-  router.write("DELETE /children/:child/waiting-lists/:school", leave)
+  router.with(
+    turns.may_wait,
+    group => group.write("DELETE /children/:child/waiting-lists/:school", leave),
+  )
 
   // Each of these reads a whole list, and every child in the district may be on it.
   router.with(http.Options { cpu: 20s, time_limit: 1m }, group => {
@@ -50,14 +54,14 @@ fn show_position(viewer: FamilyOrOfficer, request: Request, child: Str, school: 
 data Admitted is Json { child: Text }
 
 fn admit_next(officer: Officer, request: Request, school: Str) -> Response {
-  database.write(request, officer.caller, (state, _) => {
+  turns.write_alone(request, officer.caller, (state, _) => {
     if not state.schools.has(school) { fail error.not_found() }
     http.json_of(200, Admitted { child: moves.admit_next(edit state, school) })
   })
 }
 
 fn leave(parent: Parent, request: Request, child: Str, school: Str) -> Response {
-  database.write(request, parent.caller, (state, _) => {
+  turns.write(request, parent.caller, (state, _) => {
     if not state.is_waiting(child, school) { fail error.not_found() }
     state.done_waiting.insert((child, school), ())
     http.empty(204)
