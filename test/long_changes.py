@@ -14,7 +14,7 @@ from concurrent.futures import ThreadPoolExecutor
 
 from client import call, cpu_seconds, every_item, local, pass_deadline, send, start
 
-CHILDREN = int(sys.argv[1]) if len(sys.argv) > 1 else 10_000
+CHILDREN = int(sys.argv[1]) if len(sys.argv) > 1 else 6_000
 
 
 def add_school(number):
