@@ -189,3 +189,20 @@ pub fn listed(client: TestClient, path: Str, field: Str) -> List<Text> {
 }
 
 pub fn unplaced_names() -> List<Text> { listed(officer(), "/unplaced", "name") }
+
+pub data Lane { oak: Holder, elm: Holder, ash: Holder, ann: Pupil, ben: Pupil, cal: Pupil }
+
+// Each school has one seat, and goes by distance. All three children rank only Oak.
+pub fn open_lane() -> Lane {
+  (oak, elm, ash) = (add_school("Oak"), add_school("Elm"), add_school("Ash"))
+  for school in [oak, elm, ash] { expect publish(school, 1, `["distance"]`).status() == 200 }
+  (ann, ben) = (applicant("Ann", 100, [oak]), applicant("Ben", 200, [oak]))
+  Lane { oak, elm, ash, ann, ben, cal: applicant("Cal", 300, [oak]) }
+}
+
+// The match gives Ann Oak.
+pub fn matched_lane() -> Lane {
+  lane = open_lane()
+  run_match()
+  lane
+}
