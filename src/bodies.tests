@@ -33,3 +33,30 @@ test "a withdrawal can't name a school, nor an admission a child" with scenarios
     expect admit_from_waiting_list(oak).text_at("child") == ben.id
   })
 }
+
+// No write takes any of these.
+const unwanted = [`{"dry_run": true}`, `{"": null}`, "x", "null", "[]", "0", `""`, " ", `{}{}`, `{`]
+
+// This finds each route by itself. Many of them would get 409 in one phase or the other.
+test "every write refuses a body that it doesn't take, once it has checked its caller"
+    with scenarios {
+  is_matched = each(false, true)
+  with_server(() => {
+    Lane { oak, ann, .. } = if is_matched { matched_lane() } else { open_lane() }
+    writes = scenarios.served_routes().filter(((method, _)) => method != "GET")
+    expect writes.has(("POST", "/match"))
+    for (method, pattern) in writes {
+      path = pattern
+        .replace(":child", ann.id)
+        .replace(":school", oak.id)
+        .replace(":family", ann.family_id)
+        .replace(":id", oak.id)
+      for body in unwanted {
+        callers = [officer(), ann.family, oak.client, scenarios.anonymous()]
+        statuses = callers.map(caller => caller.call(method, path, body).status())
+        expect (method, pattern, body, statuses.sorted())
+          == (method, pattern, body, [400, 401, 403, 403])
+      }
+    }
+  })
+}
