@@ -35,6 +35,8 @@
 
 ## Other rules
 - A data folder holds one round. Next year's starts from an empty folder.
+- On a write that takes no body, the 400 for one comes after the checks on who's calling, and before any
+  other 404 or any 409. `{}` may have JSON's whitespace. As on every route, a body over 64 KiB gets 413.
 - A school sees only who has a place there, and not its applicants, claims, waiting list or appeals.
 - A school sees its roster change after the match, but not why a child came or where one went. That
   gives some hints, which are accepted. If the match left it empty seats, a later arrival didn't rank

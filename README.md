@@ -39,7 +39,8 @@ api $office GET /schools/$school/roster
 Every request has a bearer token. A family reaches only its own children, and a school only its own
 policy, roster and seats. An error is `{"error": code, "message": text}`. A list is `{"items", "next"}`,
 and takes `?limit=` (up to 1,000) and `?from=`, which is the last page's `next`. A write that repeats
-an `Idempotency-Key` header within a day isn't done again.
+an `Idempotency-Key` header within a day isn't done again. A write that has no body in this table takes
+only an empty one or `{}`, and anything else gets 400 `unexpected_body`.
 
 | Route | Who | Body, or what it does |
 |-|-|-|
@@ -188,6 +189,7 @@ The numbers are those of the rules in NOTES.md. "No route" includes any that's a
 
 **Only tested**
 - That valid requests are accepted, and that routes store what they're sent and show what's stored.
+- That every write refuses a body that it doesn't take.
 - That the record of deadlines is shown oldest first, and that setting the same date again adds to it.
 - That the match finishes, and that of the fair results it gives the one from the spec's rounds.
 - That a clearing finishes, and ends where single admissions would in any order. Which refusal a late

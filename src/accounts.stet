@@ -6,6 +6,7 @@ import server/auth
 import server/http { Request, Response, SignedIn }
 import server/verbs { Verbs }
 import ./access { Officer }
+import ./bodies { NoBody }
 import ./state { Account, Role, State }
 import ./turns
 
@@ -28,7 +29,7 @@ fn show_caller(caller: SignedIn<Text>) -> CallerView {
   CallerView { id: caller.id, role: access.role_of(caller) }
 }
 
-fn replace_token(officer: Officer, request: Request, id: Str) -> Response {
+fn replace_token(officer: Officer, request: Request, id: Str, _: NoBody) -> Response {
   turns.write(request, officer.caller, (state, _) => {
     role = error.found(state.accounts.get(id)).role
     issue_token(edit state, id, role)

@@ -4,6 +4,7 @@ import json { Json }
 import server/http { Created, Reply, Request, Response }
 import server/verbs { Verbs }
 import ./access { FamilyOrOfficer, Officer, Parent }
+import ./bodies { NoBody }
 import ./moves
 import ./paging { Page, Wanted }
 import ./round
@@ -104,7 +105,7 @@ fn refuse_unless_open(appeal: Appeal) {
   }
 }
 
-fn withdraw(parent: Parent, request: Request, child: Str, id: Str) -> Response {
+fn withdraw(parent: Parent, request: Request, child: Str, id: Str, _: NoBody) -> Response {
   turns.write(request, parent.caller, (state, _) => {
     appeal = error.found(state.appeals.get(id))
     if appeal.child != child { fail error.not_found() }

@@ -4,6 +4,7 @@ import json { Json }
 import server/http { Request, Response }
 import server/verbs { Verbs }
 import ./access { FamilyOrOfficer, Officer, Parent }
+import ./bodies { NoBody }
 import ./moves
 import ./paging { Page, Wanted }
 import ./round
@@ -121,7 +122,7 @@ pub fn choose_late(edit state: State, child: Str, added: [Text]) {
 }
 
 // Before the deadline, a family withdraws by ranking no schools.
-fn withdraw(parent: Parent, request: Request, child: Str) -> Response {
+fn withdraw(parent: Parent, request: Request, child: Str, _: NoBody) -> Response {
   turns.write(request, parent.caller, (state, _) => {
     round.refuse_unless_matched(state)
     moves.withdraw(edit state, child)
@@ -129,7 +130,7 @@ fn withdraw(parent: Parent, request: Request, child: Str) -> Response {
   })
 }
 
-fn undo_withdrawal(parent: Parent, request: Request, child: Str) -> Response {
+fn undo_withdrawal(parent: Parent, request: Request, child: Str, _: NoBody) -> Response {
   turns.write(request, parent.caller, (state, _) => {
     round.refuse_unless_matched(state)
     moves.undo_withdrawal(edit state, child)

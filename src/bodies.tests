@@ -60,3 +60,14 @@ test "every write refuses a body that it doesn't take, once it has checked its c
     }
   })
 }
+
+test "an empty object is as good as no body, whatever its spacing or its type" with scenarios {
+  with_server(() => {
+    Lane { oak, ann, .. } = matched_lane()
+    path = "/children/{ann.id}/withdrawal"
+    for body in ["", `{}`, " \{ }\n"] {
+      expect ann.family.post(path, body, :form).status() == 204 and ann.is_unplaced()
+      expect ann.family.call("DELETE", path, body).status() == 204 and ann.is_at(oak)
+    }
+  })
+}

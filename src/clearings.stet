@@ -4,6 +4,7 @@ import json { Json }
 import server/http { Created, Reply, Request, Response }
 import server/verbs { Verbs }
 import ./access { Officer }
+import ./bodies { NoBody }
 import ./moves
 import ./paging { Page, Wanted }
 import ./round
@@ -25,7 +26,7 @@ fn view(id: Str, clearing: Clearing) -> ClearingView {
   ClearingView { id, by: clearing.by, at: clearing.at, moved: clearing.moved }
 }
 
-fn run(officer: Officer, request: Request) -> Response {
+fn run(officer: Officer, request: Request, _: NoBody) -> Response {
   turns.write_alone(request, officer.caller, (state, tx) => {
     round.refuse_unless_matched(state)
     id = tx.new_id()

@@ -6,6 +6,7 @@ import server/saved_state { Tx }
 import server/verbs { Verbs }
 import ./access { Officer }
 import ./allocation
+import ./bodies { NoBody }
 import ./fairness
 import ./round
 import ./state { Place, Stamp, State }
@@ -20,7 +21,7 @@ pub fn add_routes(edit router: http.Router<Text>) {
 
 data Summary is Json { applicants: Int, placed: Int }
 
-fn run(officer: Officer, request: Request) -> Response {
+fn run(officer: Officer, request: Request, _: NoBody) -> Response {
   turns.write_alone(request, officer.caller, (state, tx) => {
     place_children(edit state, tx)
     applicants = state.rankings.all().values().count(ranking => not ranking.schools.is_empty())

@@ -6,6 +6,7 @@ import server/slots
 import server/verbs { Verbs }
 import ./access { FamilyOrOfficer, Officer, Parent }
 import ./allocation
+import ./bodies { NoBody }
 import ./moves
 import ./paging { PageSize }
 import ./state { database }
@@ -53,14 +54,14 @@ fn show_position(viewer: FamilyOrOfficer, request: Request, child: Str, school: 
 
 data Admitted is Json { child: Text }
 
-fn admit_next(officer: Officer, request: Request, school: Str) -> Response {
+fn admit_next(officer: Officer, request: Request, school: Str, _: NoBody) -> Response {
   turns.write_alone(request, officer.caller, (state, _) => {
     if not state.schools.has(school) { fail error.not_found() }
     http.json_of(200, Admitted { child: moves.admit_next(edit state, school) })
   })
 }
 
-fn leave(parent: Parent, request: Request, child: Str, school: Str) -> Response {
+fn leave(parent: Parent, request: Request, child: Str, school: Str, _: NoBody) -> Response {
   turns.write(request, parent.caller, (state, _) => {
     if not state.is_waiting(child, school) { fail error.not_found() }
     state.done_waiting.insert((child, school), ())
