@@ -1,5 +1,9 @@
+import json
+import tasks
 import server/scenarios
-import ./district { add_school, enroll, family_details, officer, with_server }
+import ./district {
+  add_school, enroll, family_details, Lane, matched_lane, officer, Pupil, refusal, with_server,
+}
 
 test "only a family and the officers see its details" with scenarios {
   with_server(() => {
@@ -23,5 +27,42 @@ test "only an officer changes a home or adds a child" with scenarios {
     expect officer().put(path, family_details("Ames", -1)).status() == 400
     expect officer().put(path, family_details("Ames", 50)).status() == 200
     expect ann.family.get(path).int_at("home.east") == 50
+  })
+}
+
+fn Pupil.add_sibling(self, name: Str) -> scenarios.Reply {
+  officer().post("/families/{@family_id}/children", json.object().put("name", name).finish())
+}
+
+fn Pupil.family_size(self) -> Int {
+  @family.get("/families/{@family_id}").int_at("children.size")
+}
+
+test "a family can't have two children of exactly the same name" with scenarios {
+  with_server(() => {
+    Lane { ann, ben, .. } = matched_lane()
+    expect refusal(ann.add_sibling("Ann")) == "409 already_enrolled" and ann.family_size() == 1
+    for name in ["Ann B", "ann", "Ann "] { expect ann.add_sibling(name).status() == 201 }
+    expect ben.add_sibling("Ann").status() == 201
+  })
+}
+
+test "of eight requests at once to add the same child, one does" with scenarios {
+  with_server(() => {
+    cal = matched_lane().cal
+    replies = simulate(only: [], () => tasks.map_index(8, _ => cal.add_sibling("Zoe")))
+    expect replies.filter(reply => reply.status() != 201).map(refusal)
+      == List.filled(7, "409 already_enrolled")
+    expect cal.family_size() == 2
+  })
+}
+
+test "a retry of adding a child gets its first answer" with scenarios {
+  with_server(() => {
+    ann = enroll("Ann", 100)
+    (path, zoe) = ("/families/{ann.family_id}/children", `{"name":"Zoe"}`)
+    keyed = officer().with_header("idempotency-key", "zoe")
+    (first, retry) = (keyed.post(path, zoe), keyed.post(path, zoe))
+    expect retry.status() == 201 and retry.body == first.body and ann.family_size() == 2
   })
 }
