@@ -120,6 +120,10 @@ pub State is saved_state.Stored {
     kept_single = tx.keeps_rule("a claim doesn't come to stand beside a copy", are_single)
     proved require kept_single
 
+    are_distinct = children_are_entered_once(before, after)
+    kept_distinct = tx.keeps_rule("a child isn't entered twice in one family", are_distinct)
+    proved require kept_distinct
+
     are_fixed = after.clearings.all_old_rows(before.clearings, _ => false)
       and after.clearing_moves.all_old_rows(before.clearing_moves, _ => false)
     kept_clearings = tx.keeps_rule("a clearing and the moves that it made never change", are_fixed)
@@ -453,6 +457,14 @@ fn enrollments_are_kept(before: State, after: State) -> Bool {
     and after.children.all_changes(before.children, (_, was, now) => {
       was is none or was?.family == now?.family
     })
+}
+
+// Copies in older data stay as they are.
+fn children_are_entered_once(before: State, after: State) -> Bool {
+  after.children.all_changes(before.children, (_, was, now) => {
+    child = now else return true
+    was == now or after.times_enrolled(child) == 1
+  })
 }
 
 fn match_is_final(before: State, after: State, tx: Tx) -> Bool {

@@ -463,6 +463,23 @@ test "a child stays enrolled, in the same family" {
   expect broken(unmatched(), "olga", it => it.families.remove("family of ann")).contains(stays)
 }
 
+test "a child isn't entered twice in one family" {
+  var state = matched()
+  (ann, rule) = (Child { family: "family of ann", name: "ann" }, "entered twice")
+  expect broken(state, "olga", it => it.children.put("cy", ann)).contains(rule)
+
+  other = each(Child { ..ann, name: "Ann" }, Child { ..ann, family: "family of bo" })
+  expect broken(state, "olga", it => it.children.put("cy", other)) == ""
+  expect broken(state, "olga", it => {
+    for id in ["cy", "di"] { it.children.put(id, other) }
+  }).contains(rule)
+
+  // Older data may have a copy, which stays, but gets no third.
+  state.children.put("cy", ann)
+  expect broken(state, "olga", it => it.children.put("di", other)) == ""
+  expect broken(state, "olga", it => it.children.put("di", ann)).contains(rule)
+}
+
 type Chore = enroll_family | enroll_child | add_school | issue_token | move_deadline
 
 fn do_chore(edit state: State, chore: Chore, user: Str) {

@@ -48,10 +48,14 @@ pub data Family { name: Name, home: Point }
 
 pub data Child { family: Text, name: Name }
 
-pub data ChildIndexes { family: store.Index<Text> }
+// `name` is by family and name. It can't be unique, since older data may have copies.
+pub data ChildIndexes { family: store.Index<Text>, name: store.Index<(Text, Text)> }
 
 pub ChildIndexes is store.Indexes<Text, Child> {
-  fn add_keys(edit self, _id: Text, child: Child) { @family.add(child.family) }
+  fn add_keys(edit self, _id: Text, child: Child) {
+    @family.add(child.family)
+    @name.add((child.family, child.name))
+  }
 }
 
 // The ids of the schools that a family wants for a child, with its first choice first.
@@ -198,6 +202,11 @@ pub fn State.is_closed(self, now: Moment) -> Bool {
   }
 
   @is_matched() or (@round is some(round) and now >= round.deadline)
+}
+
+// How many children have this one's family and name.
+pub fn State.times_enrolled(self, child: Child) -> Int {
+  @children.count_by(it => it.name, (child.family, child.name))
 }
 
 pub fn State.has_pending_claims(self) -> Bool {
