@@ -44,6 +44,8 @@
   undone.
 - Only officers enroll families and children or enter a home, so that nobody can make up an address
   or enter a child twice. A token is shown once.
+- Adding a child gets 409 `already_enrolled` only if no other refusal applies, and a retry under the same
+  `Idempotency-Key` gets its first answer.
 - The deadline can be set to any future time until the match, even if that reopens a closed round.
   So in rule 5 it's the deadline as it then stands. Until one is set, the round is open. One that
   falls after the year 9999 in UTC gets 400 `far_deadline`. If older data has one, it's shown with

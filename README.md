@@ -48,7 +48,7 @@ only an empty one or `{}`, and anything else gets 400 `unexpected_body`.
 | `POST /schools` | officer | `{name}`. Returns its `id` and `token` |
 | `POST /families` | officer | `{name, home}`. Returns its `id` and `token` |
 | `PUT /families/:family` | officer | `{name, home}` |
-| `POST /families/:family/children` | officer | `{name}` |
+| `POST /families/:family/children` | officer | `{name}`. Exactly the name of another child in that family gets 409 `already_enrolled`. Another spelling, or a second family, isn't caught |
 | `POST /accounts/:id/token` | officer | Replaces a family's or a school's token |
 | `GET /families`, `/children` | officer | Every family, and every application with its result |
 | `GET /families/:family`, `/children/:child` | family, officer | One of those |
@@ -149,6 +149,7 @@ The numbers are those of the rules in NOTES.md. "No route" includes any that's a
   leaving a list is final.
 - *Claims.* No route adds a claim, or brings back a rejected one, while another for that child, school
   and ground is pending or verified.
+- *Enrolling.* No route gives a child exactly the name of another in their family. Copies in older data stay.
 - *What's final (5).* While the round is closed, no route changes a ranking or a policy, or adds,
   removes or rewords a claim. But until the match, an officer can reopen the round, or correct a home or
   a claim's decision. The match runs only in a closed round, with no claim pending. From then on the

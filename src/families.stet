@@ -76,8 +76,13 @@ fn add_child(officer: Officer, request: Request, family: Str, new: NewChild) -> 
       fail error.conflict("A round can have {max_children} children at most.", code: "too_many")
     }
 
+    child = Child { family, name: new.name }
+    if state.times_enrolled(child) > 0 {
+      fail error.conflict("The family has a child of that name.", code: "already_enrolled")
+    }
+
     id = tx.new_id()
-    state.children.insert(id, Child { family, name: new.name })
+    state.children.insert(id, child)
     Created(ChildName { id, name: new.name }).respond()
   })
 }

@@ -239,7 +239,8 @@ try:
     local.connection = None  # It has been idle for long enough to be closed.
     if CHILDREN == MAX_CHILDREN:
         family = next(iter(children.values()))["family"]["id"]
-        call("POST", f"/families/{family}/children", {"name": "One too many"}, status=409)
+        for name in ["One too many", "Child 0"]:
+            assert call("POST", f"/families/{family}/children", {"name": name}, status=409)["error"] == "too_many"
 
     pass_deadline()
     assert timed("match", lambda: call("POST", "/match"))["applicants"] == CHILDREN
