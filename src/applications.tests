@@ -3,8 +3,8 @@ import server/scenarios { kill, start }
 import server/two_worlds
 import ./district {
   add_extra_seat, add_school, admit_from_waiting_list, applicant, decide_appeal, enroll, Holder,
-  ids_of, listed, matched_village, officer, pass_deadline, Pupil, refusal, run_match, seats_of,
-  school_with_seats, unplaced_names, Village, with_server,
+  ids_of, Lane, listed, matched_lane, matched_village, officer, pass_deadline, Pupil, refusal,
+  run_match, seats_of, school_with_seats, unplaced_names, Village, with_server,
 }
 
 test "a family can change its ranking until the deadline" with scenarios {
@@ -229,6 +229,54 @@ test "undoing keeps later waits and appeals for better schools" with scenarios {
     for school in [oak, elm, ash] { _ = ann.appeal(school) }
     expect ann.undo_withdrawal().status() == 204 and ann.has_place(ash, "by_appeal")
     expect ann.waits_for([elm]) and ann.appeal_statuses() == ["upheld", "open", "open", "lapsed"]
+  })
+}
+
+// Ben wins Elm, which he didn't rank, and is withdrawn. His family makes late choices, and undoes.
+fn Lane.undo_after_choosing(self, late: [Holder]) {
+  expect decide_appeal(@ben.appeal(@elm), "upheld").status() == 200
+  expect @ben.withdraw().status() == 204 and @ben.choose_late(late).status() == 204
+  expect @ben.undo_withdrawal().status() == 204 and @ben.has_place(@elm, "by_appeal")
+  expect @ben.application().json_at("late_choices") == ids_of(late)
+}
+
+test "undoing ends every wait, if the family never listed the school that it gets back"
+    with scenarios {
+  with_server(() => {
+    lane = matched_lane()
+    lane.undo_after_choosing([lane.ash])
+    expect lane.ben.waits_for([]) and officer().post("/clearings", "").int_at("moved") == 0
+  })
+}
+
+test "undoing keeps a wait for a late choice above the school that it gets back" with scenarios {
+  with_server(() => {
+    lane = matched_lane()
+    lane.undo_after_choosing([lane.ash, lane.elm])
+    expect lane.ben.waits_for([lane.ash]) and officer().post("/clearings", "").int_at("moved") == 1
+    expect lane.ben.is_at(lane.ash)
+  })
+}
+
+test "undoing keeps an appeal for a chosen school, though it ends the wait for it" with scenarios {
+  with_server(() => {
+    Lane { oak, elm, ash, ben, .. } = matched_lane()
+    _ = decide_appeal(ben.appeal(elm), "upheld")
+    _ = ben.withdraw()
+    _ = ben.choose_late([ash])
+    for school in [oak, elm, ash] { _ = ben.appeal(school) }
+    expect ben.undo_withdrawal().status() == 204 and ben.waits_for([])
+    expect ben.appeal_statuses() == ["upheld", "open", "lapsed", "open"]
+  })
+}
+
+test "winning a given-up place again by an appeal keeps the waits" with scenarios {
+  with_server(() => {
+    Lane { elm, ash, ben, .. } = matched_lane()
+    _ = decide_appeal(ben.appeal(elm), "upheld")
+    _ = ben.withdraw()
+    _ = ben.choose_late([ash])
+    expect decide_appeal(ben.appeal(elm), "upheld").status() == 200 and ben.waits_for([ash])
   })
 }
 
