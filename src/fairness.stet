@@ -134,6 +134,18 @@ pub spec fn is_restored(before: State, after: State, child: Id) -> Bool {
     and before.given_up.row(child) == some(place)
 }
 
+// Rule 16. Their family listed the child's school, and listed higher each one that they wait for.
+pub spec fn waits_only_for_higher_choices(state: State, child: Id) -> Bool {
+  chosen = choices(state, child)
+  every wanted: Text {
+    if is_waiting(state, child, wanted) {
+      any at, school in chosen {
+        some(school) == school_of(state, child) and chosen[..at].has(wanted)
+      }
+    }
+  }
+}
+
 // Rule 8. A child gets on a waiting list only by a late choice of a school that's new to them, and
 // never once they've won an appeal that said to leave the lists.
 pub spec fn only_late_choices_start_waits(before: State, after: State) -> Bool {

@@ -149,6 +149,7 @@ pub fn undo_withdrawal(edit state: State, child: Str) {
       and (old state).placed_at(last.school) < (old state).seats_at(last.school))
 
   claim if succeeds { fairness.is_restored(old state, state, child) }
+  claim if succeeds { fairness.waits_only_for_higher_choices(state, child) }
   claim if fails { identical(state, old state) }
 
   // Nobody is displaced.

@@ -141,7 +141,15 @@ fn check_undoing(before: State, number: ChildNumber, given_up: Place?) {
     given_up is some(place) and before.placed_at(place.school) < before.seats_at(place.school)
   expect is_undone == (has_seat and not before.places.has(child))
   expect after.places.get(child) == if is_undone { given_up } else { before.places.get(child) }
-  expect after.waits_of(child).all(school => before.is_waiting(child, school))
+  waits = before.waits_of(child)
+  if is_undone and given_up is some(place) {
+    listed = before.ranking_of(child) + before.late_choices_of(child)
+    higher = listed[..listed.find(place.school) else 0]
+    expect after.waits_of(child) == waits.filter(school => higher.has(school))
+  } else {
+    expect after.waits_of(child) == waits
+  }
+
   expect passes_the_rules(before, after, :undo(number))
 }
 

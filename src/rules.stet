@@ -68,6 +68,9 @@ pub State is saved_state.Stored {
     )
     proved require kept_moves
 
+    are_higher = undoing_keeps_only_higher_waits(before, after)
+    tx.guard_rule("an undoing leaves a child waiting only for higher choices", are_higher)
+
     are_left = waiting_lists_are_kept(before, after, tx)
     tx.guard_rule(
       "only their family or a move takes a child off a waiting list, for good",
@@ -325,6 +328,18 @@ fn waiting_lists_lead_up(before: State, after: State) -> Bool {
     place = now else return true
     place.means is not :by_waiting_list
       or before.choices_above(child, was?.school).has(place.school)
+  })
+}
+
+// Winning the same place again by a new appeal isn't an undoing.
+fn undoing_keeps_only_higher_waits(before: State, after: State) -> Bool {
+  after.places.all_changes(before.places, (child, _, now) => {
+    place = now else return true
+    if not may_come_back(before, child, place) { return true }
+    if is_upheld_now(before, after, child, place.school) { return true }
+    choices = after.choices_of(child)
+    higher = choices[..choices.find(place.school) else 0]
+    after.waits_of(child).all(school => higher.has(school))
   })
 }
 

@@ -151,6 +151,24 @@ test "only their family undoes a withdrawal, and gets back only the place that i
   expect broken(state, anns, it => it.places.put("ann", place)).contains("than seats")
 }
 
+test "an undoing leaves a child waiting only for higher choices" {
+  var state = matched()
+  (bos, place) = ("family of bo", at("elm", :by_appeal))
+  state.given_up.put("bo", place)
+  expect broken(state, bos, it => it.places.put("bo", place)).contains("only for higher")
+  expect broken(state, bos, it => {
+    it.places.put("bo", place)
+    strike_bo_off(edit it)
+  }) == ""
+
+  // An appeal that's upheld has its own rule.
+  state.appeals.put("bo", appeal_for("bo", "elm"))
+  expect broken(state, "olga", it => uphold(edit it, "bo", "elm")) == ""
+
+  choose_late(edit state, "bo", ["elm"])
+  expect broken(state, bos, it => it.places.put("bo", place)) == ""
+}
+
 test "only their family withdraws a child, or brings them back" {
   var state = matched()
   outsider = each("olga", "family of ann")
