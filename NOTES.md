@@ -32,6 +32,8 @@
 12. Only we can undo our child's withdrawal, and it gives back only the place that we last gave up.
 13. Undoing a withdrawal puts my child on no waiting list, and reopens no appeal.
 14. Once a match or a clearing has begun, no other write makes it fail.
+15. Undoing a withdrawal leaves my child waiting only for schools that we ourselves listed above the one
+    given back.
 
 ## Other rules
 - A data folder holds one round. Next year's starts from an empty folder.
@@ -85,10 +87,11 @@
   their family withdraws them again.
 - A family can undo a withdrawal at any time, with no officer and ahead of the waiting list. The child
   gets the place that they last gave up, with its `means`, and that counts as a move for the late choices
-  and appeals made since. Withdrawing a child who has no place gives up none, and nor did a withdrawal in
-  older data. A refusal changes nothing, and is the first of these 409s that applies: `not_matched`,
-  `already_placed`, `nothing_to_restore`, and `no_seat` if the school's seats, with its extra ones, are
-  all taken.
+  and appeals made since. But if that school is in neither the ranking nor the late choices, every wait
+  ends, though `late_choices` stays. Withdrawing a child who has no place gives up none, and nor did a
+  withdrawal in older data. A refusal changes nothing, and is the first of these 409s that applies:
+  `not_matched`, `already_placed`, `nothing_to_restore`, and `no_seat` if the school's seats, with its
+  extra ones, are all taken.
 - A family can appeal to any school, even one that it didn't list or ranked lower. The officer chooses
   whether a vacancy goes to an appeal or to the waiting list.
 - When a child moves, they keep only the waiting lists and open appeals for schools that they ranked

@@ -129,10 +129,11 @@ The numbers are those of the rules in NOTES.md. "No route" includes any that's a
   - They have no place, and get back the one that they last gave up.
   - They're waiting for the school, and it stays within its capacity. Everyone ahead of them on its list
     gets it too, or a school that they prefer.
-- *Undoing a withdrawal (12, 13).* When a child loses a place, it's remembered with its `means`, and
+- *Undoing a withdrawal (12, 13, 15).* When a child loses a place, it's remembered with its `means`, and
   nothing else changes what's remembered. The step that undoes a withdrawal gives that place back exactly
   when the child has none and the school has a free seat. Otherwise it changes nothing. It moves nobody
-  else, starts no wait and opens no appeal.
+  else, starts no wait and opens no appeal. It leaves the child waiting only for schools that their family
+  listed above that one.
 - *Waiting lists.* A school's list has just the children who ranked it above their result or chose it
   late, haven't come off it, and would rather have it than their place. Each is on it once. Those who
   ranked it come first, and each group is in order of priority. A child has a position just when
@@ -187,6 +188,7 @@ The numbers are those of the rules in NOTES.md. "No route" includes any that's a
 - A waiting list moves a child only to a school that they ranked above the one they have. A child comes
   off a list only by their family's act, by winning an appeal that said so, or by a move to a school
   that's ranked no lower.
+- An undoing, by any route, leaves the child waiting only for schools that were listed above its own.
 
 **Only tested**
 - That valid requests are accepted, and that routes store what they're sent and show what's stored.
@@ -195,7 +197,7 @@ The numbers are those of the rules in NOTES.md. "No route" includes any that's a
 - That the match finishes, and that of the fair results it gives the one from the spec's rounds.
 - That a clearing finishes, and ends where single admissions would in any order. Which refusal a late
   choice gets, and what the lists of vacancies and of unplaced children have.
-- Which refusal an undoing gets, and which of the later waits and appeals it ends.
+- Which refusal an undoing gets, that it keeps the waits for higher choices, and which appeals it ends.
 - That a ticket is the SHA-256 that's described above, and that the seed is hidden until the match.
 - Who may call each route. That a school can't tell whether a vacancy went to its waiting list or to an
   appeal, though it can see an extra seat being taken. That another family can't learn of a ranking

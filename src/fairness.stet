@@ -134,7 +134,7 @@ pub spec fn is_restored(before: State, after: State, child: Id) -> Bool {
     and before.given_up.row(child) == some(place)
 }
 
-// Rule 16. Their family listed the child's school, and listed higher each one that they wait for.
+// Rule 15. Their family listed the child's school, and listed higher each one that they wait for.
 pub spec fn waits_only_for_higher_choices(state: State, child: Id) -> Bool {
   chosen = choices(state, child)
   every wanted: Text {

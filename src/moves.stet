@@ -177,6 +177,9 @@ pub fn undo_withdrawal(edit state: State, child: Str) {
     panic("the withdrawal ended that wait for good")
   }
 
+  // Any choice would count as better than a school that they never listed, even a stopgap.
+  if not state.choices_of(child).has(place.school) { stop_waiting(edit state, child, except: []) }
+
   move_child(edit state, child, place)
   state.withdrawn.remove(child)
 }
