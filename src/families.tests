@@ -1,6 +1,6 @@
 import json
 import tasks
-import server/scenarios
+import server/scenarios { kill, start }
 import ./district {
   add_school, enroll, family_details, Lane, matched_lane, officer, Pupil, refusal, with_server,
 }
@@ -64,5 +64,49 @@ test "a retry of adding a child gets its first answer" with scenarios {
     keyed = officer().with_header("idempotency-key", "zoe")
     (first, retry) = (keyed.post(path, zoe), keyed.post(path, zoe))
     expect retry.status() == 201 and retry.body == first.body and ann.family_size() == 2
+  })
+}
+
+fn Pupil.correct_home(self, distance: Int) -> scenarios.Reply {
+  officer().put("/families/{@family_id}", family_details("A family", distance))
+}
+
+fn Pupil.position_at(self, school: district.Holder) -> Int {
+  @family.get("/children/{@id}/waiting-lists/{school.id}").int_at("position")
+}
+
+test "a late family's home can be corrected, which reorders the lists but moves nobody"
+    with scenarios {
+  with_server(() => {
+    elm = matched_lane().elm
+    (dee, eve) = (enroll("Dee", 5_000), enroll("Eve", 900))
+    for pupil in [dee, eve] { expect pupil.choose_late([elm]).status() == 204 }
+    expect dee.position_at(elm) == 2
+    expect dee.correct_home(500).status() == 200 and dee.position_at(elm) == 1 and dee.is_unplaced()
+    kill()
+    start([])
+    expect dee.position_at(elm) == 1
+    expect officer().post("/clearings", "").int_at("moved") == 1 and dee.is_at(elm)
+    expect dee.correct_home(5_000).status() == 200 and dee.is_at(elm)
+    expect officer().post("/clearings", "").int_at("moved") == 0
+  })
+}
+
+test "a home that the match used can't be corrected, though the name can" with scenarios {
+  with_server(() => {
+    ben = matched_lane().ben
+    expect refusal(ben.correct_home(50)) == "409 already_matched"
+    expect ben.withdraw().status() == 204 and ben.add_sibling("Zoe").status() == 201
+    expect refusal(ben.correct_home(50)) == "409 already_matched"
+    expect ben.correct_home(200).text_at("name") == "A family"
+  })
+}
+
+test "the match didn't use the home of a family that emptied its ranking" with scenarios {
+  with_server(() => {
+    cal = district.open_lane().cal
+    expect cal.rank([]).status() == 204
+    district.run_match()
+    expect cal.correct_home(50).int_at("home.east") == 50
   })
 }
