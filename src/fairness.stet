@@ -146,6 +146,36 @@ pub spec fn waits_only_for_higher_choices(state: State, child: Id) -> Bool {
   }
 }
 
+// Whether the match goes by this family's home, which it does if any of its children ranks a
+// school.
+pub spec fn has_applied(state: State, family: Id) -> Bool {
+  any child: Text {
+    state.children.row(child)?.family == some(family)
+      and state.rankings.row(child) is some(ranking)
+      and not ranking.schools.is_empty()
+  }
+}
+
+// Rule 16, from the side of a child who ranked a school. It's for a change that ends matched.
+pub spec fn keeps_applicants_homes(before: State, after: State) -> Bool {
+  every child: Text {
+    every school: Text {
+      if is_ranked(before, child, school) and home_of(before, child) is some(home) {
+        home_of(after, child) == some(home)
+      }
+    }
+  }
+}
+
+// Rule 16. A change that corrects a home leaves every place as it was.
+pub spec fn corrections_move_nobody(before: State, after: State) -> Bool {
+  every family: Text {
+    if before.families.row(family) is some(was) and after.families.row(family)?.home != was.home {
+      every child: Text { after.places.row(child) == before.places.row(child) }
+    }
+  }
+}
+
 // Rule 8. A child gets on a waiting list only by a late choice of a school that's new to them, and
 // never once they've won an appeal that said to leave the lists.
 pub spec fn only_late_choices_start_waits(before: State, after: State) -> Bool {

@@ -6,6 +6,7 @@ import server/http { Created, Reply, Request, Response }
 import server/verbs { Verbs }
 import ./access { FamilyOrOfficer, Officer }
 import ./accounts
+import ./fairness
 import ./paging { Page, Wanted }
 import ./priority { Point }
 import ./round
@@ -58,15 +59,24 @@ fn show(viewer: FamilyOrOfficer, request: Request, family: Str) -> FamilyView {
 
 fn correct(officer: Officer, request: Request, family: Str, details: Details) -> Response {
   turns.write(request, officer.caller, (state, _) => {
-    // The home that the match used stays, so that its result can be checked.
-    if error.found(state.families.get(family)).home != details.home {
-      round.refuse_if_matched(state)
-    }
-
     corrected = Family { name: details.name, home: details.home }
-    state.families.put(family, corrected)
+    save_correction(edit state, family, corrected)
     http.json_of(200, view(state, family, corrected))
   })
+}
+
+fn save_correction(edit state: State, id: Str, corrected: Family) {
+  claim succeeds
+    == ((old state).families.row(id) is some(was)
+      and (was.home == corrected.home
+        or not (old state).is_matched()
+        or not fairness.has_applied(old state, id)))
+
+  claim if succeeds { state.families.row(id) == some(corrected) }
+
+  // The home that the match used stays, so that its result can be checked.
+  if error.found(state.families.get(id)).home != corrected.home { round.refuse_if_matched(state) }
+  state.families.put(id, corrected)
 }
 
 fn add_child(officer: Officer, request: Request, family: Str, new: NewChild) -> Response {

@@ -171,6 +171,8 @@ pub State is saved_state.Stored {
         fairness.no_late_chooser_is_ahead(after)
       }
 
+      proved require if after.is_matched() { fairness.keeps_applicants_homes(before, after) }
+      proved require fairness.corrections_move_nobody(before, after)
       proved require fairness.admissions_lead_up(before, after)
       proved require if before.is_matched() { fairness.displaces_nobody(before, after) }
       proved require if before.is_matched() {
