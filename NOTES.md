@@ -34,6 +34,7 @@
 14. Once a match or a clearing has begun, no other write makes it fail.
 15. Undoing a withdrawal leaves my child waiting only for schools that we ourselves listed above the one
     given back.
+16. A home that the match used never changes, and correcting another takes nobody's place away.
 
 ## Other rules
 - A data folder holds one round. Next year's starts from an empty folder.
@@ -57,7 +58,9 @@
   retry under the same `Idempotency-Key` doesn't. Older data starts with an empty record.
 - A school can change its policy until the deadline, even to a capacity of 0, and nobody is told.
 - A school that hasn't published a policy by the deadline takes no part.
-- A home, or a decision on a claim, can be corrected until the match.
+- A home, or a decision on a claim, can be corrected until the match. After it, a home can still be
+  corrected if none of that family's children has a school in their ranking. Waiting lists use the new
+  home from then on, and it moves nobody by itself.
 - While a claim is pending or verified, another for that child, school and ground gets 409
   `already_claimed`, and so does verifying a rejected one. After a rejection the family may claim
   again, until the deadline. Copies in older data stay, and pending ones can be decided either way.

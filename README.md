@@ -47,7 +47,7 @@ only an empty one or `{}`, and anything else gets 400 `unexpected_body`.
 | `GET /me`, `/round`, `/schools`, `/schools/:school` | all | The caller, the deadline and lottery, and the policies |
 | `POST /schools` | officer | `{name}`. Returns its `id` and `token` |
 | `POST /families` | officer | `{name, home}`. Returns its `id` and `token` |
-| `PUT /families/:family` | officer | `{name, home}` |
+| `PUT /families/:family` | officer | `{name, home}`. After the match, a new home gets 409 `already_matched` if any of its children has a school in their ranking |
 | `POST /families/:family/children` | officer | `{name}`. Exactly the name of another child in that family gets 409 `already_enrolled`. Another spelling, or a second family, isn't caught |
 | `POST /accounts/:id/token` | officer | Replaces a family's or a school's token |
 | `GET /families`, `/children` | officer | Every family, and every application with its result |
@@ -154,8 +154,11 @@ The numbers are those of the rules in NOTES.md. "No route" includes any that's a
 - *What's final (5).* While the round is closed, no route changes a ranking or a policy, or adds,
   removes or rewords a claim. But until the match, an officer can reopen the round, or correct a home or
   a claim's decision. The match runs only in a closed round, with no claim pending. From then on the
-  round stays closed, and no route changes the results, a home or a claim. No route ever redraws the
-  seed, removes a family or a child, or gives a child another family.
+  round stays closed, and no route changes the results, a claim, or the home of a child who ranked a
+  school. No route ever redraws the seed, removes a family or a child, or gives a child another family.
+- *Correcting a home (16).* After the match, the step is refused exactly when it would change the home of a
+  family in which a child ranked a school, or there's no such family. No route that changes a home changes
+  anyone's place.
 - *Deadlines (7).* No route changes the deadline without adding it to the record, or edits or removes
   what's there. Each item has the new deadline, the caller's name, the time, and whether the round was
   closed.

@@ -75,7 +75,10 @@ fn save_correction(edit state: State, id: Str, corrected: Family) {
   claim if succeeds { state.families.row(id) == some(corrected) }
 
   // The home that the match used stays, so that its result can be checked.
-  if error.found(state.families.get(id)).home != corrected.home { round.refuse_if_matched(state) }
+  if error.found(state.families.get(id)).home != corrected.home and state.has_applied(id) {
+    round.refuse_if_matched(state)
+  }
+
   state.families.put(id, corrected)
 }
 

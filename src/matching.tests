@@ -38,7 +38,8 @@ test "a family can work out a tie from the published seed" with scenarios {
 
 test "an officer runs the match once, after the deadline and the last claim" with scenarios {
   with_server(() => {
-    (oak, ann) = (school_with_seats("Oak", 1), enroll("Ann", 100))
+    oak = school_with_seats("Oak", 1)
+    ann = applicant("Ann", 100, [oak])
     made = ann.claim_priority(oak, "sibling")
     expect refusal(officer().post("/match", "")) == "409 still_open"
     set_deadline()

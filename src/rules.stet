@@ -101,7 +101,8 @@ pub State is saved_state.Stored {
     proved require kept_claims
 
     are_settled = facts_are_settled(before, after)
-    kept_facts = tx.keeps_rule("homes and claims are settled by the match", are_settled)
+    kept_facts =
+      tx.keeps_rule("applicants' homes and all claims are settled by the match", are_settled)
     proved require kept_facts
 
     kept_seed = tx.keeps_rule("the lottery is drawn once", seed_is_kept(before, after))
@@ -460,8 +461,8 @@ fn facts_are_settled(before: State, after: State) -> Bool {
   if not after.is_matched() { return true }
   (before.is_matched() or not before.has_pending_claims())
     and after.claims.all_changes(before.claims, (_, _, _) => false)
-    and after.families.all_changes(before.families, (_, was, now) => {
-      was is none or was?.home == now?.home
+    and after.families.all_changes(before.families, (family, was, now) => {
+      was is none or was?.home == now?.home or not before.has_applied(family)
     })
 }
 

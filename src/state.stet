@@ -239,6 +239,14 @@ pub fn State.is_ranked(self, child: Str, school: Str) -> Bool {
   @rankings.get(child) is some(ranking) and ranking.schools.has(school)
 }
 
+// Whether any of a family's children has a school in their ranking.
+pub fn State.has_applied(self, family: Str) -> Bool {
+  claim result == fairness.has_applied(self, family)
+
+  children = @children.all_with_key(it => it.family, family).keys()
+  children.any(child => not @ranking_of(child).is_empty())
+}
+
 // Every school that a child's family has chosen, with the best first.
 pub fn State.choices_of(self, child: Str) -> List<Text> {
   claim result == fairness.choices(self, child)
