@@ -1,11 +1,7 @@
 # Notes
 
 ## Open questions about the spec
-- What if the school has filled up before a withdrawal is undone? The ticket lists no refusal for that,
-  but giving the place back would break rule 1 or 4. So it gets 409 `no_seat`, and the family can try
-  again once a seat is free. No seat is held for a withdrawn child.
-- May an undoing take a free extra seat? Rule 1 allows it, so it does, whatever the place's `means`,
-  and even if the officer had another child's appeal in mind.
+None.
 
 ## Rules that must always hold
 1. No school has more children than its published capacity, plus the extra seats that an officer has
@@ -44,7 +40,8 @@
 - A school sees its roster change after the match, but not why a child came or where one went. That
   gives some hints, which are accepted. If the match left it empty seats, a later arrival didn't rank
   it above their result. A child who takes it past its capacity won an appeal or had a withdrawal
-  undone.
+  undone. An id shows when a child was enrolled, so a school can tell that one who was enrolled after
+  the deadline never ranked it.
 - Only officers enroll families and children or enter a home, so that nobody can make up an address
   or enter a child twice. A token is shown once.
 - Adding a child gets 409 `already_enrolled` only if no other refusal applies, and a retry under the same
@@ -95,6 +92,8 @@
   withdrawal in older data. A refusal changes nothing, and is the first of these 409s that applies:
   `not_matched`, `already_placed`, `nothing_to_restore`, and `no_seat` if the school's seats, with its
   extra ones, are all taken.
+- No seat is held for a withdrawn child. An undoing can take a free extra seat, whatever the place's
+  `means`, and even if the officer had another child's appeal in mind.
 - A family can appeal to any school, even one that it didn't list or ranked lower. The officer chooses
   whether a vacancy goes to an appeal or to the waiting list.
 - When a child moves, they keep only the waiting lists and open appeals for schools that they ranked

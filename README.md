@@ -39,8 +39,9 @@ api $office GET /schools/$school/roster
 Every request has a bearer token. A family reaches only its own children, and a school only its own
 policy, roster and seats. An error is `{"error": code, "message": text}`. A list is `{"items", "next"}`,
 and takes `?limit=` (up to 1,000) and `?from=`, which is the last page's `next`. A write that repeats
-an `Idempotency-Key` header within a day isn't done again. A write that has no body in this table takes
-only an empty one or `{}`, and anything else gets 400 `unexpected_body`.
+an `Idempotency-Key` header within a day isn't done again. Each caller can use 100,000 keys in a day,
+and a new one then gets 429. A write that has no body in this table takes only an empty one or `{}`, and
+anything else gets 400 `unexpected_body`.
 
 | Route | Who | Body, or what it does |
 |-|-|-|
@@ -93,7 +94,8 @@ seed's hash once there's a deadline, and the seed after the match, so anyone can
 **Size.** A round takes 200,000 children with 30 choices each. On four cores, that took about 1 GB
 of memory, and 10 seconds to match. An officer's request for a waiting
 list or an admission puts that whole list in order, which takes over a second if every child is on it.
-A position only counts the children ahead, which then takes about 0.3 seconds.
+A position only counts the children ahead, which then takes about 0.3 seconds. It may get 503 or 504 when
+hundreds of families ask about a very long list at once.
 A clearing reads every wait, so it takes some seconds even if nobody moves.
 The hardest one moved all 200,000 children, each with 60 waits, and took 51 seconds and 1.8 GB on a
 busy machine. Like the match, it can save 256 MiB, which includes each appeal that lapses.

@@ -1,4 +1,6 @@
 # Reviews
+The owner has settled every question below. The bug has been mended, as have the home in question 2, and
+questions 3 and 6, of the second review, and question 4 of the first. The rest stay as built.
 
 ## 2027-01-07, second review, at bbef835
 **One bug was found.**
