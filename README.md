@@ -100,10 +100,10 @@ A clearing reads every wait, so it takes some seconds even if nobody moves.
 The hardest one moved all 200,000 children, each with 60 waits, and took 51 seconds and 1.8 GB on a
 busy machine. Like the match, it can save 256 MiB, which includes each appeal that lapses.
 
-**While the match, a clearing or an admission runs,** reads are answered and other writes wait. One that
-has waited 20 seconds gets 503 `busy` and changes nothing, so it can be sent again. No request's write can
-make them fail. But if a machine is so slow that one takes about two minutes, and any `Idempotency-Key`
-is stored, the store's own upkeep can: it then gets 503 and isn't saved.
+**While the match, a clearing or an admission runs,** reads are answered and other writes wait, including
+another of those three. A write that has waited 20 seconds gets 503 `busy` and changes nothing, so it can be
+sent again. No request makes the one that's running fail. But if a machine is so slow that it takes about two
+minutes, and any `Idempotency-Key` is stored, the store itself drops it. It then gets 503, and isn't saved.
 
 ## What's proved, and what's tested
 The numbers are those of the rules in NOTES.md. "No route" includes any that's added later, since
@@ -173,8 +173,8 @@ The numbers are those of the rules in NOTES.md. "No route" includes any that's a
 - *Families (6).* The lookups that a family's reads begin with give a child or a family only to that
   family or an officer. That each route uses them is only tested.
 - *Turns (14).* No route's write reaches the store without having waited for a turn. One that puts children
-  in order, as the match, a clearing and an admission do, asks for the whole store. That this keeps the
-  other writes out is only tested.
+  in order, as the match, a clearing and an admission do, goes through `turns.write_alone`. That this keeps
+  the other writes out is only tested.
 
 **Checked on every call,** since the proofs of seats, moves and undoing rely on it
 - A clearing counts each school that took a child a second time, and none may be past its capacity.
