@@ -230,6 +230,15 @@ def check_undoing_a_withdrawal():
     assert still_open == ranking[: ranking.index(school)]
 
 
+# A family that's enrolled now has no children, since the largest round has room for no more.
+def check_correcting_homes():
+    details = {"name": "Corrected", "home": {"east": 1, "north": 1}}
+    applicant = next(iter(children.values()))["family"]["id"]
+    assert call("PUT", f"/families/{applicant}", details, status=409)["error"] == "already_matched"
+    late = call("POST", "/families", {**details, "home": {"east": 2, "north": 2}}, status=201)["id"]
+    assert timed("correction", lambda: call("PUT", f"/families/{late}", details))["home"] == details["home"]
+
+
 server = start()
 try:
     schools = {school["id"]: school for school in map(add_school, range(SCHOOLS))}
@@ -255,6 +264,7 @@ try:
     check_leaving_every_list()
     check_clearing(leaver)
     check_undoing_a_withdrawal()
+    check_correcting_homes()
     assert [(row["by"], row["reopened"]) for row in every_item("/round/deadlines")] == [("olga", False)]
 
     server.terminate()
