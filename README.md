@@ -39,9 +39,9 @@ api $office GET /schools/$school/roster
 Every request has a bearer token. A family reaches only its own children, and a school only its own
 policy, roster and seats. An error is `{"error": code, "message": text}`. A list is `{"items", "next"}`,
 and takes `?limit=` (up to 1,000) and `?from=`, which is the last page's `next`. A write that repeats
-an `Idempotency-Key` header within a day isn't done again. Each caller can use 100,000 keys in a day,
-and a new one then gets 429. A write that has no body in this table takes only an empty one or `{}`, and
-anything else gets 400 `unexpected_body`.
+an `Idempotency-Key` header within a day gets its first answer, and isn't done again. Each caller can use
+100,000 keys in a day, and a new one then gets 429. A body over 64 KiB gets 413. A write that has no body in
+this table takes only an empty one or `{}`, and anything else gets 400 `unexpected_body`.
 
 | Route | Who | Body, or what it does |
 |-|-|-|
@@ -131,7 +131,7 @@ The numbers are those of the rules in NOTES.md. "No route" includes any that's a
   - They have no place, and get back the one that they last gave up.
   - They're waiting for the school, and it stays within its capacity. Everyone ahead of them on its list
     gets it too, or a school that they prefer.
-- *Undoing a withdrawal (12, 13, 15).* When a child loses a place, it's remembered with its `means`, and
+- *Undoing a withdrawal (4, 11).* When a child loses a place, it's remembered with its `means`, and
   nothing else changes what's remembered. The step that undoes a withdrawal gives that place back exactly
   when the child has none and the school has a free seat. Otherwise it changes nothing. It moves nobody
   else, starts no wait and opens no appeal. It leaves the child waiting only for schools that their family
@@ -143,7 +143,7 @@ The numbers are those of the rules in NOTES.md. "No route" includes any that's a
 - *Late choices (9).* While a child who ranked a school is left waiting for it, its list gives no seat to
   a child who chose it late. Nor does an undoing give such a seat back.† No route removes or reorders
   late choices, or adds one before the match or for a child who has a place.
-- *Clearings (10, 11).* After a clearing's step, no school that anyone is still waiting for has a vacancy,
+- *Clearings (1, 4, 10).* After a clearing's step, no school that anyone is still waiting for has a vacancy,
   and none that took a child is past its capacity. Nobody is passed over. No route moves a child from a
   waiting list to a school that their family doesn't prefer, or edits or removes a clearing or its moves.
 - *Leaving the lists (8).* Winning an appeal with `leave_waiting_lists` takes the child off every waiting
@@ -158,7 +158,7 @@ The numbers are those of the rules in NOTES.md. "No route" includes any that's a
   a claim's decision. The match runs only in a closed round, with no claim pending. From then on the
   round stays closed, and no route changes the results, a claim, or the home of a child who ranked a
   school. No route ever redraws the seed, removes a family or a child, or gives a child another family.
-- *Correcting a home (16).* After the match, the step is refused exactly when it would change the home of a
+- *Correcting a home (5).* After the match, the step is refused exactly when it would change the home of a
   family in which a child ranked a school, or there's no such family. No route that changes a home changes
   anyone's place.
 - *Deadlines (7).* No route changes the deadline without adding it to the record, or edits or removes
@@ -172,7 +172,7 @@ The numbers are those of the rules in NOTES.md. "No route" includes any that's a
   nothing of how long a reply takes, or of what a school can work out from who has a place (NOTES.md).
 - *Families (6).* The lookups that a family's reads begin with give a child or a family only to that
   family or an officer. That each route uses them is only tested.
-- *Turns (14).* No route's write reaches the store without having waited for a turn. One that puts children
+- *Turns (12).* No route's write reaches the store without having waited for a turn. One that puts children
   in order, as the match, a clearing and an admission do, goes through `turns.write_alone`. That this keeps
   the other writes out is only tested.
 

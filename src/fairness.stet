@@ -107,7 +107,7 @@ pub spec fn nobody_waits_for_a_vacancy(state: State) -> Bool {
   }
 }
 
-// Rule 11. A waiting list moves a child only to a school that their family would rather have.
+// Rule 4. A waiting list moves a child only to a school that their family would rather have.
 pub spec fn admissions_lead_up(before: State, after: State) -> Bool {
   every child: Text {
     if admitted_to(before, after, child) is some(school) {
@@ -134,7 +134,7 @@ pub spec fn is_restored(before: State, after: State, child: Id) -> Bool {
     and before.given_up.row(child) == some(place)
 }
 
-// Rule 15. Their family listed the child's school, and listed higher each one that they wait for.
+// Rule 11. Their family listed the child's school, and listed higher each one that they wait for.
 pub spec fn waits_only_for_higher_choices(state: State, child: Id) -> Bool {
   chosen = choices(state, child)
   every wanted: Text {
@@ -156,7 +156,7 @@ pub spec fn has_applied(state: State, family: Id) -> Bool {
   }
 }
 
-// Rule 16, from the side of a child who ranked a school. It's for a change that ends matched.
+// Rule 5, from the side of a child who ranked a school. It's for a change that ends matched.
 pub spec fn keeps_applicants_homes(before: State, after: State) -> Bool {
   every child: Text {
     every school: Text {
@@ -167,7 +167,7 @@ pub spec fn keeps_applicants_homes(before: State, after: State) -> Bool {
   }
 }
 
-// Rule 16. A change that corrects a home leaves every place as it was.
+// Rule 5. A change that corrects a home leaves every place as it was.
 pub spec fn corrections_move_nobody(before: State, after: State) -> Bool {
   every family: Text {
     if before.families.row(family) is some(was) and after.families.row(family)?.home != was.home {
