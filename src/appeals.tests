@@ -1,8 +1,9 @@
 import tasks
 import server/scenarios
 import ./district {
-  add_extra_seat, admit_from_waiting_list, applicant, decide_appeal, decision, enroll, Holder,
-  officer, Pupil, refusal, run_match, school_with_seats, seats_of, with_server,
+  add_extra_seat, admit_from_waiting_list, applicant, decide_appeal, decision, District, enroll,
+  Holder, LargerDistrict, matched_district, matched_larger_district, officer, Pupil, refusal,
+  run_match, school_with_seats, seats_of, with_server,
 }
 
 test "an appeal at a full school needs an extra seat, and displaces nobody" with scenarios {
@@ -77,78 +78,57 @@ test "a family can withdraw its own appeal, and make it again" with scenarios {
   })
 }
 
-data Town { oak: Holder, elm: Holder, ash: Holder, yew: Holder, ann: Pupil, ben: Pupil, cal: Pupil }
-
-// Ann gets Oak and Ben gets Elm. Ben and then Cal wait for Oak, and nobody ranks Ash or Yew.
-fn matched_town() -> Town {
-  (oak, elm) = (school_with_seats("Oak", 1), school_with_seats("Elm", 1))
-  (ash, yew) = (school_with_seats("Ash", 1), school_with_seats("Yew", 1))
-  (ann, ben) = (applicant("Ann", 100, [oak]), applicant("Ben", 200, [oak, elm]))
-  cal = applicant("Cal", 300, [oak])
-  run_match()
-  expect ann.is_at(oak) and ben.is_at(elm)
-  expect position(ben, oak) == 1 and position(cal, oak) == 2
-  Town { oak, elm, ash, yew, ann, ben, cal }
-}
-
-fn position(pupil: Pupil, school: Holder) -> Int {
-  pupil.family.get("/children/{pupil.id}/waiting-lists/{school.id}").int_at("position")
-}
-
-// Ann withdraws. Returns the id of the child who is then admitted to Oak.
-fn Town.next_at_oak(self) -> Text {
-  expect @ann.withdraw().status() == 204
-  admit_from_waiting_list(@oak).text_at("child")
+// Withdraws a child, and returns the id of the one whom their school then admits.
+fn next_in_place_of(leaver: Pupil, school: Holder) -> Text {
+  expect leaver.withdraw().status() == 204
+  admit_from_waiting_list(school).text_at("child")
 }
 
 test "winning an appeal that says so takes the child off the waiting lists" with scenarios {
   with_server(() => {
-    town = matched_town()
-    Town { oak, ash, ben, cal, .. } = town
+    District { oak, ash, ann, ben, cal, .. } = matched_district(also_rank_elm: :ben)
     made = ben.appeal_to_stop_waiting(ash)
-    expect made.json_at("leave_waiting_lists") == "true" and position(ben, oak) == 1
+    expect made.json_at("leave_waiting_lists") == "true" and ben.position_at(oak) == 1
     for list in [officer().get("/appeals"), ben.family.get("/children/{ben.id}/appeals")] {
       expect list.json_at("items.0.leave_waiting_lists") == "true"
     }
 
     expect decide_appeal(made, "upheld").json_at("leave_waiting_lists") == "true"
     expect ben.is_at(ash) and ben.application().json_at("waiting_for") == "[]"
-    expect position(cal, oak) == 1 and town.next_at_oak() == cal.id
+    expect cal.position_at(oak) == 1 and next_in_place_of(ann, oak) == cal.id
   })
 }
 
 test "such an appeal ends no wait if it's dismissed or withdrawn, or lapses" with scenarios {
   ending = each("dismissed", "withdrawn", "lapsed")
   with_server(() => {
-    town = matched_town()
-    Town { oak, ash, ben, .. } = town
+    LargerDistrict { oak, elm, ash, yew, ann, ben, .. } = matched_larger_district()
     made = ben.appeal_to_stop_waiting(ash)
     _ = match ending {
       "dismissed" => decide_appeal(made, "dismissed")
       "withdrawn" => ben.family.delete("/children/{ben.id}/appeals/{made.text_at("id")}")
-      else => decide_appeal(ben.appeal(town.yew), "upheld")
+      else => decide_appeal(ben.appeal(yew), "upheld")
     }
 
     expect ben.appeal_statuses()[0] == ending
-    expect ben.is_at(if ending == "lapsed" { town.yew } else { town.elm })
-    expect position(ben, oak) == 1 and town.next_at_oak() == ben.id
+    expect ben.is_at(if ending == "lapsed" { yew } else { elm })
+    expect ben.position_at(oak) == 1 and next_in_place_of(ann, oak) == ben.id
   })
 }
 
 test "winning an appeal that doesn't say so leaves the child waiting" with scenarios {
   with_server(() => {
-    town = matched_town()
-    Town { oak, ash, ben, .. } = town
+    District { oak, ash, ann, ben, .. } = matched_district(also_rank_elm: :ben)
     made = ben.appeal(ash)
     expect made.json_at("leave_waiting_lists") == "false"
     expect decide_appeal(made, "upheld").status() == 200
-    expect ben.is_at(ash) and position(ben, oak) == 1 and town.next_at_oak() == ben.id
+    expect ben.is_at(ash) and ben.position_at(oak) == 1 and next_in_place_of(ann, oak) == ben.id
   })
 }
 
 test "leaving the waiting lists leaves an appeal for a higher choice open" with scenarios {
   with_server(() => {
-    Town { oak, ash, ben, .. } = matched_town()
+    District { oak, ash, ben, .. } = matched_district(also_rank_elm: :ben)
     for_oak = ben.appeal(oak)
     _ = decide_appeal(ben.appeal_to_stop_waiting(ash), "upheld")
     expect ben.appeal_statuses() == ["open", "upheld"]
@@ -160,7 +140,7 @@ test "leaving the waiting lists leaves an appeal for a higher choice open" with 
 test "when such an appeal is heard as a vacancy is filled, the child never gets both"
     with scenarios {
   with_server(() => {
-    Town { oak, ash, ann, ben, cal, .. } = matched_town()
+    District { oak, ash, ann, ben, cal, .. } = matched_district(also_rank_elm: :ben)
     made = ben.appeal_to_stop_waiting(ash)
     _ = ann.withdraw()
     replies = simulate(only: [], () => tasks.map_index(2, at => {

@@ -2,9 +2,10 @@ import tasks
 import server/scenarios { kill, start }
 import server/two_worlds
 import ./district {
-  add_extra_seat, add_school, admit_from_waiting_list, applicant, decide_appeal, enroll, Holder,
-  ids_of, Lane, listed, matched_lane, matched_village, officer, pass_deadline, Pupil, refusal,
-  run_match, seats_of, school_with_seats, unplaced_names, Village, with_server,
+  add_extra_seat, add_school, admit_from_waiting_list, applicant, decide_appeal, District, enroll,
+  Holder, ids_of, LargerDistrict, listed, matched_district, matched_larger_district, officer,
+  pass_deadline, Pupil, refusal, run_match, school_with_seats, seats_of, unplaced_names,
+  with_server,
 }
 
 test "a family can change its ranking until the deadline" with scenarios {
@@ -60,7 +61,7 @@ test "withdrawing gives up the place, the waiting lists and the appeals" with sc
 test "late choices are for a child with no place, and name schools that are new to them"
     with scenarios {
   with_server(() => {
-    Village { elm, ash, yew, ben, cal, dee, .. } = matched_village()
+    LargerDistrict { elm, ash, yew, ben, cal, dee, .. } = matched_larger_district()
     expect refusal(ben.choose_late([ash])) == "409 already_placed"
     expect refusal(cal.choose_late([ash, ash])) == "400 repeated_school"
     expect refusal(cal.choose_late([ash, elm])) == "409 already_chosen"
@@ -114,7 +115,7 @@ test "a child is listed as unplaced unless they were withdrawn and have made no 
     with scenarios {
   with_server(() => {
     expect refusal(officer().get("/unplaced")) == "409 not_matched"
-    Village { elm, yew, ann, cal, dee, .. } = matched_village()
+    LargerDistrict { elm, yew, ann, cal, dee, .. } = matched_larger_district()
     expect unplaced_names() == ["Cal", "Dee", "Eve"]
     expect officer().get("/unplaced").json_at("items.0") == cal.application().body
     expect cal.family.get("/unplaced").status() == 403
@@ -129,21 +130,6 @@ test "a child is listed as unplaced unless they were withdrawn and have made no 
     for pupil in [ann, dee] { _ = pupil.withdraw() }
     expect unplaced_names() == ["Cal", "Eve"]
   })
-}
-
-data Hamlet { oak: Holder, elm: Holder, ash: Holder, ann: Pupil, ben: Pupil, cal: Pupil }
-
-// Each school has one seat. The match gives Ann Oak and Ben Elm.
-fn matched_hamlet() -> Hamlet {
-  (oak, elm, ash) = (add_school("Oak"), add_school("Elm"), add_school("Ash"))
-  for school in [oak, elm, ash] {
-    expect district.publish(school, 1, `["distance"]`).status() == 200
-  }
-
-  (ann, ben) = (applicant("Ann", 100, [oak]), applicant("Ben", 200, [oak, elm]))
-  cal = applicant("Cal", 300, [oak, elm])
-  run_match()
-  Hamlet { oak, elm, ash, ann, ben, cal }
 }
 
 fn Pupil.has_place(self, school: Holder, means: Str) -> Bool {
@@ -161,7 +147,7 @@ fn has_waiting(school: Holder, pupils: [Pupil]) -> Bool {
 
 test "undoing a withdrawal gives the place back, ahead of the waiting list" with scenarios {
   with_server(() => {
-    Hamlet { oak, ann, ben, cal, .. } = matched_hamlet()
+    District { oak, ann, ben, cal, .. } = matched_district(also_rank_elm: :ben_and_cal)
     expect ann.withdraw().status() == 204 and roster_of(oak) == []
     expect ann.undo_withdrawal().status() == 204
     expect ann.has_place(oak, "by_match") and roster_of(oak) == ["Ann"]
@@ -173,7 +159,7 @@ test "undoing a withdrawal gives the place back, ahead of the waiting list" with
 test "undoing brings back no wait or appeal, and works after two withdrawals and a restart"
     with scenarios {
   with_server(() => {
-    Hamlet { oak, elm, ben, cal, .. } = matched_hamlet()
+    District { oak, elm, ben, cal, .. } = matched_district(also_rank_elm: :ben_and_cal)
     _ = ben.appeal(oak)
     for _ in 0..2 { expect ben.withdraw().status() == 204 }
     kill()
@@ -186,7 +172,7 @@ test "undoing brings back no wait or appeal, and works after two withdrawals and
 
 test "undoing is for the family of a child who gave up a place" with scenarios {
   with_server(() => {
-    Hamlet { oak, ann, ben, cal, .. } = matched_hamlet()
+    District { oak, ann, ben, cal, .. } = matched_district(also_rank_elm: :ben_and_cal)
     expect refusal(cal.undo_withdrawal()) == "409 nothing_to_restore"
     _ = cal.withdraw()
     expect refusal(cal.undo_withdrawal()) == "409 nothing_to_restore" and unplaced_names() == []
@@ -209,7 +195,7 @@ test "there's no undoing before the match" with scenarios {
 
 test "undoing ends later waits and appeals for schools that are no better" with scenarios {
   with_server(() => {
-    Hamlet { oak, elm, ash, ann, .. } = matched_hamlet()
+    District { oak, elm, ash, ann, .. } = matched_district(also_rank_elm: :ben_and_cal)
     _ = ann.withdraw()
     _ = ann.choose_late([ash])
     _ = ann.appeal(elm)
@@ -222,7 +208,7 @@ test "undoing ends later waits and appeals for schools that are no better" with 
 
 test "undoing keeps later waits and appeals for better schools" with scenarios {
   with_server(() => {
-    Hamlet { oak, elm, ash, ann, .. } = matched_hamlet()
+    District { oak, elm, ash, ann, .. } = matched_district(also_rank_elm: :ben_and_cal)
     _ = decide_appeal(ann.appeal(ash), "upheld")
     _ = ann.withdraw()
     _ = ann.choose_late([elm, ash])
@@ -233,7 +219,7 @@ test "undoing keeps later waits and appeals for better schools" with scenarios {
 }
 
 // Ben wins Elm, which he didn't rank, and is withdrawn. His family makes late choices, and undoes.
-fn Lane.undo_after_choosing(self, late: [Holder]) {
+fn District.undo_after_choosing(self, late: [Holder]) {
   expect decide_appeal(@ben.appeal(@elm), "upheld").status() == 200
   expect @ben.withdraw().status() == 204 and @ben.choose_late(late).status() == 204
   expect @ben.undo_withdrawal().status() == 204 and @ben.has_place(@elm, "by_appeal")
@@ -243,24 +229,25 @@ fn Lane.undo_after_choosing(self, late: [Holder]) {
 test "undoing ends every wait, if the family never listed the school that it gets back"
     with scenarios {
   with_server(() => {
-    lane = matched_lane()
-    lane.undo_after_choosing([lane.ash])
-    expect lane.ben.waits_for([]) and officer().post("/clearings", "").int_at("moved") == 0
+    district = matched_district()
+    district.undo_after_choosing([district.ash])
+    expect district.ben.waits_for([]) and officer().post("/clearings", "").int_at("moved") == 0
   })
 }
 
 test "undoing keeps a wait for a late choice above the school that it gets back" with scenarios {
   with_server(() => {
-    lane = matched_lane()
-    lane.undo_after_choosing([lane.ash, lane.elm])
-    expect lane.ben.waits_for([lane.ash]) and officer().post("/clearings", "").int_at("moved") == 1
-    expect lane.ben.is_at(lane.ash)
+    district = matched_district()
+    district.undo_after_choosing([district.ash, district.elm])
+    expect district.ben.waits_for([district.ash])
+      and officer().post("/clearings", "").int_at("moved") == 1
+    expect district.ben.is_at(district.ash)
   })
 }
 
 test "undoing keeps an appeal for a chosen school, though it ends the wait for it" with scenarios {
   with_server(() => {
-    Lane { oak, elm, ash, ben, .. } = matched_lane()
+    District { oak, elm, ash, ben, .. } = matched_district()
     _ = decide_appeal(ben.appeal(elm), "upheld")
     _ = ben.withdraw()
     _ = ben.choose_late([ash])
@@ -272,7 +259,7 @@ test "undoing keeps an appeal for a chosen school, though it ends the wait for i
 
 test "winning a given-up place again by an appeal keeps the waits" with scenarios {
   with_server(() => {
-    Lane { elm, ash, ben, .. } = matched_lane()
+    District { elm, ash, ben, .. } = matched_district()
     _ = decide_appeal(ben.appeal(elm), "upheld")
     _ = ben.withdraw()
     _ = ben.choose_late([ash])
@@ -282,7 +269,7 @@ test "winning a given-up place again by an appeal keeps the waits" with scenario
 
 test "undoing gives back the last of the places that were given up" with scenarios {
   with_server(() => {
-    Hamlet { oak, ash, ann, .. } = matched_hamlet()
+    District { oak, ash, ann, .. } = matched_district(also_rank_elm: :ben_and_cal)
     _ = ann.withdraw()
     _ = ann.choose_late([ash])
     expect admit_from_waiting_list(ash).text_at("child") == ann.id
@@ -295,7 +282,7 @@ test "undoing gives back the last of the places that were given up" with scenari
 
 test "undoing gives back a place that was won on appeal" with scenarios {
   with_server(() => {
-    Hamlet { oak, elm, ash, cal, .. } = matched_hamlet()
+    District { oak, elm, ash, cal, .. } = matched_district(also_rank_elm: :ben_and_cal)
     _ = decide_appeal(cal.appeal(ash), "upheld")
     expect cal.waits_for([oak, elm]) and cal.withdraw().status() == 204
     expect cal.undo_withdrawal().status() == 204 and cal.has_place(ash, "by_appeal")
@@ -309,7 +296,7 @@ test "undoing gives back a place that was won on appeal" with scenarios {
 
 test "undoing is refused while the school is full, and can take an extra seat" with scenarios {
   with_server(() => {
-    Hamlet { oak, ash, ann, ben, .. } = matched_hamlet()
+    District { oak, ash, ann, ben, .. } = matched_district(also_rank_elm: :ben_and_cal)
     _ = ann.withdraw()
     record = "/clearings/{officer().post("/clearings", "").text_at("id")}/moves"
     _ = ann.choose_late([ash])

@@ -2,13 +2,13 @@
 import json
 import server/scenarios
 import ./district {
-  admit_from_waiting_list, Lane, listed, matched_lane, officer, open_lane, pass_deadline, refusal,
-  with_server,
+  admit_from_waiting_list, District, listed, matched_district, officer, open_district,
+  pass_deadline, refusal, with_server,
 }
 
 test "neither the match nor a clearing takes a body" with scenarios {
   with_server(() => {
-    Lane { oak, ann, .. } = open_lane()
+    District { oak, ann, .. } = open_district()
     pass_deadline()
     expect officer().post("/match", `{"dry_run": true}`).status() == 400 and ann.is_unplaced()
     expect officer().post("/match", `{}`).status() == 200 and ann.is_at(oak)
@@ -21,7 +21,7 @@ test "neither the match nor a clearing takes a body" with scenarios {
 
 test "a withdrawal can't name a school, nor an admission a child" with scenarios {
   with_server(() => {
-    Lane { oak, elm, ann, ben, cal, .. } = matched_lane()
+    District { oak, elm, ann, ben, cal, .. } = matched_district()
     (path, at_elm) = ("/children/{ann.id}/withdrawal", json.object().put("school", elm.id).finish())
     expect ann.family.post(path, at_elm).status() == 400
     expect ben.family.post(path, at_elm).status() == 404 and ann.is_at(oak)
@@ -42,7 +42,7 @@ test "every write refuses a body that it doesn't take, once it has checked its c
     with scenarios {
   is_matched = each(false, true)
   with_server(() => {
-    Lane { oak, ann, .. } = if is_matched { matched_lane() } else { open_lane() }
+    District { oak, ann, .. } = if is_matched { matched_district() } else { open_district() }
     writes = scenarios.served_routes().filter(((method, _)) => method != "GET")
     expect writes.has(("POST", "/match"))
     for (method, pattern) in writes {
@@ -63,7 +63,7 @@ test "every write refuses a body that it doesn't take, once it has checked its c
 
 test "an empty object is as good as no body, whatever its spacing or its type" with scenarios {
   with_server(() => {
-    Lane { oak, ann, .. } = matched_lane()
+    District { oak, ann, .. } = matched_district()
     path = "/children/{ann.id}/withdrawal"
     for body in ["", `{}`, " \{ }\n"] {
       expect ann.family.post(path, body, :form).status() == 204 and ann.is_unplaced()

@@ -1,8 +1,8 @@
 import tasks
 import server/scenarios { kill, start }
 import ./district {
-  add_extra_seat, admit_from_waiting_list, decide_appeal, Holder, listed, matched_village, officer,
-  Pupil, refusal, unplaced_names, Village, with_server,
+  add_extra_seat, admit_from_waiting_list, decide_appeal, Holder, LargerDistrict, listed,
+  matched_larger_district, officer, Pupil, refusal, unplaced_names, with_server,
 }
 
 fn post_clearing() -> scenarios.Reply { officer().post("/clearings", "") }
@@ -16,22 +16,22 @@ fn move(pupil: Pupil, from: Holder?, to: Holder) -> MoveView {
 }
 
 // Leaves three vacancies, which move four children.
-fn Village.prepare_chain(self) {
+fn LargerDistrict.prepare_chain(self) {
   expect @cal.choose_late([@ash]).status() == 204
   expect @dee.choose_late([@ash, @yew]).status() == 204
   expect @eve.choose_late([@oak, @yew, @ash]).status() == 204
   expect @ann.withdraw().status() == 204
 }
 
-fn Village.is_cleared(self) -> Bool {
+fn LargerDistrict.is_cleared(self) -> Bool {
   @ben.is_at(@oak) and @cal.is_at(@elm) and @dee.is_at(@ash) and @eve.is_at(@yew)
 }
 
 test "a clearing fills the seats that it frees, and its record doesn't change" with scenarios {
   with_server(() => {
-    village = matched_village()
-    Village { oak, elm, ash, yew, ben, cal, dee, eve, .. } = village
-    village.prepare_chain()
+    district = matched_larger_district()
+    LargerDistrict { oak, elm, ash, yew, ben, cal, dee, eve, .. } = district
+    district.prepare_chain()
     first = post_clearing()
     expect first.status() == 201 and first.int_at("moved") == 4 and first.text_at("by") == "olga"
     expect first.text_at("at").starts_with("2027-03-01T10:")
@@ -42,7 +42,7 @@ test "a clearing fills the seats that it frees, and its record doesn't change" w
       move(eve, none, yew),
     ]
     expect moves_of(first) == json.encode(expected) and moves_of(first).contains(`"from":null`)
-    expect village.is_cleared() and ben.application().text_at("place.means") == "by_waiting_list"
+    expect district.is_cleared() and ben.application().text_at("place.means") == "by_waiting_list"
     expect ben.waits_for([])
       and cal.waits_for([oak])
       and dee.waits_for([elm])
@@ -64,7 +64,7 @@ test "a clearing fills the seats that it frees, and its record doesn't change" w
 
 test "a clearing ends appeals as any move does, and an open one reserves nothing" with scenarios {
   with_server(() => {
-    Village { oak, elm, ash, yew, cal, dee, .. } = matched_village()
+    LargerDistrict { oak, elm, ash, yew, cal, dee, .. } = matched_larger_district()
     _ = dee.choose_late([ash, yew])
     for school in [oak, elm, yew] { _ = dee.appeal(school) }
     cals = cal.appeal(ash)
@@ -77,7 +77,7 @@ test "a clearing ends appeals as any move does, and an open one reserves nothing
 
 test "a clearing leaves the extra seats for appeals" with scenarios {
   with_server(() => {
-    Village { oak, ann, ben, cal, .. } = matched_village()
+    LargerDistrict { oak, ann, ben, cal, .. } = matched_larger_district()
     _ = add_extra_seat(oak)
     expect listed(officer(), "/vacancies", "name") == ["Ash", "Yew"]
     expect post_clearing().int_at("moved") == 0
@@ -89,7 +89,7 @@ test "a clearing leaves the extra seats for appeals" with scenarios {
 
 test "no clearing moves a child who has won an appeal that said to leave the lists" with scenarios {
   with_server(() => {
-    Village { oak, ash, yew, dee, .. } = matched_village()
+    LargerDistrict { oak, ash, yew, dee, .. } = matched_larger_district()
     _ = dee.choose_late([ash])
     expect decide_appeal(dee.appeal_to_stop_waiting(yew), "upheld").status() == 200
     expect dee.waits_for([]) and post_clearing().int_at("moved") == 0
@@ -102,7 +102,7 @@ test "clearings are for officers, after the match" with scenarios {
   with_server(() => {
     early = [post_clearing(), officer().get("/clearings"), officer().get("/clearings/1/moves")]
     expect early.all(reply => refusal(reply) == "409 not_matched")
-    Village { oak, cal, .. } = matched_village()
+    LargerDistrict { oak, cal, .. } = matched_larger_district()
     path = "/clearings/{post_clearing().text_at("id")}/moves"
     for client in [oak.client, cal.family] {
       replies = [client.post("/clearings", ""), client.get("/clearings"), client.get(path)]
@@ -115,13 +115,13 @@ test "clearings are for officers, after the match" with scenarios {
 
 test "two clearings and an admission at once end where one clearing would" with scenarios {
   with_server(() => {
-    village = matched_village()
-    village.prepare_chain()
+    district = matched_larger_district()
+    district.prepare_chain()
     replies = simulate(only: [], () => tasks.map_index(3, at => {
-      if at == 0 { admit_from_waiting_list(village.oak) } else { post_clearing() }
+      if at == 0 { admit_from_waiting_list(district.oak) } else { post_clearing() }
     }))
 
-    expect village.is_cleared()
+    expect district.is_cleared()
     expect replies[1..].map(reply => reply.int_at("moved")).sorted()
       == [0, if replies[0].status() == 200 { 3 } else { 4 }]
   })
@@ -129,15 +129,15 @@ test "two clearings and an admission at once end where one clearing would" with 
 
 test "whatever fails, a clearing is saved whole or not at all" with scenarios {
   with_server(() => {
-    village = matched_village()
-    village.prepare_chain()
+    district = matched_larger_district()
+    district.prepare_chain()
     reply = simulate(() => post_clearing())
     saved = listed(officer(), "/clearings", "id")
     if saved.is_empty() {
       expect reply.end is not :status(201)
-      expect village.ben.is_at(village.elm) and unplaced_names() == ["Cal", "Dee", "Eve"]
+      expect district.ben.is_at(district.elm) and unplaced_names() == ["Cal", "Dee", "Eve"]
     } else {
-      expect village.is_cleared()
+      expect district.is_cleared()
       expect officer().get("/clearings/{saved[0]}/moves").int_at("items.size") == 4
     }
   })

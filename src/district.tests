@@ -150,31 +150,8 @@ pub fn Pupil.waits_for(self, schools: [Holder]) -> Bool {
   @application().json_at("waiting_for") == ids_of(schools)
 }
 
-pub data Village {
-  oak: Holder,
-  elm: Holder,
-  ash: Holder,
-  yew: Holder,
-  ann: Pupil,
-  ben: Pupil,
-  cal: Pupil,
-  dee: Pupil,
-  eve: Pupil,
-}
-
-// Each school has one seat. The match gives Ann Oak and Ben Elm, and Eve is enrolled after it.
-pub fn matched_village(dee_has_sibling_at_oak: Bool = false) -> Village {
-  (oak, elm) = (school_with_seats("Oak", 1), school_with_seats("Elm", 1))
-  (ash, yew) = (school_with_seats("Ash", 1), school_with_seats("Yew", 1))
-  (ann, ben) = (applicant("Ann", 100, [oak]), applicant("Ben", 200, [oak, elm]))
-  (cal, dee) = (applicant("Cal", 300, [oak, elm]), applicant("Dee", 400, [elm]))
-  if dee_has_sibling_at_oak {
-    expect decide_claim(dee.claim_priority(oak, "sibling"), "verified").status() == 200
-  }
-
-  run_match()
-  expect ann.is_at(oak) and ben.is_at(elm)
-  Village { oak, elm, ash, yew, ann, ben, cal, dee, eve: enroll("Eve", 50) }
+pub fn Pupil.position_at(self, school: Holder) -> Int {
+  @family.get("/children/{@id}/waiting-lists/{school.id}").int_at("position")
 }
 
 // One field of every item in a list. It reads pages of one item, so as to try every cursor.
@@ -190,19 +167,58 @@ pub fn listed(client: TestClient, path: Str, field: Str) -> List<Text> {
 
 pub fn unplaced_names() -> List<Text> { listed(officer(), "/unplaced", "name") }
 
-pub data Lane { oak: Holder, elm: Holder, ash: Holder, ann: Pupil, ben: Pupil, cal: Pupil }
+// The district that most scenes use. Each school has one seat. Ann, Ben and Cal live 100, 200 and
+// 300 m away, and all rank Oak first.
+pub data District { oak: Holder, elm: Holder, ash: Holder, ann: Pupil, ben: Pupil, cal: Pupil }
 
-// Each school has one seat, and goes by distance. All three children rank only Oak.
-pub fn open_lane() -> Lane {
+// Who has Elm as a second choice.
+pub type AlsoRankElm = nobody | ben | ben_and_cal
+
+pub fn open_district(
+  also_rank_elm: AlsoRankElm = :nobody,
+  priorities: Str = `["distance"]`,
+) -> District {
   (oak, elm, ash) = (add_school("Oak"), add_school("Elm"), add_school("Ash"))
-  for school in [oak, elm, ash] { expect publish(school, 1, `["distance"]`).status() == 200 }
-  (ann, ben) = (applicant("Ann", 100, [oak]), applicant("Ben", 200, [oak]))
-  Lane { oak, elm, ash, ann, ben, cal: applicant("Cal", 300, [oak]) }
+  for school in [oak, elm, ash] { expect publish(school, 1, priorities).status() == 200 }
+  ann = applicant("Ann", 100, [oak])
+  ben = applicant("Ben", 200, if also_rank_elm is :nobody { [oak] } else { [oak, elm] })
+  cal = applicant("Cal", 300, if also_rank_elm is :ben_and_cal { [oak, elm] } else { [oak] })
+  District { oak, elm, ash, ann, ben, cal }
 }
 
-// The match gives Ann Oak.
-pub fn matched_lane() -> Lane {
-  lane = open_lane()
+// The match gives Ann Oak, and Ben Elm if he ranked it. Ben and then Cal wait for Oak.
+pub fn matched_district(also_rank_elm: AlsoRankElm = :nobody) -> District {
+  district = open_district(also_rank_elm)
+  District { oak, elm, ann, ben, cal, .. } = district
   run_match()
-  lane
+  expect ann.is_at(oak) and ben.is_at(elm) == (also_rank_elm is not :nobody)
+  expect ben.position_at(oak) == 1 and cal.position_at(oak) == 2
+  district
+}
+
+// The same district with one more school and two more children, for late choices and clearings.
+pub data LargerDistrict {
+  oak: Holder,
+  elm: Holder,
+  ash: Holder,
+  yew: Holder,
+  ann: Pupil,
+  ben: Pupil,
+  cal: Pupil,
+  dee: Pupil,
+  eve: Pupil,
+}
+
+// Siblings come first here. Ben and Cal also rank Elm, and Dee ranks only Elm. The match gives Ann
+// Oak and Ben Elm, and Eve is enrolled after it.
+pub fn matched_larger_district(dee_has_sibling_at_oak: Bool = false) -> LargerDistrict {
+  District { oak, elm, ash, ann, ben, cal } = open_district(:ben_and_cal, `["sibling","distance"]`)
+  (yew, dee) = (school_with_seats("Yew", 1), applicant("Dee", 400, [elm]))
+  if dee_has_sibling_at_oak {
+    expect decide_claim(dee.claim_priority(oak, "sibling"), "verified").status() == 200
+  }
+
+  run_match()
+  expect ann.is_at(oak) and ben.is_at(elm)
+  LargerDistrict { oak, elm, ash, yew, ann, ben, cal, dee, eve: enroll("Eve", 50) }
 }

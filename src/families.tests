@@ -2,7 +2,8 @@ import json
 import tasks
 import server/scenarios { kill, start }
 import ./district {
-  add_school, enroll, family_details, Lane, matched_lane, officer, Pupil, refusal, with_server,
+  add_school, District, enroll, family_details, matched_district, officer, open_district, Pupil,
+  refusal, run_match, with_server,
 }
 
 test "only a family and the officers see its details" with scenarios {
@@ -40,7 +41,7 @@ fn Pupil.family_size(self) -> Int {
 
 test "a family can't have two children of exactly the same name" with scenarios {
   with_server(() => {
-    Lane { ann, ben, .. } = matched_lane()
+    District { ann, ben, .. } = matched_district()
     expect refusal(ann.add_sibling("Ann")) == "409 already_enrolled" and ann.family_size() == 1
     for name in ["Ann B", "ann", "Ann "] { expect ann.add_sibling(name).status() == 201 }
     expect ben.add_sibling("Ann").status() == 201
@@ -49,7 +50,7 @@ test "a family can't have two children of exactly the same name" with scenarios 
 
 test "of eight requests at once to add the same child, one does" with scenarios {
   with_server(() => {
-    cal = matched_lane().cal
+    cal = matched_district().cal
     replies = simulate(only: [], () => tasks.map_index(8, _ => cal.add_sibling("Zoe")))
     expect replies.filter(reply => reply.status() != 201).map(refusal)
       == List.filled(7, "409 already_enrolled")
@@ -71,14 +72,10 @@ fn Pupil.correct_home(self, distance: Int) -> scenarios.Reply {
   officer().put("/families/{@family_id}", family_details("A family", distance))
 }
 
-fn Pupil.position_at(self, school: district.Holder) -> Int {
-  @family.get("/children/{@id}/waiting-lists/{school.id}").int_at("position")
-}
-
 test "a late family's home can be corrected, which reorders the lists but moves nobody"
     with scenarios {
   with_server(() => {
-    elm = matched_lane().elm
+    elm = matched_district().elm
     (dee, eve) = (enroll("Dee", 5_000), enroll("Eve", 900))
     for pupil in [dee, eve] { expect pupil.choose_late([elm]).status() == 204 }
     expect dee.position_at(elm) == 2
@@ -94,7 +91,7 @@ test "a late family's home can be corrected, which reorders the lists but moves 
 
 test "a home that the match used can't be corrected, though the name can" with scenarios {
   with_server(() => {
-    ben = matched_lane().ben
+    ben = matched_district().ben
     expect refusal(ben.correct_home(50)) == "409 already_matched"
     expect ben.withdraw().status() == 204 and ben.add_sibling("Zoe").status() == 201
     expect refusal(ben.correct_home(50)) == "409 already_matched"
@@ -104,9 +101,9 @@ test "a home that the match used can't be corrected, though the name can" with s
 
 test "the match didn't use the home of a family that emptied its ranking" with scenarios {
   with_server(() => {
-    cal = district.open_lane().cal
+    cal = open_district().cal
     expect cal.rank([]).status() == 204
-    district.run_match()
+    run_match()
     expect cal.correct_home(50).int_at("home.east") == 50
   })
 }

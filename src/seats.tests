@@ -1,7 +1,7 @@
 import server/scenarios
 import ./district {
-  add_extra_seat, applicant, decide_appeal, listed, matched_village, officer, refusal, run_match,
-  school_with_seats, seats_of, Village, with_server,
+  add_extra_seat, applicant, decide_appeal, LargerDistrict, listed, matched_larger_district,
+  officer, refusal, run_match, school_with_seats, seats_of, with_server,
 }
 
 test "an officer authorizes an extra seat after the match, on the record" with scenarios {
@@ -27,7 +27,7 @@ test "an officer authorizes an extra seat after the match, on the record" with s
 test "families and officers see which schools have vacancies" with scenarios {
   with_server(() => {
     expect refusal(officer().get("/vacancies")) == "409 not_matched"
-    Village { oak, ash, yew, cal, .. } = matched_village()
+    LargerDistrict { oak, ash, yew, cal, .. } = matched_larger_district()
     left = [
       Vacancies { id: ash.id, name: "Ash", vacancies: 1 },
       Vacancies { id: yew.id, name: "Yew", vacancies: 1 },

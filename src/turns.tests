@@ -2,10 +2,10 @@
 // test/long_changes.py has changes that are long in themselves.
 import tasks
 import server/scenarios { set_disk_fault, wait }
-import ./district { matched_village, officer, Pupil, refusal, Village, with_server }
+import ./district { LargerDistrict, matched_larger_district, officer, Pupil, refusal, with_server }
 
 // Does something a second into a clearing that takes this long, and that gives Ben Oak.
-fn Village.during_clearing(self, lasting: Duration, meanwhile: fn()) {
+fn LargerDistrict.during_clearing(self, lasting: Duration, meanwhile: fn()) {
   expect @ann.withdraw().status() == 204
   set_disk_fault(:slow(lasting))
   (clearing, _) = tasks.all(
@@ -22,36 +22,36 @@ fn Village.during_clearing(self, lasting: Duration, meanwhile: fn()) {
 
 test "a write waits for a clearing, and is done after it" with scenarios {
   with_server(() => {
-    village = matched_village()
-    village.during_clearing(15s, () => { expect village.ben.withdraw().status() == 204 })
-    expect village.ben.is_unplaced() and village.cal.is_at(village.elm)
+    district = matched_larger_district()
+    district.during_clearing(15s, () => { expect district.ben.withdraw().status() == 204 })
+    expect district.ben.is_unplaced() and district.cal.is_at(district.elm)
   })
 }
 
 test "a write that has waited 20 seconds gets 503, changes nothing and can be sent again"
     with scenarios {
   with_server(() => {
-    village = matched_village()
-    ben = Pupil { ..village.ben, family: village.ben.family.with_header("idempotency-key", "1") }
-    village.during_clearing(25s, () => {
+    district = matched_larger_district()
+    ben = Pupil { ..district.ben, family: district.ben.family.with_header("idempotency-key", "1") }
+    district.during_clearing(25s, () => {
       reply = ben.withdraw()
       expect refusal(reply) == "503 busy" and reply.header("retry-after") != ""
     })
 
-    expect village.ben.is_at(village.oak)
-    expect ben.withdraw().status() == 204 and village.ben.is_unplaced()
+    expect district.ben.is_at(district.oak)
+    expect ben.withdraw().status() == 204 and district.ben.is_unplaced()
   })
 }
 
 test "a read is answered while hundreds of writes wait" with scenarios {
   with_server(() => {
-    village = matched_village()
-    village.during_clearing(15s, () => {
+    district = matched_larger_district()
+    district.during_clearing(15s, () => {
       (withdrawals, application) = tasks.all(
-        () => tasks.map_index(600, _ => village.dee.withdraw()),
+        () => tasks.map_index(600, _ => district.dee.withdraw()),
         () => {
           wait(2s)
-          village.dee.family.with_timeout(1s).get("/children/{village.dee.id}")
+          district.dee.family.with_timeout(1s).get("/children/{district.dee.id}")
         },
       )
 

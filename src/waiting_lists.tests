@@ -1,7 +1,7 @@
 import server/scenarios
 import ./district {
-  add_extra_seat, admit_from_waiting_list, applicant, decide_appeal, Holder, ids_of,
-  matched_village, officer, Pupil, refusal, run_match, school_with_seats, Village, with_server,
+  add_extra_seat, admit_from_waiting_list, applicant, decide_appeal, Holder, ids_of, LargerDistrict,
+  matched_larger_district, officer, Pupil, refusal, run_match, school_with_seats, with_server,
 }
 
 test "a vacancy goes to the waiting child with the highest priority" with scenarios {
@@ -88,7 +88,7 @@ test "late choosers come after those who ranked the school, and go by its priori
     with scenarios {
   has_sibling = each(false, true)
   with_server(() => {
-    Village { oak, elm, ben, cal, dee, eve, .. } = matched_village(has_sibling)
+    LargerDistrict { oak, elm, ben, cal, dee, eve, .. } = matched_larger_district(has_sibling)
     expect dee.choose_late([oak]).status() == 204 and eve.choose_late([oak, elm]).status() == 204
     expect_list(oak, if has_sibling { [ben, cal, dee, eve] } else { [ben, cal, eve, dee] })
     expect_list(elm, [cal, dee, eve])
@@ -102,7 +102,7 @@ test "late choosers come after those who ranked the school, and go by its priori
 test "a child who was withdrawn waits only for the late choices that they make afterward"
     with scenarios {
   with_server(() => {
-    Village { elm, ash, yew, ben, .. } = matched_village()
+    LargerDistrict { elm, ash, yew, ben, .. } = matched_larger_district()
     _ = ben.withdraw()
     expect ben.choose_late([ash]).status() == 204 and ben.waits_for([ash])
     _ = ben.withdraw()
@@ -115,7 +115,7 @@ test "a child who was withdrawn waits only for the late choices that they make a
 
 test "late choices count below the ranking, and above any other school" with scenarios {
   with_server(() => {
-    Village { oak, elm, ash, yew, dee, .. } = matched_village()
+    LargerDistrict { oak, elm, ash, yew, dee, .. } = matched_larger_district()
     _ = dee.choose_late([ash, oak])
     _ = decide_appeal(dee.appeal(yew), "upheld")
     expect dee.is_at(yew) and dee.waits_for([elm, ash, oak])
