@@ -4,8 +4,8 @@ import server/access_test { Customer }
 import server/request_search
 import server/scenarios { anonymous }
 import ./district {
-  add_extra_seat, admit_from_waiting_list, decide_appeal, applicant, decide_claim, holder, Holder,
-  Pupil, officer, run_match, school_with_seats, set_deadline, with_server,
+  add_extra_seat, admit_from_waiting_list, applicant, decide_appeal, decide_claim, Holder, holder,
+  officer, Pupil, run_match, school_with_seats, set_deadline, with_server,
 }
 
 const officers_only: List<Text> = [
@@ -88,7 +88,7 @@ fn after_the_match(name: Str) -> Customer {
   _ = decide_appeal(rival.appeal(school), "upheld")
 
   _ = pupil.family.get("/children/{pupil.id}/waiting-lists/{oak.id}")
-  _ = pupil.family.delete("/children/{pupil.id}/appeals/{pupil.appeal(oak).text_at("id")}")
+  _ = pupil.withdraw_appeal(pupil.appeal(oak))
   _ = pupil.appeal(oak)
   Customer { ..customer(pupil, school), people: [pupil.family, rival.family, school.client] }
 }

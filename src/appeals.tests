@@ -71,8 +71,8 @@ test "a family can withdraw its own appeal, and make it again" with scenarios {
     (oak, ann, bo) = (school_with_seats("Oak", 1), enroll("Ann", 100), enroll("Bo", 200))
     run_match()
     made = ann.appeal(oak)
-    expect bo.family.delete("/children/{bo.id}/appeals/{made.text_at("id")}").status() == 404
-    expect ann.family.delete("/children/{ann.id}/appeals/{made.text_at("id")}").status() == 204
+    expect bo.withdraw_appeal(made).status() == 404
+    expect ann.withdraw_appeal(made).status() == 204
     expect refusal(decide_appeal(made, "upheld")) == "409 not_open"
     expect ann.appeal(oak).status() == 201
   })
@@ -106,7 +106,7 @@ test "such an appeal ends no wait if it's dismissed or withdrawn, or lapses" wit
     made = ben.appeal_to_stop_waiting(ash)
     _ = match ending {
       "dismissed" => decide_appeal(made, "dismissed")
-      "withdrawn" => ben.family.delete("/children/{ben.id}/appeals/{made.text_at("id")}")
+      "withdrawn" => ben.withdraw_appeal(made)
       else => decide_appeal(ben.appeal(yew), "upheld")
     }
 

@@ -3,9 +3,9 @@ import server/scenarios { kill, start }
 import server/two_worlds
 import ./district {
   add_extra_seat, add_school, admit_from_waiting_list, applicant, decide_appeal, District, enroll,
-  Holder, ids_of, LargerDistrict, listed, matched_district, matched_larger_district, officer,
-  pass_deadline, Pupil, refusal, run_match, school_with_seats, seats_of, unplaced_names,
-  with_server,
+  expect_waiting_list, Holder, ids_of, LargerDistrict, listed, matched_district,
+  matched_larger_district, officer, pass_deadline, post_clearing, Pupil, refusal, roster_of,
+  run_match, school_with_seats, seats_of, unplaced_names, with_server,
 }
 
 test "a family can change its ranking until the deadline" with scenarios {
@@ -132,26 +132,14 @@ test "a child is listed as unplaced unless they were withdrawn and have made no 
   })
 }
 
-fn Pupil.has_place(self, school: Holder, means: Str) -> Bool {
-  @is_at(school) and @application().text_at("place.means") == means
-}
-
-fn roster_of(school: Holder) -> List<Text> {
-  listed(school.client, "/schools/{school.id}/roster", "name")
-}
-
-fn has_waiting(school: Holder, pupils: [Pupil]) -> Bool {
-  officer().get("/schools/{school.id}/waiting-list").json_at("first")
-    == json.encode(pupils.map(pupil => copy pupil.id))
-}
-
 test "undoing a withdrawal gives the place back, ahead of the waiting list" with scenarios {
   with_server(() => {
     District { oak, ann, ben, cal, .. } = matched_district(also_rank_elm: :ben_and_cal)
     expect ann.withdraw().status() == 204 and roster_of(oak) == []
     expect ann.undo_withdrawal().status() == 204
     expect ann.has_place(oak, "by_match") and roster_of(oak) == ["Ann"]
-    expect listed(officer(), "/vacancies", "name") == ["Ash"] and has_waiting(oak, [ben, cal])
+    expect listed(officer(), "/vacancies", "name") == ["Ash"]
+    expect_waiting_list(oak, [ben, cal])
     expect refusal(ann.undo_withdrawal()) == "409 already_placed"
   })
 }
@@ -166,7 +154,8 @@ test "undoing brings back no wait or appeal, and works after two withdrawals and
     start([])
     expect ben.undo_withdrawal().status() == 204
     expect ben.has_place(elm, "by_match") and ben.waits_for([])
-    expect ben.appeal_statuses() == ["withdrawn"] and has_waiting(oak, [cal])
+    expect ben.appeal_statuses() == ["withdrawn"]
+    expect_waiting_list(oak, [cal])
   })
 }
 
@@ -202,7 +191,7 @@ test "undoing ends later waits and appeals for schools that are no better" with 
     expect ann.undo_withdrawal().status() == 204 and ann.is_at(oak)
     expect ann.application().json_at("late_choices") == ids_of([ash])
     expect ann.waits_for([]) and ann.appeal_statuses() == ["lapsed"]
-    expect officer().post("/clearings", "").int_at("moved") == 0
+    expect post_clearing().int_at("moved") == 0
   })
 }
 
@@ -231,7 +220,7 @@ test "undoing ends every wait, if the family never listed the school that it get
   with_server(() => {
     district = matched_district()
     district.undo_after_choosing([district.ash])
-    expect district.ben.waits_for([]) and officer().post("/clearings", "").int_at("moved") == 0
+    expect district.ben.waits_for([]) and post_clearing().int_at("moved") == 0
   })
 }
 
@@ -239,8 +228,7 @@ test "undoing keeps a wait for a late choice above the school that it gets back"
   with_server(() => {
     district = matched_district()
     district.undo_after_choosing([district.ash, district.elm])
-    expect district.ben.waits_for([district.ash])
-      and officer().post("/clearings", "").int_at("moved") == 1
+    expect district.ben.waits_for([district.ash]) and post_clearing().int_at("moved") == 1
     expect district.ben.is_at(district.ash)
   })
 }
@@ -298,7 +286,7 @@ test "undoing is refused while the school is full, and can take an extra seat" w
   with_server(() => {
     District { oak, ash, ann, ben, .. } = matched_district(also_rank_elm: :ben_and_cal)
     _ = ann.withdraw()
-    record = "/clearings/{officer().post("/clearings", "").text_at("id")}/moves"
+    record = "/clearings/{post_clearing().text_at("id")}/moves"
     _ = ann.choose_late([ash])
     _ = ann.appeal(ash)
     (application, moved) = (ann.application().body, officer().get(record).body)

@@ -3,7 +3,7 @@ import json
 import server/scenarios
 import ./district {
   admit_from_waiting_list, District, listed, matched_district, officer, open_district,
-  pass_deadline, refusal, with_server,
+  pass_deadline, post_match, refusal, roster_of, with_server,
 }
 
 test "neither the match nor a clearing takes a body" with scenarios {
@@ -13,7 +13,7 @@ test "neither the match nor a clearing takes a body" with scenarios {
     expect officer().post("/match", `{"dry_run": true}`).status() == 400 and ann.is_unplaced()
     expect officer().post("/match", `{}`).status() == 200 and ann.is_at(oak)
     expect officer().post("/match", `{"dry_run": true}`).status() == 400
-    expect refusal(officer().post("/match", "")) == "409 already_matched"
+    expect refusal(post_match()) == "409 already_matched"
     expect officer().post("/clearings", "x").status() == 400
     expect listed(officer(), "/clearings", "id") == []
   })
@@ -29,7 +29,7 @@ test "a withdrawal can't name a school, nor an admission a child" with scenarios
 
     for_cal = json.object().put("child", cal.id).finish()
     expect officer().post("/schools/{oak.id}/admissions", for_cal).status() == 400
-    expect listed(oak.client, "/schools/{oak.id}/roster", "name") == []
+    expect roster_of(oak) == []
     expect admit_from_waiting_list(oak).text_at("child") == ben.id
   })
 }

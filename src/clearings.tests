@@ -2,10 +2,8 @@ import tasks
 import server/scenarios { kill, start }
 import ./district {
   add_extra_seat, admit_from_waiting_list, decide_appeal, Holder, LargerDistrict, listed,
-  matched_larger_district, officer, Pupil, refusal, unplaced_names, with_server,
+  matched_larger_district, officer, post_clearing, Pupil, refusal, unplaced_names, with_server,
 }
-
-fn post_clearing() -> scenarios.Reply { officer().post("/clearings", "") }
 
 fn moves_of(made: scenarios.Reply) -> Text {
   officer().get("/clearings/{made.text_at("id")}/moves").json_at("items")

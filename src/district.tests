@@ -94,13 +94,19 @@ pub fn decide_claim(made: Reply, status: Str) -> Reply {
   officer().post("/claims/{made.text_at("id")}/decision", decision(status))
 }
 
+pub fn post_match() -> Reply { officer().post("/match", "") }
+
 pub fn run_match() {
   pass_deadline()
-  expect officer().post("/match", "").status() == 200
+  expect post_match().status() == 200
 }
 
 pub fn Pupil.is_at(self, school: Holder) -> Bool {
   not @is_unplaced() and @application().text_at("place.school") == school.id
+}
+
+pub fn Pupil.has_place(self, school: Holder, means: Str) -> Bool {
+  @is_at(school) and @application().text_at("place.means") == means
 }
 
 pub fn Pupil.is_unplaced(self) -> Bool { @application().json_at("place") == "null" }
@@ -126,6 +132,11 @@ pub fn decide_appeal(made: Reply, status: Str) -> Reply {
   officer().post("/appeals/{made.text_at("id")}/decision", decision(status))
 }
 
+// `made` is the reply to an appeal, which may be another child's.
+pub fn Pupil.withdraw_appeal(self, made: Reply) -> Reply {
+  @family.delete("/children/{@id}/appeals/{made.text_at("id")}")
+}
+
 pub fn Pupil.appeal_statuses(self) -> List<Text> {
   appeals = @family.get("/children/{@id}/appeals")
   List.filled_by(appeals.int_at("items.size"), at => appeals.text_at("items.{at}.status"))
@@ -134,6 +145,8 @@ pub fn Pupil.appeal_statuses(self) -> List<Text> {
 pub fn admit_from_waiting_list(school: Holder) -> Reply {
   officer().post("/schools/{school.id}/admissions", "")
 }
+
+pub fn post_clearing() -> Reply { officer().post("/clearings", "") }
 
 pub fn Pupil.withdraw(self) -> Reply { @family.post("/children/{@id}/withdrawal", "") }
 
@@ -154,6 +167,13 @@ pub fn Pupil.position_at(self, school: Holder) -> Int {
   @family.get("/children/{@id}/waiting-lists/{school.id}").int_at("position")
 }
 
+// Checks the officer's list, and the position that each family is told.
+pub fn expect_waiting_list(school: Holder, pupils: [Pupil]) {
+  expect officer().get("/schools/{school.id}/waiting-list").json_at("first")
+    == json.encode(pupils.map(pupil => copy pupil.id))
+  for at, pupil in pupils { expect pupil.position_at(school) == at + 1 }
+}
+
 // One field of every item in a list. It reads pages of one item, so as to try every cursor.
 pub fn listed(client: TestClient, path: Str, field: Str) -> List<Text> {
   var page = client.get("{path}?limit=1"), values = List<Text>()
@@ -163,6 +183,10 @@ pub fn listed(client: TestClient, path: Str, field: Str) -> List<Text> {
     if page.json_at("next") == "null" { return values }
     page = client.get("{path}?limit=1&from={page.text_at("next")}")
   }
+}
+
+pub fn roster_of(school: Holder) -> List<Text> {
+  listed(school.client, "/schools/{school.id}/roster", "name")
 }
 
 pub fn unplaced_names() -> List<Text> { listed(officer(), "/unplaced", "name") }
@@ -192,7 +216,7 @@ pub fn matched_district(also_rank_elm: AlsoRankElm = :nobody) -> District {
   District { oak, elm, ann, ben, cal, .. } = district
   run_match()
   expect ann.is_at(oak) and ben.is_at(elm) == (also_rank_elm is not :nobody)
-  expect ben.position_at(oak) == 1 and cal.position_at(oak) == 2
+  expect_waiting_list(oak, [ben, cal])
   district
 }
 

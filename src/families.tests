@@ -2,8 +2,8 @@ import json
 import tasks
 import server/scenarios { kill, start }
 import ./district {
-  add_school, District, enroll, family_details, matched_district, officer, open_district, Pupil,
-  refusal, run_match, with_server,
+  add_school, District, enroll, family_details, matched_district, officer, open_district,
+  post_clearing, Pupil, refusal, run_match, with_server,
 }
 
 test "only a family and the officers see its details" with scenarios {
@@ -83,9 +83,9 @@ test "a late family's home can be corrected, which reorders the lists but moves 
     kill()
     start([])
     expect dee.position_at(elm) == 1
-    expect officer().post("/clearings", "").int_at("moved") == 1 and dee.is_at(elm)
+    expect post_clearing().int_at("moved") == 1 and dee.is_at(elm)
     expect dee.correct_home(5_000).status() == 200 and dee.is_at(elm)
-    expect officer().post("/clearings", "").int_at("moved") == 0
+    expect post_clearing().int_at("moved") == 0
   })
 }
 

@@ -3,7 +3,7 @@ import tasks
 import server/scenarios { Reply }
 import ./district {
   add_extra_seat, admit_from_waiting_list, applicant, decide_appeal, enroll, Holder, officer,
-  pass_deadline, run_match, school_with_seats, seats_of, with_server,
+  pass_deadline, post_match, run_match, school_with_seats, seats_of, with_server,
 }
 
 test "whatever fails, the match is saved whole or not at all, and a retry finishes it"
@@ -12,13 +12,13 @@ test "whatever fails, the match is saved whole or not at all, and a retry finish
     (oak, elm) = (school_with_seats("Oak", 1), school_with_seats("Elm", 1))
     (ann, bo) = (applicant("Ann", 100, [oak, elm]), applicant("Bo", 200, [oak, elm]))
     pass_deadline()
-    replies = simulate(() => tasks.map_index(2, _ => officer().post("/match", "")))
+    replies = simulate(() => tasks.map_index(2, _ => post_match()))
     expect replies.count(reply => reply.end is :status(200)) <= 1
 
     if officer().get("/round").text_at("phase") != "matched" {
       expect not replies.any(reply => reply.end is :status(200))
       expect ann.is_unplaced() and bo.is_unplaced()
-      expect officer().post("/match", "").status() == 200
+      expect post_match().status() == 200
     }
 
     expect ann.is_at(oak) and bo.is_at(elm)

@@ -1,7 +1,7 @@
 import server/scenarios { kill, start }
 import ./district {
-  applicant, decide_claim, enroll, family_details, officer, pass_deadline, refusal, run_match,
-  school_with_seats, set_deadline, with_server,
+  applicant, decide_claim, enroll, family_details, officer, pass_deadline, post_match, refusal,
+  run_match, school_with_seats, set_deadline, with_server,
 }
 import ./lottery
 
@@ -14,7 +14,7 @@ test "verified siblings come first, and then the nearest" with scenarios {
     _ = decide_claim(ann.claim_priority(oak, "sibling"), "verified")
     _ = decide_claim(cy.claim_priority(elm, "sibling"), "rejected")
     pass_deadline()
-    expect officer().post("/match", "").body == `{"applicants":3,"placed":2}`
+    expect post_match().body == `{"applicants":3,"placed":2}`
 
     // Bo is nearer to Elm, so it doesn't matter that Cy ranked it first and Bo second.
     kill()
@@ -41,18 +41,18 @@ test "an officer runs the match once, after the deadline and the last claim" wit
     oak = school_with_seats("Oak", 1)
     ann = applicant("Ann", 100, [oak])
     made = ann.claim_priority(oak, "sibling")
-    expect refusal(officer().post("/match", "")) == "409 still_open"
+    expect refusal(post_match()) == "409 still_open"
     set_deadline()
-    expect refusal(officer().post("/match", "")) == "409 still_open"
+    expect refusal(post_match()) == "409 still_open"
     pass_deadline()
-    expect refusal(officer().post("/match", "")) == "409 claims_pending"
+    expect refusal(post_match()) == "409 claims_pending"
     _ = decide_claim(made, "verified")
     expect oak.client.post("/match", "").status() == 403
-    expect officer().post("/match", "").status() == 200
+    expect post_match().status() == 200
     expect officer().get("/round").text_at("matched.by") == "olga"
 
     too_late = [
-      officer().post("/match", ""),
+      post_match(),
       officer().put("/round", `{"deadline":"2027-04-01T00:00:00Z"}`),
       officer().put("/families/{ann.family_id}", family_details("Ames", 5)),
       decide_claim(made, "rejected"),

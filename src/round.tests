@@ -2,7 +2,7 @@ import json
 import tasks
 import time
 import server/scenarios { anonymous, kill, Reply, start, TestClient, wait }
-import ./district { add_school, enroll, officer, pass_deadline, refusal, with_server }
+import ./district { add_school, enroll, officer, pass_deadline, post_match, refusal, with_server }
 
 test "the round closes at its deadline, and an officer can extend it" with scenarios {
   with_server(() => {
@@ -119,7 +119,7 @@ test "everyone can see each deadline, who set it and whether it reopened the rou
     expect second.json_at("next") == "null"
 
     wait(2h)
-    expect officer().post("/match", "").status() == 200
+    expect post_match().status() == 200
     expect refusal(put_deadline(officer(), "2027-03-02T10:00:00Z")) == "409 already_matched"
     expect clients.all(client => client.get("/round/deadlines").body == record.body)
     kill()

@@ -2,20 +2,19 @@
 // test/long_changes.py has changes that are long in themselves.
 import tasks
 import server/scenarios { set_disk_fault, wait }
-import ./district { LargerDistrict, matched_larger_district, officer, Pupil, refusal, with_server }
+import ./district {
+  LargerDistrict, matched_larger_district, Pupil, post_clearing, refusal, with_server,
+}
 
 // Does something a second into a clearing that takes this long, and that gives Ben Oak.
 fn LargerDistrict.during_clearing(self, lasting: Duration, meanwhile: fn()) {
   expect @ann.withdraw().status() == 204
   set_disk_fault(:slow(lasting))
-  (clearing, _) = tasks.all(
-    () => officer().post("/clearings", ""),
-    () => {
-      wait(1s)
-      set_disk_fault(:ok)
-      meanwhile()
-    },
-  )
+  (clearing, _) = tasks.all(post_clearing, () => {
+    wait(1s)
+    set_disk_fault(:ok)
+    meanwhile()
+  })
 
   expect clearing.int_at("moved") == 2
 }

@@ -1,7 +1,8 @@
 import server/scenarios
 import ./district {
-  add_extra_seat, admit_from_waiting_list, applicant, decide_appeal, Holder, ids_of, LargerDistrict,
-  matched_larger_district, officer, Pupil, refusal, run_match, school_with_seats, with_server,
+  add_extra_seat, admit_from_waiting_list, applicant, decide_appeal, expect_waiting_list, ids_of,
+  LargerDistrict, matched_larger_district, officer, refusal, run_match, school_with_seats,
+  with_server,
 }
 
 test "a vacancy goes to the waiting child with the highest priority" with scenarios {
@@ -15,7 +16,7 @@ test "a vacancy goes to the waiting child with the highest priority" with scenar
     run_match()
     expect officer().get(path).json_at("first") == json.encode([bo.id, cy.id])
     expect oak.client.get(path).status() == 403
-    expect cy.family.get("/children/{cy.id}/waiting-lists/{oak.id}").int_at("position") == 2
+    expect cy.position_at(oak) == 2
     expect refusal(admit_from_waiting_list(oak)) == "409 no_seat"
 
     // Ann's move leaves a seat for Bo, and Bo's leaves one for Cy.
@@ -74,24 +75,14 @@ test "a wait that a move has ended stays ended, wherever the child goes next" wi
   })
 }
 
-// Checks the officer's list, and the position that each family is told.
-fn expect_list(school: Holder, pupils: [Pupil]) {
-  expect officer().get("/schools/{school.id}/waiting-list").json_at("first")
-    == json.encode(pupils.map(pupil => copy pupil.id))
-  for at, pupil in pupils {
-    expect pupil.family.get("/children/{pupil.id}/waiting-lists/{school.id}").int_at("position")
-      == at + 1
-  }
-}
-
 test "late choosers come after those who ranked the school, and go by its priorities"
     with scenarios {
   has_sibling = each(false, true)
   with_server(() => {
     LargerDistrict { oak, elm, ben, cal, dee, eve, .. } = matched_larger_district(has_sibling)
     expect dee.choose_late([oak]).status() == 204 and eve.choose_late([oak, elm]).status() == 204
-    expect_list(oak, if has_sibling { [ben, cal, dee, eve] } else { [ben, cal, eve, dee] })
-    expect_list(elm, [cal, dee, eve])
+    expect_waiting_list(oak, if has_sibling { [ben, cal, dee, eve] } else { [ben, cal, eve, dee] })
+    expect_waiting_list(elm, [cal, dee, eve])
 
     application = dee.application()
     expect application.json_at("ranking") == ids_of([elm])
