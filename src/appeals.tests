@@ -78,6 +78,44 @@ test "a family can withdraw its own appeal, and make it again" with scenarios {
   })
 }
 
+test "an extra seat that comes free goes to another appeal, and not to the waiting list"
+    with scenarios {
+  with_server(() => {
+    District { oak, ann, ben, cal, .. } = matched_district()
+    expect add_extra_seat(oak).status() == 201
+    expect decide_appeal(ben.appeal(oak), "upheld").status() == 200
+    cals = cal.appeal(oak)
+    expect refusal(decide_appeal(cals, "upheld")) == "409 no_seat"
+    expect ann.withdraw().status() == 204
+    expect refusal(admit_from_waiting_list(oak)) == "409 no_seat"
+    expect decide_appeal(cals, "upheld").status() == 200
+    expect seats_of(oak) == `{"capacity":1,"extra":1,"placed":2}`
+  })
+}
+
+test "an appeal that has lapsed can be made again, and won" with scenarios {
+  with_server(() => {
+    District { oak, elm, ash, ben, .. } = matched_district()
+    expect ben.appeal(elm).status() == 201
+    expect decide_appeal(ben.appeal(ash), "upheld").status() == 200
+    again = ben.appeal(elm)
+    expect again.status() == 201 and decide_appeal(again, "upheld").status() == 200
+    expect ben.appeal_statuses() == ["lapsed", "upheld", "upheld"]
+    expect ben.has_place(elm, "by_appeal") and ben.waits_for([oak])
+  })
+}
+
+test "a child can have 60 appeals, counting those that were withdrawn" with scenarios {
+  with_server(() => {
+    District { elm, ash, ben, cal, .. } = matched_district()
+    for _ in 0..59 { expect ben.withdraw_appeal(ben.appeal(elm)).status() == 204 }
+    expect ben.appeal(elm).status() == 201
+    expect refusal(ben.appeal(elm)) == "409 already_appealed"
+    expect refusal(ben.appeal(ash)) == "409 too_many"
+    expect cal.appeal(ash).status() == 201
+  })
+}
+
 // Withdraws a child, and returns the id of the one whom their school then admits.
 fn next_in_place_of(leaver: Pupil, school: Holder) -> Text {
   expect leaver.withdraw().status() == 204

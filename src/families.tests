@@ -48,6 +48,14 @@ test "a family can't have two children of exactly the same name" with scenarios 
   })
 }
 
+test "a name can have 400 bytes, however few characters that is" with scenarios {
+  with_server(() => {
+    (ann, longest) = (matched_district().ann, "é".repeat(200))
+    expect ann.add_sibling(longest).status() == 201
+    expect ann.add_sibling("{longest}a").status() == 400
+  })
+}
+
 test "of eight requests at once to add the same child, one does" with scenarios {
   with_server(() => {
     cal = matched_district().cal

@@ -2,7 +2,10 @@ import json
 import tasks
 import time
 import server/scenarios { anonymous, kill, Reply, start, TestClient, wait }
-import ./district { add_school, enroll, officer, pass_deadline, post_match, refusal, with_server }
+import ./district {
+  add_school, District, enroll, expect_waiting_list, officer, open_district, pass_deadline,
+  post_match, publish, refusal, with_server,
+}
 
 test "the round closes at its deadline, and an officer can extend it" with scenarios {
   with_server(() => {
@@ -16,6 +19,20 @@ test "the round closes at its deadline, and an officer can extend it" with scena
     expect officer().put("/round", tomorrow).text_at("phase") == "open"
     expect refusal(officer().put("/round", `{"deadline":"2027-03-01T10:00:00Z"}`))
       == "400 past_deadline"
+  })
+}
+
+test "the match goes by the rankings and policies of a round that was reopened" with scenarios {
+  with_server(() => {
+    District { oak, elm, ann, ben, cal, .. } = open_district()
+    pass_deadline()
+    expect refusal(cal.rank([oak, elm])) == "409 closed"
+    expect put_deadline(officer(), "2027-03-01T11:00:00Z").status() == 200
+    expect cal.rank([oak, elm]).status() == 204
+    expect publish(oak, 0, `["distance"]`).status() == 200
+    wait(1h)
+    expect post_match().body == `{"applicants":3,"placed":1}` and cal.has_place(elm, "by_match")
+    expect_waiting_list(oak, [ann, ben, cal])
   })
 }
 
