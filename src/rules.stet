@@ -146,8 +146,7 @@ pub State is saved_state.Stored {
     tx.guard_rule("only an officer gives a child a new place", officers_place(before, after, tx))
     tx.guard_rule("only their family undoes a child's withdrawal", families_undo(before, after, tx))
 
-    are_authorized =
-      is_by_officer(tx) or after.extra_seats.all_changes(before.extra_seats, (_, _, _) => false)
+    are_authorized = is_by_officer(tx) or is_unchanged(before.extra_seats, after.extra_seats)
     tx.guard_rule("only an officer puts an extra seat on the record", are_authorized)
 
     tx.guard_rule("only a school sets its policy", schools_publish(before, after, tx))
@@ -205,6 +204,14 @@ pub proof fn new_state_is_valid() {
   claim fairness.no_late_chooser_is_ahead(State {})
 }
 
+// Whether this change adds, edits and removes no row of a table.
+inline fn is_unchanged<K: store.SavedKey, V: Copy + Owned + Equal, In: store.Place<V>, By: store.Indexes<K, V>>(
+  before: store.Table<K, V, In, By>,
+  after: store.Table<K, V, In, By>,
+) -> Bool {
+  after.all_changes(before, (_, _, _) => false)
+}
+
 fn seats_suffice(before: State, after: State) -> Bool {
   after.places.all_new_values(
     before.places,
@@ -255,12 +262,12 @@ fn given_up_places_are_remembered(before: State, after: State) -> Bool {
 
 fn match_comes_first(before: State, after: State) -> Bool {
   if before.is_matched() { return true }
-  places_nobody = after.places.all_changes(before.places, (_, _, _) => false)
-    and after.results.all_changes(before.results, (_, _, _) => false)
+  places_nobody =
+    is_unchanged(before.places, after.places) and is_unchanged(before.results, after.results)
   (after.is_matched() or places_nobody)
-    and after.extra_seats.all_changes(before.extra_seats, (_, _, _) => false)
-    and after.appeals.all_changes(before.appeals, (_, _, _) => false)
-    and after.done_waiting.all_changes(before.done_waiting, (_, _, _) => false)
+    and is_unchanged(before.extra_seats, after.extra_seats)
+    and is_unchanged(before.appeals, after.appeals)
+    and is_unchanged(before.done_waiting, after.done_waiting)
 }
 
 fn match_gives_its_results(before: State, after: State) -> Bool {
@@ -398,13 +405,13 @@ fn late_choices_are_added(before: State, after: State) -> Bool {
 
 fn deadline_is_kept(before: State, after: State, tx: Tx) -> Bool {
   if not before.is_closed(tx.now) { return true }
-  after.rankings.all_changes(before.rankings, (_, _, _) => false)
+  is_unchanged(before.rankings, after.rankings)
     and after.schools.all_changes(before.schools, (_, was, now) => was?.policy == now?.policy)
 }
 
 fn deadlines_are_recorded(before: State, after: State, tx: Tx) -> Bool {
   is_left_off = after.round?.deadline != before.round?.deadline
-    and after.deadlines.all_changes(before.deadlines, (_, _, _) => false)
+    and is_unchanged(before.deadlines, after.deadlines)
   not is_left_off and after.deadlines.all_changes(before.deadlines, (_, was, now) => {
     row = now else return false
     was is none
@@ -460,7 +467,7 @@ fn claims_stand_alone(before: State, after: State) -> Bool {
 fn facts_are_settled(before: State, after: State) -> Bool {
   if not after.is_matched() { return true }
   (before.is_matched() or not before.has_pending_claims())
-    and after.claims.all_changes(before.claims, (_, _, _) => false)
+    and is_unchanged(before.claims, after.claims)
     and after.families.all_changes(before.families, (family, was, now) => {
       was is none or was?.home == now?.home or not before.has_applied(family)
     })
@@ -487,8 +494,7 @@ fn children_are_entered_once(before: State, after: State) -> Bool {
 
 fn match_is_final(before: State, after: State, tx: Tx) -> Bool {
   if before.is_matched() {
-    return after.round == before.round
-      and after.results.all_changes(before.results, (_, _, _) => false)
+    return after.round == before.round and is_unchanged(before.results, after.results)
   }
 
   not after.is_matched() or before.is_closed(tx.now)
@@ -501,10 +507,10 @@ fn officers_administer(before: State, after: State, tx: Tx) -> Bool {
   }
 
   after.round == before.round
-    and after.deadlines.all_changes(before.deadlines, (_, _, _) => false)
-    and after.accounts.all_changes(before.accounts, (_, _, _) => false)
-    and after.families.all_changes(before.families, (_, _, _) => false)
-    and after.children.all_changes(before.children, (_, _, _) => false)
+    and is_unchanged(before.deadlines, after.deadlines)
+    and is_unchanged(before.accounts, after.accounts)
+    and is_unchanged(before.families, after.families)
+    and is_unchanged(before.children, after.children)
     and after.schools.all_changes(before.schools, (_, was, now) => was?.name == now?.name)
 }
 
