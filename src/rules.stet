@@ -1,5 +1,15 @@
 // The rules that every change has to pass, whichever route made it. The routes refuse with their
 // own errors first, so a change that breaks one of these is a bug, and nothing of it is saved.
+//
+// A rule is written in one of three ways:
+// - A `keeps_rule` is checked on every change, and the `proved require` below it has every route
+//   prove it too. Use that wherever the proof goes through.
+// - A `guard_rule` is only checked. Most are about who is calling, and a proof doesn't know a
+//   caller's role. Each of the others has a comment on what's proved in its place.
+// - A line under `if not tx.skips_proof` is only proved, since it's about rows that the change
+//   didn't touch. The `if` lets the tests break rules on purpose.
+//
+// If a change breaks several rules, the log and the tests are told of the first.
 part of state
 
 pub State is saved_state.Stored {
@@ -26,158 +36,19 @@ pub State is saved_state.Stored {
       clearing_moves: _,
     } = after
 
-    // For the match itself, the proof is of `is_fair_match`, below.
-    has_room = seats_suffice(before, after)
-    tx.guard_rule("no school has more children than seats", has_room)
-    proved require tx.skips_proof or not before.is_matched() or has_room
+    enrollment_rules(before, after, edit tx)
+    round_rules(before, after, edit tx)
+    claim_rules(before, after, edit tx)
+    match_rules(before, after, edit tx)
+    seat_rules(before, after, edit tx)
+    waiting_list_rules(before, after, edit tx)
+    place_rules(before, after, edit tx)
+    withdrawal_rules(before, after, edit tx)
+    appeal_rules(before, after, edit tx)
+    clearing_rules(before, after, edit tx)
 
-    is_recorded = extra_seats_are_recorded(before, after, tx)
-    kept_record =
-      tx.keeps_rule("an extra seat stays on the record, under its author's name", is_recorded)
-    proved require kept_record
-
-    is_kept = places_are_kept(before, after, tx)
-    tx.guard_rule("only their family takes a child's place away", is_kept)
-
-    are_withdrawn = after.withdrawn.all_changes(
-      before.withdrawn,
-      (child, _, _) => is_by_family(before, tx, child),
-    )
-    tx.guard_rule("only their family withdraws a child, or brings them back", are_withdrawn)
-
-    are_remembered = given_up_places_are_remembered(before, after)
-    kept_given_up = tx.keeps_rule("the place that was last given up is remembered", are_remembered)
-    proved require kept_given_up
-
-    is_in_order = match_comes_first(before, after)
-    tx.guard_rule("nothing is given out before the match", is_in_order)
-
-    is_result = match_gives_its_results(before, after)
-    tx.guard_rule(
-      "the match places each child as its results say, at one of their choices",
-      is_result,
-    )
-
-    are_upward = waiting_lists_lead_up(before, after)
-    tx.guard_rule("a waiting list moves a child only to a higher choice", are_upward)
-
-    are_earned = moves_are_earned(before, after)
-    kept_moves = tx.keeps_rule(
-      "a move takes an upheld appeal, a vacancy that was waited for, or a place that was given up",
-      are_earned,
-    )
-    proved require kept_moves
-
-    are_higher = undoing_keeps_only_higher_waits(before, after)
-    tx.guard_rule("an undoing leaves a child waiting only for higher choices", are_higher)
-
-    are_left = waiting_lists_are_kept(before, after, tx)
-    tx.guard_rule(
-      "only their family or a move takes a child off a waiting list, for good",
-      are_left,
-    )
-
-    are_ended = waits_end_as_asked(before, after)
-    kept_ending = tx.keeps_rule("winning an appeal that says so ends every wait", are_ended)
-    proved require kept_ending
-
-    tx.guard_rule("only a child's family ranks for them", families_rank(before, after, tx))
-
-    are_added = late_choices_are_added(before, after)
-    kept_late = tx.keeps_rule("late choices are only added, for a child who may wait", are_added)
-    proved require kept_late
-
-    are_won = after.appeals.all_old_rows(before.appeals, appeal => appeal.status is not :upheld)
-    kept_wins = tx.keeps_rule("an appeal that has been won stays as it is", are_won)
-    proved require kept_wins
-
-    is_in_time = deadline_is_kept(before, after, tx)
-    kept_deadline = tx.keeps_rule("rankings and policies are fixed at the deadline", is_in_time)
-    proved require kept_deadline
-
-    // The match and the waiting lists are worked out from what the next four rules hold still.
-    are_in_time = claims_are_in_time(before, after, tx)
-    kept_claims = tx.keeps_rule("after the deadline, a claim can only be decided", are_in_time)
-    proved require kept_claims
-
-    are_settled = facts_are_settled(before, after)
-    kept_facts =
-      tx.keeps_rule("applicants' homes and all claims are settled by the match", are_settled)
-    proved require kept_facts
-
-    kept_seed = tx.keeps_rule("the lottery is drawn once", seed_is_kept(before, after))
-    proved require kept_seed
-
-    are_enrolled = enrollments_are_kept(before, after)
-    kept_enrollments = tx.keeps_rule("a child stays enrolled, in the same family", are_enrolled)
-    proved require kept_enrollments
-
-    is_final = match_is_final(before, after, tx)
-    kept_match = tx.keeps_rule("the match is run once, after the deadline", is_final)
-    proved require kept_match
-
-    are_recorded = deadlines_are_recorded(before, after, tx)
-    kept_deadlines = tx.keeps_rule("each deadline stays on the record, as it was set", are_recorded)
-    proved require kept_deadlines
-
-    are_single = claims_stand_alone(before, after)
-    kept_single = tx.keeps_rule("a claim doesn't come to stand beside a copy", are_single)
-    proved require kept_single
-
-    are_distinct = children_are_entered_once(before, after)
-    kept_distinct = tx.keeps_rule("a child isn't entered twice in one family", are_distinct)
-    proved require kept_distinct
-
-    are_fixed = after.clearings.all_old_rows(before.clearings, _ => false)
-      and after.clearing_moves.all_old_rows(before.clearing_moves, _ => false)
-    kept_clearings = tx.keeps_rule("a clearing and the moves that it made never change", are_fixed)
-    proved require kept_clearings
-
-    // A proof doesn't know who a route's caller is, so these are only checked as the server runs.
-    are_listed = clearings_are_recorded(before, after, tx)
-    tx.guard_rule(
-      "an officer's clearing goes on the record, with the moves that it made",
-      are_listed,
-    )
-
-    is_official = officers_administer(before, after, tx)
-    tx.guard_rule("only an officer enrolls anyone, issues a token or runs the round", is_official)
-
-    tx.guard_rule("only an officer gives a child a new place", officers_place(before, after, tx))
-    tx.guard_rule("only their family undoes a child's withdrawal", families_undo(before, after, tx))
-
-    are_authorized = is_by_officer(tx) or is_unchanged(before.extra_seats, after.extra_seats)
-    tx.guard_rule("only an officer puts an extra seat on the record", are_authorized)
-
-    tx.guard_rule("only a school sets its policy", schools_publish(before, after, tx))
-
-    are_checked = claims_are_checked(before, after, tx)
-    tx.guard_rule("a family makes a claim, and an officer decides it", are_checked)
-
-    are_heard = appeals_are_heard(before, after, tx)
-    tx.guard_rule("a family makes an appeal, and an officer decides it once", are_heard)
-
-    // The lines below never run. They're proved of every route, starting from an empty folder.
     if not tx.skips_proof {
       proved require if before.is_valid() { after.is_valid() }
-      proved require if before.is_valid() { is_in_order }
-      proved require if before.is_valid() and after.is_matched() and not before.is_matched() {
-        fairness.is_fair_match(before, after)
-      }
-
-      proved require fairness.admits_in_order(before, after)
-      proved require fairness.late_choosers_wait_their_turn(before, after)
-      proved require if fairness.no_late_chooser_is_ahead(before) {
-        fairness.no_late_chooser_is_ahead(after)
-      }
-
-      proved require if after.is_matched() { fairness.keeps_applicants_homes(before, after) }
-      proved require fairness.corrections_move_nobody(before, after)
-      proved require fairness.admissions_lead_up(before, after)
-      proved require if before.is_matched() { fairness.displaces_nobody(before, after) }
-      proved require if before.is_matched() {
-        fairness.only_late_choices_start_waits(before, after)
-      }
     }
   }
 
@@ -190,7 +61,209 @@ pub State is saved_state.Stored {
   }
 }
 
-// What's true of the rows that a change doesn't read.
+fn enrollment_rules(before: State, after: State, edit tx: Tx) {
+  stays_enrolled =
+    tx.keeps_rule("a child stays enrolled, in the same family", enrollments_are_kept(before, after))
+  proved require stays_enrolled
+
+  entered_once = tx.keeps_rule(
+    "a child isn't entered twice in one family",
+    children_are_entered_once(before, after),
+  )
+  proved require entered_once
+
+  tx.guard_rule(
+    "only an officer enrolls anyone, issues a token or runs the round",
+    officers_administer(before, after, tx),
+  )
+}
+
+fn round_rules(before: State, after: State, edit tx: Tx) {
+  drawn_once = tx.keeps_rule("the lottery is drawn once", seed_is_kept(before, after))
+  proved require drawn_once
+
+  stays_on_record = tx.keeps_rule(
+    "each deadline stays on the record, as it was set",
+    deadlines_are_recorded(before, after, tx),
+  )
+  proved require stays_on_record
+
+  fixed_once_closed = tx.keeps_rule(
+    "rankings and policies are fixed at the deadline",
+    rankings_and_policies_are_in_time(before, after, tx),
+  )
+  proved require fixed_once_closed
+
+  tx.guard_rule("only a child's family ranks for them", families_rank(before, after, tx))
+  tx.guard_rule("only a school sets its policy", schools_publish(before, after, tx))
+}
+
+fn claim_rules(before: State, after: State, edit tx: Tx) {
+  made_in_time = tx.keeps_rule(
+    "after the deadline, a claim can only be decided",
+    claims_are_in_time(before, after, tx),
+  )
+  proved require made_in_time
+
+  stands_alone =
+    tx.keeps_rule("a claim doesn't come to stand beside a copy", claims_stand_alone(before, after))
+  proved require stands_alone
+
+  tx.guard_rule(
+    "a family makes a claim, and an officer decides it",
+    claims_are_checked(before, after, tx),
+  )
+}
+
+fn match_rules(before: State, after: State, edit tx: Tx) {
+  // It's proved below, but only of a state that's valid.
+  nothing_is_early = match_comes_first(before, after)
+  tx.guard_rule("nothing is given out before the match", nothing_is_early)
+
+  // What's proved in its place is `is_fair_match`, below.
+  tx.guard_rule(
+    "the match places each child as its results say, at one of their choices",
+    match_gives_its_results(before, after),
+  )
+
+  run_once =
+    tx.keeps_rule("the match is run once, after the deadline", match_is_final(before, after, tx))
+  proved require run_once
+
+  inputs_settled = tx.keeps_rule(
+    "applicants' homes and all claims are settled by the match",
+    facts_are_settled(before, after),
+  )
+  proved require inputs_settled
+
+  if not tx.skips_proof {
+    proved require if before.is_valid() { nothing_is_early }
+    proved require if before.is_valid() and after.is_matched() and not before.is_matched() {
+      fairness.is_fair_match(before, after)
+    }
+
+    proved require if after.is_matched() { fairness.keeps_applicants_homes(before, after) }
+    proved require fairness.corrections_move_nobody(before, after)
+  }
+}
+
+fn seat_rules(before: State, after: State, edit tx: Tx) {
+  // It's proved of every change after the match. For the match itself, see `is_fair_match`.
+  none_overfilled = seats_suffice(before, after)
+  tx.guard_rule("no school has more children than seats", none_overfilled)
+  proved require tx.skips_proof or not before.is_matched() or none_overfilled
+
+  stays_on_record = tx.keeps_rule(
+    "an extra seat stays on the record, under its author's name",
+    extra_seats_are_recorded(before, after, tx),
+  )
+  proved require stays_on_record
+
+  tx.guard_rule(
+    "only an officer puts an extra seat on the record",
+    is_by_officer(tx) or is_unchanged(before.extra_seats, after.extra_seats),
+  )
+}
+
+fn waiting_list_rules(before: State, after: State, edit tx: Tx) {
+  // What's proved in its place is `admissions_lead_up`, below.
+  tx.guard_rule(
+    "a waiting list moves a child only to a higher choice",
+    waiting_lists_lead_up(before, after),
+  )
+
+  tx.guard_rule(
+    "only their family or a move takes a child off a waiting list, for good",
+    waiting_lists_are_kept(before, after, tx),
+  )
+
+  ended_as_asked = tx.keeps_rule(
+    "winning an appeal that says so ends every wait",
+    waits_end_as_asked(before, after),
+  )
+  proved require ended_as_asked
+
+  only_added = tx.keeps_rule(
+    "late choices are only added, for a child who may wait",
+    late_choices_are_added(before, after),
+  )
+  proved require only_added
+
+  if not tx.skips_proof {
+    proved require fairness.admits_in_order(before, after)
+    proved require fairness.admissions_lead_up(before, after)
+    proved require fairness.late_choosers_wait_their_turn(before, after)
+    proved require if fairness.no_late_chooser_is_ahead(before) {
+      fairness.no_late_chooser_is_ahead(after)
+    }
+
+    proved require if before.is_matched() { fairness.only_late_choices_start_waits(before, after) }
+  }
+}
+
+fn place_rules(before: State, after: State, edit tx: Tx) {
+  earned = tx.keeps_rule(
+    "a move takes an upheld appeal, a vacancy that was waited for, or a place that was given up",
+    moves_are_earned(before, after),
+  )
+  proved require earned
+
+  tx.guard_rule("only an officer gives a child a new place", officers_place(before, after, tx))
+  tx.guard_rule("only their family takes a child's place away", places_are_kept(before, after, tx))
+
+  if not tx.skips_proof {
+    proved require if before.is_matched() { fairness.displaces_nobody(before, after) }
+  }
+}
+
+fn withdrawal_rules(before: State, after: State, edit tx: Tx) {
+  remembered = tx.keeps_rule(
+    "the place that was last given up is remembered",
+    given_up_places_are_remembered(before, after),
+  )
+  proved require remembered
+
+  // It's proved only of the step `undo_withdrawal`, and not of every route.
+  tx.guard_rule(
+    "an undoing leaves a child waiting only for higher choices",
+    undoing_keeps_only_higher_waits(before, after),
+  )
+
+  tx.guard_rule(
+    "only their family withdraws a child, or brings them back",
+    families_withdraw(before, after, tx),
+  )
+
+  tx.guard_rule("only their family undoes a child's withdrawal", families_undo(before, after, tx))
+}
+
+fn appeal_rules(before: State, after: State, edit tx: Tx) {
+  stays_won = tx.keeps_rule(
+    "an appeal that has been won stays as it is",
+    after.appeals.all_old_rows(before.appeals, appeal => appeal.status is not :upheld),
+  )
+  proved require stays_won
+
+  tx.guard_rule(
+    "a family makes an appeal, and an officer decides it once",
+    appeals_are_heard(before, after, tx),
+  )
+}
+
+fn clearing_rules(before: State, after: State, edit tx: Tx) {
+  never_changes = tx.keeps_rule(
+    "a clearing and the moves that it made never change",
+    clearings_are_final(before, after),
+  )
+  proved require never_changes
+
+  tx.guard_rule(
+    "an officer's clearing goes on the record, with the moves that it made",
+    clearings_are_recorded(before, after, tx),
+  )
+}
+
+// What's true of the rows that a change doesn't read, in a data folder that began empty.
 spec fn State.is_valid(self) -> Bool { @is_matched() or @has_given_nothing_out() }
 
 pub spec fn State.has_given_nothing_out(self) -> Bool {
@@ -249,6 +322,10 @@ fn places_are_kept(before: State, after: State, tx: Tx) -> Bool {
   after.places.all_changes(before.places, (child, _, place) => {
     place is not none or is_by_family(before, tx, child)
   })
+}
+
+fn families_withdraw(before: State, after: State, tx: Tx) -> Bool {
+  after.withdrawn.all_changes(before.withdrawn, (child, _, _) => is_by_family(before, tx, child))
 }
 
 fn given_up_places_are_remembered(before: State, after: State) -> Bool {
@@ -403,7 +480,7 @@ fn late_choices_are_added(before: State, after: State) -> Bool {
   })
 }
 
-fn deadline_is_kept(before: State, after: State, tx: Tx) -> Bool {
+fn rankings_and_policies_are_in_time(before: State, after: State, tx: Tx) -> Bool {
   if not before.is_closed(tx.now) { return true }
   is_unchanged(before.rankings, after.rankings)
     and after.schools.all_changes(before.schools, (_, was, now) => was?.policy == now?.policy)
@@ -420,6 +497,11 @@ fn deadlines_are_recorded(before: State, after: State, tx: Tx) -> Bool {
       and row.at == tx.now
       and row.reopened == before.is_closed(tx.now)
   })
+}
+
+fn clearings_are_final(before: State, after: State) -> Bool {
+  after.clearings.all_old_rows(before.clearings, _ => false)
+    and after.clearing_moves.all_old_rows(before.clearing_moves, _ => false)
 }
 
 fn clearings_are_recorded(before: State, after: State, tx: Tx) -> Bool {
