@@ -1,91 +1,9 @@
-// These break each rule on purpose. The routes never do, so nothing else would notice if a rule
-// were weakened.
-
-const deadline = Moment.from_ms(1_000)
-
-fn with_seats(capacity: Int) -> School {
-  School {
-    name: "A school",
-    policy: Policy { capacity, site: Point { east: 0, north: 0 }, priorities: [] },
-  }
-}
-
-fn at(school: Str, means: Means) -> Place { Place { school, means } }
-
-fn ruling_by(officer: Str) -> Ruling {
-  Ruling { by: officer, at: deadline, reason: "There's room." }
-}
-
-fn living_at(east: Int) -> Family { Family { name: "A family", home: Point { east, north: 0 } } }
-
-// Bo's claim to have a sibling at Oak.
-fn sibling_claim(status: ClaimStatus) -> PriorityClaim {
-  PriorityClaim {
-    child: "bo",
-    school: "oak",
-    ground: :sibling,
-    evidence: "A letter.",
-    status,
-    ruling: if status is :pending { none } else { ruling_by("olga") },
-  }
-}
-
-fn appeal_for(child: Str, school: Str, status: AppealStatus = :open) -> Appeal {
-  ruling = if status is :upheld | :dismissed { some(ruling_by("olga")) } else { none }
-  Appeal { child, school, grounds: "We've moved.", status, ruling }
-}
-
-// Ann and Bo both want Oak, which has one seat. Elm has one too.
-fn unmatched() -> State {
-  var state = State { round: Round { deadline, lottery_seed: "seed" } }
-  for school in ["oak", "elm"] { state.schools.put(school, with_seats(1)) }
-  for child in ["ann", "bo"] {
-    state.families.put("family of {child}", living_at(100))
-    state.children.put(child, Child { family: "family of {child}", name: child })
-    state.rankings.put(child, Ranking { schools: Frozen.of(["oak"]) })
-  }
-
-  state
-}
-
-fn give_oak_to_ann(edit state: State) {
-  state.round = Round {
-    deadline,
-    lottery_seed: "seed",
-    matched: Stamp { by: "olga", at: deadline },
-  }
-
-  state.results.put("ann", "oak")
-  state.places.put("ann", at("oak", :by_match))
+import ./rules/breaking {
+  admit_bo, appeal_for, at, broken, choose_late, deadline, extend, give_oak_to_ann, give_up_oak,
+  living_at, matched, ruling_by, sibling_claim, strike_bo_off, unmatched, uphold, with_seats,
 }
 
 fn unmatch(edit state: State) { state.round = Round { deadline, lottery_seed: "seed" } }
-
-fn matched() -> State {
-  var state = unmatched()
-  give_oak_to_ann(edit state)
-  state
-}
-
-table role_of(user: Str) -> Role {
-  "olga" or "omar" => :officer
-  "oak" or "elm"   => :school
-  else             => :family
-}
-
-// Returns the name of the first rule that an edit breaks, or "" if it's allowed.
-fn broken(before: State, user: Str, make_edit: fn(edit State), now: Moment = deadline) -> Text {
-  var after = copy before, tx = saved_state.fake_tx(user, now, role_of(user).number)
-  make_edit(edit after)
-  saved_state.run_rules(before, after, edit tx)
-  if tx.broken_rule is some(rule) { "{rule.text()}" } else { "" }
-}
-
-// Upholds the appeal whose id is the child's, and moves the child.
-fn uphold(edit state: State, child: Str, school: Str) {
-  state.appeals.put(child, appeal_for(child, school, :upheld))
-  state.places.put(child, at(school, :by_appeal))
-}
 
 test "no school has more children than seats" {
   var state = matched()
@@ -103,11 +21,6 @@ test "an extra seat stays on the record, under its officer's name" {
   expect broken(state, "oak", it => it.extra_seats.put(key, ruling_by("oak"))).contains("record")
   state.extra_seats.put(key, ruling_by("olga"))
   expect broken(state, "olga", it => it.extra_seats.remove(key)).contains("record")
-}
-
-fn give_up_oak(edit state: State) {
-  state.places.remove("ann")
-  state.given_up.put("ann", at("oak", :by_match))
 }
 
 test "only their family takes a child's place away" {
@@ -225,8 +138,6 @@ test "an appeal moves a child only as it's upheld" {
   }).contains(rule)
 }
 
-fn admit_bo(edit state: State) { state.places.put("bo", at("oak", :by_waiting_list)) }
-
 test "an officer fills a vacancy from the waiting list, and leaves the extra seats alone" {
   var state = matched()
   state.extra_seats.put(("oak", "1"), ruling_by("olga"))
@@ -250,8 +161,6 @@ test "a waiting list moves a child only to a higher choice" {
   state.places.put("bo", at("elm", :by_appeal))
   expect broken(state, "olga", admit_bo).contains("higher choice")
 }
-
-fn strike_bo_off(edit state: State) { state.done_waiting.put(("bo", "oak"), ()) }
 
 test "only their family or a move takes a child off a waiting list, for good" {
   var state = matched()
@@ -312,10 +221,6 @@ test "only a child's family ranks for them, and only before the deadline" {
   expect broken(state, "family of bo", it => it.rankings.remove("bo"), in_time) == ""
   expect broken(state, "family of ann", it => it.rankings.remove("bo"), in_time).contains("ranks")
   expect broken(state, "family of bo", it => it.rankings.remove("bo")).contains("fixed")
-}
-
-fn choose_late(edit state: State, child: Str, take schools: Choices) {
-  state.late_choices.put(child, Ranking { schools: Frozen.of(schools) })
 }
 
 test "late choices are only added, by the family of a child who may wait" {
@@ -430,18 +335,6 @@ test "a claim is settled by the match" {
   give_oak_to_ann(edit state)
   expect broken(state, "olga", it => it.claims.put("1", sibling_claim(:verified)))
     .contains("settled")
-}
-
-// Sets the deadline an hour later, at the moment when the first one passes.
-fn extend(edit state: State, user: Str) {
-  reopened = state.round is not none
-  state.round = Round { deadline: deadline + 1h, lottery_seed: "seed" }
-  state.deadlines.put("1", DeadlineSet {
-    deadline: deadline + 1h,
-    by: user,
-    at: deadline,
-    reopened,
-  })
 }
 
 test "each deadline stays on the record, as it was set" {
