@@ -61,60 +61,6 @@ pub State is saved_state.Stored {
   }
 }
 
-fn enrollment_rules(before: State, after: State, edit tx: Tx) {
-  stays_enrolled =
-    tx.keeps_rule("a child stays enrolled, in the same family", enrollments_are_kept(before, after))
-  proved require stays_enrolled
-
-  entered_once = tx.keeps_rule(
-    "a child isn't entered twice in one family",
-    children_are_entered_once(before, after),
-  )
-  proved require entered_once
-
-  tx.guard_rule(
-    "only an officer enrolls anyone, issues a token or runs the round",
-    officers_administer(before, after, tx),
-  )
-}
-
-fn round_rules(before: State, after: State, edit tx: Tx) {
-  drawn_once = tx.keeps_rule("the lottery is drawn once", seed_is_kept(before, after))
-  proved require drawn_once
-
-  stays_on_record = tx.keeps_rule(
-    "each deadline stays on the record, as it was set",
-    deadlines_are_recorded(before, after, tx),
-  )
-  proved require stays_on_record
-
-  fixed_once_closed = tx.keeps_rule(
-    "rankings and policies are fixed at the deadline",
-    rankings_and_policies_are_in_time(before, after, tx),
-  )
-  proved require fixed_once_closed
-
-  tx.guard_rule("only a child's family ranks for them", families_rank(before, after, tx))
-  tx.guard_rule("only a school sets its policy", schools_publish(before, after, tx))
-}
-
-fn claim_rules(before: State, after: State, edit tx: Tx) {
-  made_in_time = tx.keeps_rule(
-    "after the deadline, a claim can only be decided",
-    claims_are_in_time(before, after, tx),
-  )
-  proved require made_in_time
-
-  stands_alone =
-    tx.keeps_rule("a claim doesn't come to stand beside a copy", claims_stand_alone(before, after))
-  proved require stands_alone
-
-  tx.guard_rule(
-    "a family makes a claim, and an officer decides it",
-    claims_are_checked(before, after, tx),
-  )
-}
-
 fn match_rules(before: State, after: State, edit tx: Tx) {
   // It's proved below, but only of a state that's valid.
   nothing_is_early = match_comes_first(before, after)
@@ -463,13 +409,6 @@ fn waits_end_as_asked(before: State, after: State) -> Bool {
   })
 }
 
-fn families_rank(before: State, after: State, tx: Tx) -> Bool {
-  after.rankings.all_changes(before.rankings, (child, _, _) => is_by_family(before, tx, child))
-    and after.late_choices.all_changes(before.late_choices, (child, _, _) => {
-      is_by_family(before, tx, child)
-    })
-}
-
 fn late_choices_are_added(before: State, after: State) -> Bool {
   after.late_choices.all_changes(before.late_choices, (child, _, _) => {
     (earlier, late) = (before.late_choices_of(child), after.late_choices_of(child))
@@ -477,25 +416,6 @@ fn late_choices_are_added(before: State, after: State) -> Bool {
       and not before.places.has(child)
       and not before.has_left_waiting_lists(child)
       and late.first_items(earlier.size) == earlier
-  })
-}
-
-fn rankings_and_policies_are_in_time(before: State, after: State, tx: Tx) -> Bool {
-  if not before.is_closed(tx.now) { return true }
-  is_unchanged(before.rankings, after.rankings)
-    and after.schools.all_changes(before.schools, (_, was, now) => was?.policy == now?.policy)
-}
-
-fn deadlines_are_recorded(before: State, after: State, tx: Tx) -> Bool {
-  is_left_off = after.round?.deadline != before.round?.deadline
-    and is_unchanged(before.deadlines, after.deadlines)
-  not is_left_off and after.deadlines.all_changes(before.deadlines, (_, was, now) => {
-    row = now else return false
-    was is none
-      and after.round?.deadline == some(row.deadline)
-      and row.by == tx.user_id
-      and row.at == tx.now
-      and row.reopened == before.is_closed(tx.now)
   })
 }
 
@@ -524,27 +444,6 @@ fn clearings_are_recorded(before: State, after: State, tx: Tx) -> Bool {
     })
 }
 
-fn claims_are_in_time(before: State, after: State, tx: Tx) -> Bool {
-  if not before.is_closed(tx.now) { return true }
-  after.claims.all_changes(before.claims, (_, was, now) => {
-    was is some(made) and now is some(decided) and is_same_claim(made, decided)
-  })
-}
-
-// Whether two rows differ in nothing but an officer's decision.
-fn is_same_claim(a: PriorityClaim, b: PriorityClaim) -> Bool {
-  a.child == b.child and a.school == b.school and a.ground == b.ground and a.evidence == b.evidence
-}
-
-// Older data may have copies that stand already, and those can still be decided.
-fn claims_stand_alone(before: State, after: State) -> Bool {
-  after.claims.all_changes(before.claims, (id, was, now) => {
-    row = now else return true
-    stood = was is some(made) and made.stands() and is_same_claim(made, row)
-    stood or not row.stands() or not after.has_standing_copy(id, row)
-  })
-}
-
 // This asks about `after`, so that it covers the match's own change too.
 fn facts_are_settled(before: State, after: State) -> Bool {
   if not after.is_matched() { return true }
@@ -555,63 +454,12 @@ fn facts_are_settled(before: State, after: State) -> Bool {
     })
 }
 
-fn seed_is_kept(before: State, after: State) -> Bool {
-  before.round is none or after.round?.lottery_seed == before.round?.lottery_seed
-}
-
-fn enrollments_are_kept(before: State, after: State) -> Bool {
-  after.families.all_changes(before.families, (_, _, now) => now is not none)
-    and after.children.all_changes(before.children, (_, was, now) => {
-      was is none or was?.family == now?.family
-    })
-}
-
-// Copies in older data stay as they are.
-fn children_are_entered_once(before: State, after: State) -> Bool {
-  after.children.all_changes(before.children, (_, was, now) => {
-    child = now else return true
-    was == now or after.times_enrolled(child) == 1
-  })
-}
-
 fn match_is_final(before: State, after: State, tx: Tx) -> Bool {
   if before.is_matched() {
     return after.round == before.round and is_unchanged(before.results, after.results)
   }
 
   not after.is_matched() or before.is_closed(tx.now)
-}
-
-// So nothing that a family sends can be copied into a row that a school is shown.
-fn officers_administer(before: State, after: State, tx: Tx) -> Bool {
-  if is_by_officer(tx) {
-    return before.is_matched() or not after.is_matched() or after.round?.matched?.by == tx.user_id
-  }
-
-  after.round == before.round
-    and is_unchanged(before.deadlines, after.deadlines)
-    and is_unchanged(before.accounts, after.accounts)
-    and is_unchanged(before.families, after.families)
-    and is_unchanged(before.children, after.children)
-    and after.schools.all_changes(before.schools, (_, was, now) => was?.name == now?.name)
-}
-
-fn schools_publish(before: State, after: State, tx: Tx) -> Bool {
-  after.schools.all_changes(before.schools, (school, was, now) => {
-    was?.policy == now?.policy or (tx.role == Role.school.number and tx.user_id == school)
-  })
-}
-
-fn claims_are_checked(before: State, after: State, tx: Tx) -> Bool {
-  after.claims.all_changes(before.claims, (_, was, now) => {
-    if was is some(made) and now is some(decided) and decided.status is not :pending {
-      return is_same_claim(made, decided) and is_signed(decided.ruling, tx)
-    }
-
-    if was is some(earlier) and not is_by_family(before, tx, earlier.child) { return false }
-    made = now else return true
-    made.status is :pending and is_by_family(before, tx, made.child)
-  })
 }
 
 // Without this, an officer could move a child by first making up an appeal for them.

@@ -1,6 +1,6 @@
 import ./rules/breaking {
-  admit_bo, appeal_for, at, broken, choose_late, deadline, extend, give_oak_to_ann, give_up_oak,
-  living_at, matched, ruling_by, sibling_claim, strike_bo_off, unmatched, uphold, with_seats,
+  admit_bo, appeal_for, at, broken, choose_late, deadline, give_oak_to_ann, give_up_oak, living_at,
+  matched, ruling_by, sibling_claim, strike_bo_off, unmatched, uphold,
 }
 
 fn unmatch(edit state: State) { state.round = Round { deadline, lottery_seed: "seed" } }
@@ -216,13 +216,6 @@ test "winning an appeal that says so ends every wait" {
   }).contains("off a waiting list")
 }
 
-test "only a child's family ranks for them, and only before the deadline" {
-  (state, in_time) = (unmatched(), deadline - 1ms)
-  expect broken(state, "family of bo", it => it.rankings.remove("bo"), in_time) == ""
-  expect broken(state, "family of ann", it => it.rankings.remove("bo"), in_time).contains("ranks")
-  expect broken(state, "family of bo", it => it.rankings.remove("bo")).contains("fixed")
-}
-
 test "late choices are only added, by the family of a child who may wait" {
   var state = matched()
   (bos, rule) = ("family of bo", "only added")
@@ -242,58 +235,11 @@ test "late choices are only added, by the family of a child who may wait" {
   expect broken(state, bos, it => it.appeals.remove("1")).contains("has been won")
 }
 
-test "a policy is fixed at the deadline" {
-  expect broken(unmatched(), "oak", it => it.schools.put("oak", with_seats(2)), deadline - 1ms)
-    == ""
-  expect broken(unmatched(), "oak", it => it.schools.put("oak", with_seats(2))).contains("fixed")
-}
-
 test "the match is run once, after the deadline" {
   expect broken(unmatched(), "olga", give_oak_to_ann) == ""
   expect broken(unmatched(), "olga", give_oak_to_ann, deadline - 1ms).contains("once")
   expect broken(matched(), "olga", it => it.results.remove("ann")).contains("once")
   expect broken(matched(), "olga", unmatch).contains("run once")
-}
-
-test "after the deadline, a claim can only be decided" {
-  var state = unmatched()
-  (made, late) = (sibling_claim(:pending), "can only be decided")
-  expect broken(state, "family of bo", it => it.claims.put("1", made), deadline - 1ms) == ""
-  expect broken(state, "family of bo", it => it.claims.put("1", made)).contains(late)
-
-  state.claims.put("1", made)
-  verified = sibling_claim(:verified)
-  expect broken(state, "olga", it => it.claims.put("1", verified)) == ""
-  expect broken(state, "olga", it => it.claims.remove("1")).contains(late)
-
-  reworded = each(
-    PriorityClaim { ..verified, child: "ann" },
-    PriorityClaim { ..verified, school: "elm" },
-    PriorityClaim { ..verified, ground: :in_care },
-    PriorityClaim { ..verified, evidence: "A better letter." },
-  )
-
-  expect broken(state, "olga", it => it.claims.put("1", reworded)).contains(late)
-}
-
-test "a claim doesn't come to stand beside a copy" {
-  var state = unmatched()
-  (made, in_time, rule) = (sibling_claim(:pending), deadline - 1ms, "beside a copy")
-  state.claims.put("1", sibling_claim(each(:pending, :verified)))
-  expect broken(state, "family of bo", it => it.claims.put("2", made), in_time).contains(rule)
-
-  other = each(PriorityClaim { ..made, school: "elm" }, PriorityClaim { ..made, ground: :in_care })
-  expect broken(state, "family of bo", it => it.claims.put("2", other), in_time) == ""
-  anns = PriorityClaim { ..made, child: "ann" }
-  expect broken(state, "family of ann", it => it.claims.put("2", anns), in_time) == ""
-
-  state.claims.put("2", sibling_claim(:rejected))
-  expect broken(state, "olga", it => it.claims.put("2", sibling_claim(:verified))).contains(rule)
-
-  // Older data may have two that stand.
-  state.claims.put("2", made)
-  verdict = sibling_claim(each(:verified, :rejected))
-  expect broken(state, "olga", it => it.claims.put("2", verdict)) == ""
 }
 
 fn move_house(edit state: State) { state.families.put("family of bo", living_at(1)) }
@@ -337,127 +283,12 @@ test "a claim is settled by the match" {
     .contains("settled")
 }
 
-test "each deadline stays on the record, as it was set" {
-  var state = unmatched()
-  rule = "as it was set"
-  honest = DeadlineSet { deadline: deadline + 1h, by: "olga", at: deadline, reopened: true }
-  expect broken(state, "olga", it => extend(edit it, "olga")) == ""
-  expect broken(state, "olga", it => {
-    extend(edit it, "olga")
-    it.deadlines.remove("1")
-  }).contains(rule)
-
-  untrue = each(
-    DeadlineSet { ..honest, deadline },
-    DeadlineSet { ..honest, by: "omar" },
-    DeadlineSet { ..honest, at: deadline - 1ms },
-    DeadlineSet { ..honest, reopened: false },
-  )
-
-  expect broken(state, "olga", it => {
-    extend(edit it, "olga")
-    it.deadlines.put("1", untrue)
-  }).contains(rule)
-
-  // The round is open now, so `again` would be true of a new row.
-  extend(edit state, "olga")
-  again = DeadlineSet { ..honest, reopened: false }
-  expect broken(state, "olga", it => it.deadlines.put("2", again)) == ""
-  expect broken(state, "olga", it => it.deadlines.put("1", again)).contains(rule)
-  expect broken(state, "olga", it => it.deadlines.remove("1")).contains(rule)
-  expect broken(state, "oak", it => it.deadlines.put("2", DeadlineSet { ..again, by: "oak" }))
-    .contains("only an officer")
-}
-
-test "the lottery is drawn once, however the deadline moves" {
-  later = Round { deadline: deadline + 1h, lottery_seed: "seed" }
-  expect broken(State {}, "olga", it => extend(edit it, "olga")) == ""
-  expect broken(unmatched(), "olga", it => extend(edit it, "olga")) == ""
-
-  redrawn: Round? = each(some(Round { ..later, lottery_seed: "luckier" }), none)
-  expect broken(unmatched(), "olga", it => { it.round = redrawn }).contains("drawn once")
-}
-
-test "a child stays enrolled, in the same family" {
-  (state, stays) = (matched(), "stays enrolled")
-  renamed = Child { family: "family of bo", name: "Beau" }
-  expect broken(state, "olga", it => it.children.put("bo", renamed)) == ""
-  expect broken(state, "olga", it => it.children.put("ann", renamed)).contains(stays)
-  expect broken(state, "olga", it => it.children.remove("ann")).contains(stays)
-  expect broken(unmatched(), "olga", it => it.families.remove("family of ann")).contains(stays)
-}
-
-test "a child isn't entered twice in one family" {
-  var state = matched()
-  (ann, rule) = (Child { family: "family of ann", name: "ann" }, "entered twice")
-  expect broken(state, "olga", it => it.children.put("cy", ann)).contains(rule)
-
-  other = each(Child { ..ann, name: "Ann" }, Child { ..ann, family: "family of bo" })
-  expect broken(state, "olga", it => it.children.put("cy", other)) == ""
-  expect broken(state, "olga", it => {
-    for id in ["cy", "di"] { it.children.put(id, other) }
-  }).contains(rule)
-
-  // Older data may have a copy, which stays, but gets no third.
-  state.children.put("cy", ann)
-  expect broken(state, "olga", it => it.children.put("di", other)) == ""
-  expect broken(state, "olga", it => it.children.put("di", ann)).contains(rule)
-}
-
-type Chore = enroll_family | enroll_child | add_school | issue_token | move_deadline
-
-fn do_chore(edit state: State, chore: Chore, user: Str) {
-  match chore {
-    :enroll_family => state.families.put("newcomers", living_at(1))
-    :enroll_child => state.children.put("cy", Child { family: "family of ann", name: "Cy" })
-    :add_school => state.schools.put("ash", School { name: "Ash" })
-    :issue_token => state.accounts.put("oak", Account { role: :school, token_hash: "00" })
-    :move_deadline => extend(edit state, user)
-  }
-}
-
-test "only an officer enrolls anyone, issues a token or moves the deadline" {
-  (chore, outsider) = (each(Chore.all), each("oak", "family of ann"))
-  expect broken(unmatched(), "olga", it => do_chore(edit it, chore, "olga")) == ""
-  expect broken(unmatched(), outsider, it => do_chore(edit it, chore, outsider))
-    .contains("only an officer")
-}
-
-test "the match is recorded under the name of the officer who ran it" {
-  expect broken(unmatched(), each("omar", "oak"), give_oak_to_ann).contains("runs the round")
-}
-
-test "only a school sets its policy" {
-  outsider = each("olga", "elm", "family of ann")
-  expect broken(unmatched(), outsider, it => it.schools.put("oak", with_seats(2)), deadline - 1ms)
-    .contains("its policy")
-}
-
 test "an officer who has a family's name can't act for it" {
   var before = matched(), tx = saved_state.fake_tx("family of ann", deadline, Role.officer.number)
   var after = copy before
   give_up_oak(edit after)
   saved_state.run_rules(before, after, edit tx)
   expect tx.broken_rule is not none
-}
-
-test "a family makes a claim, and an officer decides it" {
-  var state = unmatched()
-  (made, verified) = (sibling_claim(:pending), sibling_claim(:verified))
-  (in_time, rule) = (deadline - 1ms, "makes a claim")
-  outsider = each("omar", "oak", "family of ann")
-  expect broken(state, outsider, it => it.claims.put("1", made), in_time).contains(rule)
-  expect broken(state, "family of bo", it => it.claims.put("1", verified), in_time).contains(rule)
-
-  state.claims.put("1", made)
-  expect broken(state, "olga", it => it.claims.put("1", verified), in_time) == ""
-  expect broken(state, outsider, it => it.claims.put("1", verified), in_time).contains(rule)
-  expect broken(state, outsider, it => it.claims.remove("1"), in_time).contains(rule)
-
-  // A family can't change a claim and keep its verdict.
-  state.claims.put("1", verified)
-  bolder = PriorityClaim { ..verified, ground: :in_care }
-  expect broken(state, "family of bo", it => it.claims.put("1", bolder), in_time).contains(rule)
 }
 
 // The rule that's broken if `user` makes this appeal the only one.

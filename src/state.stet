@@ -1,6 +1,7 @@
 // The stored data. Rows are kept in memory, and each change is synced to disk before its response
 // is sent.
 part rules
+part rules/enrollment, rules/round, rules/claims
 
 import error
 import json { Json }
