@@ -61,92 +61,6 @@ pub State is saved_state.Stored {
   }
 }
 
-fn match_rules(before: State, after: State, edit tx: Tx) {
-  // It's proved below, but only of a state that's valid.
-  nothing_is_early = match_comes_first(before, after)
-  tx.guard_rule("nothing is given out before the match", nothing_is_early)
-
-  // What's proved in its place is `is_fair_match`, below.
-  tx.guard_rule(
-    "the match places each child as its results say, at one of their choices",
-    match_gives_its_results(before, after),
-  )
-
-  run_once =
-    tx.keeps_rule("the match is run once, after the deadline", match_is_final(before, after, tx))
-  proved require run_once
-
-  inputs_settled = tx.keeps_rule(
-    "applicants' homes and all claims are settled by the match",
-    facts_are_settled(before, after),
-  )
-  proved require inputs_settled
-
-  if not tx.skips_proof {
-    proved require if before.is_valid() { nothing_is_early }
-    proved require if before.is_valid() and after.is_matched() and not before.is_matched() {
-      fairness.is_fair_match(before, after)
-    }
-
-    proved require if after.is_matched() { fairness.keeps_applicants_homes(before, after) }
-    proved require fairness.corrections_move_nobody(before, after)
-  }
-}
-
-fn seat_rules(before: State, after: State, edit tx: Tx) {
-  // It's proved of every change after the match. For the match itself, see `is_fair_match`.
-  none_overfilled = seats_suffice(before, after)
-  tx.guard_rule("no school has more children than seats", none_overfilled)
-  proved require tx.skips_proof or not before.is_matched() or none_overfilled
-
-  stays_on_record = tx.keeps_rule(
-    "an extra seat stays on the record, under its author's name",
-    extra_seats_are_recorded(before, after, tx),
-  )
-  proved require stays_on_record
-
-  tx.guard_rule(
-    "only an officer puts an extra seat on the record",
-    is_by_officer(tx) or is_unchanged(before.extra_seats, after.extra_seats),
-  )
-}
-
-fn waiting_list_rules(before: State, after: State, edit tx: Tx) {
-  // What's proved in its place is `admissions_lead_up`, below.
-  tx.guard_rule(
-    "a waiting list moves a child only to a higher choice",
-    waiting_lists_lead_up(before, after),
-  )
-
-  tx.guard_rule(
-    "only their family or a move takes a child off a waiting list, for good",
-    waiting_lists_are_kept(before, after, tx),
-  )
-
-  ended_as_asked = tx.keeps_rule(
-    "winning an appeal that says so ends every wait",
-    waits_end_as_asked(before, after),
-  )
-  proved require ended_as_asked
-
-  only_added = tx.keeps_rule(
-    "late choices are only added, for a child who may wait",
-    late_choices_are_added(before, after),
-  )
-  proved require only_added
-
-  if not tx.skips_proof {
-    proved require fairness.admits_in_order(before, after)
-    proved require fairness.admissions_lead_up(before, after)
-    proved require fairness.late_choosers_wait_their_turn(before, after)
-    proved require if fairness.no_late_chooser_is_ahead(before) {
-      fairness.no_late_chooser_is_ahead(after)
-    }
-
-    proved require if before.is_matched() { fairness.only_late_choices_start_waits(before, after) }
-  }
-}
-
 fn place_rules(before: State, after: State, edit tx: Tx) {
   earned = tx.keeps_rule(
     "a move takes an upheld appeal, a vacancy that was waited for, or a place that was given up",
@@ -231,27 +145,6 @@ inline fn is_unchanged<K: store.SavedKey, V: Copy + Owned + Equal, In: store.Pla
   after.all_changes(before, (_, _, _) => false)
 }
 
-fn seats_suffice(before: State, after: State) -> Bool {
-  after.places.all_new_values(
-    before.places,
-    place => place.school,
-    school => has_seats(after, school),
-  )
-    and after.schools.all_changes(before.schools, (school, _, _) => {
-      has_seats(after, school) or after.seats_at(school) >= before.seats_at(school)
-    })
-}
-
-fn has_seats(state: State, school: Str) -> Bool {
-  state.placed_at(school) <= state.seats_at(school)
-}
-
-fn extra_seats_are_recorded(before: State, after: State, tx: Tx) -> Bool {
-  after.extra_seats.all_changes(before.extra_seats, (_, was, now) => {
-    was is none and now?.by == some(tx.user_id)
-  })
-}
-
 fn is_by_officer(tx: Tx) -> Bool { tx.role == Role.officer.number }
 
 // Whether a ruling has the name of the officer who is making this change.
@@ -280,29 +173,6 @@ fn given_up_places_are_remembered(before: State, after: State) -> Bool {
   })
     and after.given_up.all_changes(before.given_up, (child, _, now) => {
       now is not none and now == before.places.get(child) and not after.places.has(child)
-    })
-}
-
-fn match_comes_first(before: State, after: State) -> Bool {
-  if before.is_matched() { return true }
-  places_nobody =
-    is_unchanged(before.places, after.places) and is_unchanged(before.results, after.results)
-  (after.is_matched() or places_nobody)
-    and is_unchanged(before.extra_seats, after.extra_seats)
-    and is_unchanged(before.appeals, after.appeals)
-    and is_unchanged(before.done_waiting, after.done_waiting)
-}
-
-fn match_gives_its_results(before: State, after: State) -> Bool {
-  if before.is_matched() { return true }
-  after.places.all_changes(before.places, (child, _, now) => {
-    place = now else return false
-    place.means is :by_match
-      and after.results.get(child) == some(place.school)
-      and before.ranking_of(child).has(place.school)
-  })
-    and after.results.all_changes(before.results, (child, _, school) => {
-      after.places.get(child)?.school == school
     })
 }
 
@@ -356,14 +226,6 @@ fn families_undo(before: State, after: State, tx: Tx) -> Bool {
   })
 }
 
-fn waiting_lists_lead_up(before: State, after: State) -> Bool {
-  after.places.all_changes(before.places, (child, was, now) => {
-    place = now else return true
-    place.means is not :by_waiting_list
-      or before.choices_above(child, was?.school).has(place.school)
-  })
-}
-
 // Winning the same place again by a new appeal isn't an undoing.
 fn undoing_keeps_only_higher_waits(before: State, after: State) -> Bool {
   after.places.all_changes(before.places, (child, _, now) => {
@@ -373,49 +235,6 @@ fn undoing_keeps_only_higher_waits(before: State, after: State) -> Bool {
     choices = after.choices_of(child)
     higher = choices[..choices.find(place.school) else 0]
     after.waits_of(child).all(school => higher.has(school))
-  })
-}
-
-// Without this, an officer could reach the second child on a list by first striking off the first.
-fn waiting_lists_are_kept(before: State, after: State, tx: Tx) -> Bool {
-  after.done_waiting.all_changes(before.done_waiting, ((child, school), _, now) => {
-    if now is none { return false }
-    if is_by_family(before, tx, child) { return true }
-    if wins_and_leaves_now(before, after, child) { return true }
-
-    // This only writes down the end of a wait that was over already.
-    if before.choices_of(child).has(school) and not before.is_waiting(child, school) { return true }
-    place = after.places.get(child) else return false
-    before.places.get(child) != some(place)
-      and not before.choices_above(child, place.school).has(school)
-  })
-}
-
-// Whether this change upholds an open appeal in which that child's family asked to stop waiting.
-fn wins_and_leaves_now(before: State, after: State, child: Str) -> Bool {
-  before.appeals.all_with_key(it => it.child, child).to_list().any(((id, appeal)) => {
-    appeal.status is :open
-      and appeal.leave_waiting_lists
-      and after.appeals.get(id)?.status == :upheld
-  })
-}
-
-// This goes by the appeal as it was made, so a route can't get round it by dropping the field.
-fn waits_end_as_asked(before: State, after: State) -> Bool {
-  after.appeals.all_changes(before.appeals, (_, was, now) => {
-    made = was else return true
-    if not made.leave_waiting_lists or now?.status != :upheld { return true }
-    after.choices_of(made.child).all(school => not after.is_waiting(made.child, school))
-  })
-}
-
-fn late_choices_are_added(before: State, after: State) -> Bool {
-  after.late_choices.all_changes(before.late_choices, (child, _, _) => {
-    (earlier, late) = (before.late_choices_of(child), after.late_choices_of(child))
-    before.is_matched()
-      and not before.places.has(child)
-      and not before.has_left_waiting_lists(child)
-      and late.first_items(earlier.size) == earlier
   })
 }
 
@@ -442,24 +261,6 @@ fn clearings_are_recorded(before: State, after: State, tx: Tx) -> Bool {
         and some(to) == after.places.get(child)?.school
         and from != some(to)
     })
-}
-
-// This asks about `after`, so that it covers the match's own change too.
-fn facts_are_settled(before: State, after: State) -> Bool {
-  if not after.is_matched() { return true }
-  (before.is_matched() or not before.has_pending_claims())
-    and is_unchanged(before.claims, after.claims)
-    and after.families.all_changes(before.families, (family, was, now) => {
-      was is none or was?.home == now?.home or not before.has_applied(family)
-    })
-}
-
-fn match_is_final(before: State, after: State, tx: Tx) -> Bool {
-  if before.is_matched() {
-    return after.round == before.round and is_unchanged(before.results, after.results)
-  }
-
-  not after.is_matched() or before.is_closed(tx.now)
 }
 
 // Without this, an officer could move a child by first making up an appeal for them.

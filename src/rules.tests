@@ -1,26 +1,6 @@
 import ./rules/breaking {
-  admit_bo, appeal_for, at, broken, choose_late, deadline, give_oak_to_ann, give_up_oak, living_at,
-  matched, ruling_by, sibling_claim, strike_bo_off, unmatched, uphold,
-}
-
-fn unmatch(edit state: State) { state.round = Round { deadline, lottery_seed: "seed" } }
-
-test "no school has more children than seats" {
-  var state = matched()
-  state.appeals.put("bo", appeal_for("bo", "oak"))
-  expect broken(state, "olga", it => uphold(edit it, "bo", "oak")).contains("than seats")
-  state.extra_seats.put(("oak", "1"), ruling_by("olga"))
-  expect broken(state, "olga", it => uphold(edit it, "bo", "oak")) == ""
-}
-
-test "an extra seat stays on the record, under its officer's name" {
-  var state = matched()
-  key = ("oak", "1")
-  expect broken(state, "olga", it => it.extra_seats.put(key, ruling_by("olga"))) == ""
-  expect broken(state, "olga", it => it.extra_seats.put(key, ruling_by("omar"))).contains("record")
-  expect broken(state, "oak", it => it.extra_seats.put(key, ruling_by("oak"))).contains("record")
-  state.extra_seats.put(key, ruling_by("olga"))
-  expect broken(state, "olga", it => it.extra_seats.remove(key)).contains("record")
+  admit_bo, appeal_for, at, broken, choose_late, deadline, give_up_oak, matched, ruling_by,
+  strike_bo_off, uphold,
 }
 
 test "only their family takes a child's place away" {
@@ -91,36 +71,6 @@ test "only their family withdraws a child, or brings them back" {
   expect broken(state, outsider, it => it.withdrawn.remove("bo")).contains("withdraws")
 }
 
-test "nothing is given out before the match" {
-  (state, rule) = (unmatched(), "before the match")
-  expect broken(state, "olga", it => it.places.put("ann", at("oak", :by_match))).contains(rule)
-  expect broken(state, "olga", it => it.results.put("ann", "oak")).contains(rule)
-  expect broken(state, "olga", it => it.extra_seats.put(("oak", "1"), ruling_by("olga")))
-    .contains(rule)
-  expect broken(state, "family of bo", it => it.appeals.put("1", appeal_for("bo", "oak")))
-    .contains(rule)
-  expect broken(state, "family of bo", it => it.done_waiting.put(("bo", "oak"), ())).contains(rule)
-}
-
-// The rule that's broken by a match that saves this result and this place for Ann.
-fn broken_by_match(result_at: Text?, place: Place?) -> Text {
-  broken(unmatched(), "olga", it => {
-    give_oak_to_ann(edit it)
-    if result_at is some(school) { it.results.put("ann", school) } else { it.results.remove("ann") }
-    if place is some(given) { it.places.put("ann", given) } else { it.places.remove("ann") }
-  })
-}
-
-test "the match places each child as its results say, at one of their choices" {
-  rule = "its results say"
-  expect broken_by_match("oak", at("oak", :by_match)) == ""
-  expect broken_by_match("elm", at("elm", :by_match)).contains(rule)
-  expect broken_by_match("elm", at("oak", :by_match)).contains(rule)
-  expect broken_by_match("oak", at("oak", :by_appeal)).contains(rule)
-  expect broken_by_match(none, at("oak", :by_match)).contains(rule)
-  expect broken_by_match("oak", none).contains(rule)
-}
-
 test "an appeal moves a child only as it's upheld" {
   var state = matched()
   (at_elm, rule) = (at("elm", :by_appeal), "upheld appeal")
@@ -152,135 +102,6 @@ test "an officer fills a vacancy from the waiting list, and leaves the extra sea
 
   state.done_waiting.put(("bo", "oak"), ())
   expect broken(state, "olga", admit_bo).contains("vacancy")
-}
-
-test "a waiting list moves a child only to a higher choice" {
-  var state = matched()
-  state.rankings.put("bo", Ranking { schools: Frozen.of(["elm", "oak"]) })
-  state.places.remove("ann")
-  state.places.put("bo", at("elm", :by_appeal))
-  expect broken(state, "olga", admit_bo).contains("higher choice")
-}
-
-test "only their family or a move takes a child off a waiting list, for good" {
-  var state = matched()
-  rule = "off a waiting list"
-  expect broken(state, "family of bo", strike_bo_off) == ""
-  expect broken(state, each("olga", "family of ann"), strike_bo_off).contains(rule)
-
-  // A move ends the wait for Oak only if Bo's family likes Elm better.
-  state.appeals.put("bo", appeal_for("bo", "elm"))
-  expect broken(state, "olga", it => {
-    uphold(edit it, "bo", "elm")
-    strike_bo_off(edit it)
-  }).contains(rule)
-
-  state.rankings.put("bo", Ranking { schools: Frozen.of(["elm", "oak"]) })
-  expect broken(state, "olga", it => {
-    uphold(edit it, "bo", "elm")
-    strike_bo_off(edit it)
-  }) == ""
-
-  strike_bo_off(edit state)
-  expect broken(state, "family of bo", it => it.done_waiting.remove(("bo", "oak"))).contains(rule)
-}
-
-test "winning an appeal that says so ends every wait" {
-  var state = matched()
-  open = Appeal { ..appeal_for("bo", "elm"), leave_waiting_lists: true }
-  state.appeals.put("bo", open)
-  decided = Appeal { ..open, status: :upheld, ruling: ruling_by("olga") }
-  expect broken(state, "olga", it => {
-    uphold(edit it, "bo", "elm")
-    it.appeals.put("bo", decided)
-    strike_bo_off(edit it)
-  }) == ""
-
-  expect broken(state, "olga", it => {
-    uphold(edit it, "bo", "elm")
-    it.appeals.put("bo", Appeal { ..decided, leave_waiting_lists: each(false, true) })
-  }).contains("ends every wait")
-
-  // It has to be won, and it was the family that had to say so.
-  expect broken(state, "olga", strike_bo_off).contains("off a waiting list")
-  expect broken(state, "olga", it => {
-    it.appeals.put("bo", Appeal { ..decided, status: :dismissed })
-    strike_bo_off(edit it)
-  }).contains("off a waiting list")
-
-  state.appeals.put("bo", appeal_for("bo", "elm"))
-  expect broken(state, "olga", it => {
-    uphold(edit it, "bo", "elm")
-    it.appeals.put("bo", decided)
-    strike_bo_off(edit it)
-  }).contains("off a waiting list")
-}
-
-test "late choices are only added, by the family of a child who may wait" {
-  var state = matched()
-  (bos, rule) = ("family of bo", "only added")
-  expect broken(state, bos, it => choose_late(edit it, "bo", ["elm"])) == ""
-  expect broken(state, each("olga", "family of ann"), it => choose_late(edit it, "bo", ["elm"]))
-    .contains("ranks")
-  expect broken(unmatched(), bos, it => choose_late(edit it, "bo", ["elm"])).contains(rule)
-  expect broken(state, "family of ann", it => choose_late(edit it, "ann", ["elm"])).contains(rule)
-
-  choose_late(edit state, "bo", ["elm"])
-  expect broken(state, bos, it => choose_late(edit it, "bo", ["elm", "ash"])) == ""
-  expect broken(state, bos, it => choose_late(edit it, "bo", ["ash", "elm"])).contains(rule)
-  expect broken(state, bos, it => it.late_choices.remove("bo")).contains(rule)
-
-  state.appeals.put("1", Appeal { ..appeal_for("bo", "oak", :upheld), leave_waiting_lists: true })
-  expect broken(state, bos, it => choose_late(edit it, "bo", ["elm", "ash"])).contains(rule)
-  expect broken(state, bos, it => it.appeals.remove("1")).contains("has been won")
-}
-
-test "the match is run once, after the deadline" {
-  expect broken(unmatched(), "olga", give_oak_to_ann) == ""
-  expect broken(unmatched(), "olga", give_oak_to_ann, deadline - 1ms).contains("once")
-  expect broken(matched(), "olga", it => it.results.remove("ann")).contains("once")
-  expect broken(matched(), "olga", unmatch).contains("run once")
-}
-
-fn move_house(edit state: State) { state.families.put("family of bo", living_at(1)) }
-
-test "a home is settled by the match, though a name isn't" {
-  expect broken(unmatched(), "olga", move_house) == ""
-  expect broken(matched(), "olga", move_house).contains("settled")
-  expect broken(unmatched(), "olga", it => {
-    give_oak_to_ann(edit it)
-    move_house(edit it)
-  }).contains("settled")
-
-  renamed = Family { ..living_at(100), name: "Bell" }
-  expect broken(matched(), "olga", it => it.families.put("family of bo", renamed)) == ""
-  expect broken(matched(), "olga", it => it.families.put("newcomers", living_at(1))) == ""
-}
-
-test "a home that the match didn't use isn't settled" {
-  var state = matched()
-  state.rankings.put("bo", Ranking { schools: Frozen.of([]) })
-  choose_late(edit state, "bo", ["elm"])
-  expect broken(state, "olga", move_house) == ""
-
-  // One child who ranked a school is enough.
-  state.children.put("cy", Child { family: "family of bo", name: "Cy" })
-  expect broken(state, "olga", move_house) == ""
-  state.rankings.put("cy", Ranking { schools: Frozen.of(["elm"]) })
-  expect broken(state, "olga", move_house).contains("settled")
-}
-
-test "a claim is settled by the match" {
-  var state = unmatched()
-  state.claims.put("1", sibling_claim(:pending))
-  expect broken(state, "olga", give_oak_to_ann).contains("settled")
-
-  state.claims.put("1", sibling_claim(:rejected))
-  expect broken(state, "olga", give_oak_to_ann) == ""
-  expect broken(state, "olga", it => it.claims.put("1", sibling_claim(:verified))) == ""
-  give_oak_to_ann(edit state)
-  expect broken(state, "olga", it => it.claims.put("1", sibling_claim(:verified)))
-    .contains("settled")
 }
 
 test "an officer who has a family's name can't act for it" {

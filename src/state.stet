@@ -1,7 +1,8 @@
 // The stored data. Rows are kept in memory, and each change is synced to disk before its response
 // is sent.
 part rules
-part rules/enrollment, rules/round, rules/claims
+part rules/enrollment, rules/round, rules/claims, rules/matching, rules/seats
+part rules/waiting_lists
 
 import error
 import json { Json }
