@@ -181,7 +181,7 @@ The numbers are those of the rules in NOTES.md. "No route" includes any that's a
 - If an undoing gives back a place from the match, that school has to be the child's result. If it gives
   back one from a waiting list, the child has to be off that list.
 
-**Checked at run time, on every change** (src/rules.stet), since most of it depends on who is calling
+**Checked at run time, on every change** (src/rules/), since most of it depends on who is calling
 - Only a child's family ranks, makes late choices, claims or appeals for them, withdraws an appeal,
   gives up their place or undoes that.
 - Only an officer runs a clearing. It's recorded under their name, with just the moves that it made.

@@ -2,7 +2,7 @@
 // is sent.
 part rules
 part rules/enrollment, rules/round, rules/claims, rules/matching, rules/seats
-part rules/waiting_lists
+part rules/waiting_lists, rules/places, rules/withdrawals, rules/appeals, rules/clearings
 
 import error
 import json { Json }
