@@ -1,272 +1,11 @@
-// Applies the schools' priority rules to the stored applications, for the match, the waiting lists
-// and clearings.
+// Works out the match and clearings from the stored applications.
 part proofs/allocation, proofs/clearing
 
 import ./deferred_acceptance { Choice }
 import ./fairness { Id }
-import ./lottery
 import ./offers { Outcome, Wait, Waiter }
-import ./priority { Ground, Point, Standing }
+import ./scoring { facts_about, in_lottery_order, score_of, scores_decide }
 import ./state { Policy, State }
-
-// What has been verified about a child. Each ground is paired with the school that it's for.
-data Facts { home: Point, grounds: List<(Text, Ground)> }
-
-fn home_of(state: State, child: Str) -> Point {
-  claim fairness.home_of(state, child) == some(result)
-
-  // Unlike `get`, `read` copies no names, and a position comes here for every applicant.
-  home = state.children.read(child, enrolled => state.families.read(enrolled.family, it => it.home))
-    else panic("a child is never removed")
-  home else panic("a family is never removed")
-}
-
-fn facts_about(state: State, child: Str) -> Facts {
-  claim result.are_about(state, child)
-
-  home = home_of(state, child)
-  claims = state.claims.all_with_key(it => it.child, child).values()
-  prove every (_, row) in state.claims.entries() { row.child != child or claims.has(row) }
-  prove every row in claims {
-    row.child == child and any (_, stored) in state.claims.entries() { stored == row }
-  }
-
-  verified = claims.filter(row => row.status is :verified)
-  Facts { home, grounds: verified.map(row => (copy row.school, row.ground)) }
-}
-
-fn Facts.score_at(self, school: Str, policy: Policy) -> Int {
-  claim every state: State {
-    every child: Text {
-      if @are_about(state, child) { result == score_of(state, child, school, policy) }
-    }
-  }
-
-  grounds = @grounds.filter(((at, _)) => at == school).map(((_, ground)) => ground)
-  squared_distance = priority.squared_distance(@home, policy.site)
-  standing = Standing { grounds, squared_distance }
-  prove every ground: Ground {
-    standing.grounds.has(ground) == @grounds.has((school, ground))
-  }
-
-  prove every state: State {
-    every child: Text {
-      if @are_about(state, child) {
-        priority.exact_score(policy.priorities, standing) == score_of(state, child, school, policy)
-      }
-    }
-  } by {
-    priority.equal_standings_score_alike(
-      policy.priorities,
-      standing,
-      fairness.standing(state, child, school, policy.site),
-    )
-  }
-
-  priority.score(policy.priorities, standing)
-}
-
-fn in_lottery_order(state: State, children: [Text]) -> List<Text> {
-  claim is_permutation(result, children)
-  claim every j in 0..result.size {
-    every i in 0..j { not fairness.wins_lottery(state, result[j], result[i]) }
-  }
-
-  seed = state.round?.lottery_seed else panic("the seed is drawn when the deadline is set")
-  tickets = children.map(child => (lottery.ticket(seed, child), copy child))
-  tickets.sorted().map(((_, child)) => copy child)
-}
-
-// The children who are waiting for a school: those who ranked it, and then those who chose it late,
-// each with the highest priority first.
-pub fn waiting_list(state: State, school: Str) -> List<Text> {
-  claim every child in result { fairness.is_waiting(state, child, school) }
-  claim every child: Text {
-    if fairness.is_waiting(state, child, school) { result.has(child) }
-  }
-
-  // Nobody is on it twice, which would push back the positions of those behind them.
-  claim every child in result { result.count(each => each == child) == 1 }
-
-  claim every j in 0..result.size {
-    every i in 0..=j {
-      not fairness.stands_ahead(state, school, result[j], result[i])
-    }
-  }
-
-  on_time = waiting_on_time(state, school)
-  late = waiting_late(state, school)
-  if on_time.is_empty() and late.is_empty() { return [] }
-
-  policy = state.schools.get(school)?.policy else panic("only a school with a policy can be ranked")
-  first = in_priority_order(state, school, policy, on_time)
-  rest = in_priority_order(state, school, policy, late)
-  proof groups_have_no_repeats(state, school, first, rest)
-  first + rest
-}
-
-fn waiting_on_time(state: State, school: Str) -> List<Text> {
-  claim has_no_repeats(result)
-  claim every child: Text {
-    result.has(child)
-      == (fairness.is_ranked(state, child, school) and fairness.is_waiting(state, child, school))
-  }
-
-  applicants = state.rankings.all_with_key(it => it.school, school).keys()
-  applicants.filter(child => state.is_waiting(child, school))
-}
-
-// The routes keep a ranked school out of the late choices, but a proof can't assume that.
-fn waiting_late(state: State, school: Str) -> List<Text> {
-  claim has_no_repeats(result)
-  claim every child: Text {
-    result.has(child)
-      == (not fairness.is_ranked(state, child, school)
-        and fairness.is_waiting(state, child, school))
-  }
-
-  choosers = state.late_choices.all_with_key(it => it.school, school).keys()
-  choosers.filter(child => not state.is_ranked(child, school) and state.is_waiting(child, school))
-}
-
-fn in_priority_order(state: State, school: Str, policy: Policy, children: [Text]) -> List<Text> {
-  proved require state.schools.row(school)?.policy == some(policy)
-  claim is_permutation(result, children)
-  claim every j in 0..result.size {
-    every i in 0..=j { not fairness.outranks(state, school, result[j], result[i]) }
-  }
-
-  scored = in_lottery_order(state, children)
-    .map(child => (facts_about(state, child).score_at(school, policy), copy child))
-  prove every j in 0..scored.size {
-    every i in 0..j { not fairness.wins_lottery(state, scored[j].1, scored[i].1) }
-  }
-
-  // The sort is stable, so the lottery breaks its ties.
-  sorted = scored.sorted_by(((score, _)) => score)
-  prove every (score, child) in sorted { score == score_of(state, child, school, policy) }
-
-  prove every j in 0..sorted.size {
-    every i in 0..=j {
-      not fairness.outranks(state, school, sorted[j].1, sorted[i].1)
-    }
-  } by {
-    scores_decide(state, school, policy, sorted[j].1, sorted[i].1)
-  }
-
-  sorted.map(((_, child)) => copy child)
-}
-
-// A child's position on a school's waiting list, from 1, or none if they aren't on it.
-pub fn position(state: State, school: Str, child: Str) -> Int? {
-  claim result
-    == if fairness.is_waiting(state, child, school) {
-      some(waiting_ahead(state, school, child).size + 1)
-    } else {
-      none
-    }
-
-  if not state.is_waiting(child, school) { return none }
-  waiting_ahead(state, school, child).size + 1
-}
-
-spec fn is_ahead(state: State, school: Id, other: Id, child: Id) -> Bool {
-  fairness.is_waiting(state, other, school) and fairness.stands_ahead(state, school, other, child)
-}
-
-// The waiting children who stand ahead of this one. It sorts nothing, and reads the tables in the
-// order of their ids, which is several times as fast as putting the list in order.
-fn waiting_ahead(state: State, school: Str, child: Str) -> List<Text> {
-  claim every other: Text { result.has(other) == is_ahead(state, school, other, child) }
-  claim every other in result { result.count(each => each == other) == 1 }
-
-  if state.is_ranked(child, school) {
-    applicants = state.rankings.all_with_key(it => it.school, school).keys()
-    return waiting_with_priority(state, school, child, applicants)
-  }
-
-  on_time = waiting_on_time(state, school)
-  late = waiting_with_priority(state, school, child, waiting_late(state, school))
-  proof groups_have_no_repeats(state, school, on_time, late)
-  on_time + late
-}
-
-spec fn waits_and_outranks(state: State, school: Id, other: Id, child: Id) -> Bool {
-  fairness.is_waiting(state, other, school) and fairness.outranks(state, school, other, child)
-}
-
-// Those of `rivals` who are waiting, and have priority over this child.
-fn waiting_with_priority(state: State, school: Str, child: Str, rivals: [Text]) -> List<Text> {
-  proved require has_no_repeats(rivals)
-  claim has_no_repeats(result)
-  claim every other: Text {
-    result.has(other) == (rivals.has(other) and waits_and_outranks(state, school, other, child))
-  }
-
-  policy = state.schools.get(school)?.policy else panic("only a school with a policy can be ranked")
-  seed = state.round?.lottery_seed else panic("the seed is drawn when the deadline is set")
-  verified = verified_at(state, school)
-  score = score_with(verified, state, child, school, policy)
-  ticket = lottery.ticket(seed, child)
-  var ahead = List<Text>()
-  for at, other in rivals {
-    invariant every each: Text {
-      ahead.has(each) == (rivals[..at].has(each) and waits_and_outranks(state, school, each, child))
-    }
-
-    invariant has_no_repeats(ahead)
-
-    proof scores_decide(state, school, policy, other, child)
-    theirs = score_with(verified, state, other, school, policy)
-    has_priority = theirs < score or (theirs == score and lottery.ticket(seed, other) < ticket)
-    if has_priority and state.is_waiting(other, school) { ahead.push(other) }
-  }
-
-  ahead
-}
-
-// By child, the grounds that have been verified at one school. Looking them up once for the school
-// is much quicker than `facts_about` is for each of its applicants.
-type Verified = Map<Text, List<Ground>>
-
-fn verified_at(state: State, school: Str) -> Verified {
-  claim are_verified_at(result, state, school)
-
-  var verified = Verified()
-  ids = state.claims.all_with_key(it => it.school, school).keys()
-  for at, id in ids {
-    invariant every child: Text {
-      every ground: Ground {
-        lists(verified, child, ground) == any i in 0..at {
-          state.claims.row(ids[i]) is some(row)
-            and row.child == child
-            and row.ground == ground
-            and row.status is :verified
-        }
-      }
-    }
-
-    row = state.claims.get(id) else panic("it was just listed")
-    if row.status is :verified { verified.get_or_insert(row.child, []).push(row.ground) }
-  }
-
-  verified
-}
-
-fn score_with(verified: Verified, state: State, child: Str, school: Str, policy: Policy) -> Int {
-  proved require are_verified_at(verified, state, school)
-  claim result == score_of(state, child, school, policy)
-
-  squared_distance = priority.squared_distance(home_of(state, child), policy.site)
-  standing = Standing { grounds: verified.get(child) else [], squared_distance }
-  proof priority.equal_standings_score_alike(
-    policy.priorities,
-    standing,
-    fairness.standing(state, child, school, policy.site),
-  )
-
-  priority.score(policy.priorities, standing)
-}
 
 // The schools that take part, with the number by which deferred acceptance knows each.
 type Numbering { schools: List<(Text, Policy)>, numbers: Map<Text, Size> }

@@ -10,7 +10,6 @@ import server/saved_state
 import server/slots
 import ./access
 import ./accounts
-import ./allocation
 import ./appeals
 import ./applications
 import ./clearings
@@ -21,6 +20,7 @@ import ./privacy
 import ./rosters
 import ./round
 import ./schools
+import ./scoring
 import ./seats
 import ./turns
 import ./waiting_lists
@@ -40,7 +40,7 @@ claim before saved_state.Database.write inside http.run_route {
 }
 
 // Putting children in order is too slow for families to ask for, so only these officers' routes do.
-claim never uses allocation.in_lottery_order except [
+claim never uses scoring.in_lottery_order except [
   clearings.run,
   matching.run,
   waiting_lists.show,
@@ -51,9 +51,7 @@ claim never uses allocation.in_lottery_order except [
 claim before saved_state.Database.write inside slots.run_when_free_by_size { true }
 
 // A change that puts children in order is a long one, and has the store to itself.
-claim before allocation.in_lottery_order inside turns.write_alone, saved_state.Database.read {
-  true
-}
+claim before scoring.in_lottery_order inside turns.write_alone, saved_state.Database.read { true }
 
 fn add_routes(edit router: http.Router<Text>) {
   claim never uses saved_state.Store except [

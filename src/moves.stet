@@ -3,6 +3,7 @@ import error
 import ./allocation
 import ./fairness
 import ./state { Appeal, AppealStatus, Move, Place, Ruling, State }
+import ./waiting_order
 
 // Gives an appeal's child a seat that's free.
 pub fn uphold(edit state: State, id: Str, appeal: Appeal, ruling: Ruling) {
@@ -67,7 +68,7 @@ pub fn admit_next(edit state: State, school: Str) -> Text {
     fail error.conflict("The school has no vacancy.", code: "no_seat")
   }
 
-  waiting = allocation.waiting_list(state, school)
+  waiting = waiting_order.waiting_list(state, school)
   child = waiting.first() else fail error.conflict("Nobody is waiting.", code: "nobody_waiting")
   move_child(edit state, child, Place { school, means: :by_waiting_list })
   child

@@ -177,5 +177,5 @@ test "a clearing ends where admissions do, with late choices, appeals and withdr
 }
 
 fn can_admit(state: State, school: Str) -> Bool {
-  state.vacancies_at(school) > 0 and not allocation.waiting_list(state, school).is_empty()
+  state.vacancies_at(school) > 0 and not waiting_order.waiting_list(state, school).is_empty()
 }

@@ -5,12 +5,12 @@ import server/http { Request, Response, SignedIn }
 import server/slots
 import server/verbs { Verbs }
 import ./access { FamilyOrOfficer, Officer, Parent }
-import ./allocation
 import ./bodies { NoBody }
 import ./moves
 import ./paging { PageSize }
 import ./state { database }
 import ./turns
+import ./waiting_order
 
 pub fn add_routes(edit router: http.Router<Text>) {
   router.with(
@@ -38,7 +38,7 @@ fn in_turn<T>(caller: SignedIn<Text>, answer: fn() -> T fails error.Error) -> T 
 fn show(officer: Officer, request: Request, school: Str, wanted: Wanted) -> WaitingList {
   in_turn(officer.caller, () => database.read(request, state => {
     if not state.schools.has(school) { fail error.not_found() }
-    children = allocation.waiting_list(state, school)
+    children = waiting_order.waiting_list(state, school)
     WaitingList { waiting: children.size, first: copy children.first_items(wanted.limit) }
   }))
 }
@@ -48,7 +48,7 @@ data Position is Json { position: Int }
 fn show_position(viewer: FamilyOrOfficer, request: Request, child: Str, school: Str) -> Position {
   in_turn(viewer.caller, () => database.read(request, state => {
     _ = viewer.child(state, child)
-    Position { position: error.found(allocation.position(state, school, child)) }
+    Position { position: error.found(waiting_order.position(state, school, child)) }
   }))
 }
 

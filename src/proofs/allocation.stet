@@ -1,56 +1,6 @@
 // Why deferred acceptance's answer, which is in numbers and scores, is fair to the stored children.
 part of allocation
 
-spec fn Facts.are_about(self, state: State, child: Id) -> Bool {
-  fairness.home_of(state, child) == some(@home) and every school: Text {
-    every ground: Ground {
-      @grounds.has((school, ground)) == fairness.is_verified(state, child, school, ground)
-    }
-  }
-}
-
-spec fn lists(verified: Verified, child: Id, ground: Ground) -> Bool {
-  verified.get(child) is some(grounds) and grounds.has(ground)
-}
-
-spec fn are_verified_at(verified: Verified, state: State, school: Id) -> Bool {
-  every child: Text {
-    every ground: Ground {
-      lists(verified, child, ground) == fairness.is_verified(state, child, school, ground)
-    }
-  }
-}
-
-spec fn score_of(state: State, child: Id, school: Id, policy: Policy) -> Int {
-  priority.exact_score(policy.priorities, fairness.standing(state, child, school, policy.site))
-}
-
-proof fn scores_decide(state: State, school: Id, policy: Policy, a: Id, b: Id) {
-  require state.schools.row(school)?.policy == some(policy)
-
-  spec of_a = score_of(state, a, school, policy)
-  spec of_b = score_of(state, b, school, policy)
-  claim fairness.outranks(state, school, a, b)
-    == (of_a < of_b or (of_a == of_b and fairness.wins_lottery(state, a, b)))
-
-  priority.exact_scores_follow_the_rules(
-    policy.priorities,
-    fairness.standing(state, a, school, policy.site),
-    fairness.standing(state, b, school, policy.site),
-  )
-}
-
-spec fn has_no_repeats(children: [Text]) -> Bool {
-  every child in children { children.count(each => each == child) == 1 }
-}
-
-proof fn groups_have_no_repeats(state: State, school: Id, on_time: [Text], late: [Text]) {
-  require has_no_repeats(on_time) and has_no_repeats(late)
-  require every child in on_time { fairness.is_ranked(state, child, school) }
-  require every child in late { not fairness.is_ranked(state, child, school) }
-  claim has_no_repeats(on_time + late)
-}
-
 spec fn Numbering.is_of(self, state: State) -> Bool {
   every (id, policy) in @schools { state.schools.row(id)?.policy == some(policy) }
 }
