@@ -5,9 +5,10 @@ import server/http { Request, Response }
 import server/saved_state { Tx }
 import server/verbs { Verbs }
 import ./access { Officer }
-import ./allocation
 import ./bodies { NoBody }
 import ./fairness
+import ./match_plan
+import ./numbering
 import ./round
 import ./state { Place, Stamp, State }
 import ./turns
@@ -44,7 +45,7 @@ pub fn place_children(edit state: State, tx: Tx) {
     fail error.conflict("Some priority claims haven't been decided.", code: "claims_pending")
   }
 
-  save_places(edit state, allocation.allocate(state))
+  save_places(edit state, match_plan.work_out(state))
 
   edit closed = state.round else panic("a closed round has a deadline")
   closed.matched = Stamp { by: tx.user_id, at: tx.now }
@@ -64,14 +65,14 @@ fn save_places(edit state: State, placed: [(Text, Text)]) {
 
   claim if (old state).has_given_nothing_out() {
     every school: Text {
-      fairness.intake(state, school) == allocation.count_at(placed, school)
+      fairness.intake(state, school) == numbering.count_at(placed, school)
     }
   }
 
   for at, (child, school) in placed {
     invariant every each: Text {
       fairness.intake(state, each)
-        == fairness.intake(old state, each) + allocation.count_at(placed[..at], each)
+        == fairness.intake(old state, each) + numbering.count_at(placed[..at], each)
     }
 
     state.results.insert(child, school)

@@ -1,6 +1,6 @@
 // How a child's place changes after the match.
 import error
-import ./allocation
+import ./clearing_plan
 import ./fairness
 import ./state { Appeal, AppealStatus, Move, Place, Ruling, State }
 import ./waiting_order
@@ -92,7 +92,7 @@ pub fn clear(edit state: State, id: Str) -> Int {
         and state.placed_at(place.school) <= fairness.capacity(state, place.school))
   }
 
-  moved = allocation.reallocate(state)
+  moved = clearing_plan.work_out(state)
   save_moves(edit state, id, moved)
 
   // The rules count by the index, and a proof can't tell that it agrees with the rows.
@@ -129,7 +129,7 @@ spec fn are_made(before: State, after: State, moved: [(Text, Text)]) -> Bool {
     })
     and every school: Text {
       fairness.roll(after, school)
-        == fairness.roll(before, school) + allocation.gain(before, moved, school)
+        == fairness.roll(before, school) + clearing_plan.gain(before, moved, school)
     }
 }
 

@@ -4,7 +4,7 @@ import ./sample { child_id, Sample, school_id }
 test "in any district, no school is overfilled and no child is wrongly turned away" (
   district: Sample,
 ) {
-  placed = allocate(district.stored())
+  placed = work_out(district.stored())
   school_of = Map.of_pairs(placed)
   expect school_of.size == placed.size
 
