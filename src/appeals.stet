@@ -7,8 +7,7 @@ import ./access { FamilyOrOfficer, Officer, Parent }
 import ./bodies { NoBody }
 import ./moves
 import ./paging { Page, Wanted }
-import ./round
-import ./schools
+import ./refuse
 import ./state { Appeal, AppealStatus, database, Ruling, State, Statement }
 import ./turns
 
@@ -45,8 +44,8 @@ data NewAppeal is Json { school: Text, grounds: Statement, leave_waiting_lists: 
 
 fn add(parent: Parent, request: Request, child: Str, new: NewAppeal) -> Response {
   turns.write(request, parent.caller, (state, tx) => {
-    round.refuse_unless_matched(state)
-    schools.require_published(state, new.school)
+    refuse.unless_matched(state)
+    refuse.unless_published(state, new.school)
     refuse_needless(state, child, new.school)
     id = tx.new_id()
     NewAppeal { school, grounds, leave_waiting_lists } = new

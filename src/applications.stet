@@ -7,8 +7,7 @@ import ./access { FamilyOrOfficer, Officer, Parent }
 import ./bodies { NoBody }
 import ./moves
 import ./paging { Page, Wanted }
-import ./round
-import ./schools
+import ./refuse
 import ./state { Child, Choices, database, Place, Ranking, State }
 import ./turns
 
@@ -59,7 +58,7 @@ fn list(_: Officer, request: Request, wanted: Wanted) -> Page<ApplicationView> {
 
 fn list_unplaced(_: Officer, request: Request, wanted: Wanted) -> Page<ApplicationView> {
   database.read(request, state => {
-    round.refuse_unless_matched(state)
+    refuse.unless_matched(state)
     paging.of(state.children.all().page<ApplicationView>(wanted.from, wanted.limit, (id, child) => {
       if state.places.has(id) or state.withdrawn.has(id) { return none }
       view(state, id, child)
@@ -75,7 +74,7 @@ data NewRanking is Json { schools: Choices }
 
 fn set_ranking(parent: Parent, request: Request, child: Str, new: NewRanking) -> Response {
   turns.write(request, parent.caller, (state, tx) => {
-    round.refuse_if_closed(state, tx.now)
+    refuse.if_closed(state, tx.now)
     check_schools(state, new.schools)
     state.rankings.put(child, Ranking { schools: Frozen.of(new.schools) })
     http.empty(204)
@@ -84,7 +83,7 @@ fn set_ranking(parent: Parent, request: Request, child: Str, new: NewRanking) ->
 
 fn check_schools(state: State, chosen: [Text]) {
   for at, school in chosen {
-    schools.require_published(state, school)
+    refuse.unless_published(state, school)
     error.check(not chosen[..at].has(school), "A school is ranked twice.", code: "repeated_school")
   }
 }
@@ -98,7 +97,7 @@ fn add_late_choices(parent: Parent, request: Request, child: Str, new: NewRankin
 
 // Puts a child who has no place on more waiting lists.
 pub fn choose_late(edit state: State, child: Str, added: [Text]) {
-  round.refuse_unless_matched(state)
+  refuse.unless_matched(state)
   error.check(not added.is_empty(), "Choose at least one school.", code: "no_schools")
   check_schools(state, added)
   if state.places.has(child) {
@@ -124,7 +123,7 @@ pub fn choose_late(edit state: State, child: Str, added: [Text]) {
 // Before the deadline, a family withdraws by ranking no schools.
 fn withdraw(parent: Parent, request: Request, child: Str, _: NoBody) -> Response {
   turns.write(request, parent.caller, (state, _) => {
-    round.refuse_unless_matched(state)
+    refuse.unless_matched(state)
     moves.withdraw(edit state, child)
     http.empty(204)
   })
@@ -132,7 +131,7 @@ fn withdraw(parent: Parent, request: Request, child: Str, _: NoBody) -> Response
 
 fn undo_withdrawal(parent: Parent, request: Request, child: Str, _: NoBody) -> Response {
   turns.write(request, parent.caller, (state, _) => {
-    round.refuse_unless_matched(state)
+    refuse.unless_matched(state)
     moves.undo_withdrawal(edit state, child)
     http.empty(204)
   })

@@ -7,7 +7,7 @@ import ./access { Officer }
 import ./bodies { NoBody }
 import ./moves
 import ./paging { Page, Wanted }
-import ./round
+import ./refuse
 import ./state { Clearing, database }
 import ./turns
 
@@ -28,7 +28,7 @@ fn view(id: Str, clearing: Clearing) -> ClearingView {
 
 fn run(officer: Officer, request: Request, _: NoBody) -> Response {
   turns.write_alone(request, officer.caller, (state, tx) => {
-    round.refuse_unless_matched(state)
+    refuse.unless_matched(state)
     id = tx.new_id()
     clearing = Clearing { by: tx.user_id, at: tx.now, moved: moves.clear(edit state, id) }
     state.clearings.insert(id, clearing)
@@ -38,7 +38,7 @@ fn run(officer: Officer, request: Request, _: NoBody) -> Response {
 
 fn list(_: Officer, request: Request, wanted: Wanted) -> Page<ClearingView> {
   database.read(request, state => {
-    round.refuse_unless_matched(state)
+    refuse.unless_matched(state)
     paging.of(state.clearings.all().page(wanted.from, wanted.limit, (id, row) => view(id, row)))
   })
 }
@@ -48,7 +48,7 @@ MoveView is Json { writes_null = true }
 
 fn list_moves(_: Officer, request: Request, id: Str, wanted: Wanted) -> Page<MoveView> {
   database.read(request, state => {
-    round.refuse_unless_matched(state)
+    refuse.unless_matched(state)
     if not state.clearings.has(id) { fail error.not_found() }
     rows = state.clearing_moves.all().under(id)
     paging.of(rows.page(wanted.from, wanted.limit, ((_, child), move) => {

@@ -9,7 +9,7 @@ import ./accounts
 import ./fairness
 import ./paging { Page, Wanted }
 import ./priority { Point }
-import ./round
+import ./refuse
 import ./state { Child, database, Family, Name, State }
 import ./turns
 
@@ -76,7 +76,7 @@ fn save_correction(edit state: State, id: Str, corrected: Family) {
 
   // The home that the match used stays, so that its result can be checked.
   if error.found(state.families.get(id)).home != corrected.home and state.has_applied(id) {
-    round.refuse_if_matched(state)
+    refuse.if_matched(state)
   }
 
   state.families.put(id, corrected)

@@ -9,7 +9,7 @@ import ./bodies { NoBody }
 import ./fairness
 import ./match_plan
 import ./numbering
-import ./round
+import ./refuse
 import ./state { Place, Stamp, State }
 import ./turns
 
@@ -35,7 +35,7 @@ pub fn place_children(edit state: State, tx: Tx) {
     fairness.is_fair_match(old state, state)
   }
 
-  round.refuse_if_matched(state)
+  refuse.if_matched(state)
   if not state.is_closed(tx.now) {
     fail error.conflict("The deadline hasn't passed.", code: "still_open")
   }

@@ -7,8 +7,7 @@ import server/verbs { Verbs }
 import ./access { FamilyOrOfficer, Officer, Parent }
 import ./paging { Page, Wanted }
 import ./priority { Ground }
-import ./round
-import ./schools
+import ./refuse
 import ./state { ClaimStatus, database, PriorityClaim, Ruling, State, Statement }
 import ./turns
 
@@ -51,8 +50,8 @@ data NewClaim is Json { school: Text, ground: Ground, evidence: Statement }
 
 fn add(parent: Parent, request: Request, child: Str, new: NewClaim) -> Response {
   turns.write(request, parent.caller, (state, tx) => {
-    round.refuse_if_closed(state, tx.now)
-    schools.require_published(state, new.school)
+    refuse.if_closed(state, tx.now)
+    refuse.unless_published(state, new.school)
     id = tx.new_id()
     row = PriorityClaim { child, school: new.school, ground: new.ground, evidence: new.evidence }
     refuse_copy(state, id, row)
@@ -103,7 +102,7 @@ fn decide(officer: Officer, request: Request, id: Str, decision: Decision) -> Re
 // An officer can correct a decision until the match has used it.
 fn save_verdict(edit state: State, id: Str, status: Verdict, ruling: Ruling) -> PriorityClaim {
   row = error.found(state.claims.get(id))
-  round.refuse_if_matched(state)
+  refuse.if_matched(state)
   if row.status is :rejected and status is :verified { refuse_copy(state, id, row) }
   decided = PriorityClaim { ..row, status, ruling }
   state.claims.put(id, decided)

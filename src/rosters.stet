@@ -1,12 +1,12 @@
 // The children who have a place at a school. It's all that a school is told about any child, and is
 // in the order that they were enrolled, with nothing on how they came by their places.
-import error
 import json { Json }
 import server/http { Request, Response }
 import server/verbs { Verbs }
 import ./access { SchoolOrOfficer }
 import ./paging { Page, Wanted }
 import ./privacy
+import ./refuse
 import ./state { State }
 
 pub fn add_routes(edit router: http.Router<Text>) {
@@ -29,7 +29,7 @@ pub fn roster(state: State, school: Str, wanted: Wanted) -> Page<Entry> {
     }
   }
 
-  if not state.schools.has(school) { fail error.not_found() }
+  refuse.unless_school_exists(state, school)
   rows = state.places.all_with_key(it => it.school, school)
   paging.of(rows.page(wanted.from, wanted.limit, (id, _) => {
     Entry { id, name: state.children.get(id)?.name else panic("a child is never removed") }

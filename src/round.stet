@@ -7,6 +7,7 @@ import ./access { Officer }
 import ./lottery
 import ./paging { Page, Wanted }
 import ./privacy
+import ./refuse
 import ./state { DeadlineSet, Round, Stamp, State }
 import ./turns
 
@@ -14,24 +15,6 @@ pub fn add_routes(edit router: http.Router<Text>) {
   router.read("GET /round", show)
   router.read("GET /round/deadlines", list_deadlines)
   router.with(turns.may_wait, group => group.write("PUT /round", set_deadline))
-}
-
-pub fn refuse_if_closed(state: State, now: Moment) {
-  if state.is_closed(now) {
-    fail error.conflict("The deadline has passed.", code: "closed")
-  }
-}
-
-pub fn refuse_if_matched(state: State) {
-  if state.is_matched() {
-    fail error.conflict("The match has been run.", code: "already_matched")
-  }
-}
-
-pub fn refuse_unless_matched(state: State) {
-  if not state.is_matched() {
-    fail error.conflict("The match hasn't been run.", code: "not_matched")
-  }
 }
 
 pub type Phase = open | closed | matched
@@ -86,7 +69,7 @@ data NewDeadline is Json { deadline: Moment }
 // did.
 fn set_deadline(officer: Officer, request: Request, new: NewDeadline) -> Response {
   turns.write(request, officer.caller, (state, tx) => {
-    refuse_if_matched(state)
+    refuse.if_matched(state)
     error.check(
       new.deadline > tx.now,
       "The deadline has to be in the future.",

@@ -7,7 +7,7 @@ import ./access { Officer }
 import ./accounts
 import ./paging { Page, Wanted }
 import ./privacy
-import ./round
+import ./refuse
 import ./state { Name, Policy, School, State }
 import ./turns
 
@@ -18,12 +18,6 @@ pub fn add_routes(edit router: http.Router<Text>) {
     group.write("POST /schools", add)
     group.write("PUT /schools/:school/policy", privacy.publish)
   })
-}
-
-// For a school that a request's body names.
-pub fn require_published(state: State, school: Str) {
-  is_published = state.schools.get(school) is some(found) and found.policy is not none
-  error.check(is_published, "No such school has published a policy.", code: "unknown_school")
 }
 
 data NewSchool is Json { name: Name }
@@ -60,7 +54,7 @@ fn show(_: SignedIn<Text>, request: Request, school: Str) -> Response {
 }
 
 pub fn set_policy(edit state: State, now: Moment, school: Str, policy: Policy) -> Response {
-  round.refuse_if_closed(state, now)
+  refuse.if_closed(state, now)
   published = School { ..error.found(state.schools.get(school)), policy }
   state.schools.put(school, published)
   http.json_of(200, view(school, published))

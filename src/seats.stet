@@ -1,12 +1,11 @@
 // A school's seats, and the extra ones that officers authorize for appeals.
-import error
 import json { Json }
 import server/http { Created, Reply, Request, Response }
 import server/verbs { Verbs }
 import ./access { FamilyOrOfficer, Officer, SchoolOrOfficer }
 import ./paging { Page, Wanted }
 import ./privacy
-import ./round
+import ./refuse
 import ./state { database, Ruling, State, Statement }
 import ./turns
 
@@ -22,7 +21,7 @@ pub fn add_routes(edit router: http.Router<Text>) {
 pub data Seats is Json { capacity: Int, extra: Int, placed: Int }
 
 pub fn seats(state: State, school: Str) -> Seats {
-  if not state.schools.has(school) { fail error.not_found() }
+  refuse.unless_school_exists(state, school)
   Seats {
     capacity: state.capacity_of(school),
     extra: state.extra_seats.count_under(school),
@@ -38,7 +37,7 @@ data Vacancies is Json { id: Text, name: Text, vacancies: Int }
 
 fn list_vacancies(_: FamilyOrOfficer, request: Request, wanted: Wanted) -> Page<Vacancies> {
   database.read(request, state => {
-    round.refuse_unless_matched(state)
+    refuse.unless_matched(state)
     paging.of(state.schools.all().page<Vacancies>(wanted.from, wanted.limit, (id, school) => {
       vacancies = state.vacancies_at(id)
       if vacancies == 0 { return none }
@@ -51,8 +50,8 @@ data NewSeat is Json { reason: Statement }
 
 fn authorize(officer: Officer, request: Request, school: Str, new: NewSeat) -> Response {
   turns.write(request, officer.caller, (state, tx) => {
-    if not state.schools.has(school) { fail error.not_found() }
-    round.refuse_unless_matched(state)
+    refuse.unless_school_exists(state, school)
+    refuse.unless_matched(state)
     ruling = Ruling { by: tx.user_id, at: tx.now, reason: new.reason }
     state.extra_seats.insert((school, tx.new_id()), ruling)
     Created(ruling).respond()
@@ -61,7 +60,7 @@ fn authorize(officer: Officer, request: Request, school: Str, new: NewSeat) -> R
 
 fn list_extra(_: Officer, request: Request, school: Str, wanted: Wanted) -> Page<Ruling> {
   database.read(request, state => {
-    if not state.schools.has(school) { fail error.not_found() }
+    refuse.unless_school_exists(state, school)
     rows = state.extra_seats.all().under(school)
     paging.of(rows.page(wanted.from, wanted.limit, (_, ruling) => copy ruling))
   })

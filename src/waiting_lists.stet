@@ -8,6 +8,7 @@ import ./access { FamilyOrOfficer, Officer, Parent }
 import ./bodies { NoBody }
 import ./moves
 import ./paging { PageSize }
+import ./refuse
 import ./state { database }
 import ./turns
 import ./waiting_order
@@ -37,7 +38,7 @@ fn in_turn<T>(caller: SignedIn<Text>, answer: fn() -> T fails error.Error) -> T 
 
 fn show(officer: Officer, request: Request, school: Str, wanted: Wanted) -> WaitingList {
   in_turn(officer.caller, () => database.read(request, state => {
-    if not state.schools.has(school) { fail error.not_found() }
+    refuse.unless_school_exists(state, school)
     children = waiting_order.waiting_list(state, school)
     WaitingList { waiting: children.size, first: copy children.first_items(wanted.limit) }
   }))
@@ -56,7 +57,7 @@ data Admitted is Json { child: Text }
 
 fn admit_next(officer: Officer, request: Request, school: Str, _: NoBody) -> Response {
   turns.write_alone(request, officer.caller, (state, _) => {
-    if not state.schools.has(school) { fail error.not_found() }
+    refuse.unless_school_exists(state, school)
     http.json_of(200, Admitted { child: moves.admit_next(edit state, school) })
   })
 }
