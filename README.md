@@ -112,7 +112,7 @@ The numbers are those of the rules in NOTES.md. "No route" includes any that's a
   nothing.
 - They don't say who may make a change, or when a child may lose a place or come off a waiting list.
   That's checked at run time, as listed below.
-- "The step" is the function in src/moves.stet that does a route's work. That the route calls it, and
+- "The step" is the function in src/steps/ that does a route's work. That the route calls it, and
   does no more, is only tested.
 - Those marked † are for a data folder that began empty, and that only proved routes have changed.
 

@@ -5,10 +5,10 @@ import server/http { Created, Reply, Request, Response }
 import server/verbs { Verbs }
 import ./access { FamilyOrOfficer, Officer, Parent }
 import ./bodies { NoBody }
-import ./moves
 import ./paging { Page, Wanted }
 import ./refuse
 import ./state { Appeal, AppealStatus, database, Ruling, State, Statement }
+import ./steps
 import ./turns
 
 const max_appeals_per_child = 60
@@ -123,7 +123,7 @@ fn decide(officer: Officer, request: Request, id: Str, decision: Decision) -> Re
     refuse_unless_open(appeal)
     ruling = Ruling { by: tx.user_id, at: tx.now, reason: decision.reason }
     match decision.status {
-      :upheld => moves.uphold(edit state, id, appeal, ruling)
+      :upheld => steps.uphold(edit state, id, appeal, ruling)
       :dismissed => state.appeals.put(id, Appeal { ..appeal, status: :dismissed, ruling })
     }
 

@@ -1,14 +1,13 @@
 // Each child's application: the schools that their family has ranked, and what came of it.
-import error
 import json { Json }
 import server/http { Request, Response }
 import server/verbs { Verbs }
 import ./access { FamilyOrOfficer, Officer, Parent }
 import ./bodies { NoBody }
-import ./moves
 import ./paging { Page, Wanted }
 import ./refuse
-import ./state { Child, Choices, database, Place, Ranking, State }
+import ./state { Child, Choices, database, Place, State }
+import ./steps
 import ./turns
 
 pub fn add_routes(edit router: http.Router<Text>) {
@@ -74,57 +73,23 @@ data NewRanking is Json { schools: Choices }
 
 fn set_ranking(parent: Parent, request: Request, child: Str, new: NewRanking) -> Response {
   turns.write(request, parent.caller, (state, tx) => {
-    refuse.if_closed(state, tx.now)
-    check_schools(state, new.schools)
-    state.rankings.put(child, Ranking { schools: Frozen.of(new.schools) })
+    steps.set_ranking(edit state, tx.now, child, new.schools)
     http.empty(204)
   })
-}
-
-fn check_schools(state: State, chosen: [Text]) {
-  for at, school in chosen {
-    refuse.unless_published(state, school)
-    error.check(not chosen[..at].has(school), "A school is ranked twice.", code: "repeated_school")
-  }
 }
 
 fn add_late_choices(parent: Parent, request: Request, child: Str, new: NewRanking) -> Response {
   turns.write(request, parent.caller, (state, _) => {
-    choose_late(edit state, child, new.schools)
+    steps.choose_late(edit state, child, new.schools)
     http.empty(204)
   })
-}
-
-// Puts a child who has no place on more waiting lists.
-pub fn choose_late(edit state: State, child: Str, added: [Text]) {
-  refuse.unless_matched(state)
-  error.check(not added.is_empty(), "Choose at least one school.", code: "no_schools")
-  check_schools(state, added)
-  if state.places.has(child) {
-    fail error.conflict("The child has a place.", code: "already_placed")
-  }
-
-  if state.has_left_waiting_lists(child) {
-    fail error.conflict("The child has left the waiting lists.", code: "left_waiting_lists")
-  }
-
-  // Otherwise a child could get back on a list that they've left.
-  earlier = state.choices_of(child)
-  if added.any(school => earlier.has(school)) {
-    fail error.conflict("A school has been chosen already.", code: "already_chosen")
-  }
-
-  late = Choices.of(state.late_choices_of(child) + added)
-    else fail error.conflict("A child can have 30 late choices at most.", code: "too_many")
-  state.late_choices.put(child, Ranking { schools: Frozen.of(late) })
-  state.withdrawn.remove(child)
 }
 
 // Before the deadline, a family withdraws by ranking no schools.
 fn withdraw(parent: Parent, request: Request, child: Str, _: NoBody) -> Response {
   turns.write(request, parent.caller, (state, _) => {
     refuse.unless_matched(state)
-    moves.withdraw(edit state, child)
+    steps.withdraw(edit state, child)
     http.empty(204)
   })
 }
@@ -132,7 +97,7 @@ fn withdraw(parent: Parent, request: Request, child: Str, _: NoBody) -> Response
 fn undo_withdrawal(parent: Parent, request: Request, child: Str, _: NoBody) -> Response {
   turns.write(request, parent.caller, (state, _) => {
     refuse.unless_matched(state)
-    moves.undo_withdrawal(edit state, child)
+    steps.undo_withdrawal(edit state, child)
     http.empty(204)
   })
 }

@@ -5,10 +5,10 @@ import server/http { Created, Reply, Request, Response }
 import server/verbs { Verbs }
 import ./access { Officer }
 import ./bodies { NoBody }
-import ./moves
 import ./paging { Page, Wanted }
 import ./refuse
 import ./state { Clearing, database }
+import ./steps
 import ./turns
 
 pub fn add_routes(edit router: http.Router<Text>) {
@@ -30,7 +30,7 @@ fn run(officer: Officer, request: Request, _: NoBody) -> Response {
   turns.write_alone(request, officer.caller, (state, tx) => {
     refuse.unless_matched(state)
     id = tx.new_id()
-    clearing = Clearing { by: tx.user_id, at: tx.now, moved: moves.clear(edit state, id) }
+    clearing = Clearing { by: tx.user_id, at: tx.now, moved: steps.clear(edit state, id) }
     state.clearings.insert(id, clearing)
     Created(view(id, clearing)).respond()
   })

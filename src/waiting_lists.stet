@@ -6,10 +6,10 @@ import server/slots
 import server/verbs { Verbs }
 import ./access { FamilyOrOfficer, Officer, Parent }
 import ./bodies { NoBody }
-import ./moves
 import ./paging { PageSize }
 import ./refuse
 import ./state { database }
+import ./steps
 import ./turns
 import ./waiting_order
 
@@ -58,7 +58,7 @@ data Admitted is Json { child: Text }
 fn admit_next(officer: Officer, request: Request, school: Str, _: NoBody) -> Response {
   turns.write_alone(request, officer.caller, (state, _) => {
     refuse.unless_school_exists(state, school)
-    http.json_of(200, Admitted { child: moves.admit_next(edit state, school) })
+    http.json_of(200, Admitted { child: steps.admit_next(edit state, school) })
   })
 }
 

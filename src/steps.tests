@@ -1,5 +1,4 @@
 import server/saved_state
-import ./applications
 import ./sample { child_id, Few, Sample, school_id }
 import ./state { Role }
 
@@ -59,7 +58,7 @@ fn take_step(edit state: State, step: Step, id: Str) -> Text? {
     }
     :choose_late(child, school) => {
       (chooser, added) = (child_id(child), [school_id(school)])
-      applications.choose_late(edit state, chooser, added) catch error.Error { status: 409, .. } {}
+      choose_late(edit state, chooser, added) catch error.Error { status: 409, .. } {}
       none
     }
   }
