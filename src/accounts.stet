@@ -1,13 +1,11 @@
 // The tokens that officers issue to families and schools.
-import codec
-import error
 import json { Json }
-import server/auth
 import server/http { Request, Response, SignedIn }
 import server/verbs { Verbs }
 import ./access { Officer }
 import ./bodies { NoBody }
-import ./state { Account, Role, State }
+import ./state { Role }
+import ./steps
 import ./turns
 
 pub fn add_routes(edit router: http.Router<Text>) {
@@ -15,12 +13,9 @@ pub fn add_routes(edit router: http.Router<Text>) {
   router.with(turns.may_wait, group => group.write("POST /accounts/:id/token", replace_token))
 }
 
-// Gives an account a new token in place of any that it had. Only the token's hash is saved, so the
-// response is the one time that it's shown.
-pub fn issue_token(edit state: State, id: Str, role: Role) -> Response {
-  token = auth.new_token()
-  state.accounts.put(id, Account { role, token_hash: codec.hex(token.hash) })
-  http.json(201, json.object().put("id", id).finish()).with_token("token", token)
+// Only a token's hash is saved, so this response is the one time that it's shown.
+pub fn show_token(issued: steps.Issued) -> Response {
+  http.json(201, json.object().put("id", issued.id).finish()).with_token("token", issued.token)
 }
 
 data CallerView is Json { id: Text, role: Role }
@@ -31,7 +26,6 @@ fn show_caller(caller: SignedIn<Text>) -> CallerView {
 
 fn replace_token(officer: Officer, request: Request, id: Str, _: NoBody) -> Response {
   turns.write(request, officer.caller, (state, _) => {
-    role = error.found(state.accounts.get(id)).role
-    issue_token(edit state, id, role)
+    show_token(steps.replace_token(edit state, id))
   })
 }

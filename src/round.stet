@@ -1,5 +1,4 @@
 // The admissions round. It's open until its deadline, and then closed until the match is run.
-import error
 import json { Json }
 import server/http { Request, Response, SignedIn }
 import server/verbs { Verbs }
@@ -7,8 +6,8 @@ import ./access { Officer }
 import ./lottery
 import ./paging { Page, Wanted }
 import ./privacy
-import ./refuse
-import ./state { DeadlineSet, Round, Stamp, State }
+import ./state { DeadlineSet, Stamp, State }
+import ./steps
 import ./turns
 
 pub fn add_routes(edit router: http.Router<Text>) {
@@ -60,31 +59,11 @@ fn list_deadlines(_: SignedIn<Text>, request: Request, wanted: Wanted) -> Respon
   privacy.ask(request, :deadlines(wanted))
 }
 
-// RFC 3339 can't show this moment in UTC, or any later one.
-const year_10000 = Moment.from_seconds(253_402_300_800)
-
 data NewDeadline is Json { deadline: Moment }
 
-// This can reopen a closed round, after officers have seen the rankings, so the record says if it
-// did.
 fn set_deadline(officer: Officer, request: Request, new: NewDeadline) -> Response {
   turns.write(request, officer.caller, (state, tx) => {
-    refuse.if_matched(state)
-    error.check(
-      new.deadline > tx.now,
-      "The deadline has to be in the future.",
-      code: "past_deadline",
-    )
-    error.check(
-      new.deadline < year_10000,
-      "The deadline can't be after the year 9999 in UTC.",
-      code: "far_deadline",
-    )
-    reopened = state.is_closed(tx.now)
-    row = DeadlineSet { deadline: new.deadline, by: tx.user_id, at: tx.now, reopened }
-    state.deadlines.insert(tx.new_id(), row)
-    lottery_seed = state.round?.lottery_seed else lottery.new_seed()
-    state.round = Round { deadline: new.deadline, lottery_seed }
+    steps.set_deadline(edit state, edit tx, new.deadline)
     http.json_of(200, view(state, tx.now))
   })
 }

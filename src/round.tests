@@ -6,6 +6,7 @@ import ./district {
   add_school, District, enroll, expect_waiting_list, officer, open_district, pass_deadline,
   post_match, publish, refusal, with_server,
 }
+import ./state { Round }
 
 test "the round closes at its deadline, and an officer can extend it" with scenarios {
   with_server(() => {
@@ -45,7 +46,7 @@ test "the deadline's own moment is too late" {
 test "setting the clock back doesn't reopen a round that has been matched" {
   deadline = Moment.from_ms(1_000)
   state = State {
-    round: Round { deadline, lottery_seed: "", matched: state.Stamp { by: "olga", at: deadline } },
+    round: Round { deadline, lottery_seed: "", matched: Stamp { by: "olga", at: deadline } },
   }
 
   expect state.is_closed(Moment.epoch())

@@ -7,8 +7,8 @@ import ./access { Officer }
 import ./accounts
 import ./paging { Page, Wanted }
 import ./privacy
-import ./refuse
 import ./state { Name, Policy, School, State }
+import ./steps
 import ./turns
 
 pub fn add_routes(edit router: http.Router<Text>) {
@@ -24,9 +24,7 @@ data NewSchool is Json { name: Name }
 
 fn add(officer: Officer, request: Request, new: NewSchool) -> Response {
   turns.write(request, officer.caller, (state, tx) => {
-    id = tx.new_id()
-    state.schools.insert(id, School { name: new.name })
-    accounts.issue_token(edit state, id, :school)
+    accounts.show_token(steps.add_school(edit state, edit tx, new.name))
   })
 }
 
@@ -53,9 +51,7 @@ fn show(_: SignedIn<Text>, request: Request, school: Str) -> Response {
   privacy.ask(request, :school(school))
 }
 
+// Its route is in privacy.stet, since a school calls it.
 pub fn set_policy(edit state: State, now: Moment, school: Str, policy: Policy) -> Response {
-  refuse.if_closed(state, now)
-  published = School { ..error.found(state.schools.get(school)), policy }
-  state.schools.put(school, published)
-  http.json_of(200, view(school, published))
+  http.json_of(200, view(school, steps.set_policy(edit state, now, school, policy)))
 }
