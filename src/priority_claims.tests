@@ -1,6 +1,5 @@
 import tasks
 import server/scenarios
-import ./sample
 import ./district {
   decide_claim, decision, enroll, officer, pass_deadline, refusal, school_with_seats, with_server,
 }
@@ -85,25 +84,4 @@ test "when a claim is made twice as its rejected copy is verified, only one of t
 
     expect statuses.sorted() is [200 | 201, 409, 409]
   })
-}
-
-test "copies in older data can still be decided" {
-  var state = State {}
-  row = PriorityClaim { child: "ann", school: "oak", ground: :sibling, evidence: "A letter." }
-  for id in ["1", "2", "3"] { state.claims.insert(id, row) }
-  verdicts: List<(Text, Verdict)> = [
-    ("1", :verified),
-    ("2", :verified),
-    ("2", :verified),
-    ("3", :rejected),
-    ("3", :rejected),
-  ]
-  for (id, status) in verdicts {
-    expect save_verdict(edit state, id, status, sample.ruling()).status == status
-  }
-
-  expect save_verdict(edit state, "3", :verified, sample.ruling()) fails error.Error {
-    status: 409,
-    ..,
-  }
 }

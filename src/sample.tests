@@ -1,11 +1,11 @@
 // Small generated districts, and the spec's idea of priority, written without the program's code.
 import server/saved_state
 import ./lottery
-import ./matching
 import ./priority { Criterion, Ground, Point }
 import ./state {
   Child, ClaimStatus, Family, Policy, PriorityClaim, Ranking, Round, Ruling, School, State,
 }
+import ./steps
 
 // There are few values, so that schools fill up and distances tie.
 pub type Few = Int where 0 <= it <= 2
@@ -72,7 +72,7 @@ pub fn Sample.stored(self) -> State {
 pub fn Sample.matched(self) -> State {
   var state = @stored()
   for id in state.claims.all_with_key(it => it.status, "pending").keys() { state.claims.remove(id) }
-  matching.place_children(edit state, saved_state.fake_tx("olga", Moment.epoch()))
+  steps.run_match(edit state, saved_state.fake_tx("olga", Moment.epoch()))
   state
 }
 
