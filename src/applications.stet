@@ -88,7 +88,6 @@ fn add_late_choices(parent: Parent, request: Request, child: Str, new: NewRankin
 // Before the deadline, a family withdraws by ranking no schools.
 fn withdraw(parent: Parent, request: Request, child: Str, _: NoBody) -> Response {
   turns.write(request, parent.caller, (state, _) => {
-    refuse.unless_matched(state)
     steps.withdraw(edit state, child)
     http.empty(204)
   })
@@ -96,7 +95,6 @@ fn withdraw(parent: Parent, request: Request, child: Str, _: NoBody) -> Response
 
 fn undo_withdrawal(parent: Parent, request: Request, child: Str, _: NoBody) -> Response {
   turns.write(request, parent.caller, (state, _) => {
-    refuse.unless_matched(state)
     steps.undo_withdrawal(edit state, child)
     http.empty(204)
   })

@@ -28,10 +28,7 @@ fn view(id: Str, clearing: Clearing) -> ClearingView {
 
 fn run(officer: Officer, request: Request, _: NoBody) -> Response {
   turns.write_alone(request, officer.caller, (state, tx) => {
-    refuse.unless_matched(state)
-    id = tx.new_id()
-    clearing = Clearing { by: tx.user_id, at: tx.now, moved: steps.clear(edit state, id) }
-    state.clearings.insert(id, clearing)
+    (id, clearing) = steps.run_clearing(edit state, edit tx)
     Created(view(id, clearing)).respond()
   })
 }

@@ -7,6 +7,7 @@ import ./paging { Page, Wanted }
 import ./privacy
 import ./refuse
 import ./state { database, Ruling, State, Statement }
+import ./steps
 import ./turns
 
 pub fn add_routes(edit router: http.Router<Text>) {
@@ -50,10 +51,8 @@ data NewSeat is Json { reason: Statement }
 
 fn authorize(officer: Officer, request: Request, school: Str, new: NewSeat) -> Response {
   turns.write(request, officer.caller, (state, tx) => {
-    refuse.unless_school_exists(state, school)
-    refuse.unless_matched(state)
     ruling = Ruling { by: tx.user_id, at: tx.now, reason: new.reason }
-    state.extra_seats.insert((school, tx.new_id()), ruling)
+    steps.authorize_extra_seat(edit state, edit tx, school, ruling)
     Created(ruling).respond()
   })
 }

@@ -1,6 +1,8 @@
-// A step is the work of a route that writes. Each subject has a file in steps/.
-part steps/enrollment, steps/round, steps/claims, steps/matching, steps/waiting_lists
-part steps/places, steps/withdrawals, steps/appeals, steps/clearings
+// The work of every route that writes. Its handler checks the caller, reads the request, calls one
+// step and words the reply. The step makes any refusal that depends on the stored data, and every
+// edit. Each subject has a file in steps/, as it has in rules/.
+part steps/enrollment, steps/round, steps/claims, steps/matching, steps/seats
+part steps/waiting_lists, steps/places, steps/withdrawals, steps/appeals, steps/clearings
 
 import codec
 import error
@@ -14,7 +16,7 @@ import ./match_plan
 import ./numbering
 import ./refuse
 import ./state {
-  Account, Appeal, AppealStatus, Child, Choices, ClaimStatus, DeadlineSet, Family, Move, Name,
-  Place, Policy, PriorityClaim, Ranking, Role, Round, Ruling, School, Stamp, State,
+  Account, Appeal, AppealStatus, Child, Choices, ClaimStatus, Clearing, DeadlineSet, Family, Move,
+  Name, Place, Policy, PriorityClaim, Ranking, Role, Round, Ruling, School, Stamp, State,
 }
 import ./waiting_order

@@ -57,15 +57,13 @@ data Admitted is Json { child: Text }
 
 fn admit_next(officer: Officer, request: Request, school: Str, _: NoBody) -> Response {
   turns.write_alone(request, officer.caller, (state, _) => {
-    refuse.unless_school_exists(state, school)
     http.json_of(200, Admitted { child: steps.admit_next(edit state, school) })
   })
 }
 
 fn leave(parent: Parent, request: Request, child: Str, school: Str, _: NoBody) -> Response {
   turns.write(request, parent.caller, (state, _) => {
-    if not state.is_waiting(child, school) { fail error.not_found() }
-    state.done_waiting.insert((child, school), ())
+    steps.leave_waiting_list(edit state, child, school)
     http.empty(204)
   })
 }

@@ -1,9 +1,18 @@
 // Running a clearing.
 part of steps
 
+// Returns the clearing's id and its record.
+pub fn run_clearing(edit state: State, edit tx: Tx) -> (Text, Clearing) {
+  refuse.unless_matched(state)
+  id = tx.new_id()
+  clearing = Clearing { by: tx.user_id, at: tx.now, moved: clear(edit state, id) }
+  state.clearings.insert(id, clearing)
+  (id, clearing)
+}
+
 // Does what `admit_next` would, if it were repeated until no school had both a vacancy and a child
 // waiting. It records each move under this clearing's id, and returns how many there were.
-pub fn clear(edit state: State, id: Str) -> Int {
+fn clear(edit state: State, id: Str) -> Int {
   claim fairness.nobody_waits_for_a_vacancy(state)
   claim fairness.admits_in_order(old state, state)
   claim fairness.nobody_starts_waiting(old state, state)

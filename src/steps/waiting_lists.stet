@@ -26,6 +26,11 @@ pub fn choose_late(edit state: State, child: Str, added: [Text]) {
   state.withdrawn.remove(child)
 }
 
+pub fn leave_waiting_list(edit state: State, child: Str, school: Str) {
+  if not state.is_waiting(child, school) { fail error.not_found() }
+  state.done_waiting.insert((child, school), ())
+}
+
 // Gives a vacancy to the child at the head of a school's waiting list, and returns that child.
 pub fn admit_next(edit state: State, school: Str) -> Text {
   claim if succeeds {
@@ -49,6 +54,7 @@ pub fn admit_next(edit state: State, school: Str) -> Text {
   // Nobody is displaced.
   claim if succeeds { state.places.differs_only_at((old state).places, result) }
 
+  refuse.unless_school_exists(state, school)
   if state.vacancies_at(school) == 0 {
     fail error.conflict("The school has no vacancy.", code: "no_seat")
   }

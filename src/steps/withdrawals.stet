@@ -3,6 +3,7 @@ part of steps
 
 // The family gives up its child's place, and all that it's waiting or appealing for.
 pub fn withdraw(edit state: State, child: Str) {
+  refuse.unless_matched(state)
   end_appeals(edit state, child, except: [], status: :withdrawn)
   stop_waiting(edit state, child, except: [])
   if state.places.get(child) is some(place) { state.given_up.put(child, place) }
@@ -13,7 +14,8 @@ pub fn withdraw(edit state: State, child: Str) {
 // Gives a child back the place that they last gave up, if its school has a seat free.
 pub fn undo_withdrawal(edit state: State, child: Str) {
   claim succeeds
-    == ((old state).places.row(child) is none
+    == ((old state).is_matched()
+      and (old state).places.row(child) is none
       and (old state).given_up.row(child) is some(last)
       and (old state).placed_at(last.school) < (old state).seats_at(last.school))
 
@@ -27,6 +29,7 @@ pub fn undo_withdrawal(edit state: State, child: Str) {
   claim fairness.nobody_starts_waiting(old state, state)
   claim opens_no_appeal(old state, state)
 
+  refuse.unless_matched(state)
   if state.places.has(child) {
     fail error.conflict("The child has a place.", code: "already_placed")
   }
