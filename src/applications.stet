@@ -78,7 +78,9 @@ fn set_ranking(parent: Parent, request: Request, child: Str, new: NewRanking) ->
   })
 }
 
-fn add_late_choices(parent: Parent, request: Request, child: Str, new: NewRanking) -> Response {
+data NewLateChoices is Json { schools: Choices }
+
+fn add_late_choices(parent: Parent, request: Request, child: Str, new: NewLateChoices) -> Response {
   turns.write(request, parent.caller, (state, _) => {
     steps.choose_late(edit state, child, new.schools)
     http.empty(204)

@@ -2,7 +2,7 @@
 // `State.rules` has every route prove it, so it mustn't call the code that it judges.
 import ./lottery
 import ./priority { Criterion, Ground, Point, Standing }
-import ./state { Place, Policy, Ranking, State }
+import ./state { Place, Policy, SchoolList, State }
 
 // A spec function's Text may be longer than any that code could hold, and so than any key.
 pub type Id = Text where it.size <= Size.max_items()
@@ -251,8 +251,8 @@ pub spec fn choices(state: State, child: Id) -> [Text] {
   schools_in(state.rankings.row(child)) + schools_in(state.late_choices.row(child))
 }
 
-spec fn schools_in(row: Ranking?) -> [Text] {
-  if row is some(ranking) { ranking.schools[..] } else { [] }
+spec fn schools_in(row: SchoolList?) -> [Text] {
+  if row is some(list) { list.schools[..] } else { [] }
 }
 
 // Like `prefers`, but with the late choices too.

@@ -3,7 +3,7 @@ import server/saved_state
 import ./lottery
 import ./priority { Criterion, Ground, Point }
 import ./state {
-  Child, ClaimStatus, Family, Policy, PriorityClaim, Ranking, Round, Ruling, School, State,
+  Child, ClaimStatus, Family, Policy, PriorityClaim, SchoolList, Round, Ruling, School, State,
 }
 import ./steps
 
@@ -47,7 +47,7 @@ pub fn Sample.stored(self) -> State {
     home = Point { east: child.home.0, north: child.home.1 }
     state.families.insert(id, Family { name: "A family", home })
     state.children.insert(id, Child { family: id, name: "A child" })
-    state.rankings.insert(id, Ranking {
+    state.rankings.insert(id, SchoolList {
       schools: Frozen.of(Set.of(child.ranking).keys().map(school_id)),
     })
 

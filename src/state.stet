@@ -63,19 +63,20 @@ pub ChildIndexes is store.Indexes<Text, Child> {
 // The ids of the schools that a family wants for a child, with its first choice first.
 pub type Choices = List<Text> where it.size <= 30, "can have 30 schools at most"
 
-// It's Frozen so that the store doesn't pack it. A position reads every applicant's ranking, and
-// unpacking those would take longer than all the rest.
-pub data Ranking { schools: Frozen<Choices> }
+// A child's ranking or their late choices, which are in separate tables. It's Frozen so that the
+// store doesn't pack it. A position reads every applicant's ranking, and unpacking those would take
+// longer than all the rest.
+pub data SchoolList { schools: Frozen<Choices> }
 
-pub data RankingIndexes { school: store.Index<Text> }
+pub data SchoolListIndexes { school: store.Index<Text> }
 
-pub RankingIndexes is store.Indexes<Text, Ranking> {
-  fn add_keys(edit self, _child: Text, ranking: Ranking) {
+pub SchoolListIndexes is store.Indexes<Text, SchoolList> {
+  fn add_keys(edit self, _child: Text, list: SchoolList) {
     claim every id: Text {
-      @school.has(id) == ((old @school).has(id) or ranking.schools.has(id))
+      @school.has(id) == ((old @school).has(id) or list.schools.has(id))
     }
 
-    for school in ranking.schools { @school.add(school) }
+    for school in list.schools { @school.add(school) }
   }
 }
 
@@ -161,11 +162,12 @@ pub type State {
   pub children: store.Table<Text, Child, store.InMemory, ChildIndexes> = store.Table(),
 
   // By child. It's apart from `children` so that what a school is shown needn't touch it.
-  pub rankings: store.Table<Text, Ranking, store.InMemory, RankingIndexes> = store.Table(),
+  pub rankings: store.Table<Text, SchoolList, store.InMemory, SchoolListIndexes> = store.Table(),
   pub claims: store.Table<Text, PriorityClaim, store.InMemory, ClaimIndexes> = store.Table(),
 
   // By child: the schools that their family has added since the match.
-  pub late_choices: store.Table<Text, Ranking, store.InMemory, RankingIndexes> = store.Table(),
+  pub late_choices: store.Table<Text, SchoolList, store.InMemory, SchoolListIndexes> =
+    store.Table(),
 
   // By child: the school that the match gave them, and the place that they have now.
   pub results: store.Table<Text, Text> = store.Table(),

@@ -44,7 +44,7 @@ test "an appeal doesn't lapse for a school that the family would still rather ha
   state.appeals.put("bo", appeal_for("bo", "elm"))
   state.appeals.put("other", appeal_for("bo", "oak"))
   expect broken(state, "olga", it => uphold_and_lapse(edit it, "oak")).contains("decides it once")
-  state.rankings.put("bo", Ranking { schools: Frozen.of(["elm", "oak"]) })
+  state.rankings.put("bo", SchoolList { schools: Frozen.of(["elm", "oak"]) })
   expect broken(state, "olga", it => uphold_and_lapse(edit it, "oak")) == ""
 }
 

@@ -4,7 +4,7 @@ import server/saved_state
 import ../priority { Point }
 import ../state {
   Appeal, AppealStatus, Child, Choices, ClaimStatus, DeadlineSet, Family, Means, Place, Policy,
-  PriorityClaim, Ranking, Role, Round, Ruling, School, Stamp, State,
+  PriorityClaim, SchoolList, Role, Round, Ruling, School, Stamp, State,
 }
 
 pub const deadline = Moment.from_ms(1_000)
@@ -50,7 +50,7 @@ pub fn unmatched() -> State {
   for child in ["ann", "bo"] {
     state.families.put("family of {child}", living_at(100))
     state.children.put(child, Child { family: "family of {child}", name: child })
-    state.rankings.put(child, Ranking { schools: Frozen.of(["oak"]) })
+    state.rankings.put(child, SchoolList { schools: Frozen.of(["oak"]) })
   }
 
   state
@@ -103,7 +103,7 @@ pub fn admit_bo(edit state: State) { state.places.put("bo", at("oak", :by_waitin
 pub fn strike_bo_off(edit state: State) { state.done_waiting.put(("bo", "oak"), ()) }
 
 pub fn choose_late(edit state: State, child: Str, take schools: Choices) {
-  state.late_choices.put(child, Ranking { schools: Frozen.of(schools) })
+  state.late_choices.put(child, SchoolList { schools: Frozen.of(schools) })
 }
 
 // Sets the deadline an hour later, at the moment when the first one passes.

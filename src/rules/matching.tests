@@ -59,14 +59,14 @@ test "a home is settled by the match, though a name isn't" {
 
 test "a home that the match didn't use isn't settled" {
   var state = matched()
-  state.rankings.put("bo", Ranking { schools: Frozen.of([]) })
+  state.rankings.put("bo", SchoolList { schools: Frozen.of([]) })
   choose_late(edit state, "bo", ["elm"])
   expect broken(state, "olga", move_house) == ""
 
   // One child who ranked a school is enough.
   state.children.put("cy", Child { family: "family of bo", name: "Cy" })
   expect broken(state, "olga", move_house) == ""
-  state.rankings.put("cy", Ranking { schools: Frozen.of(["elm"]) })
+  state.rankings.put("cy", SchoolList { schools: Frozen.of(["elm"]) })
   expect broken(state, "olga", move_house).contains("settled")
 }
 

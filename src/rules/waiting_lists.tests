@@ -5,7 +5,7 @@ import ./breaking {
 
 test "a waiting list moves a child only to a higher choice" {
   var state = matched()
-  state.rankings.put("bo", Ranking { schools: Frozen.of(["elm", "oak"]) })
+  state.rankings.put("bo", SchoolList { schools: Frozen.of(["elm", "oak"]) })
   state.places.remove("ann")
   state.places.put("bo", at("elm", :by_appeal))
   expect broken(state, "olga", admit_bo).contains("higher choice")
@@ -24,7 +24,7 @@ test "only their family or a move takes a child off a waiting list, for good" {
     strike_bo_off(edit it)
   }).contains(rule)
 
-  state.rankings.put("bo", Ranking { schools: Frozen.of(["elm", "oak"]) })
+  state.rankings.put("bo", SchoolList { schools: Frozen.of(["elm", "oak"]) })
   expect broken(state, "olga", it => {
     uphold(edit it, "bo", "elm")
     strike_bo_off(edit it)

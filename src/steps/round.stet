@@ -31,7 +31,7 @@ pub fn set_policy(edit state: State, now: Moment, school: Str, policy: Policy) -
 pub fn set_ranking(edit state: State, now: Moment, child: Str, schools: Choices) {
   refuse.if_closed(state, now)
   check_schools(state, schools)
-  state.rankings.put(child, Ranking { schools: Frozen.of(schools) })
+  state.rankings.put(child, SchoolList { schools: Frozen.of(schools) })
 }
 
 fn check_schools(state: State, chosen: [Text]) {

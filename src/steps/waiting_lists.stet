@@ -22,7 +22,7 @@ pub fn choose_late(edit state: State, child: Str, added: [Text]) {
 
   late = Choices.of(state.late_choices_of(child) + added)
     else fail error.conflict("A child can have 30 late choices at most.", code: "too_many")
-  state.late_choices.put(child, Ranking { schools: Frozen.of(late) })
+  state.late_choices.put(child, SchoolList { schools: Frozen.of(late) })
   state.withdrawn.remove(child)
 }
 
