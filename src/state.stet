@@ -272,28 +272,35 @@ pub fn State.is_waiting(self, child: Str, school: Str) -> Bool {
 
   if not @is_matched() { return false }
   ranking = @rankings.get(child)
-  if ranking is some(ranked) and ranked.schools.find(school) is some(wanted) {
-    as_good = ranked.schools[..=wanted]
-    (is_served, is_result) = @places.read(
-      child,
-      place => (as_good.has(place.school), place.means is :by_match),
-    ) else (false, false)
-    if is_served { return false }
-
-    // Most places are the match's result, and a position is slower if it looks up both.
-    if not is_result and @results.read(child, got => as_good.has(got)) == some(true) {
-      return false
-    }
+  wants_it = if ranking is some(ranked) and ranked.schools.find(school) is some(at) {
+    @wants_ranked_school(child, as_good: ranked.schools[..=at])
   } else {
-    late = @late_choices.get(child) else return false
-    wanted = late.schools.find(school) else return false
-    if @places.get(child) is some(place) {
-      if ranking is some(ranked) and ranked.schools.has(place.school) { return false }
-      if late.schools[..=wanted].has(place.school) { return false }
-    }
+    @wants_late_choice(child, school, ranking)
   }
 
-  not @done_waiting.has((child, school))
+  wants_it and not @done_waiting.has((child, school))
+}
+
+// `as_good` is the child's ranking, down to that school. They want it unless their place or their
+// result is one of those.
+fn State.wants_ranked_school(self, child: Str, as_good: [Text]) -> Bool {
+  (is_served, is_result) = @places.read(
+    child,
+    place => (as_good.has(place.school), place.means is :by_match),
+  ) else (false, false)
+
+  // Most places are the match's result, and a position is slower if it looks up both.
+  not is_served and (is_result or @results.read(child, got => as_good.has(got)) != some(true))
+}
+
+// For a school that isn't in the child's ranking. They want it if they chose it late, unless their
+// place is at a school that they ranked, or at a late choice that's no lower.
+fn State.wants_late_choice(self, child: Str, school: Str, ranking: SchoolList?) -> Bool {
+  late = @late_choices.get(child) else return false
+  at = late.schools.find(school) else return false
+  place = @places.get(child) else return true
+  has_ranked_place = ranking is some(ranked) and ranked.schools.has(place.school)
+  not has_ranked_place and not late.schools[..=at].has(place.school)
 }
 
 // The schools that a child is waiting for, with the best first.
