@@ -14,10 +14,7 @@ import ./turns
 pub fn add_routes(edit router: http.Router<Text>) {
   router.read("GET /clearings", list)
   router.read("GET /clearings/:id/moves", list_moves)
-
-  // Like the match, it's worked out inside its change, and other writes wait for it.
-  long = http.Options { cpu: 60s, time_limit: 5m, memory: 2 << 30 }
-  router.with(long, group => group.write("POST /clearings", run))
+  router.with(turns.whole_district, group => group.write("POST /clearings", run))
 }
 
 data ClearingView is Json { id: Text, by: Text, at: Moment, moved: Int }

@@ -9,10 +9,7 @@ import ./steps
 import ./turns
 
 pub fn add_routes(edit router: http.Router<Text>) {
-  // The match is worked out inside its change, so nothing that it read can be out of date. Other
-  // writes wait for it.
-  long = http.Options { cpu: 60s, time_limit: 5m, memory: 2 << 30 }
-  router.with(long, group => group.write("POST /match", run))
+  router.with(turns.whole_district, group => group.write("POST /match", run))
 }
 
 data Summary is Json { applicants: Int, placed: Int }

@@ -10,6 +10,10 @@ import ./state { database, State }
 // turn holds none of the server's slots that reads need.
 pub const may_wait = http.Options { time_limit: 1m }
 
+// For the match and a clearing. Each is worked out inside its change, so that nothing that it read
+// can be out of date.
+pub const whole_district = http.Options { cpu: 60s, time_limit: 5m, memory: 2 << 30 }
+
 // A short change takes one share of the store, so that many can be synced together. A long change
 // takes them all.
 const all_shares = 1 << 32
