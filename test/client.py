@@ -9,7 +9,20 @@ import time
 from datetime import datetime, timedelta, timezone
 
 OFFICER = secrets.token_hex(16)
-local = threading.local()
+
+# The server closes a connection that's left idle, so one that has rested this long isn't used again.
+MAX_IDLE_SECONDS = 5
+
+_thread = threading.local()
+
+
+def _connection():
+    if not hasattr(_thread, "connection"):
+        _thread.connection = http.client.HTTPConnection("127.0.0.1", int(os.environ["PORT"]), timeout=300)
+    elif time.monotonic() - _thread.last_used > MAX_IDLE_SECONDS:
+        _thread.connection.close()  # Its next request opens it again.
+    _thread.last_used = time.monotonic()
+    return _thread.connection
 
 
 def start():
@@ -17,17 +30,21 @@ def start():
     with open("server.log", "a") as log:
         server = subprocess.Popen([os.environ["PROGRAM"]], env=env, stdout=subprocess.PIPE, stderr=log)
     assert server.stdout.readline().startswith(b"ready"), open("server.log").read()[-2000:]
-    local.connection = None
+    _connection().close()  # If it was open, it was to an earlier server.
     return server
+
+
+def stop(server):
+    server.terminate()
+    assert server.wait(60) == 0
 
 
 # Returns the reply's status and its JSON.
 def send(method, path, body=None, token=OFFICER):
-    if not getattr(local, "connection", None):
-        local.connection = http.client.HTTPConnection("127.0.0.1", int(os.environ["PORT"]), timeout=300)
+    connection = _connection()
     headers = {"Content-Type": "application/json", "Authorization": f"Bearer {token}"}
-    local.connection.request(method, path, None if body is None else json.dumps(body).encode(), headers)
-    reply = local.connection.getresponse()
+    connection.request(method, path, None if body is None else json.dumps(body).encode(), headers)
+    reply = connection.getresponse()
     text = reply.read()
     return reply.status, json.loads(text) if text else None
 

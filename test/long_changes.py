@@ -12,7 +12,7 @@ import sys
 import time
 from concurrent.futures import ThreadPoolExecutor
 
-from client import call, cpu_seconds, every_item, local, pass_deadline, send, start
+from client import call, cpu_seconds, every_item, pass_deadline, send, start, stop
 
 CHILDREN = int(sys.argv[1]) if len(sys.argv) > 1 else 6_000
 
@@ -59,17 +59,11 @@ def interrupt(path, status, write):
         server.send_signal(signal.SIGSTOP)
         time.sleep(11)
         server.send_signal(signal.SIGCONT)
-        local.connection = None
         return change.result(), written.result()
 
 
 def moves_of(clearing):
     return list(every_item(f"/clearings/{clearing['id']}/moves"))
-
-
-def stop():
-    server.terminate()
-    assert server.wait(60) == 0
 
 
 def start_from_copy():
@@ -83,30 +77,29 @@ try:
     schools = [add_school(number) for number in range(60)]
     with ThreadPoolExecutor(16) as pool:
         children = list(pool.map(add_child, range(CHILDREN)))
-    local.connection = None  # It has been idle for long enough to be closed.
     pass_deadline()
     summary, _ = interrupt("/match", 200, lambda: rank_too_late(children[1]))
     assert summary["applicants"] == CHILDREN
 
     with ThreadPoolExecutor(16) as pool:
         assert set(pool.map(withdraw, children[::8])) == {(204, None)}
-    stop()
+    stop(server)
     shutil.copytree("data", "copy")
     server = start()
     placed = next(child for child in children if call("GET", child[0])["place"])
     alone = moves_of(call("POST", "/clearings", status=201))
     assert len(alone) >= CHILDREN // 20
 
-    stop()
+    stop(server)
     server = start_from_copy()
     clearing, _ = interrupt("/clearings", 201, lambda: rank_too_late(placed))
     assert moves_of(clearing) == alone
 
-    stop()
+    stop(server)
     server = start_from_copy()
     clearing, (status, _) = interrupt("/clearings", 201, lambda: withdraw(placed))
     assert moves_of(clearing) == alone
     assert status == (503 if call("GET", placed[0])["place"] else 204)
-    stop()
+    stop(server)
 finally:
     server.kill()

@@ -13,7 +13,7 @@ import time
 from collections import Counter
 from concurrent.futures import ThreadPoolExecutor
 
-from client import OFFICER, call, cpu_seconds, every_item, local, pass_deadline, start, timed
+from client import OFFICER, call, cpu_seconds, every_item, pass_deadline, start, stop, timed
 
 CHILDREN = int(sys.argv[1]) if len(sys.argv) > 1 else 2_000
 SCHOOLS = int(sys.argv[2]) if len(sys.argv) > 2 else 40
@@ -187,13 +187,11 @@ def check_clearing(withdrawn_earlier):
     with ThreadPoolExecutor(16) as pool:
         list(pool.map(lambda child: post(child, "withdrawal"), leavers))
         list(pool.map(choose_late, choosers))
-    local.connection = None
     before, waits = places_and_waits()
     places = dict(before)
     admit_until_done(places, waits)
     moves = [{"child": child, "from": was, "to": places[child]} for child, was in before.items() if was != places[child]]
 
-    local.connection = None
     began = time.monotonic()
     clearing = timed(f"clearing of {len(moves)}", lambda: call("POST", "/clearings", status=201))
     assert time.monotonic() - began < 60 and clearing["moved"] == len(moves) >= CHILDREN // 10
@@ -245,7 +243,6 @@ try:
     ids = list(schools)
     with ThreadPoolExecutor(16) as pool:
         children = timed("enrolling", lambda: dict(pool.map(add_child, range(CHILDREN))))
-    local.connection = None  # It has been idle for long enough to be closed.
     if CHILDREN == MAX_CHILDREN:
         family = next(iter(children.values()))["family"]["id"]
         for name in ["One too many", "Child 0"]:
@@ -267,7 +264,6 @@ try:
     check_correcting_homes()
     assert [(row["by"], row["reopened"]) for row in every_item("/round/deadlines")] == [("olga", False)]
 
-    server.terminate()
-    assert server.wait(60) == 0
+    stop(server)
 finally:
     server.kill()
