@@ -13,39 +13,35 @@ import time
 from concurrent.futures import ThreadPoolExecutor
 
 from client import call, cpu_seconds, every_item, pass_deadline, send, start, stop
+from district import add_child, add_school
 
-CHILDREN = int(sys.argv[1]) if len(sys.argv) > 1 else 6_000
-
-
-def add_school(number):
-    school = call("POST", "/schools", {"name": f"School {number}"}, status=201)
-    policy = {"capacity": CHILDREN * 9 // 10 // 60, "site": {"east": number, "north": 0}, "priorities": ["distance"]}
-    call("PUT", f"/schools/{school['id']}/policy", policy, school["token"])
-    return school["id"]
+SCHOOLS = 60
 
 
-# Returns the child's path and their family's token.
-def add_child(number):
-    rng = random.Random(number)
-    home = {"east": rng.randrange(10_000), "north": rng.randrange(10_000)}
-    family = call("POST", "/families", {"name": f"Family {number}", "home": home}, status=201)
-    child = call("POST", f"/families/{family['id']}/children", {"name": f"Child {number}"}, status=201)
-    ranking = [schools[0]] + rng.sample(schools[1:], 29)
-    call("PUT", f"/children/{child['id']}/ranking", {"schools": ranking}, family["token"], 204)
-    return f"/children/{child['id']}", family["token"]
+# Returns the children. There are seats for nine in ten of them.
+def enroll(child_count):
+    capacity = child_count * 9 // 10 // SCHOOLS
+    ids = [add_school(number, capacity, {"east": number, "north": 0}, ["distance"]).id for number in range(SCHOOLS)]
+
+    def add_applicant(number):
+        rng = random.Random(number)
+        return add_child(number, {"east": rng.randrange(10_000), "north": rng.randrange(10_000)}, ids, rng)
+
+    with ThreadPoolExecutor(16) as pool:
+        return list(pool.map(add_applicant, range(child_count)))
 
 
 def withdraw(child):
-    return send("POST", f"{child[0]}/withdrawal", token=child[1])
+    return send("POST", f"{child.path}/withdrawal", token=child.token)
 
 
 def rank_too_late(child):
-    status, answer = send("PUT", f"{child[0]}/ranking", {"schools": []}, child[1])
+    status, answer = send("PUT", f"{child.path}/ranking", {"schools": []}, child.token)
     assert status == 503 or (status, answer["error"]) == (409, "closed"), (status, answer)
 
 
 # Returns the answer to the officer's request, and what `write` returned.
-def interrupt(path, status, write):
+def interrupt(server, path, status, write):
     # While the server has nothing else to do, the CPU time that it uses shows that it has begun.
     idle = None
     while idle != (idle := cpu_seconds(server)):
@@ -72,34 +68,36 @@ def start_from_copy():
     return start()
 
 
-server = start()
-try:
-    schools = [add_school(number) for number in range(60)]
-    with ThreadPoolExecutor(16) as pool:
-        children = list(pool.map(add_child, range(CHILDREN)))
-    pass_deadline()
-    summary, _ = interrupt("/match", 200, lambda: rank_too_late(children[1]))
-    assert summary["applicants"] == CHILDREN
-
-    with ThreadPoolExecutor(16) as pool:
-        assert set(pool.map(withdraw, children[::8])) == {(204, None)}
-    stop(server)
-    shutil.copytree("data", "copy")
+def main(child_count=6_000):
     server = start()
-    placed = next(child for child in children if call("GET", child[0])["place"])
-    alone = moves_of(call("POST", "/clearings", status=201))
-    assert len(alone) >= CHILDREN // 20
+    try:
+        children = enroll(child_count)
+        pass_deadline()
+        summary, _ = interrupt(server, "/match", 200, lambda: rank_too_late(children[1]))
+        assert summary["applicants"] == child_count
 
-    stop(server)
-    server = start_from_copy()
-    clearing, _ = interrupt("/clearings", 201, lambda: rank_too_late(placed))
-    assert moves_of(clearing) == alone
+        with ThreadPoolExecutor(16) as pool:
+            assert set(pool.map(withdraw, children[::8])) == {(204, None)}
+        stop(server)
+        shutil.copytree("data", "copy")
+        server = start()
+        placed = next(child for child in children if call("GET", child.path)["place"])
+        alone = moves_of(call("POST", "/clearings", status=201))
+        assert len(alone) >= child_count // 20
 
-    stop(server)
-    server = start_from_copy()
-    clearing, (status, _) = interrupt("/clearings", 201, lambda: withdraw(placed))
-    assert moves_of(clearing) == alone
-    assert status == (503 if call("GET", placed[0])["place"] else 204)
-    stop(server)
-finally:
-    server.kill()
+        stop(server)
+        server = start_from_copy()
+        clearing, _ = interrupt(server, "/clearings", 201, lambda: rank_too_late(placed))
+        assert moves_of(clearing) == alone
+
+        stop(server)
+        server = start_from_copy()
+        clearing, (status, _) = interrupt(server, "/clearings", 201, lambda: withdraw(placed))
+        assert moves_of(clearing) == alone
+        assert status == (503 if call("GET", placed.path)["place"] else 204)
+        stop(server)
+    finally:
+        server.kill()
+
+
+main(*map(int, sys.argv[1:]))

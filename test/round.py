@@ -4,81 +4,116 @@
 #
 #     round.py [CHILDREN [SCHOOLS]]
 #
-# Every child ranks 30 schools, and all rank the same one first, so its waiting list is the longest
-# that there can be.
+# Enrolling is too slow to repeat, so the checks share one round, in the order that `main` gives. Each
+# says what it needs of those before it, and what it leaves changed.
 import hashlib
 import random
 import sys
 import time
 from collections import Counter
 from concurrent.futures import ThreadPoolExecutor
+from dataclasses import dataclass, field
 
 from client import OFFICER, call, cpu_seconds, every_item, pass_deadline, start, stop, timed
+from district import add_child, add_school
 
-CHILDREN = int(sys.argv[1]) if len(sys.argv) > 1 else 2_000
-SCHOOLS = int(sys.argv[2]) if len(sys.argv) > 2 else 40
 MAX_CHILDREN = 200_000
-CAPACITY = CHILDREN * 9 // 10 // SCHOOLS
+
+
+# What the auditor knows. `capacity` is every school's, and the rest are by the school's or the child's id.
+@dataclass
+class District:
+    capacity: int
+    schools: dict
+    children: dict
+    sibling_at: dict
+    tickets: dict = field(default_factory=dict)
+
+    # The school that every child ranks first.
+    @property
+    def favorite(self):
+        return next(iter(self.schools))
+
+    @property
+    def is_largest(self):
+        return len(self.children) == MAX_CHILDREN
+
+    def draw_tickets(self, seed):
+        self.tickets = {child: hashlib.sha256(f"{seed}:{child}".encode()).hexdigest() for child in self.children}
+
+    # The lower comes first. It needs the tickets.
+    def priority(self, child, school):
+        home, site = self.children[child].home, self.schools[school].site
+        distance = (home["east"] - site["east"]) ** 2 + (home["north"] - site["north"]) ** 2
+        return self.sibling_at[child] != school, distance, self.tickets[child]
 
 
 def point(rng):
     return {"east": rng.randrange(100) * 100, "north": rng.randrange(100) * 100}
 
 
-def add_school(number):
-    school = call("POST", "/schools", {"name": f"School {number}"}, status=201)
-    school["site"] = point(random.Random(-1 - number))
-    policy = {"capacity": CAPACITY, "site": school["site"], "priorities": ["sibling", "distance"]}
-    call("PUT", f"/schools/{school['id']}/policy", policy, school["token"])
-    return school
-
-
-def add_child(number):
+# Returns the child, and the school where they have a sibling, which every tenth child does.
+def add_applicant(number, school_ids):
     rng = random.Random(number)
-    home = point(rng)
-    family = call("POST", "/families", {"name": f"Family {number}", "home": home}, status=201)
-    child = call("POST", f"/families/{family['id']}/children", {"name": f"Child {number}"}, status=201)
-    ranking = [ids[0]] + rng.sample(ids[1:], 29)
-    call("PUT", f"/children/{child['id']}/ranking", {"schools": ranking}, family["token"], 204)
-    sibling_at = rng.choice(ranking) if number % 10 == 0 else None
+    child = add_child(number, point(rng), school_ids, rng)
+    sibling_at = rng.choice(child.ranking) if number % 10 == 0 else None
     if sibling_at:
         body = {"school": sibling_at, "ground": "sibling", "evidence": "A sister is in year 3."}
-        made = call("POST", f"/children/{child['id']}/claims", body, family["token"], 201)
+        made = call("POST", f"{child.path}/claims", body, child.token, 201)
         call("POST", f"/claims/{made['id']}/decision", {"status": "verified", "reason": "On the roll."})
-    return child["id"], {"home": home, "ranking": ranking, "sibling_at": sibling_at, "family": family}
+    return child, sibling_at
 
 
-def priority(child, school):
-    home, site = children[child]["home"], schools[school]["site"]
-    distance = (home["east"] - site["east"]) ** 2 + (home["north"] - site["north"]) ** 2
-    return children[child]["sibling_at"] != school, distance, tickets[child]
+# There are seats for nine children in ten.
+def enroll(child_count, school_count):
+    capacity = child_count * 9 // 10 // school_count
+    sites = [point(random.Random(-1 - number)) for number in range(school_count)]
+    schools = [add_school(number, capacity, site, ["sibling", "distance"]) for number, site in enumerate(sites)]
+    ids = [school.id for school in schools]
+    with ThreadPoolExecutor(16) as pool:
+        applicants = list(pool.map(lambda number: add_applicant(number, ids), range(child_count)))
+    return District(
+        capacity,
+        schools={school.id: school for school in schools},
+        children={child.id: child for child, _ in applicants},
+        sibling_at={child.id: school for child, school in applicants},
+    )
 
 
-def check_fairness():
+# Needs the largest district.
+def check_no_more_children(district):
+    family = next(iter(district.children.values())).family
+    for name in ["One too many", "Child 0"]:
+        assert call("POST", f"/families/{family}/children", {"name": name}, status=409)["error"] == "too_many"
+
+
+# Needs the places as the match left them. Returns the children at each school.
+def check_fairness(district):
+    capacity, schools, priority = district.capacity, district.schools, district.priority
     rosters = {
-        school: [entry["id"] for entry in every_item(f"/schools/{school}/roster", schools[school]["token"])]
+        school: [entry["id"] for entry in every_item(f"/schools/{school}/roster", schools[school].token)]
         for school in schools
     }
     places = {row["id"]: row["matched_school"] for row in every_item("/children")}
     assert {child: school for school in rosters for child in rosters[school]} == {
         child: school for child, school in places.items() if school
     }
-    assert all(len(roster) <= CAPACITY for roster in rosters.values())
+    assert all(len(roster) <= capacity for roster in rosters.values())
     lowest = {school: max(priority(child, school) for child in rosters[school]) for school in schools}
-    for child, application in children.items():
-        for school in application["ranking"]:
-            if school == places[child]:
+    for child in district.children.values():
+        for school in child.ranking:
+            if school == places[child.id]:
                 break
-            assert len(rosters[school]) == CAPACITY and lowest[school] < priority(child, school)
+            assert len(rosters[school]) == capacity and lowest[school] < priority(child.id, school)
         else:
-            assert places[child] is None
-    return set(rosters[ids[0]])
+            assert places[child.id] is None
+    return rosters
 
 
 # A family may be on 30 lists and ask about them all at once. It gets every answer, but it doesn't
 # get every core. A short list is asked about more often, so that there's enough work to measure.
-def check_one_family_takes_one_core(path, token, position):
-    requests = max(30, 1_200_000 // CHILDREN)
+def check_one_family_takes_one_core(district, server, path, token, position):
+    requests = max(30, 1_200_000 // len(district.children))
     began, cpu_before = time.monotonic(), cpu_seconds(server)
     with ThreadPoolExecutor(30) as pool:
         replies = list(pool.map(lambda _: call("GET", path, token=token), range(requests)))
@@ -102,57 +137,68 @@ def check_position_is_quick(path, token, school):
     assert 3 * position <= whole_list
 
 
-def check_waiting_list_and_appeal(admitted):
-    school = ids[0]
-    waiting = sorted(children.keys() - admitted, key=lambda child: priority(child, school))
+# Needs the favorite school's list as the match left it, with all but `admitted` on it. Returns the list.
+def check_waiting_list(district, server, admitted):
+    school = district.favorite
+    waiting = sorted(district.children.keys() - admitted, key=lambda child: district.priority(child, school))
     listed = timed("waiting list", lambda: call("GET", f"/schools/{school}/waiting-list?limit=1000"))
     assert listed == {"waiting": len(waiting), "first": waiting[:1000]}
 
-    last, leaver = waiting[-1], min(admitted)
-    token = children[last]["family"]["token"]
-    path = f"/children/{last}/waiting-lists/{school}"
-    position = timed("position", lambda: call("GET", path, token=token))
+    last = district.children[waiting[-1]]
+    path = f"{last.path}/waiting-lists/{school}"
+    position = timed("position", lambda: call("GET", path, token=last.token))
     assert position == {"position": len(waiting)}
-    if CHILDREN == MAX_CHILDREN:
-        check_position_is_quick(path, token, school)
-    check_one_family_takes_one_core(path, token, position)
-    withdrawal, leavers_token = f"/children/{leaver}/withdrawal", children[leaver]["family"]["token"]
-    call("POST", withdrawal, token=leavers_token, status=204)
-    assert timed("admission", lambda: call("POST", f"/schools/{school}/admissions")) == {"child": waiting[0]}
-    assert call("DELETE", withdrawal, token=leavers_token, status=409)["error"] == "no_seat"
+    if district.is_largest:
+        check_position_is_quick(path, last.token, school)
+    check_one_family_takes_one_core(district, server, path, last.token, position)
+    return waiting
 
-    made = call("POST", f"/children/{last}/appeals", {"school": school, "grounds": "g" * 8000}, token, 201)
+
+# Needs the favorite school to be full, with no extra seat. Leaves `leaver` withdrawn, and `first` in
+# their place there.
+def check_admission(district, leaver, first):
+    call("POST", f"{leaver.path}/withdrawal", token=leaver.token, status=204)
+    admitted = timed("admission", lambda: call("POST", f"/schools/{district.favorite}/admissions"))
+    assert admitted == {"child": first.id}
+    assert call("DELETE", f"{leaver.path}/withdrawal", token=leaver.token, status=409)["error"] == "no_seat"
+
+
+# Needs the favorite school to be full, with no extra seat. Leaves it with one, which this child has won.
+def check_appeal(district, child):
+    school, capacity = district.favorite, district.capacity
+    made = call("POST", f"{child.path}/appeals", {"school": school, "grounds": "g" * 8000}, child.token, 201)
     decision = {"status": "upheld", "reason": "r" * 8000}
     call("POST", f"/appeals/{made['id']}/decision", decision, status=409)
     call("POST", f"/schools/{school}/extra-seats", {"reason": "For this appeal."}, status=201)
     call("POST", f"/appeals/{made['id']}/decision", decision)
-    assert call("GET", f"/schools/{school}/seats") == {"capacity": CAPACITY, "extra": 1, "placed": CAPACITY + 1}
-    return leaver
+    assert call("GET", f"/schools/{school}/seats") == {"capacity": capacity, "extra": 1, "placed": capacity + 1}
 
 
 # A child who got no place waits for all 30 of their schools, until they win an appeal that says not to.
-def check_leaving_every_list():
-    child = next(row["id"] for row in every_item("/children") if len(row["waiting_for"]) == 30)
-    token, school = children[child]["family"]["token"], children[child]["ranking"][-1]
+# Needs such a child, and leaves them in an extra seat.
+def check_leaving_every_list(district):
+    child = district.children[next(row["id"] for row in every_item("/children") if len(row["waiting_for"]) == 30)]
+    school = child.ranking[-1]
     body = {"school": school, "grounds": "g" * 8000, "leave_waiting_lists": True}
-    made = call("POST", f"/children/{child}/appeals", body, token, 201)
+    made = call("POST", f"{child.path}/appeals", body, child.token, 201)
     call("POST", f"/schools/{school}/extra-seats", {"reason": "For this appeal."}, status=201)
     decision = {"status": "upheld", "reason": "r" * 8000}
     timed("appeal", lambda: call("POST", f"/appeals/{made['id']}/decision", decision))
-    assert call("GET", f"/children/{child}", token=token)["waiting_for"] == []
+    assert call("GET", child.path, token=child.token)["waiting_for"] == []
 
 
 # Where single admissions would leave each child. It edits `places` and `waits`.
-def admit_until_done(places, waits):
+def admit_until_done(district, places, waits):
+    children, schools, priority = district.children, district.schools, district.priority
     lists = {school: [] for school in schools}
     for child, wanted in waits.items():
         for school in wanted:
             lists[school].append(child)
     for school, waiting in lists.items():
-        waiting.sort(key=lambda child: (school not in children[child]["ranking"], priority(child, school)))
+        waiting.sort(key=lambda child: (school not in children[child].ranking, priority(child, school)))
         waiting.reverse()
     placed = Counter(places.values())
-    while ready := [school for school in schools if placed[school] < CAPACITY and lists[school]]:
+    while ready := [school for school in schools if placed[school] < district.capacity and lists[school]]:
         for school in ready:
             child = lists[school].pop()
             if school in waits[child]:
@@ -169,19 +215,26 @@ def places_and_waits():
     )
 
 
+def appeal_winners():
+    return {appeal["child"] for appeal in call("GET", "/appeals?status=upheld")["items"]}
+
+
 # An eighth of the children are withdrawn. Half of those then choose all the schools that they can, as
-# do half of the children whom the match left out.
-def check_clearing(withdrawn_earlier):
+# do half of the children whom the match left out, unless they've won an appeal.
+#
+# Needs nobody to have made late choices, and `withdrawn_earlier` to have everyone who is withdrawn.
+# Leaves children moved all over the district.
+def check_clearing(district, withdrawn_earlier):
+    children, schools, capacity = district.children, district.schools, district.capacity
     places, _ = places_and_waits()
     leavers = list(children)[::8]
-    choosers = set(leavers[::2] + [child for child in children if not places[child]][::2])
-    choosers -= {row["child"] for row in call("GET", "/appeals?status=upheld")["items"]}
+    choosers = set(leavers[::2] + [child for child in children if not places[child]][::2]) - appeal_winners()
 
     def post(child, action, body=None):
-        call("POST", f"/children/{child}/{action}", body, children[child]["family"]["token"], 204)
+        call("POST", f"{children[child].path}/{action}", body, children[child].token, 204)
 
     def choose_late(child):
-        others = [school for school in ids if school not in children[child]["ranking"]]
+        others = [school for school in schools if school not in children[child].ranking]
         post(child, "late-choices", {"schools": random.Random(child).sample(others, min(30, len(others)))})
 
     with ThreadPoolExecutor(16) as pool:
@@ -189,34 +242,35 @@ def check_clearing(withdrawn_earlier):
         list(pool.map(choose_late, choosers))
     before, waits = places_and_waits()
     places = dict(before)
-    admit_until_done(places, waits)
+    admit_until_done(district, places, waits)
     moves = [{"child": child, "from": was, "to": places[child]} for child, was in before.items() if was != places[child]]
 
     began = time.monotonic()
     clearing = timed(f"clearing of {len(moves)}", lambda: call("POST", "/clearings", status=201))
-    assert time.monotonic() - began < 60 and clearing["moved"] == len(moves) >= CHILDREN // 10
+    assert time.monotonic() - began < 60 and clearing["moved"] == len(moves) >= len(children) // 10
     assert list(every_item(f"/clearings/{clearing['id']}/moves")) == moves
     assert places_and_waits() == (places, waits)
 
-    gone, placed = {withdrawn_earlier, *leavers} - choosers, Counter(places.values())
+    gone, placed = {*withdrawn_earlier, *leavers} - choosers, Counter(places.values())
     unplaced = timed("unplaced", lambda: [row["id"] for row in every_item("/unplaced")])
     assert unplaced == [child for child in places if not places[child] and child not in gone]
     vacancies = timed("vacancies", lambda: [(row["id"], row["vacancies"]) for row in every_item("/vacancies")])
-    assert vacancies == [(school, CAPACITY - placed[school]) for school in ids if placed[school] < CAPACITY]
+    assert vacancies == [(school, capacity - placed[school]) for school in schools if placed[school] < capacity]
     assert timed("second clearing", lambda: call("POST", "/clearings", status=201))["moved"] == 0
 
 
-# Before it's undone, the family makes all the late choices and appeals that it can.
-def check_undoing_a_withdrawal():
-    appealed = {appeal["child"] for appeal in call("GET", "/appeals?status=upheld")["items"]}
+# Before it's undone, the family makes all the late choices and appeals that it can. Needs a placed child
+# who has made none of either, and leaves some of those appeals open.
+def check_undoing_a_withdrawal(district):
+    appealed = appeal_winners()
     placed = (row for row in every_item("/children") if row["place"])
     row = next(row for row in placed if not row["late_choices"] and row["id"] not in appealed)
-    path, token = f"/children/{row['id']}", children[row["id"]]["family"]["token"]
+    path, token = district.children[row["id"]].path, district.children[row["id"]].token
     school, ranking = row["place"]["school"], row["ranking"]
     roster = list(every_item(f"/schools/{school}/roster"))
     timed("withdrawal", lambda: call("POST", f"{path}/withdrawal", token=token, status=204))
 
-    late = [other for other in ids if other not in ranking][:30]
+    late = [other for other in district.schools if other not in ranking][:30]
     call("POST", f"{path}/late-choices", {"schools": late}, token, 204)
     for wanted in ranking + late:
         call("POST", f"{path}/appeals", {"school": wanted, "grounds": "g" * 8000}, token, 201)
@@ -228,42 +282,45 @@ def check_undoing_a_withdrawal():
     assert still_open == ranking[: ranking.index(school)]
 
 
-# A family that's enrolled now has no children, since the largest round has room for no more.
-def check_correcting_homes():
+# Needs only the match. The family that it enrolls has no children, since the largest round has room for
+# no more.
+def check_correcting_homes(district):
     details = {"name": "Corrected", "home": {"east": 1, "north": 1}}
-    applicant = next(iter(children.values()))["family"]["id"]
+    applicant = next(iter(district.children.values())).family
     assert call("PUT", f"/families/{applicant}", details, status=409)["error"] == "already_matched"
     late = call("POST", "/families", {**details, "home": {"east": 2, "north": 2}}, status=201)["id"]
     assert timed("correction", lambda: call("PUT", f"/families/{late}", details))["home"] == details["home"]
 
 
-server = start()
-try:
-    schools = {school["id"]: school for school in map(add_school, range(SCHOOLS))}
-    ids = list(schools)
-    with ThreadPoolExecutor(16) as pool:
-        children = timed("enrolling", lambda: dict(pool.map(add_child, range(CHILDREN))))
-    if CHILDREN == MAX_CHILDREN:
-        family = next(iter(children.values()))["family"]["id"]
-        for name in ["One too many", "Child 0"]:
-            assert call("POST", f"/families/{family}/children", {"name": name}, status=409)["error"] == "too_many"
+def main(child_count=2_000, school_count=40):
+    server = start()
+    try:
+        district = timed("enrolling", lambda: enroll(child_count, school_count))
+        if district.is_largest:
+            check_no_more_children(district)
 
-    pass_deadline()
-    assert timed("match", lambda: call("POST", "/match"))["applicants"] == CHILDREN
+        pass_deadline()
+        assert timed("match", lambda: call("POST", "/match"))["applicants"] == child_count
 
-    # The results are really on the disk.
-    server.kill()
-    server.wait()
-    server = timed("restart", start)
-    seed = call("GET", "/round")["lottery_seed"]
-    tickets = {child: hashlib.sha256(f"{seed}:{child}".encode()).hexdigest() for child in children}
-    leaver = check_waiting_list_and_appeal(check_fairness())
-    check_leaving_every_list()
-    check_clearing(leaver)
-    check_undoing_a_withdrawal()
-    check_correcting_homes()
-    assert [(row["by"], row["reopened"]) for row in every_item("/round/deadlines")] == [("olga", False)]
+        # The results are really on the disk.
+        server.kill()
+        server.wait()
+        server = timed("restart", start)
+        district.draw_tickets(call("GET", "/round")["lottery_seed"])
 
-    stop(server)
-finally:
-    server.kill()
+        admitted = check_fairness(district)[district.favorite]
+        waiting = check_waiting_list(district, server, admitted)
+        leaver = district.children[min(admitted)]
+        check_admission(district, leaver, first=district.children[waiting[0]])
+        check_appeal(district, district.children[waiting[-1]])
+        check_leaving_every_list(district)
+        check_clearing(district, withdrawn_earlier=[leaver.id])
+        check_undoing_a_withdrawal(district)
+        check_correcting_homes(district)
+        assert [(row["by"], row["reopened"]) for row in every_item("/round/deadlines")] == [("olga", False)]
+        stop(server)
+    finally:
+        server.kill()
+
+
+main(*map(int, sys.argv[1:]))
