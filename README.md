@@ -131,7 +131,7 @@ A round can have 200,000 children, with 30 choices each. These figures are for t
 | Work | Time | Memory |
 |-|-|-|
 | The match | About 10 seconds | About 1 GB |
-| A clearing, which reads every wait even if nobody moves | From a few seconds to about a minute, if every child has 60 waits and moves | Up to 1.8 GB |
+| A clearing, which reads every wait even if nobody moves | From a few seconds to about a minute, if every child has 60 waits and moves | 1.8 GB in that case |
 | An admission, or an officer's view of a waiting list that every child is on | Over a second | |
 | A family's position on that list | About 0.3 seconds | |
 

@@ -3,7 +3,7 @@ import server/saved_state
 import ./lottery
 import ./priority { Criterion, Ground, Point }
 import ./state {
-  Child, ClaimStatus, Family, Policy, PriorityClaim, SchoolList, Round, Ruling, School, State,
+  Child, ClaimStatus, Family, Policy, PriorityClaim, Round, Ruling, School, SchoolList, State,
 }
 import ./steps
 

@@ -17,6 +17,6 @@ import ./numbering
 import ./refuse
 import ./state {
   Account, Appeal, AppealStatus, Child, Choices, ClaimStatus, Clearing, DeadlineSet, Family, Move,
-  Name, Place, Policy, PriorityClaim, SchoolList, Role, Round, Ruling, School, Stamp, State,
+  Name, Place, Policy, PriorityClaim, Role, Round, Ruling, School, SchoolList, Stamp, State,
 }
 import ./waiting_order

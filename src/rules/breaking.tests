@@ -4,7 +4,7 @@ import server/saved_state
 import ../priority { Point }
 import ../state {
   Appeal, AppealStatus, Child, Choices, ClaimStatus, DeadlineSet, Family, Means, Place, Policy,
-  PriorityClaim, SchoolList, Role, Round, Ruling, School, Stamp, State,
+  PriorityClaim, Role, Round, Ruling, School, SchoolList, Stamp, State,
 }
 
 pub const deadline = Moment.from_ms(1_000)
